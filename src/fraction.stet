@@ -1,0 +1,41 @@
+// Positive fractions of any length, in lowest terms.
+import big { Integer }
+
+pub type Fraction { pub readonly numerator: Integer, pub readonly denominator: Integer }
+  claim @numerator.value() > 0 and @denominator.value() > 0
+
+// Returns top / bottom, in lowest terms.
+pub fn Fraction.new(top: Integer, bottom: Integer) -> Fraction {
+  proved require top.value() > 0 and bottom.value() > 0
+
+  // Reducing a fraction doesn't change its value.
+  claim result.has_value(top.value(), bottom.value())
+
+  common = gcd(top, bottom)
+  Fraction { numerator: divide_exactly(top, common), denominator: divide_exactly(bottom, common) }
+}
+
+pub spec fn Fraction.has_value(self, top: Int, bottom: Int) -> Bool {
+  @numerator.value() * bottom == top * @denominator.value()
+}
+
+pub Fraction is Shown {
+  fn text(self) -> Text {
+    if @denominator.to_int() == 1 { "{@numerator}" } else { "{@numerator}/{@denominator}" }
+  }
+}
+
+pub fn gcd(a: Integer, b: Integer) -> Integer {
+  claim result.value() >= 0
+
+  a.magnitude.gcd(b.magnitude).to_integer()
+}
+
+// The library's gcd isn't proved, so this checks that the factor leaves no remainder.
+pub fn divide_exactly(multiple: Integer, factor: Integer) -> Integer {
+  claim factor.value() != 0 and result.value() * factor.value() == multiple.value()
+
+  division = multiple.div_rem_floor(factor) else panic("a common factor is zero")
+  if not division.remainder.is_zero() { panic("a common factor left a remainder") }
+  division.quotient
+}
