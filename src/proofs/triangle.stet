@@ -1,0 +1,82 @@
+// The algebra that leads from a point to a right triangle of its area.
+part of triangle
+
+spec fn absolute(n: Int) -> Int { max(n, -n) }
+
+// The legs a / scale and b / scale have this area.
+spec fn has_scaled_area(a: Int, b: Int, scale: Int, area: Int) -> Bool {
+  opaque
+  a * b == 2 * area * scale * scale
+}
+
+proof fn euclid_is_right(u: Int, v: Int, a: Int, b: Int, c: Int) {
+  require v != 0, a == u * u - v * v, b == u * v * 2, c == u * u + v * v
+  claim c > 0
+  claim is_pythagorean(absolute(a), absolute(b), c) and is_pythagorean(absolute(b), absolute(a), c)
+
+  prove a * a + b * b == c * c
+}
+
+proof fn euclid_has_area(area: Int, x: Int, y: Int, z: Int, a: Int, b: Int, scale: Int) {
+  require area > 0, y != 0, z != 0, cubic(area, x, y, z) == 0
+  require a == x * x - (z * area) * (z * area), b == x * (z * area) * 2, scale == y * z
+  claim a != 0 and b != 0 and scale != 0
+  claim has_scaled_area(absolute(a), absolute(b), absolute(scale), area)
+  claim has_scaled_area(absolute(b), absolute(a), absolute(scale), area)
+
+  prove a * b - 2 * area * scale * scale == 2 * area * z * cubic(area, x, y, z)
+
+  signs_cancel(a, b, scale, area)
+}
+
+proof fn signs_cancel(a: Int, b: Int, scale: Int, area: Int) {
+  require area > 0, scale != 0, a * b == 2 * area * scale * scale
+  claim a != 0 and b != 0
+  claim has_scaled_area(absolute(a), absolute(b), absolute(scale), area)
+  claim has_scaled_area(absolute(b), absolute(a), absolute(scale), area)
+
+  prove scale * scale > 0
+  prove a * b > 0
+}
+
+proof fn fractions_are_right(
+  p: Fraction,
+  q: Fraction,
+  r: Fraction,
+  a: Int,
+  b: Int,
+  c: Int,
+  scale: Int,
+) {
+  require scale > 0, is_pythagorean(a, b, c)
+  require p.has_value(a, scale), q.has_value(b, scale), r.has_value(c, scale)
+  claim is_right(p, q, r)
+
+  (dp, dq, dr) = (p.denominator.value(), q.denominator.value(), r.denominator.value())
+  (x, y, z) =
+    (p.numerator.value() * dq * dr, q.numerator.value() * dp * dr, r.numerator.value() * dp * dq)
+  common = dp * dq * dr
+  prove x * scale == a * common
+  prove y * scale == b * common
+  prove z * scale == c * common
+  scaling_keeps_right_angle(a, b, c, common)
+  scaling_keeps_right_angle(x, y, z, scale)
+}
+
+proof fn scaling_keeps_right_angle(a: Int, b: Int, c: Int, factor: Int) {
+  require factor > 0
+  claim is_pythagorean(a * factor, b * factor, c * factor) == is_pythagorean(a, b, c)
+}
+
+proof fn fractions_have_area(p: Fraction, q: Fraction, a: Int, b: Int, scale: Int, area: Int) {
+  require scale > 0,
+    has_scaled_area(a, b, scale, area),
+    p.has_value(a, scale),
+    q.has_value(b, scale)
+  claim has_area(p, q, area)
+
+  (np, dp) = (p.numerator.value(), p.denominator.value())
+  (nq, dq) = (q.numerator.value(), q.denominator.value())
+  prove (np * scale) * (nq * scale) == (a * dp) * (b * dq)
+  prove (np * nq - 2 * area * dp * dq) * (scale * scale) == 0
+}

@@ -1,0 +1,105 @@
+// The right triangle that a point on the curve stands for.
+import big { Integer }
+import ./curve { Area, Point, cubic, square }
+import ./fraction { Fraction }
+
+part proofs/triangle
+
+pub type Triangle {
+  pub readonly area: Area,
+  pub readonly short_leg: Fraction,
+  pub readonly long_leg: Fraction,
+  pub readonly hypotenuse: Fraction,
+}
+  // Every triangle has a right angle, and exactly its area.
+  claim is_right(@short_leg, @long_leg, @hypotenuse)
+  claim has_area(@short_leg, @long_leg, @area)
+
+// a² + b² = c², with the denominators multiplied out.
+pub spec fn is_right(a: Fraction, b: Fraction, c: Fraction) -> Bool {
+  opaque
+  is_pythagorean(
+    a.numerator.value() * b.denominator.value() * c.denominator.value(),
+    b.numerator.value() * a.denominator.value() * c.denominator.value(),
+    c.numerator.value() * a.denominator.value() * b.denominator.value(),
+  )
+}
+
+pub spec fn is_pythagorean(a: Int, b: Int, c: Int) -> Bool {
+  opaque
+  a * a + b * b == c * c
+}
+
+// a·b / 2 = area, with the denominators multiplied out.
+pub spec fn has_area(a: Fraction, b: Fraction, area: Int) -> Bool {
+  opaque
+  a.numerator.value() * b.numerator.value()
+    == 2 * area * a.denominator.value() * b.denominator.value()
+}
+
+// Euclid's formula turns two numbers into the right triangle u² − v², 2uv, u² + v². With u = x and
+// v = area·z, the curve's equation says that dividing its sides by y·z leaves the area we want.
+pub fn Triangle.new(point: Point) -> Triangle {
+  claim result.area == point.area
+
+  u = point.at.x
+  v = point.at.z.mul_int(point.area)
+  a = square(u).sub(square(v))
+  b = u.mul(v).mul_int(2)
+  c = square(u).add(square(v))
+  scale = point.at.y.mul(point.at.z)
+  proof euclid_is_right(u.value(), v.value(), a.value(), b.value(), c.value())
+  proof euclid_has_area(
+    point.area,
+    u.value(),
+    point.at.y.value(),
+    point.at.z.value(),
+    a.value(),
+    b.value(),
+    scale.value(),
+  )
+  if a.magnitude.compare(b.magnitude) <= 0 {
+    scaled_down(point.area, a.abs(), b.abs(), c, scale.abs())
+  } else {
+    scaled_down(point.area, b.abs(), a.abs(), c, scale.abs())
+  }
+}
+
+fn scaled_down(area: Area, a: Integer, b: Integer, c: Integer, scale: Integer) -> Triangle {
+  proved require a.value() > 0, b.value() > 0, c.value() > 0, scale.value() > 0
+  proved require is_pythagorean(a.value(), b.value(), c.value())
+  proved require has_scaled_area(a.value(), b.value(), scale.value(), area)
+  claim result.area == area
+
+  short_leg = Fraction(a, scale)
+  long_leg = Fraction(b, scale)
+  hypotenuse = Fraction(c, scale)
+  proof fractions_are_right(
+    short_leg,
+    long_leg,
+    hypotenuse,
+    a.value(),
+    b.value(),
+    c.value(),
+    scale.value(),
+  )
+  proof fractions_have_area(short_leg, long_leg, a.value(), b.value(), scale.value(), area)
+  Triangle { area, short_leg, long_leg, hypotenuse }
+}
+
+// The hypotenuse's numerator is the largest number that a triangle is written with. The area and
+// the hypotenuse decide the legs, so two different triangles of one area never tie.
+pub fn Triangle.is_simpler_than(self, other: Triangle) -> Bool {
+  claim result == is_simpler(self, other)
+
+  by_numerator = @hypotenuse.numerator.compare(other.hypotenuse.numerator)
+  if by_numerator != 0 { return by_numerator < 0 }
+  @hypotenuse.denominator.compare(other.hypotenuse.denominator) < 0
+}
+
+pub spec fn is_simpler(first: Triangle, second: Triangle) -> Bool {
+  (a, b) = (first.hypotenuse, second.hypotenuse)
+  a.numerator.value() < b.numerator.value()
+    or (a.numerator.value() == b.numerator.value()
+      and a.denominator.value() < b.denominator.value())
+}
