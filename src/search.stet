@@ -1,0 +1,102 @@
+// Finds the points on an area's curve whose x has a numerator and a denominator within a limit.
+//
+// A point's x is numerator / root² in lowest terms, and numerator·(numerator² − area²·root⁴) is a
+// square. A prime that divides both of those factors divides the area, so any other prime comes an
+// even number of times in the numerator. That leaves only the numerators ±divisor·base², where the
+// divisor is a product of different primes of the area.
+import big { Integer }
+import parallel
+import ./curve { Area, Coordinates, Point, square }
+import ./sieve { Root, Sieve }
+
+// Some numerators take longer than others, so there are many more parts than cores.
+const parts = 256
+
+pub type Limit = Int where it >= 1
+
+// A point with y > 0, and its x in lowest terms.
+pub data Hit { numerator: Int, denominator: Int, point: Point }
+
+// Returns the points in order of their height, which is the least limit that finds them.
+pub fn find_points(area: Area, limit: Limit) -> List<Hit> {
+  sieve = Sieve(area)
+  var hits = List<Hit>()
+  for divisor in squarefree_divisors(area, limit) {
+    hits.append(hits_for_divisor(sieve, divisor, limit))
+  }
+
+  hits.sort_by(hit => (max(hit.numerator.abs(), hit.denominator), hit.denominator, hit.numerator))
+  hits
+}
+
+fn hits_for_divisor(sieve: Sieve, divisor: Int, limit: Limit) -> List<Hit> {
+  parallel.fold(
+    (limit / divisor).isqrt(),
+    parts,
+    List<Hit>(),
+    (edit hits, index) => {
+      base = index + 1
+      hits.append(hits_for_numerator(sieve, divisor * base * base, limit))
+      hits.append(hits_for_numerator(sieve, -divisor * base * base, limit))
+    },
+    (edit hits, take later) => hits.append(later),
+  )
+}
+
+fn hits_for_numerator(sieve: Sieve, numerator: Int, limit: Limit) -> List<Hit> {
+  (first, last) = possible_roots(sieve.area, numerator, limit) else return []
+  sieve.survivors(numerator, first, last).filter_map(root => confirm(sieve.area, numerator, root))
+}
+
+// Returns the first and the last root for which y² is positive, which is where x > area or
+// −area < x < 0. Returns none if there's no such root within the limit.
+fn possible_roots(area: Area, numerator: Int, limit: Limit) -> (Root, Root)? {
+  require -limit <= numerator <= limit
+
+  first = if numerator > 0 { 1 } else { (-numerator / area).isqrt() + 1 }
+  last = if numerator > 0 { ((numerator - 1) / area).isqrt() } else { limit.isqrt() }
+  if first > last { return none }
+  (first, last)
+}
+
+// Settles a candidate that survived the sieve, by taking the long square root of (y·root³)².
+fn confirm(area: Area, numerator: Int, root: Root) -> Hit? {
+  // Each x is tried in its lowest terms too, so this one would be a repeat.
+  if numerator.gcd(root) != 1 { return none }
+
+  denominator = root * root
+  (top, bottom) = (Integer.from_int(numerator), Integer.from_int(denominator))
+  y_squared = top.mul(square(top).sub(square(bottom.mul_int(area))))
+  y = y_squared.magnitude.sqrt().to_integer()
+  point = try Point.checked(area, Coordinates { x: top.mul_int(root), y, z: bottom.mul_int(root) })
+  Hit { numerator, denominator, point }
+}
+
+// Returns the divisors of the area, up to the limit, in which no prime comes twice.
+fn squarefree_divisors(area: Area, limit: Limit) -> List<Int> {
+  var divisors: List<Int> = [1]
+  for prime in prime_factors(area, limit) {
+    divisors.append(
+      divisors.filter(divisor => divisor <= limit / prime).map(divisor => divisor * prime)
+    )
+  }
+
+  divisors
+}
+
+// Returns the area's prime factors up to the limit, once each.
+fn prime_factors(area: Area, limit: Limit) -> List<Int> {
+  var factors = List<Int>(), rest: Int = area, trial = 2
+  while trial <= limit and i128(trial) * trial <= rest {
+    if rest % trial == 0 {
+      factors.push(trial)
+      while rest % trial == 0 { rest /= trial }
+    }
+
+    trial += if trial == 2 { 1 } else { 2 }
+  }
+
+  // What's left is 1 or a prime, or else all of its factors are above the limit.
+  if 1 < rest <= limit { factors.push(rest) }
+  factors
+}
