@@ -1,0 +1,104 @@
+#!/usr/bin/env python3
+"""Checks what the built program, $PROGRAM, prints against Python's own exact arithmetic."""
+import os
+import re
+import subprocess
+import sys
+from fractions import Fraction
+from math import isqrt
+
+if hasattr(sys, "set_int_max_str_digits"):
+    sys.set_int_max_str_digits(0)
+
+ENTRY = re.compile(r"#\d+, (.*)\n  leg +(\S+)\n  leg +(\S+)\n  hypotenuse +(\S+)\n")
+
+
+def run(area, limit, more):
+    """Checks each triangle, and returns them all, and then those that the search found."""
+    command = [os.environ["PROGRAM"], str(area), str(limit), "--more", str(more)]
+    output = subprocess.run(command, check=True, capture_output=True, text=True).stdout
+    triangles, found = [], set()
+    for origin, *sides in ENTRY.findall(output):
+        a, b, c = triangle = tuple(map(Fraction, sides))
+        assert [str(side) for side in triangle] == sides, (command, "not in lowest terms")
+        assert 0 < a < b < c and a * a + b * b == c * c and a * b == 2 * area, (command, sides)
+        triangles.append(triangle)
+        if origin.startswith("found"):
+            found.add(triangle)
+
+        # If a triangle that had to be made has a point within the limit, the search missed it.
+        assert (triangle in found) == (least_height(area, triangle) <= limit), (command, sides)
+    assert triangles == sorted(set(triangles), key=simplicity), (command, "out of order")
+    assert len(triangles) == (len(found) + more if found else 0), command
+    return triangles, found
+
+
+def simplicity(triangle):
+    return triangle[2].numerator, triangle[2].denominator
+
+
+def triangle_at(area, x, y):
+    sides = (x * x - area * area, 2 * area * x, x * x + area * area)
+    return tuple(sorted(abs(side / y) for side in sides))
+
+
+def point_of(area, triangle):
+    a, b, c = triangle
+    return area * b / (c - a), 2 * area * area / (c - a)
+
+
+def least_height(area, triangle):
+    a, b, c = triangle
+    xs = [area * p / (sign * c - q) for p, q in [(a, b), (b, a)] for sign in [1, -1]]
+    return min(max(abs(x.numerator), x.denominator) for x in xs)
+
+
+def sums(area, first, second):
+    """Yields the triangles that the textbook's formulas for a chord and a tangent give."""
+    (x1, y1), (x2, y2) = point_of(area, first), point_of(area, second)
+    if first == second:
+        slopes = [(3 * x1 * x1 - area * area) / (2 * y1)]
+    else:
+        slopes = [(y2 - y1) / (x2 - x1), (-y2 - y1) / (x2 - x1)]
+    for slope in slopes:
+        x = slope * slope - x1 - x2
+        yield triangle_at(area, x, y1 + slope * (x - x1))
+
+
+def plain_search(area, limit):
+    """Tries every numerator over every square denominator, with no sieve."""
+    for root in range(1, isqrt(limit) + 1):
+        for top in range(-limit, limit + 1):
+            value = top**3 - area * area * top * root**4
+            if value > 0 and isqrt(value) ** 2 == value:
+                yield triangle_at(area, Fraction(top, root**2), Fraction(isqrt(value), root**3))
+
+
+# These are all the areas up to 100 that have a triangle (OEIS A003273).
+KNOWN = [
+    5, 6, 7, 13, 14, 15, 20, 21, 22, 23, 24, 28, 29, 30, 31, 34, 37, 38, 39, 41, 45, 46, 47, 52, 53,
+    54, 55, 56, 60, 61, 62, 63, 65, 69, 70, 71, 77, 78, 79, 80, 84, 85, 86, 87, 88, 92, 93, 94, 95, 96,
+]
+assert [area for area in range(1, 101) if run(area, 2 * 10**9, 2)[1]] == KNOWN
+
+for area in [5, 6, 34, 41, 210, 600, 1254, 29274]:
+    triangles, found = run(area, 3000, 20)
+    assert found == set(plain_search(area, 3000)), area
+
+    # No chord or tangent through the listed triangles gives a simpler one that was passed over.
+    made = {triangle for p in triangles for q in triangles for triangle in sums(area, p, q)}
+    assert set(triangles) - found == set(sorted(made - found, key=simplicity)[:20]), area
+
+# Sides with thousands of digits.
+assert run(6, 10, 80)[0][-1][2].numerator > 10**4000
+
+# Hundreds of triangles, on curves with many independent points.
+for area, count in [(1254, 44), (29274, 69), (48272239, 6), (6611719866, 4)]:
+    assert len(run(area, 10**10, 300)[1]) == count
+
+# This area is near the largest, and has a point at x = -2, since 2 * (area² - 4) is a square.
+smaller, area = 2, 6
+while 6 * area - smaller < 2**63:
+    smaller, area = area, 6 * area - smaller
+expected = triangle_at(area, Fraction(-2), isqrt(2 * (area * area - 4)))
+assert expected in run(area, 10**9, 3)[1]
