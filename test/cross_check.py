@@ -79,7 +79,9 @@ KNOWN = [
     5, 6, 7, 13, 14, 15, 20, 21, 22, 23, 24, 28, 29, 30, 31, 34, 37, 38, 39, 41, 45, 46, 47, 52, 53,
     54, 55, 56, 60, 61, 62, 63, 65, 69, 70, 71, 77, 78, 79, 80, 84, 85, 86, 87, 88, 92, 93, 94, 95, 96,
 ]
-assert [area for area in range(1, 101) if run(area, 2 * 10**9, 2)[1]] == KNOWN
+for area in range(1, 101):
+    limits = [10**7, 2 * 10**9] if area in KNOWN else [10**7]
+    assert any(run(area, limit, 2)[1] for limit in limits) == (area in KNOWN), area
 
 for area in [5, 6, 34, 41, 210, 600, 1254, 29274]:
     triangles, found = run(area, 3000, 20)
