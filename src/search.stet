@@ -6,13 +6,16 @@
 // divisor is a product of different primes of the area.
 import big { Integer }
 import parallel
-import ./curve { Area, Coordinates, Point, square }
-import ./sieve { Root, Sieve }
+import ./curve { Area, Coordinates, Point, cubic, square }
+import ./sieve { Root, Sieve, Whole, curve_value, is_solution }
+
+part proofs/search
 
 // Some numerators take longer than others, so there are many more parts than cores.
 const parts = 256
 
 pub type Limit = Int where it >= 1
+type Numerator = Int where it > Int.min_value()
 
 // A point with y > 0, and its x in lowest terms.
 pub data Hit { numerator: Int, denominator: Int, point: Point }
@@ -43,33 +46,86 @@ fn hits_for_divisor(sieve: Sieve, divisor: Int, limit: Limit) -> List<Hit> {
   )
 }
 
-fn hits_for_numerator(sieve: Sieve, numerator: Int, limit: Limit) -> List<Hit> {
+fn hits_for_numerator(sieve: Sieve, numerator: Numerator, limit: Limit) -> List<Hit> {
+  // No point with this numerator is missed, if its denominator is within the limit.
+  claim every root: Root {
+    if root * root <= limit and is_point(sieve.area, numerator, root) {
+      any hit in result { hit.is_at(numerator, root) }
+    }
+  }
+
   (first, last) = possible_roots(sieve.area, numerator, limit) else return []
   sieve.survivors(numerator, first, last).filter_map(root => confirm(sieve.area, numerator, root))
 }
 
+// A point off the x axis has the x numerator / root², in lowest terms.
+spec fn is_point(area: Area, numerator: Numerator, root: Root) -> Bool {
+  root > 0
+    and numerator.gcd(root) == 1
+    and is_solution(area, numerator, root)
+    and curve_value(area, numerator, root) > 0
+}
+
+spec fn Hit.is_at(self, numerator: Int, root: Int) -> Bool {
+  @numerator == numerator and @denominator == root * root
+}
+
 // Returns the first and the last root for which y² is positive, which is where x > area or
 // −area < x < 0. Returns none if there's no such root within the limit.
-fn possible_roots(area: Area, numerator: Int, limit: Limit) -> (Root, Root)? {
-  require -limit <= numerator <= limit
+fn possible_roots(area: Area, numerator: Numerator, limit: Limit) -> (Root, Root)? {
+  claim every root: Root {
+    if 0 < root and root * root <= limit and curve_value(area, numerator, root) > 0 {
+      result is some((low, high)) and low <= root <= high
+    }
+  }
 
   first = if numerator > 0 { 1 } else { (-numerator / area).isqrt() + 1 }
   last = if numerator > 0 { ((numerator - 1) / area).isqrt() } else { limit.isqrt() }
+  prove every root: Root {
+    if 0 < root and root * root <= limit and curve_value(area, numerator, root) > 0 {
+      first <= root <= last
+    }
+  } by {
+    where_value_is_positive(area, numerator, root)
+    smaller_square(first - 1, root)
+    smaller_square(root, last + 1)
+  }
+
   if first > last { return none }
   (first, last)
 }
 
 // Settles a candidate that survived the sieve, by taking the long square root of (y·root³)².
-fn confirm(area: Area, numerator: Int, root: Root) -> Hit? {
+fn confirm(area: Area, numerator: Numerator, root: Root) -> Hit? {
+  claim if is_point(area, numerator, root) { result is some(hit) and hit.is_at(numerator, root) }
+
   // Each x is tried in its lowest terms too, so this one would be a repeat.
   if numerator.gcd(root) != 1 { return none }
 
   denominator = root * root
   (top, bottom) = (Integer.from_int(numerator), Integer.from_int(denominator))
   y_squared = top.mul(square(top).sub(square(bottom.mul_int(area))))
-  y = y_squared.magnitude.sqrt().to_integer()
+  prove y_squared.value() == curve_value(area, numerator, root)
+  y = try exact_square_root(y_squared)
+  proof solution_is_on_curve(area, numerator, root, y.value())
   point = try Point.checked(area, Coordinates { x: top.mul_int(root), y, z: bottom.mul_int(root) })
   Hit { numerator, denominator, point }
+}
+
+// Returns none if n isn't a square. The library's square root isn't proved, so this checks it.
+fn exact_square_root(n: Integer) -> Integer? {
+  require not n.negative
+  claim if result is some(y) { y.value() * y.value() == n.value() }
+  claim if result is none {
+    every y: Whole { y.value * y.value != n.value() }
+  }
+
+  root = n.magnitude.sqrt().to_integer()
+  versus_n = square(root).compare(n)
+  if versus_n == 0 { return root }
+  if versus_n > 0 or square(root.add_int(1)).compare(n) <= 0 { panic("a square root is wrong") }
+  proof no_square_between(root.value(), n.value())
+  none
 }
 
 // Returns the divisors of the area, up to the limit, in which no prime comes twice.
