@@ -14,16 +14,17 @@ fn gives(sum: Point?, entry: Entry) -> Bool {
 const areas: List<Area> = [5, 6, 7, 34, 41, 210, 1254, 29_274, 600]
 
 test "one point leads to its multiples" {
-  entries = list_triangles(find_points(6, 3), 3)
+  entries = list_triangles(6, find_points(6, 3), 3)
   expect hypotenuses(entries) == ["5", "1201/70", "7776485/1319901", "2094350404801/241717895860"]
 }
 
-test "with no points there are no triangles" { expect list_triangles([], 5).is_empty() }
+test "with no points there are no triangles" { expect list_triangles(6, [], 5).is_empty() }
 
 test "every triangle that was found is listed, with as many more as were asked for" {
-  hits = find_points(each(areas), 20_000)
+  area = each(areas)
+  hits = find_points(area, 20_000)
   more = each(0, 1, 7)
-  entries = list_triangles(hits, more)
+  entries = list_triangles(area, hits, more)
   found = Set.of(hits.map(hit => "{Triangle(hit.point).hypotenuse}"))
   expect Set.of(hypotenuses(entries.filter(entry => entry.origin is :found(_, _)))) == found
   expect entries.size == found.size + more
@@ -33,7 +34,8 @@ test "every triangle that was found is listed, with as many more as were asked f
 }
 
 test "each triangle comes from the entries that it names" {
-  entries = list_triangles(find_points(each(areas), 1000), 12)
+  area = each(areas)
+  entries = list_triangles(area, find_points(area, 1000), 12)
   points = Map.of(entries, entry => (entry.id, entry.point))
   expect points.size == entries.size
   for entry in entries {
@@ -53,6 +55,6 @@ test "elaborate points lead back to the simplest triangles" {
   first = p_q.add(p) else panic("2p + q is none")
   second = first.add(p_q) else panic("3p + 2q is none")
   hits = [first, second].map(point => Hit { numerator: 0, denominator: 1, point })
-  expect hypotenuses(list_triangles(hits, 20))[..10]
-    == hypotenuses(list_triangles(find_points(34, 100), 20))[..10]
+  expect hypotenuses(list_triangles(34, hits, 20))[..10]
+    == hypotenuses(list_triangles(34, find_points(34, 100), 20))[..10]
 }

@@ -22,9 +22,13 @@ pub data Hit { numerator: Int, denominator: Int, point: Point }
 
 // Returns the points in order of their height, which is the least limit that finds them.
 pub fn find_points(area: Area, limit: Limit) -> List<Hit> {
+  claim are_for_area(result, area)
+
   sieve = Sieve(area)
   var hits = List<Hit>()
   for divisor in squarefree_divisors(area, limit) {
+    invariant are_for_area(hits, area)
+
     hits.append(hits_for_divisor(sieve, divisor, limit))
   }
 
@@ -32,21 +36,34 @@ pub fn find_points(area: Area, limit: Limit) -> List<Hit> {
   hits
 }
 
+pub spec fn are_for_area(hits: [Hit], area: Int) -> Bool {
+  every hit in hits { hit.point.area == area }
+}
+
+// Shares the bases out among the cores.
 fn hits_for_divisor(sieve: Sieve, divisor: Int, limit: Limit) -> List<Hit> {
-  parallel.fold(
-    (limit / divisor).isqrt(),
-    parts,
-    List<Hit>(),
-    (edit hits, index) => {
-      base = index + 1
-      hits.append(hits_for_numerator(sieve, divisor * base * base, limit))
-      hits.append(hits_for_numerator(sieve, -divisor * base * base, limit))
-    },
-    (edit hits, take later) => hits.append(later),
-  )
+  claim are_for_area(result, sieve.area)
+
+  last_base = (limit / divisor).isqrt()
+  shares = parallel.filled_by(min(last_base, parts), part => {
+    var share = List<Hit>()
+    for base in part + 1..last_base + 1 by parts {
+      invariant are_for_area(share, sieve.area)
+
+      share.append(hits_for_numerator(sieve, divisor * base * base, limit))
+      share.append(hits_for_numerator(sieve, -divisor * base * base, limit))
+    }
+
+    share
+  })
+
+  prove every share in shares { are_for_area(share, sieve.area) }
+  shares.flat_map(share => share)
 }
 
 fn hits_for_numerator(sieve: Sieve, numerator: Numerator, limit: Limit) -> List<Hit> {
+  claim are_for_area(result, sieve.area)
+
   // No point with this numerator is missed, if its denominator is within the limit.
   claim every root: Root {
     if root * root <= limit and is_point(sieve.area, numerator, root) {
@@ -97,6 +114,7 @@ fn possible_roots(area: Area, numerator: Numerator, limit: Limit) -> (Root, Root
 
 // Settles a candidate that survived the sieve, by taking the long square root of (y·root³)².
 fn confirm(area: Area, numerator: Numerator, root: Root) -> Hit? {
+  claim if result is some(hit) { hit.point.area == area }
   claim if is_point(area, numerator, root) { result is some(hit) and hit.is_at(numerator, root) }
 
   // Each x is tried in its lowest terms too, so this one would be a repeat.
