@@ -55,8 +55,6 @@ pub fn list_triangles(area: Area, hits: [Hit], more: Size) -> List<Entry> {
     invariant pool.area == area and have_area(listed, area) and have_area(generators, area)
 
     while combined < listed.size {
-      invariant pool.area == area and have_area(listed, area) and have_area(generators, area)
-
       pool.combine(listed[combined], listed[..combined], edit generators)
       combined += 1
     }

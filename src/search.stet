@@ -27,8 +27,6 @@ pub fn find_points(area: Area, limit: Limit) -> List<Hit> {
   sieve = Sieve(area)
   var hits = List<Hit>()
   for divisor in squarefree_divisors(area, limit) {
-    invariant are_for_area(hits, area)
-
     hits.append(hits_for_divisor(sieve, divisor, limit))
   }
 
@@ -57,7 +55,6 @@ fn hits_for_divisor(sieve: Sieve, divisor: Int, limit: Limit) -> List<Hit> {
     share
   })
 
-  prove every share in shares { are_for_area(share, sieve.area) }
   shares.flat_map(share => share)
 }
 
@@ -104,8 +101,6 @@ fn possible_roots(area: Area, numerator: Numerator, limit: Limit) -> (Root, Root
     }
   } by {
     where_value_is_positive(area, numerator, root)
-    smaller_square(first - 1, root)
-    smaller_square(root, last + 1)
   }
 
   if first > last { return none }

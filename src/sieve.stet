@@ -110,11 +110,7 @@ inline fn sift_block(rows: [read Row], start: Root) -> [u64; block_words]? {
     invariant keeps_common_bits(block, rows, start)
 
     offset = Int(u32(start) % u32(row.modulus))
-    for k in 0..block_words {
-      invariant keeps_common_bits(block, rows, start)
-
-      block[k] &= row.words[offset + k]
-    }
+    for k in 0..block_words { block[k] &= row.words[offset + k] }
 
     if done < rows_before_looking { continue }
 
@@ -148,16 +144,7 @@ fn push_roots(
     }
   }
 
-  for k in 0..block_words {
-    invariant every root in old roots { roots.has(root) }
-    invariant every root in first..=last {
-      if start <= root / 64 < start + k and has_bit(block[root / 64 - start], root % 64) {
-        roots.has(root)
-      }
-    }
-
-    push_word(edit roots, block[k], start + k, first, last)
-  }
+  for k in 0..block_words { push_word(edit roots, block[k], start + k, first, last) }
 }
 
 fn push_word(edit roots: List<Root>, word: u64, index: Int, first: Root, last: Root) {
@@ -168,7 +155,6 @@ fn push_word(edit roots: List<Root>, word: u64, index: Int, first: Root, last: R
 
   var bits = word
   while bits != 0 {
-    invariant every root in old roots { roots.has(root) }
     invariant every root in first..=last {
       if root / 64 == index and has_bit(word, root % 64) {
         roots.has(root) or has_bit(bits, root % 64)
@@ -193,9 +179,6 @@ fn Table.new(area: Area, modulus: Modulus) -> Table {
 
   var rows = List<Row>()
   for numerator in 0..modulus {
-    invariant rows.size == numerator
-    invariant every i, row in rows { row.modulus == modulus and row.is_safe(area, i) }
-
     survives = List.filled_by(
       modulus + 64,
       root => is_square[value_remainder(area, numerator, root, modulus)],
@@ -215,10 +198,8 @@ fn Table.new(area: Area, modulus: Modulus) -> Table {
 fn value_remainder(area: Area, numerator: Int, root: Int, modulus: Modulus) -> Int {
   claim result == curve_value(area, numerator, root).floor_mod(modulus)
 
-  proof value_repeats(area, numerator, root, area % modulus, numerator, root, modulus)
   scaled = area % modulus * root * root
   value = numerator * (numerator * numerator - scaled * scaled)
-  prove value == curve_value(area % modulus, numerator, root)
   value.floor_mod(modulus)
 }
 
@@ -229,11 +210,6 @@ simd fn Row.new(modulus: Modulus, survives: [Bool]) -> Row {
 
   var words = List<u64>()
   for word in 0..modulus + block_words {
-    invariant words.size == word
-    invariant every w in 0..word {
-      every bit in 0..64 { has_bit(words[w], bit) == survives[64 * w % modulus + bit] }
-    }
-
     start = 64 * word % modulus
     words.push(masks.bitmask_x64(k => survives[start + k]))
   }

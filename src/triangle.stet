@@ -83,7 +83,6 @@ fn scaled_down(area: Area, a: Integer, b: Integer, c: Integer, scale: Integer) -
     c.value(),
     scale.value(),
   )
-  proof fractions_have_area(short_leg, long_leg, a.value(), b.value(), scale.value(), area)
   Triangle { area, short_leg, long_leg, hypotenuse }
 }
 

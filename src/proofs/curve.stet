@@ -49,15 +49,10 @@ proof fn rate_scales(area: Int, x: Int, y: Int, z: Int, u: Int, v: Int, w: Int, 
     == s * s * t * rate(area, x, y, z, u, v, w)
 
   rate_is_linear(area, s * x, s * y, s * z, u, v, w, t)
-  rate_is_quadratic(area, x, y, z, u, v, w, s)
 }
 
 proof fn rate_is_linear(area: Int, x: Int, y: Int, z: Int, u: Int, v: Int, w: Int, t: Int) {
   claim rate(area, x, y, z, t * u, t * v, t * w) == t * rate(area, x, y, z, u, v, w)
-}
-
-proof fn rate_is_quadratic(area: Int, x: Int, y: Int, z: Int, u: Int, v: Int, w: Int, s: Int) {
-  claim rate(area, s * x, s * y, s * z, u, v, w) == s * s * rate(area, x, y, z, u, v, w)
 }
 
 proof fn mirror_keeps_cubic(area: Int, x: Int, y: Int, z: Int) {

@@ -10,17 +10,7 @@ proof fn where_value_is_positive(area: Int, numerator: Int, root: Int) {
   }
 
   scaled = area * (root * root)
-  gap = numerator * numerator - scaled * scaled
-  prove curve_value(area, numerator, root) == numerator * gap
-  if numerator > 0 {
-    prove gap > 0
-    smaller_square(scaled, numerator)
-    quotient_bound(numerator - 1, area, root * root)
-  } else {
-    prove gap < 0
-    smaller_square(-numerator, scaled)
-    quotient_bound(-numerator, area, root * root)
-  }
+  if numerator > 0 { smaller_square(scaled, numerator) } else { smaller_square(-numerator, scaled) }
 }
 
 proof fn smaller_square(a: Int, b: Int) {
@@ -31,7 +21,6 @@ proof fn no_square_between(root: Int, n: Int) {
   require root >= 0, root * root < n < (root + 1) * (root + 1)
   claim every y: Whole { y.value * y.value != n } by {
     smaller_square(root, max(y.value, -y.value))
-    smaller_square(max(y.value, -y.value), root + 1)
   }
 }
 

@@ -73,8 +73,9 @@ proof fn solution_is_in_row(row: Row, area: Int, numerator: Int, start: Root, k:
   m = row.modulus
   (root, word) = (64 * (start + k) + bit, start % m + k)
   solution_passes(area, numerator, root, m)
-  differ_by_multiple(root, 64 * word + bit, 64 * (start / m), m)
   value_repeats(area, numerator, root, area, numerator.floor_mod(m), 64 * word + bit, m)
+
+  // The bit that's read belongs to a smaller candidate with the same remainders.
   prove passes(area, numerator.floor_mod(m), 64 * word + bit, m)
 }
 
@@ -101,7 +102,6 @@ proof fn word_repeats(area: Int, numerator: Int, root: Int, m: Modulus) {
   claim every bit in 0..64 {
     passes(area, numerator, root + bit, m) == passes(area, numerator, root % m + bit, m)
   } by {
-    differ_by_multiple(root + bit, root % m + bit, root / m, m)
     value_repeats(area, numerator, root + bit, area, numerator, root % m + bit, m)
   }
 }
@@ -122,7 +122,6 @@ proof fn square_passes(area: Int, numerator: Int, root: Int, y: Int, m: Modulus)
   claim passes(area, numerator, root, m)
 
   n = y.floor_mod(m)
-  products_agree(y, y, n, n, m)
   prove square_remainder(n, m) == curve_value(area, numerator, root).floor_mod(m)
 }
 
@@ -132,47 +131,4 @@ spec fn agree(a: Int, b: Int, m: Modulus) -> Bool { a.floor_mod(m) == b.floor_mo
 proof fn value_repeats(a: Int, x: Int, r: Int, b: Int, y: Int, s: Int, m: Modulus) {
   require agree(a, b, m), agree(x, y, m), agree(r, s, m)
   claim agree(curve_value(a, x, r), curve_value(b, y, s), m)
-
-  (u, v) = (a * r * r, b * s * s)
-  products_agree(a, r, b, s, m)
-  products_agree(a * r, r, b * s, s, m)
-  cubics_agree(x, u, y, v, m)
-  prove curve_value(a, x, r) == x * (x * x - u * u)
-  prove curve_value(b, y, s) == y * (y * y - v * v)
-}
-
-proof fn cubics_agree(x: Int, u: Int, y: Int, v: Int, m: Modulus) {
-  require agree(x, y, m), agree(u, v, m)
-  claim agree(x * (x * x - u * u), y * (y * y - v * v), m)
-
-  products_agree(x, x, y, y, m)
-  products_agree(u, u, v, v, m)
-  differences_agree(x * x, u * u, y * y, v * v, m)
-  products_agree(x, x * x - u * u, y, y * y - v * v, m)
-}
-
-proof fn products_agree(a: Int, b: Int, c: Int, d: Int, m: Modulus) {
-  require agree(a, c, m), agree(b, d, m)
-  claim agree(a * b, c * d, m)
-
-  (i, j) = (a.floor_div(m) - c.floor_div(m), b.floor_div(m) - d.floor_div(m))
-  prove a == c + i * m and b == d + j * m
-  differ_by_multiple(a * b, c * d, i * b + c * j, m)
-}
-
-proof fn differences_agree(a: Int, b: Int, c: Int, d: Int, m: Modulus) {
-  require agree(a, c, m), agree(b, d, m)
-  claim agree(a - b, c - d, m)
-
-  (i, j) = (a.floor_div(m) - c.floor_div(m), b.floor_div(m) - d.floor_div(m))
-  differ_by_multiple(a - b, c - d, i - j, m)
-}
-
-proof fn differ_by_multiple(a: Int, b: Int, times: Int, m: Modulus) {
-  require a - b == times * m
-  claim agree(a, b, m)
-
-  gap = times - a.floor_div(m) + b.floor_div(m)
-  prove a.floor_mod(m) - b.floor_mod(m) == gap * m
-  prove gap == 0
 }

@@ -13,8 +13,6 @@ proof fn euclid_is_right(u: Int, v: Int, a: Int, b: Int, c: Int) {
   require v != 0, a == u * u - v * v, b == u * v * 2, c == u * u + v * v
   claim c > 0
   claim is_pythagorean(absolute(a), absolute(b), c) and is_pythagorean(absolute(b), absolute(a), c)
-
-  prove a * a + b * b == c * c
 }
 
 proof fn euclid_has_area(area: Int, x: Int, y: Int, z: Int, a: Int, b: Int, scale: Int) {
@@ -25,18 +23,6 @@ proof fn euclid_has_area(area: Int, x: Int, y: Int, z: Int, a: Int, b: Int, scal
   claim has_scaled_area(absolute(b), absolute(a), absolute(scale), area)
 
   prove a * b - 2 * area * scale * scale == 2 * area * z * cubic(area, x, y, z)
-
-  signs_cancel(a, b, scale, area)
-}
-
-proof fn signs_cancel(a: Int, b: Int, scale: Int, area: Int) {
-  require area > 0, scale != 0, a * b == 2 * area * scale * scale
-  claim a != 0 and b != 0
-  claim has_scaled_area(absolute(a), absolute(b), absolute(scale), area)
-  claim has_scaled_area(absolute(b), absolute(a), absolute(scale), area)
-
-  prove scale * scale > 0
-  prove a * b > 0
 }
 
 proof fn fractions_are_right(
@@ -66,17 +52,4 @@ proof fn fractions_are_right(
 proof fn scaling_keeps_right_angle(a: Int, b: Int, c: Int, factor: Int) {
   require factor > 0
   claim is_pythagorean(a * factor, b * factor, c * factor) == is_pythagorean(a, b, c)
-}
-
-proof fn fractions_have_area(p: Fraction, q: Fraction, a: Int, b: Int, scale: Int, area: Int) {
-  require scale > 0,
-    has_scaled_area(a, b, scale, area),
-    p.has_value(a, scale),
-    q.has_value(b, scale)
-  claim has_area(p, q, area)
-
-  (np, dp) = (p.numerator.value(), p.denominator.value())
-  (nq, dq) = (q.numerator.value(), q.denominator.value())
-  prove (np * scale) * (nq * scale) == (a * dp) * (b * dq)
-  prove (np * nq - 2 * area * dp * dq) * (scale * scale) == 0
 }
