@@ -11,3 +11,13 @@
 3. If a point within my limit gives a triangle, I'm shown that triangle.
 4. The triangles come simplest first, and none comes twice.
 5. A search that finds nothing never tells me that no triangle exists.
+
+## Other rules
+- The area and the limit are whole numbers from 1 to 2⁶³ − 1, written in plain digits.
+- The limit includes its own value, and applies to a negative numerator without its sign.
+- The search is on the area's own curve, even if the area has a square factor. So the area 600 needs a larger limit than the area 6 does, though its triangles have the same shapes.
+- Four values of x give the same triangle. The one that's shown is the one that the smallest limit would find.
+- Each triangle that's made is the simplest that a chord or a tangent has led to so far. The list doesn't claim that there are no others between the ones that it has.
+- A chord "through #1 and #2" may go through either point's mirror image in the x axis, which has the same triangle.
+- The shorter leg comes first, and a whole side has no denominator.
+- The exit code is 0 whether or not anything was found, so that a script can't take it as a "no". It's 2 for a wrong command line, and 3 if the output couldn't be written.
