@@ -1,0 +1,59 @@
+type Medium = Int where 1 <= it <= 3_000_000_000
+
+fn pairs(n: Positive) -> List<(Int, Int)> {
+  factor(n).map(found => (Int(found.prime), Int(found.exponent)))
+}
+
+fn is_prime(n: Int) -> Bool {
+  for trial in 2..=n.isqrt() {
+    if n % trial == 0 { return false }
+  }
+
+  n > 1
+}
+
+test pairs {
+  1                         => []
+  360                       => [(2, 3), (3, 2), (5, 1)]
+  1_018_081                 => [(1009, 2)]
+  1_027_243_729             => [(1009, 3)]
+  9_223_372_036_854_775_783 => [(9_223_372_036_854_775_783, 1)]
+  9_223_371_994_482_243_049 => [(3_037_000_493, 2)]
+  9_223_371_873_002_223_329 => [(3_037_000_453, 1), (3_037_000_493, 1)]
+  3_825_123_056_546_413_051 => [(149_491, 1), (747_451, 1), (34_233_211, 1)]
+  Int.max_value()           => [(7, 2), (73, 1), (127, 1), (337, 1), (92_737, 1), (649_657, 1)]
+}
+
+test "the factors are primes, in order, and multiply to the number" (a: Medium, b: Medium) {
+  var product = 1, last = 1
+  for found in factor(a * b) {
+    expect found.prime > last and is_prime(found.prime)
+    last = found.prime
+    product *= last.pow(found.exponent)
+  }
+
+  expect product == a * b
+}
+
+test "an inverse undoes a multiplication" (n: Positive, modulus: Positive) {
+  if n.gcd(modulus) > 1 { return }
+  expect mul_mod(n % modulus, inverse_mod(n, modulus), modulus) == 1 % modulus
+}
+
+test "it finds the square roots that trying every remainder finds" {
+  (prime, modulus) =
+    each((2, 2), (2, 4), (2, 8), (2, 128), (3, 3), (3, 243), (5, 125), (17, 289), (97, 97))
+  for n in 1..modulus {
+    if n % prime == 0 { continue }
+    expect square_roots_mod(n, prime, modulus).sorted()
+      == List.filled_by(modulus, root => root).filter(root => root * root % modulus == n)
+  }
+}
+
+test "it finds square roots modulo the largest powers" (root: Positive) {
+  (prime, exponent) = each((2, 62), (3, 39), (3_037_000_493, 2), (4_179_340_454_199_820_289, 1))
+  if root % prime == 0 { return }
+  modulus = prime.pow(exponent)
+  n = mul_mod(root % modulus, root % modulus, modulus)
+  expect square_roots_mod(n, prime, modulus).has(root % modulus)
+}
