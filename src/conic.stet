@@ -1,0 +1,252 @@
+// Writes all the whole solutions of a·x² = b·y² + c·z² as quadratic forms in two numbers.
+//
+// Modulo each prime power of a coefficient, the equation splits into two linear ones. Choosing one
+// of them for every prime leaves a lattice of vectors (x, y, z), and each solution with no common
+// factor is in one of those lattices. On a lattice, b·y² + c·z² − a·x² is a·b·c times a form whose
+// determinant is −1, so a short basis leads to one solution, and that leads to all the others.
+import ./primes { Positive, inverse_mod, mul_mod, square_roots_mod }
+
+// A step of reduction has to shrink a squared length to this share, so rounding can't make it loop.
+const progress = 0.99
+
+pub data PrimePower { prime: Positive, value: Positive }
+
+// No two coefficients share a factor, and `powers` has the highest power of each of their primes.
+pub data Conic { a: i128, b: i128, c: i128, powers: List<PrimePower> }
+
+// ss·s² + st·s·t + tt·t²
+pub data Form { ss: i128, st: i128, tt: i128 }
+
+// Some of a conic's solutions, one for each s and t. The form of x is positive and reduced:
+// |st| ≤ ss ≤ tt, and its discriminant is −4·b·c.
+pub data Family { x: Form, y: Form }
+
+data Vector { x: i128, y: i128, z: i128 }
+
+// It holds for the vectors where the weighted sum of the coordinates is a multiple of the power.
+data Congruence { weights: Vector, power: PrimePower }
+
+type Basis = [Vector; 3]
+type Axis = Int where 0 <= it < 3
+
+// Every solution with no common factor is given by one of these families, apart from its signs, and
+// by an s and t that share no factor.
+pub fn Conic.families(self) -> List<Family> {
+  choices = @congruences()
+  if choices.any(choice => choice.is_empty()) { return [] }
+
+  var families = List<Family>()
+  all_vectors = [
+    Vector { x: 1, y: 0, z: 0 },
+    Vector { x: 0, y: 1, z: 0 },
+    Vector { x: 0, y: 0, z: 1 },
+  ]
+  @push_families(edit families, all_vectors, choices)
+  families
+}
+
+pub fn Form.at(self, s: Int, t: Int) -> i128 { (@ss * s + @st * t) * s + @tt * t * t }
+
+// Returns the congruences to choose from, for each prime.
+fn Conic.congruences(self) -> List<List<Congruence>> {
+  // Changing the signs of x, y and z can undo the choice for one prime of any two coefficients.
+  var fixed = List<i128>()
+  @powers.map(power => {
+    (coefficient, product) = if @a % power.prime == 0 {
+      (@a, -@b * @c)
+    } else if @b % power.prime == 0 {
+      (@b, @a * @c)
+    } else {
+      (@c, @a * @b)
+    }
+
+    var roots = square_roots_mod(Int(product.floor_mod(power.value)), power.prime, power.value)
+    if power.prime != 2 and fixed.size < 2 and not fixed.has(coefficient) {
+      fixed.push(coefficient)
+      roots.truncate(1)
+    }
+
+    roots.map(root => {
+      weights = if coefficient == @a {
+        Vector { x: 0, y: @b, z: root }
+      } else if coefficient == @b {
+        Vector { x: @a, y: 0, z: root }
+      } else {
+        Vector { x: @a, y: root, z: 0 }
+      }
+
+      Congruence { weights, power }
+    })
+  })
+}
+
+fn Conic.push_families(
+  self,
+  edit families: List<Family>,
+  basis: Basis,
+  choices: [List<Congruence>],
+) {
+  if choices.first() is some(choice) {
+    for congruence in choice {
+      @push_families(edit families, congruence.restrict(basis), choices[1..])
+    }
+
+    return
+  }
+
+  // These are the solutions s²·start + 2st·across + t²·end.
+  (solution, across) = @first_solution(@shortened(basis))
+  start = if solution.x < 0 { solution.minus(2, solution) } else { solution }
+  end_x = (@b * @c + across.x * across.x) / start.x
+  end_y = (2 * across.x * across.y - end_x * start.y) / start.x
+  whole = Family {
+    x: Form { ss: start.x, st: 2 * across.x, tt: end_x },
+    y: Form { ss: start.y, st: 2 * across.y, tt: end_y },
+  }
+
+  families.push(whole.reduced())
+
+  // Those with an even s, or else those with an even s − t, are all twice another solution.
+  for family in [whole, whole.shifted(1)] {
+    if family.x.tt % 2 == 0 and family.y.tt % 2 == 0 { families.push(family.halved().reduced()) }
+  }
+}
+
+// Returns a basis of the vectors in this lattice for which the congruence holds.
+fn Congruence.restrict(self, basis: Basis) -> Basis {
+  modulus = @power.value
+  remainders = [@remainder(basis[0]), @remainder(basis[1]), @remainder(basis[2])]
+  pivot = remainders.find_where(remainder => remainder % @power.prime != 0)
+    else panic("two coefficients share a prime")
+  inverse = inverse_mod(remainders[pivot], modulus)
+
+  var restricted = basis
+  for i in 0..3 {
+    times = if i == pivot { 1 - modulus } else { mul_mod(remainders[i], inverse, modulus) }
+    restricted[i] = basis[i].minus(times, basis[pivot])
+  }
+
+  restricted
+}
+
+fn Congruence.remainder(self, v: Vector) -> Int {
+  sum = @weights.x * v.x + @weights.y * v.y + @weights.z * v.z
+  Int(sum.floor_mod(@power.value))
+}
+
+fn Vector.minus(self, times: i128, other: Vector) -> Vector {
+  Vector { x: @x - times * other.x, y: @y - times * other.y, z: @z - times * other.z }
+}
+
+// Returns a basis of the same lattice that's short by a·x² + b·y² + c·z², shortest first. Floats
+// only choose the steps, so their rounding can't change the lattice.
+fn Conic.shortened(self, basis: Basis) -> Basis {
+  scale = [F64(@a).sqrt(), F64(@b).sqrt(), F64(@c).sqrt()]
+  var first = Measured(basis[0], scale), second = Measured(basis[1], scale)
+  var third = Measured(basis[2], scale)
+  loop {
+    if second.norm < first.norm { swap(edit first, edit second) }
+    second = second.minus(first.dot(second) / first.norm, first, scale)
+    if second.norm < progress * first.norm { continue }
+
+    lean = first.dot(second) / first.norm
+    along_second =
+      (second.dot(third) - lean * first.dot(third)) / (second.norm - lean * lean * first.norm)
+    before = third.norm
+    third = third.minus(along_second, second, scale)
+    third = third.minus(first.dot(third) / first.norm, first, scale)
+    if third.norm < progress * second.norm {
+      swap(edit second, edit third)
+    } else if third.norm >= progress * before {
+      return [first.exact, second.exact, third.exact]
+    }
+  }
+}
+
+// A vector, and where it is in a space whose axes are stretched by the coefficients' square roots.
+data Measured { exact: Vector, at: [F64; 3], norm: F64 }
+
+fn Measured.new(exact: Vector, scale: [F64; 3]) -> Measured {
+  at = [F64(exact.x) * scale[0], F64(exact.y) * scale[1], F64(exact.z) * scale[2]]
+  Measured { exact, at, norm: at[0] * at[0] + at[1] * at[1] + at[2] * at[2] }
+}
+
+fn Measured.dot(self, other: Measured) -> F64 {
+  @at[0] * other.at[0] + @at[1] * other.at[1] + @at[2] * other.at[2]
+}
+
+fn Measured.minus(self, times: F64, other: Measured, scale: [F64; 3]) -> Measured {
+  if times.abs() <= 0.5 { return self }
+  Measured(@exact.minus(i128(times.round()), other.exact), scale)
+}
+
+// The inner product on a lattice. A solution's product with itself is 0.
+fn Conic.inner(self, u: Vector, v: Vector) -> i128 {
+  (@b * u.y * v.y + @c * u.z * v.z - @a * u.x * v.x) / (@a * @b * @c)
+}
+
+// Returns a solution, and a vector whose inner products with it and with itself are 0 and 1. The
+// first vector of a short basis has a product with itself of 0, 1 or −1.
+fn Conic.first_solution(self, basis: Basis) -> (Vector, Vector) {
+  var axes = basis
+  if @inner(axes[0], axes[0]) == 0 {
+    // This is Euclid's algorithm.
+    while @inner(axes[0], axes[1]) != 0 {
+      @cancel(edit axes, 2, 1, 0)
+      axes.swap(1, 2)
+    }
+
+    return (axes[0], axes[1])
+  }
+
+  // Reduce the plane at right angles to the first vector, as Gauss did.
+  @cancel(edit axes, 1, 0, 0)
+  @cancel(edit axes, 2, 0, 0)
+  loop {
+    square = @inner(axes[1], axes[1])
+    if square == 0 { return (axes[1], axes[0]) }
+    @cancel(edit axes, 2, 1, 1)
+    if square.abs() == 1 { break }
+    axes.swap(1, 2)
+  }
+
+  // Now the three are at right angles, and their products with themselves are −1, 1 and 1.
+  axes.sort_by(axis => @inner(axis, axis))
+  (axes[0].minus(1, axes[1]), axes[2])
+}
+
+// Subtracts the multiple of one axis from another that brings its product with a third nearest
+// to 0.
+fn Conic.cancel(self, edit axes: Basis, changed: Axis, subtracted: Axis, judge: Axis) {
+  times =
+    nearest_quotient(@inner(axes[judge], axes[changed]), @inner(axes[judge], axes[subtracted]))
+  axes[changed] = axes[changed].minus(times, axes[subtracted])
+}
+
+fn nearest_quotient(top: i128, bottom: i128) -> i128 { (2 * top + bottom).floor_div(2 * bottom) }
+
+// Puts s + times·t in place of s.
+fn Family.shifted(self, times: i128) -> Family {
+  Family { x: @x.shifted(times), y: @y.shifted(times) }
+}
+
+fn Form.shifted(self, times: i128) -> Form {
+  half_way = @st + times * @ss
+  Form { ss: @ss, st: half_way + times * @ss, tt: @tt + times * half_way }
+}
+
+// Puts 2s in place of s, and halves the solutions.
+fn Family.halved(self) -> Family { Family { x: @x.halved(), y: @y.halved() } }
+
+fn Form.halved(self) -> Form { Form { ss: 2 * @ss, st: @st, tt: @tt / 2 } }
+
+// Returns the same solutions, with the smallest x at the smallest s and t.
+fn Family.reduced(self) -> Family {
+  var family = self
+  loop {
+    family = family.shifted(-nearest_quotient(family.x.st, 2 * family.x.ss))
+    if family.x.ss <= family.x.tt { return family }
+    swap(edit family.x.ss, edit family.x.tt)
+    swap(edit family.y.ss, edit family.y.tt)
+  }
+}
