@@ -1,0 +1,168 @@
+// Sorts the points of an area's curve into a few classes, each of which lies over a conic.
+//
+// Each triangle has a point with −area < x < 0. Write that x as −area·small/large in lowest terms.
+// It's on the curve if small·large·(large − small)·(large + small) is the area times a square.
+// Those four share no factor but 2, so each is a square times a few of the area's primes:
+//
+//     large = a·root²    small = b·y²    large − small = c·z²    large + small = d·w²
+//
+// Here root² is the denominator of x, and a is the factor that `large` shares with the area. A
+// class is one choice of a, b, c and d. Most choices have no points, as their remainders show.
+import ./conic { Conic, PrimePower }
+import ./curve { Area }
+import ./primes { Factor, Positive, factor, is_square_mod }
+
+// Where a prime that comes an odd number of times in the area goes. A case's position has two bits,
+// which say whether the prime comes an odd number of times in a·b, and in a·c.
+type Place = in_d | in_b | in_c | in_a
+
+// The conic is a·root² = b·y² + c·z². No root above `last_root` leads to a point within the limit.
+pub data Class { conic: Conic, d: i128, last_root: Int }
+
+// The numbers whose bits are those of `start`, with any of the `steps` flipped.
+data Solutions { start: Int, steps: List<Int> }
+
+// Returns each class that may have a point within the limit, or a point x whose partner −area²/x is
+// within it. Every point with x > 0 is such a partner.
+pub fn classes(area: Area, limit: Positive) -> List<Class> {
+  factors = factor(area)
+
+  // If 2 comes an even number of times, it can still be in both c and d, which is written as :in_c.
+  var placed = factors.filter(found => found.exponent % 2 == 1)
+  if not placed.any(found => found.prime == 2) { placed.push(Factor { prime: 2, exponent: 2 }) }
+
+  var found = List<Class>()
+  for bits in placements(placed) {
+    for class in classes_for(factors, placed, bits) {
+      last_root = last_useful_root(class.conic, area, limit)
+      if last_root > 0 and is_possible(class) { found.push(Class { ..class, last_root }) }
+    }
+  }
+
+  found
+}
+
+// Returns the ways to place the primes, with two bits for each, that the remainders by the odd ones
+// allow. Each odd prime asks two products of the others to be squares, which is a linear condition
+// on the bits. These are the rows of Monsky's matrix.
+fn placements(placed: [Factor]) -> List<Int> {
+  var solutions = Solutions { start: 0, steps: List.filled_by(2 * placed.size, bit => 1 << bit) }
+  for i, own in placed {
+    (in_ab, in_ac) = (1 << (2 * i), 2 << (2 * i))
+    if own.prime == 2 {
+      if own.exponent % 2 == 0 { solutions.keep(in_ab, 0) }
+      continue
+    }
+
+    // Each of these is 1 for a number that isn't a square modulo this prime.
+    minus_one = Int(own.prime % 4 == 3)
+    two = Int(own.prime % 8 is 3 | 5)
+    var others = 0, rest_of_area = 0
+    for j, other in placed {
+      if j != i and not is_square_mod(other.prime, own.prime) {
+        others |= 1 << (2 * j)
+        rest_of_area ^= other.exponent % 2
+      }
+    }
+
+    solutions.keep(others | (in_ab * (rest_of_area ^ minus_one)) | (in_ac * minus_one), minus_one)
+    solutions.keep((others << 1) | (in_ab * two) | (in_ac * rest_of_area), two)
+  }
+
+  solutions.list()
+}
+
+// Keeps the solutions in which an odd number of the mask's bits are set if `parity` is 1, and an
+// even number if it's 0. The equations here always leave some: the points on the x axis meet them.
+fn Solutions.keep(edit self, mask: Int, parity: Int) {
+  at = @steps.find_where(step => parity_of(step & mask) == 1) else return
+  pivot = @steps.swap_remove(at)
+  for edit step in @steps { step ^= pivot * parity_of(step & mask) }
+  if parity_of(@start & mask) != parity { @start ^= pivot }
+}
+
+fn parity_of(bits: Int) -> Int { bits.count_ones() % 2 }
+
+fn Solutions.list(self) -> List<Int> {
+  var all: List<Int> = [@start]
+  for step in @steps { all.append(all.map(bits => bits ^ step)) }
+  all
+}
+
+// Returns a class for each square factor of the area that a can have as well as its placed primes.
+fn classes_for(factors: [Factor], placed: [Factor], bits: Int) -> List<Class> {
+  var first = Class { conic: Conic { a: 1, b: 1, c: 1, powers: [] }, d: 1, last_root: 0 }
+  for i, own in placed {
+    place = Place.all[(bits >> (2 * i)) & 3]
+    if own.exponent % 2 == 0 and place is :in_d { continue }
+    if own.exponent % 2 == 0 { first.place(:in_d, own.prime, own.prime) }
+    first.place(place, own.prime, own.prime)
+  }
+
+  var all: List<Class> = [first]
+  for own in factors {
+    if own.exponent < 2 or (first.conic.b * first.conic.c * first.d) % own.prime == 0 { continue }
+    var more = List<Class>()
+    for class in all {
+      for half in 1..=own.exponent / 2 {
+        more.push(class)
+        more[more.size - 1].place(:in_a, own.prime, own.prime.pow(2 * half))
+      }
+    }
+
+    all.append(more)
+  }
+
+  all
+}
+
+// Multiplies one of the four coefficients by a power of a prime.
+fn Class.place(edit self, place: Place, prime: Positive, value: Positive) {
+  match place {
+    :in_a => @conic.a *= value
+    :in_b => @conic.b *= value
+    :in_c => @conic.c *= value
+    :in_d => {
+      @d *= value
+      return
+    }
+  }
+
+  if edit @conic.powers.first_where(power => power.prime == prime) is some(power) {
+    power.value *= value
+  } else {
+    @conic.powers.push(PrimePower { prime, value })
+  }
+}
+
+// A point's numerator is −(area/a)·b·y². Its partner's is above the area, and at least (a·root)².
+fn last_useful_root(conic: Conic, area: Area, limit: Positive) -> Int {
+  last = if area / conic.a * conic.b <= limit {
+    limit.isqrt()
+  } else if area < limit {
+    Int(limit.isqrt() / conic.a)
+  } else {
+    0
+  }
+
+  if conic.a * last * last < conic.b + conic.c { 0 } else { last }
+}
+
+// Tries the remainders that `placements` doesn't: those by 16, and by a's square factors.
+fn is_possible(class: Class) -> Bool {
+  conic = class.conic
+  (a, b, c, d) = (Int(conic.a % 16), Int(conic.b % 16), Int(conic.c % 16), Int(class.d % 16))
+  squares = [0, 1, 4, 9]
+  has_remainders = squares.any(root_squared => squares.any(y_squared => {
+    (large, small) = (a * root_squared, b * y_squared)
+    (large | small) % 2 == 1
+      and squares.any(z_squared => (large - small - c * z_squared) % 16 == 0)
+      and squares.any(w_squared => (large + small - d * w_squared) % 16 == 0)
+  }))
+
+  has_remainders
+    and conic.powers.all(
+      power => power.value == power.prime
+        or is_square_mod(Int(conic.b * class.d % power.prime), power.prime)
+    )
+}
