@@ -1,3 +1,6 @@
+import ./plain/search as plain
+import ./primes { factor }
+
 type Small = Int where 1 <= it <= 250
 type Tiny = Int where 1 <= it <= 16
 
@@ -48,22 +51,38 @@ test "the lowest points come first" {
   expect found_xs(5, 1681) == [(-4, 1), (-5, 9), (25, 4), (45, 1), (1681, 144)]
 }
 
-test "prime factors above the limit are left out" {
-  expect prime_factors(Int.max_value(), 1_000_000) == [7, 73, 127, 337, 92_737, 649_657]
-  expect prime_factors(Int.max_value(), 649_656) == [7, 73, 127, 337, 92_737]
-  expect prime_factors(Int.max_value(), 127) == [7, 73, 127]
-  expect squarefree_divisors(360, 15).sorted() == [1, 2, 3, 5, 6, 10, 15]
+type Moderate = Int where 1 <= it <= 3_000_000
+type Leg = Int where 1 <= it <= 2000
+
+fn agrees_with_plain(area: Area, limit: Limit) -> Bool {
+  found_xs(area, limit)
+    == plain.find_points(area, limit).map(hit => (hit.numerator, hit.denominator))
 }
 
-test "the largest limit doesn't overflow" {
-  most = Int.max_value()
-  expect possible_roots(1, most, most) == (1, 3_037_000_499)
-  expect possible_roots(1, -most, most) is none
-  expect possible_roots(most, -most, most) == (2, 3_037_000_499)
-  expect confirm(most, -most, 3_037_000_499) is none
+test "it finds what the plain search finds" {
+  area = each(6, 34, 41, 210, 600, 1254, 29_274, 48_272_239, 6_611_719_866, 6 * 720_720 * 720_720)
+  expect agrees_with_plain(area, 30_000_000)
 }
 
-test "a point is confirmed when its y is far longer than an Int" {
-  expect confirm(5, 11_183_412_793_921, 1_494_696) is not none
-  expect confirm(5, 11_183_412_793_921, 1_494_697) is none
+test "it does so for any area" (area: Area, limit: Moderate) {
+  expect agrees_with_plain(area, limit)
+}
+
+// Any two numbers give a triangle. Its area here has few square factors, or else any that fit.
+test "a point is found whatever its area" (small: Leg, gap: Leg, scale: Leg, is_scaled: Bool) {
+  large = small + gap
+  var area = 1
+  for found in factor(small * large * gap * (large + small)) {
+    area *= found.prime.pow(found.exponent % 2)
+  }
+
+  if is_scaled { area = area.checked_mul(scale * scale) else return }
+
+  top = area.checked_mul(small) else return
+  common = top.gcd(large)
+  if top / common > 1_000_000_000_000 { return }
+  x = (-top / common, large / common)
+  height = max(-x.0, x.1)
+  expect found_xs(area, height).has(x)
+  expect height == 1 or not found_xs(area, height - 1).has(x)
 }

@@ -1,218 +1,214 @@
 // Rules out candidate points without doing any long arithmetic.
 //
-// In lowest terms, the denominator of a point's x is a square, so a candidate is x = numerator /
-// root². It's on the curve if numerator³ − area²·numerator·root⁴ is a square. Only about half of
-// the remainders by a prime belong to squares, so each prime rules out about half of the
-// candidates.
+// A candidate is a pair s, t in a family of solutions of a class's conic. It's a point of the curve
+// if d·(a·x² + b·y²) is a square. Only about half of the remainders by a prime belong to squares,
+// so each prime rules out about half of the candidates.
 import masks
-import ./curve { Area }
+import cpu/simd512
+import ./conic { Family, Form }
+import ./descent { Class }
+import ./primes { inverse_mod }
 
-part proofs/sieve
-
-// A denominator is an Int, and this is the square root of the largest.
-const max_root = 3_037_000_499
-
-// A block is 2,048 candidates, which fill eight AVX2 registers.
+// A block is 32 values of s by 64 values of t, which fills four AVX-512 registers.
 const block_words = 32
 
-// It takes at least this many halvings to empty most blocks, so it doesn't pay to look sooner.
-const rows_before_looking = 11
+// The small moduli rule out less than half, so this many more are used than it takes halvings.
+const spare_moduli = 1
 
-// Smaller primes rule out too little, since they so often divide the value.
-const primes: List<Modulus> = [
-  17, 19, 23, 29, 31, 37, 41, 43, 47, 53, 59, 61, 67, 71, 73, 79, 83, 89, 97, 101, 103, 107, 109,
-  113, 127, 131, 137, 139,
-]
+// A table's bits have to repeat within one word, so these stop below 64.
+const odd_primes: List<Prime> =
+  [3, 5, 7, 11, 13, 17, 19, 23, 29, 31, 37, 41, 43, 47, 53, 59, 61].map(value => Prime(value))
 
-pub type Root = Int where 0 <= it <= max_root
-pub type Modulus = Int where 2 <= it <= 255
+const max_tables = 18
 
-// Bit k of word w is set if the root 64·w + k survives one modulus. The words repeat after
-// `modulus` of them, and there's a block's worth more, so that a block can be read without wrapping
-// around.
-type Row { modulus: Modulus, words: List<u64> } where words.size == modulus + block_words
+type Modulus = Int where 2 <= it < 64
 
-// There's a row for each remainder of the numerator.
-type Table { modulus: Modulus, rows: List<Row> } where rows.size == modulus
+// What a prime's table needs, whatever the family. Bit k of `squares` is set if k is a square.
+type Prime { value: Modulus, squares: u64, remainders: [u8; 64], inverses: [u8; 64] }
 
-pub type Sieve { pub readonly area: Area, tables: List<Table> }
-  claim every table in @tables { table.is_safe(@area) }
+// Word s has a bit for each of 64 values of t, which is set if the pair survives this modulus. The
+// words repeat after `modulus` of them, and there's a block's worth more, so that a block can be
+// read without wrapping around.
+type Table { modulus: Modulus, words: [u64; 64 + block_words] }
 
-// A whole number of any size, for claims.
-pub spec data Whole { value: Int }
+// Its tables are filled anew for each family.
+pub type Sieve { tables: List<Table> }
 
-// This is x³ − area²·x times root⁶, where x is numerator / root².
-pub spec fn curve_value(area: Int, numerator: Int, root: Int) -> Int {
-  opaque
-  numerator * numerator * numerator - area * area * numerator * root * root * root * root
+pub fn Sieve.new() -> Sieve { Sieve { tables: [] } }
+
+// Returns the pairs that no table rules out. They're all within the box around the ellipse where
+// the family's x is at most the class's last root, and of (s, t) and (−s, −t) they have s ≥ 0.
+pub fn Sieve.survivors(edit self, class: Class, family: Family) -> List<(Int, Int)> {
+  if family.x.ss > class.last_root { return [] }
+
+  bc = class.conic.b * class.conic.c
+  last_t = Int(family.x.ss * class.last_root / bc).isqrt()
+  last_s = if last_t == 0 { 1 } else { Int(family.x.tt * class.last_root / bc).isqrt() }
+  halvings = ((last_s + 1) * (2 * last_t + 1)).bit_width()
+  if not @fill(class, family, min(halvings + spare_moduli, max_tables)) { return [] }
+  @sift(last_s, last_t)
 }
 
-pub spec fn is_solution(area: Int, numerator: Int, root: Int) -> Bool {
-  opaque
-  any y: Whole { y.value * y.value == curve_value(area, numerator, root) }
-}
+// Returns false as soon as one table rules out everything.
+simd fn Sieve.fill(edit self, class: Class, family: Family, count: Size) -> Bool {
+  simd512.enable()
 
-pub fn Sieve.new(area: Area, moduli: [Modulus] = primes) -> Sieve {
-  claim result.area == area
-
-  Sieve { area, tables: moduli.map(modulus => Table(area, modulus)) }
-}
-
-// Returns the roots from `first` to `last` that no table rules out, in order.
-pub simd fn Sieve.survivors(self, numerator: Int, first: Root, last: Root) -> List<Root> {
-  // The sieve never discards a true solution.
-  claim every root in first..=last {
-    if is_solution(@area, numerator, root) { result.has(root) }
-  }
-
-  rows = @rows_for(numerator)
-  var roots = List<Root>(), start = first / 64
-  while 64 * start <= last {
-    invariant every root in first..=last {
-      if root < 64 * start and is_solution(@area, numerator, root) { roots.has(root) }
+  weights = (class.d * class.conic.a, class.d * class.conic.b)
+  @tables.clear()
+  @tables.reserve(max_tables)
+  for i in 0..count {
+    @tables.push(Table { modulus: 16, words: [0; 64 + block_words] })
+    edit table = @tables[i]
+    if i == 0 {
+      table.fill_for_sixteen(weights, family)
+    } else {
+      table.fill_for_prime(odd_primes[i - 1], weights, family)
     }
 
-    block = sift_block(rows, start)
-    prove every root in 64 * start..64 * (start + block_words) {
-      if is_solution(@area, numerator, root) {
-        block is some(words) and has_bit(words[root / 64 - start], root % 64)
+    if table.words[..table.modulus].all(word => word == 0) { return false }
+    for s in 0..block_words { table.words[table.modulus + s] = table.words[s] }
+  }
+
+  true
+}
+
+// A pair whose x and y are both even is left out, since half of it is another solution.
+inline fn Table.fill_for_sixteen(edit self, weights: (i128, i128), family: Family) {
+  (x_weight, y_weight) = (u16.wrap(weights.0), u16.wrap(weights.1))
+  for s in 0..16 {
+    pattern = masks.bitmask_x16(t => {
+      x = low_bits_at(family.x, u16(s), u16(t))
+      y = low_bits_at(family.y, u16(s), u16(t))
+      value = (x_weight *% x *% x +% y_weight *% y *% y) & 15
+      (((x | y) & 1) == 1) & (((value & 7) == 1) | ((value & 11) == 0))
+    })
+
+    @words[s] = u64(pattern) * 0x1_0001_0001_0001
+  }
+}
+
+inline fn low_bits_at(form: Form, s: u16, t: u16) -> u16 {
+  (u16.wrap(form.ss) *% s +% u16.wrap(form.st) *% t) *% s +% u16.wrap(form.tt) *% t *% t
+}
+
+// The value has degree 4 in s and t, so whether it's a square depends only on the ratio t/s.
+inline fn Table.fill_for_prime(edit self, prime: Prime, weights: (i128, i128), family: Family) {
+  p = prime.value
+  @modulus = p
+
+  // These floats are whole numbers below 2²⁰, so they're exact.
+  x = [remainder(family.x.ss, p), remainder(family.x.st, p), remainder(family.x.tt, p)]
+  y = [remainder(family.y.ss, p), remainder(family.y.st, p), remainder(family.y.tt, p)]
+  (x_weight, y_weight) = (remainder(weights.0, p), remainder(weights.1, p))
+  var values = [u8(0); 64]
+  for ratio in 0..64 {
+    t = F32(i32(ratio))
+    x_at = reduced(x[0] + t * (x[1] + t * x[2]), p)
+    y_at = reduced(y[0] + t * (y[1] + t * y[2]), p)
+    value = reduced(x_weight * x_at * x_at + y_weight * y_at * y_at, p)
+
+    // Adding 2²³ moves a whole number into the float's low bits.
+    values[ratio] = u8.wrap((value + 8_388_608.0).bits())
+  }
+
+  var is_square = [u8(0); 64], passes = [u8(0); 64]
+  for k in 0..64 { is_square[k] = u8((prime.squares >> k) & 1) }
+  for k in 0..64 { passes[k] = is_square[Int(values[k] & 63)] }
+
+  // Where the prime divides s, it doesn't divide t.
+  at_infinity = Int(reduced(x_weight * x[2] * x[2] + y_weight * y[2] * y[2], p))
+  if is_square[at_infinity] == 1 { @words[0] = masks.bitmask_x64(t => prime.remainders[t] != 0) }
+
+  var ratios = [u8(0); 64]
+  for inverse in 1..p {
+    for t in 0..64 {
+      sum = ratios[t] +% prime.remainders[t]
+      ratios[t] = min(sum, sum -% u8(p))
+    }
+
+    var row = [u8(0); 64]
+    for t in 0..64 { row[t] = passes[Int(ratios[t] & 63)] }
+    @words[Int(prime.inverses[inverse])] = masks.bitmask_x64(t => row[t] != 0)
+  }
+}
+
+inline fn remainder(n: i128, modulus: Modulus) -> F32 {
+  F32(if Int.of(n) is some(short) { short.floor_mod(modulus) } else { Int(n.floor_mod(modulus)) })
+}
+
+inline fn reduced(n: F32, modulus: Modulus) -> F32 {
+  n - F32(modulus) * ((n + 0.5) * (1.0 / F32(modulus))).floor()
+}
+
+// Takes 64 values of t at a time, and runs along s.
+simd fn Sieve.sift(edit self, last_s: Int, last_t: Int) -> List<(Int, Int)> {
+  simd512.enable()
+
+  var pairs = List<(Int, Int)>(), steps = [0; max_tables]
+  for i, table in @tables { steps[i] = block_words % table.modulus }
+  for first_t in -last_t..last_t + 1 by 64 {
+    for edit table in @tables {
+      table.advance(if first_t == -last_t { first_t } else { 64 })
+    }
+
+    in_range = u64.max_value() >> max(first_t + 63 - last_t, 0)
+    var offsets = [0; max_tables]
+    for first_s in 0..last_s + 1 by block_words {
+      var block = [in_range; block_words]
+      for i, table in @tables {
+        words = table.words[offsets[i]..offsets[i] + block_words]
+        for k in 0..block_words { block[k] &= words[k] }
+
+        next = offsets[i] + steps[i]
+        offsets[i] = next - table.modulus * Int(next >= table.modulus)
       }
-    } by {
-      solution_is_in_every_row(rows, @area, numerator, start, root / 64 - start, root % 64)
-    }
 
-    if block is some(words) { push_roots(edit roots, words, start, first, last) }
-    start += block_words
-  }
-
-  roots
-}
-
-fn Sieve.rows_for(self, numerator: Int) -> List<read Row> {
-  claim every row in result { row.is_safe(@area, numerator.floor_mod(row.modulus)) }
-
-  var rows = List<read Row>()
-  for table in @tables { rows.push(table.rows[numerator.floor_mod(table.modulus)]) }
-  rows
-}
-
-// Returns the bits that every row has in the block that starts at this word, or none as soon as it
-// sees that there aren't any.
-inline fn sift_block(rows: [read Row], start: Root) -> [u64; block_words]? {
-  claim every k in 0..block_words {
-    every bit in 0..64 {
-      if all_have_bit(rows, start, k, bit) { result is some(words) and has_bit(words[k], bit) }
+      var any_bits: u64 = 0
+      for k in 0..block_words { any_bits |= block[k] }
+      if any_bits != 0 { push_pairs(edit pairs, block, first_s, last_s, first_t) }
     }
   }
 
-  var block = [u64.max_value(); block_words]
-  for done, row in rows {
-    invariant keeps_common_bits(block, rows, start)
-
-    offset = Int(u32(start) % u32(row.modulus))
-    for k in 0..block_words { block[k] &= row.words[offset + k] }
-
-    if done < rows_before_looking { continue }
-
-    var any_bits: u64 = 0
-    for k in 0..block_words {
-      invariant if any_bits == 0 {
-        every i in 0..k { block[i] == 0 }
-      }
-
-      any_bits |= block[k]
-    }
-
-    if any_bits == 0 { return none }
-  }
-
-  block
+  pairs
 }
 
-// Adds the root of each bit that's set in a block, if it's from `first` to `last`.
-fn push_roots(
-  edit roots: List<Root>,
+// Moves every word's 64 values of t along by this distance.
+inline fn Table.advance(edit self, distance: Int) {
+  down = distance.floor_mod(@modulus)
+  up = @modulus - down
+  for first in 0..@modulus + block_words by 8 {
+    edit words = @words[first..first + 8]
+    for k in 0..8 { words[k] = (words[k] >> down) | (words[k] <<% up) }
+  }
+}
+
+inline fn push_pairs(
+  edit pairs: List<(Int, Int)>,
   block: [u64; block_words],
-  start: Root,
-  first: Root,
-  last: Root,
+  first_s: Int,
+  last_s: Int,
+  first_t: Int,
 ) {
-  claim every root in old roots { roots.has(root) }
-  claim every root in first..=last {
-    if start <= root / 64 < start + block_words and has_bit(block[root / 64 - start], root % 64) {
-      roots.has(root)
-    }
-  }
-
-  for k in 0..block_words { push_word(edit roots, block[k], start + k, first, last) }
-}
-
-fn push_word(edit roots: List<Root>, word: u64, index: Int, first: Root, last: Root) {
-  claim every root in old roots { roots.has(root) }
-  claim every root in first..=last {
-    if root / 64 == index and has_bit(word, root % 64) { roots.has(root) }
-  }
-
-  var bits = word
-  while bits != 0 {
-    invariant every root in first..=last {
-      if root / 64 == index and has_bit(word, root % 64) {
-        roots.has(root) or has_bit(bits, root % 64)
-      }
+  var rows = u64(masks.bitmask_x32(k => block[k] != 0))
+  while rows != 0 and first_s + masks.first_set_bit(rows) <= last_s {
+    k = masks.first_set_bit(rows)
+    var bits = block[k]
+    while bits != 0 {
+      pairs.push((first_s + k, first_t + masks.first_set_bit(bits)))
+      bits = masks.clear_first_set_bit(bits)
     }
 
-    root = 64 * index + masks.first_set_bit(bits)
-    if first <= root <= last { roots.push(root) }
-    bits = masks.clear_first_set_bit(bits)
+    rows = masks.clear_first_set_bit(rows)
   }
 }
 
-fn Table.new(area: Area, modulus: Modulus) -> Table {
-  claim result.is_safe(area)
-
-  var is_square = List.filled(modulus, false)
-  for n in 0..modulus {
-    invariant is_square.size == modulus and every i in 0..n { is_square[i * i % modulus] }
-
-    is_square[n * n % modulus] = true
+fn Prime.new(value: Modulus) -> Prime {
+  var prime = Prime { value, squares: 0, remainders: [0; 64], inverses: [0; 64] }
+  for n in 0..64 {
+    prime.squares |= u64(1) << (n * n % value)
+    prime.remainders[n] = u8(n % value)
+    prime.inverses[n] = u8(inverse_mod(n, value))
   }
 
-  var rows = List<Row>()
-  for numerator in 0..modulus {
-    survives = List.filled_by(
-      modulus + 64,
-      root => is_square[value_remainder(area, numerator, root, modulus)],
-    )
-    row = Row(modulus, survives)
-    prove every root in 0..modulus + 64 {
-      if passes(area, numerator, root, modulus) { survives[root] }
-    }
-
-    proof repeated_pattern_is_safe(row, survives, area, numerator)
-    rows.push(row)
-  }
-
-  Table { modulus, rows }
-}
-
-fn value_remainder(area: Area, numerator: Int, root: Int, modulus: Modulus) -> Int {
-  claim result == curve_value(area, numerator, root).floor_mod(modulus)
-
-  scaled = area % modulus * root * root
-  value = numerator * (numerator * numerator - scaled * scaled)
-  value.floor_mod(modulus)
-}
-
-// `survives` has the first roots' bits, with enough of them to read a word from any remainder.
-simd fn Row.new(modulus: Modulus, survives: [Bool]) -> Row {
-  require survives.size == modulus + 64
-  claim result.modulus == modulus and result.repeats(survives)
-
-  var words = List<u64>()
-  for word in 0..modulus + block_words {
-    start = 64 * word % modulus
-    words.push(masks.bitmask_x64(k => survives[start + k]))
-  }
-
-  Row { modulus, words }
+  prime
 }

@@ -1,51 +1,81 @@
-// Long enough to cross from one block into a third.
-type Span = Int where 0 <= it <= 4200
+import ./curve { Area }
+
+type Small = Int where 1 <= it <= 100_000
+type Extent = Int where 0 <= it <= 70
+type Count = Int where 1 <= it <= 5
+
+fn value_mod(class: Class, family: Family, s: Int, t: Int, modulus: Int) -> Int {
+  (x, y) = (family.x.at(s, t) % modulus, family.y.at(s, t) % modulus)
+  Int(class.d * (class.conic.a % modulus * x * x + class.conic.b % modulus * y * y) % modulus)
+}
 
 // The plain version, which tries one candidate at a time.
-fn plain_survivors(
-  area: Area,
-  moduli: [Modulus],
-  numerator: Int,
-  first: Root,
-  last: Root,
-) -> List<Int> {
-  var roots = List.filled_by(last - first + 1, i => first + i)
-  for modulus in moduli {
-    squares = Set.of(List.filled_by(modulus, n => n * n % modulus))
-    (n, x) = (area % modulus, numerator % modulus)
-    roots.retain(
-      root => squares.has((x.pow(3) - n * n * x * (root % modulus).pow(4)).floor_mod(modulus))
-    )
+fn plain_passes(class: Class, family: Family, s: Int, t: Int, modulus: Int) -> Bool {
+  is_multiple = if modulus == 16 {
+    family.x.at(s, t) % 2 == 0 and family.y.at(s, t) % 2 == 0
+  } else {
+    s % modulus == 0 and t % modulus == 0
   }
 
-  roots
+  value = value_mod(class, family, s, t, modulus)
+  not is_multiple and List.filled_by(modulus, n => n * n % modulus).has(value)
+}
+
+fn first_family(area: Area, pick: u8) -> (Class, Family)? {
+  classes = descent.classes(area, Int.max_value())
+  class = try classes.get(pick % max(classes.size, 1))
+  (class, try class.conic.families().last())
 }
 
 // With only a few moduli, many candidates survive, so a bit that's out of place will show.
-test "it keeps the same roots as the plain version" (
-  area: Area,
-  moduli: [Modulus; 2],
-  numerator: Int,
-  first: Root,
-  span: Span,
+test "it keeps the same pairs as the plain version" (
+  area: Small,
+  pick: u8,
+  count: Count,
+  last_s: Extent,
+  last_t: Extent,
 ) {
-  last = min(first + span, max_root)
-  expect Sieve(area, moduli).survivors(numerator, first, last).map(root => Int(root))
-    == plain_survivors(area, moduli, numerator, first, last)
+  (class, family) = first_family(area, pick) else return
+  moduli = [16, 3, 5, 7, 11][..count]
+  var expected = List<(Int, Int)>(), sieve = Sieve()
+  for s in 0..=last_s {
+    for t in -last_t..=last_t {
+      if moduli.all(modulus => plain_passes(class, family, s, t, modulus)) { expected.push((s, t)) }
+    }
+  }
+
+  survivors = if sieve.fill(class, family, count) { sieve.sift(last_s, last_t) } else { [] }
+  expect survivors.sorted() == expected
 }
 
-test "giving up on empty blocks loses nothing" {
-  moduli = primes[..14]
-  numerator = each(-4, -961, 45, 1681)
-  expected = plain_survivors(5, moduli, numerator, 1, 30_000)
-  expect not expected.is_empty()
-  expect Sieve(5, moduli).survivors(numerator, 1, 30_000).map(root => Int(root)) == expected
+test "every table has the plain version's bits, for any area" (area: Area, pick: u8) {
+  (class, family) = first_family(area, pick) else return
+  var sieve = Sieve()
+  _ = sieve.fill(class, family, max_tables)
+  for table in sieve.tables {
+    for s in [0, 1, pick % table.modulus, table.modulus - 1] {
+      for t in 0..64 {
+        is_set = ((table.words[s] >> t) & 1) == 1
+        expect is_set == plain_passes(class, family, s, t, table.modulus)
+      }
+    }
+  }
 }
 
-test "of a million candidates, only the true point is left" {
-  expect Sieve(53).survivors(-1_158_313_156, 1, 1_000_000) == [5945]
-}
-
-test "a range that ends before it starts has no survivors" {
-  expect Sieve(5, []).survivors(1, each(3, 64, 5000), 2).is_empty()
+test "the sieve never discards a true solution" {
+  area = each(5, 6, 34, 41, 210, 1254, 29_274)
+  var sieve = Sieve()
+  for class in descent.classes(area, 1_000_000) {
+    for family in class.conic.families() {
+      survivors = sieve.survivors(class, family)
+      for s in 0..=40 {
+        for t in -40..=40 {
+          (x, y) = (family.x.at(s, t), family.y.at(s, t))
+          if x > class.last_root or s.gcd(t) > 1 or (x % 2 == 0 and y % 2 == 0) { continue }
+          value = Int(class.d * (class.conic.a * x * x + class.conic.b * y * y))
+          if value.isqrt().pow(2) == value { expect survivors.has((s, t)) }
+        }
+      }
+    }
+  }
 }
