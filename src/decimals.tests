@@ -1,0 +1,89 @@
+import big { Integer }
+import random
+
+type Length = Int where 0 <= it <= 150
+
+// Returns numbers of up to this many digits, with runs of the digits that make carries go far.
+fn any_numbers(edit rng: random.Rng, max_digits: Size) -> List<Integer> {
+  List.filled_by(lanes, _ => {
+    var text = "0"
+    size = if rng.below(2) == 0 { max_digits } else { rng.below(max_digits + 1) }
+    while text.size <= size {
+      piece =
+        ["000000", "999999", "500000", "499999", "{rng.below(1_000_000)}"][min(rng.below(8), 4)]
+      text.add(piece.repeat(1 + rng.below(3)))
+    }
+
+    magnitude = Nat.parse_decimal(text[..size + 1], size + 1) else panic("those aren't digits")
+    Integer.from_sign_and_magnitude(rng.below(2) == 0, magnitude)
+  })
+}
+
+fn decimals_of(numbers: [Integer]) -> Decimals {
+  var decimals = Decimals()
+  for lane, n in numbers {
+    decimals.set_lane(lane, limbs_of(n.magnitude).map(limb => limb * i32(n.sign())))
+  }
+
+  decimals
+}
+
+// Reads the limbs one at a time, and checks that they're within bounds.
+fn values(decimals: Decimals) -> List<Integer> {
+  List.filled_by(lanes, lane => {
+    var limbs = Limbs(), value = Integer.from_int(0)
+    decimals.push_lane(lane, edit limbs)
+    for limb in reverse limbs {
+      if limb.abs() > 510_000 { panic("a limb is too large") }
+      value = value.mul_int(1_000_000).add_int(limb)
+    }
+
+    value
+  })
+}
+
+test "sums and products are those of the library" (seed: u64, first: Length, second: Length) {
+  var rng = random.new(seed)
+  (a, b) = (any_numbers(edit rng, first), any_numbers(edit rng, second))
+  (x, y) = (decimals_of(a), decimals_of(b))
+  expect values(x.plus(y)) == List.filled_by(lanes, k => a[k].add(b[k]))
+  expect values(x.minus(y)) == List.filled_by(lanes, k => a[k].sub(b[k]))
+  expect values(x.times(y)) == List.filled_by(lanes, k => a[k].mul(b[k]))
+}
+
+test "dividing undoes multiplying" (seed: u64, first: Length, second: Length) {
+  var rng = random.new(seed)
+  a = any_numbers(edit rng, first)
+  b = any_numbers(edit rng, each(second, second % 14))
+    .map(n => if n.is_zero() { Integer.from_int(1) } else { n })
+  expect values(decimals_of(a).times(decimals_of(b)).divided_exactly(decimals_of(b))) == a
+}
+
+test "a division that isn't exact has a remainder" {
+  million = Integer.from_int(1_000_000)
+  numbers = decimals_of(List.filled_by(lanes, k => million.pow(5).add_int(k)))
+  expect numbers.divided_short([1000.0; lanes]).1 == [0.0, 1.0, 2.0, 3.0, 4.0, 5.0, 6.0, 7.0]
+  remainders = numbers.divided_long(decimals_of(List.filled(lanes, million.pow(2))).rows).1
+  expect values(remainders) == List.filled_by(lanes, k => Integer.from_int(k))
+}
+
+test "the digits are those of the library" (seed: u64, length: Length) {
+  var rng = random.new(seed)
+  numbers = any_numbers(edit rng, length)
+  digits = decimals_of(numbers).digits()
+  for lane, n in numbers { expect digits.of_lane(lane) == n.magnitude.decimal().bytes }
+}
+
+test "every limb has the right six digits" {
+  var wrong = 0
+  for limb in 0..1_000_000 {
+    var read_back = 0
+    for byte in six_digits(u32(limb)).le_bytes() {
+      read_back = 10 * read_back + if byte.is_digit() { Int(byte - '0') } else { 1_000_000 }
+    }
+
+    wrong += Int(read_back != limb)
+  }
+
+  expect wrong == 0
+}
