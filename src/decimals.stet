@@ -5,11 +5,15 @@
 // room to add up 34,000 products of limbs before carrying.
 import big { Nat }
 import cpu/simd512
+import ./fourier { Transformer }
 
 pub const lanes = 8
 
 const base = 1_000_000.0
 const limb_digits = 6
+
+// From this many rows in the shorter factor, a transform is faster than the long way.
+const rows_to_transform = 96
 
 // Up to here, a remainder times the base is exact.
 const max_short_divisor = 9_000_000_000.0
@@ -79,6 +83,22 @@ simd fn Decimals.combined(self, sign: F64, other: Decimals) -> Decimals {
 pub fn Decimals.plus(self, other: Decimals) -> Decimals { @combined(1.0, other) }
 
 pub fn Decimals.minus(self, other: Decimals) -> Decimals { @combined(-1.0, other) }
+
+// Multiplies two numbers that may both be long.
+pub simd fn Decimals.times_long(self, other: Decimals, edit transformer: Transformer) -> Decimals {
+  simd512.enable()
+
+  if min(@rows.size, other.rows.size) < rows_to_transform { return @times(other) }
+
+  var sums = List<Row>.filled(@rows.size + other.rows.size + 1, [0.0; lanes])
+  if transformer.convolve(edit sums, @rows, other.rows) { return carried(sums) }
+
+  // Shorter factors have smaller rounding errors.
+  half = @rows.size / 2
+  low = other.times_long(carried(@rows[..half] + [[0.0; lanes]]), edit transformer)
+  high = other.times_long(Decimals { rows: copy @rows[half..] }, edit transformer)
+  low.plus(Decimals { rows: List<Row>.filled(half, [0.0; lanes]) + high.rows })
+}
 
 // Multiplies the long way. One of the two has fewer than 34,000 rows.
 pub simd fn Decimals.times(self, other: Decimals) -> Decimals {
@@ -152,7 +172,7 @@ inline fn carried(take rows: List<Row>) -> Decimals {
 }
 
 // Returns the whole number that's nearest to a product.
-inline fn nearest(a: F64, b: F64) -> F64 { a.mul_add(b, rounder) - rounder }
+pub inline fn nearest(a: F64, b: F64) -> F64 { a.mul_add(b, rounder) - rounder }
 
 inline fn multiply_add(a: Row, b: Row, c: Row) -> Row {
   var result = c

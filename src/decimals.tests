@@ -51,6 +51,21 @@ test "sums and products are those of the library" (seed: u64, first: Length, sec
   expect values(x.times(y)) == List.filled_by(lanes, k => a[k].mul(b[k]))
 }
 
+test "a transform gives the product that the long way does" {
+  var rng = random.new(1), transformer = Transformer()
+  for size in [570, 580, 1000, 3000, 700] {
+    (x, y) = (decimals_of(any_numbers(edit rng, size)), decimals_of(any_numbers(edit rng, 900)))
+    expect values(x.times_long(y, edit transformer)) == values(x.times(y))
+  }
+}
+
+test "it does so even for limbs that are too large for it to round" {
+  x = Decimals { rows: List.filled_by(1500, i => [F64(499_999 - i % 3); lanes]) }
+  var transformer = Transformer(), sums = List<Row>.filled(3000, [0.0; lanes])
+  expect not transformer.convolve(edit sums, x.rows, x.rows)
+  expect x.times_long(x, edit transformer).digits() == x.times(x).digits()
+}
+
 test "dividing undoes multiplying" (seed: u64, first: Length, second: Length) {
   var rng = random.new(seed)
   a = any_numbers(edit rng, first)
