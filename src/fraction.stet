@@ -39,3 +39,15 @@ pub fn divide_exactly(multiple: Integer, factor: Integer) -> Integer {
   if not division.remainder.is_zero() { panic("a common factor left a remainder") }
   division.quotient
 }
+
+// Returns none if n isn't a square. The library's square root isn't proved, so this checks it.
+pub fn exact_square_root(n: Integer) -> Integer? {
+  require not n.negative
+  claim if result is some(y) { y.value() * y.value() == n.value() }
+
+  root = n.magnitude.sqrt().to_integer()
+  versus_n = root.mul(root).compare(n)
+  if versus_n == 0 { return root }
+  if versus_n > 0 or root.add_int(1).pow(2).compare(n) <= 0 { panic("a square root is wrong") }
+  none
+}

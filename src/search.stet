@@ -6,6 +6,7 @@
 import big { Integer }
 import ./curve { Area, Coordinates, Point, square }
 import ./descent { Class }
+import ./fraction { exact_square_root }
 import ./sieve { Sieve }
 
 pub type Limit = Int where it >= 1
@@ -78,16 +79,4 @@ fn point_at(area: Area, numerator: Int, denominator: Int) -> Point {
     else panic("a point that was found has no y")
   Point.checked(area, Coordinates { x: top.mul_int(root), y, z: bottom.mul_int(root) })
     else panic("a point that was found isn't on the curve")
-}
-
-// Returns none if n isn't a square. The library's square root isn't proved, so this checks it.
-fn exact_square_root(n: Integer) -> Integer? {
-  require not n.negative
-  claim if result is some(y) { y.value() * y.value() == n.value() }
-
-  root = n.magnitude.sqrt().to_integer()
-  versus_n = square(root).compare(n)
-  if versus_n == 0 { return root }
-  if versus_n > 0 or square(root.add_int(1)).compare(n) <= 0 { panic("a square root is wrong") }
-  none
 }
