@@ -49,6 +49,9 @@ pub fn limbs_of(n: Nat) -> Limbs {
 
 pub fn Decimals.new() -> Decimals { Decimals { rows: [] } }
 
+// The values are whole numbers of up to 2⁵³.
+pub fn Decimals.of(values: Row) -> Decimals { carried([values, [0.0; lanes], [0.0; lanes]]) }
+
 // Puts a number in a lane that has 0.
 pub fn Decimals.set_lane(edit self, lane: Size, limbs: [i32]) {
   require lane < lanes

@@ -142,9 +142,9 @@ pub fn Lattice.parity(self, vector: Vector) -> Vector {
   (vector + (@ones << (@digit_bits - 2))) & @ones
 }
 
-// Returns the point's height and its angle, to about 14 digits.
-pub fn Lattice.height_and_angle(self, vector: Vector) -> (F64, F64) {
-  var height = 0.0, angle = 0.0, rest = vector
+// Returns the logarithm of the element's p² + q², to about 14 digits.
+pub fn Lattice.log_of_hypotenuse(self, vector: Vector) -> F64 {
+  var height = 0.0, rest = vector
   for i, generator in @generators {
     var later = rest, sum = 0.0
     for product in @products[i][i..] {
@@ -156,11 +156,25 @@ pub fn Lattice.height_and_angle(self, vector: Vector) -> (F64, F64) {
     (coordinate, after) = @first_and_rest(rest)
     own = F64(@with_room(coordinate))
     height += own * (2.0 * sum - own * generator.height)
-    angle += own * generator.angle
     rest = after
   }
 
-  (height, angle)
+  element.log_of_hypotenuse(height, @angle(vector))
+}
+
+pub fn Lattice.angle(self, vector: Vector) -> F64 {
+  var angle = 0.0, rest = vector
+  for generator in @generators {
+    (coordinate, after) = @first_and_rest(rest)
+    angle += F64(coordinate) * generator.angle
+    rest = after
+  }
+
+  angle
+}
+
+pub fn Lattice.element_at(self, vector: Vector) -> Element? {
+  @curve.element_of(try @point_at(vector))
 }
 
 // Returns the exact point, or none for the vector 0. This is slow, since it reduces every sum.

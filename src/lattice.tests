@@ -1,6 +1,6 @@
 import big { Integer }
 import ./curve { Area }
-import ./element { log_of_hypotenuse, logarithm }
+import ./element { logarithm }
 import ./search { find_points }
 import ./triangle { Triangle }
 
@@ -12,8 +12,6 @@ fn found_elements(area: Area, limit: Int) -> List<Element> {
     .keys()
     .map(((p, q)) => curve.element(Integer.from_i128(p), Integer.from_i128(q)))
 }
-
-fn Lattice.element_at(self, vector: Vector) -> Element? { @curve.element_of(try @point_at(vector)) }
 
 fn Lattice.vector_of(self, coordinates: [Times]) -> Vector {
   @nearest_vector(coordinates[..@generators.size].map(c => F64(c)))
@@ -41,8 +39,7 @@ test "a hypotenuse's size is estimated to 13 digits" (coordinates: [Times; 4]) {
     span(Curve(area), found_elements(area, if area == 101 { 4_000_000_000 } else { 100_000 })).0
   vector = lattice.vector_of(coordinates)
   exact = logarithm(Triangle(lattice.point_at(vector) else return).hypotenuse.numerator)
-  (height, angle) = lattice.height_and_angle(vector)
-  expect log_of_hypotenuse(height, angle).is_near(exact, 1e-13 * exact)
+  expect lattice.log_of_hypotenuse(vector).is_near(exact, 1e-13 * exact)
 }
 
 test "the parity has each coordinate's remainder by 2" (coordinates: [Times; 4]) {
