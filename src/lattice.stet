@@ -192,7 +192,7 @@ pub fn Lattice.point_at(self, vector: Vector) -> Point? {
   sum
 }
 
-fn multiple(point: Point, times: Int) -> Point? {
+fn multiple(take point: Point, times: Int) -> Point? {
   if times < 0 { return multiple(point.reflected(), -times) }
   if times == 1 { return point }
   half = multiple(point, times / 2)

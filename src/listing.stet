@@ -1,110 +1,154 @@
-// Makes more triangles from those that the search found, and puts them all in order.
+// Chooses more triangles to make from those that the search found, and puts them all in order.
 //
 // Adding every point to every other would take time that grows with the square of their number. So
-// each is only added to a few generators, from which all the others can be reached.
-import ./curve { Area, Point }
-import ./fraction { Fraction }
-import ./search { Hit, are_for_area }
-import ./triangle { Triangle, is_simpler }
+// each is only added to a few generators, from which all the others can be reached. It's all done
+// with vectors and estimated sizes, and the sides are left for the report to ask for.
+import big { Integer }
+import ./curve { Area }
+import ./decimals { lanes }
+import ./element { Curve }
+import ./lattice { Lattice, Vector, span }
+import ./search { Hit }
+import ./sides { Workshop }
+import ./triangle { Triangle }
 
-// A tangent or a chord names other entries by their ids.
-pub type Origin = found(numerator: Int, denominator: Int) | tangent(Size) | chord(Size, Size)
+// Sizes that differ by less than this share are compared exactly. It's a hundred times their error.
+const doubt = 0.000_000_000_01
 
-pub data Entry { id: Size, origin: Origin, point: Point, triangle: Triangle }
+// An entry's id is its place in the list of entries.
+pub type Id = u32
 
-// The triangles that have come up so far. Eight points give the same one, so it's known by its
-// hypotenuse.
+pub type Origin = found(hit: u32) | tangent(Id) | chord(Id, Id)
+
+// The size is close to the logarithm of the hypotenuse's numerator.
+pub data Entry { vector: Vector, size: F64, origin: Origin }
+
+// `order` has the ids, simplest first.
+pub data Listing { entries: List<Entry>, order: List<Id>, workshop: Workshop }
+
+// The triangles that have come up so far, each known by the positive one of its two vectors.
 type Pool {
-  area: Area,
-  seen: Set<Fraction> = Set(),
-  reached: Set<Fraction> = Set(),  // those that a chord or a tangent has led to
+  workshop: Workshop,
+  found: Set<Vector>,
+  reached: Set<Vector> = Set(),  // those that a chord or a tangent has led to
+  generators: List<Id> = [],
+  listed: List<Entry> = [],
+  unmeasured: List<Entry> = [],
   unlisted: Heap<Entry> = Heap(),
 }
-  claim have_area(@unlisted.items(), @area)
 
-pub spec fn have_area(entries: [Entry], area: Int) -> Bool {
-  every entry in entries { entry.triangle.area == area and entry.point.area == area }
-}
+// Lists the triangle of each hit and `more` others, with none twice. With no hits there's nothing
+// to make them from, and it returns none.
+pub fn list_triangles(area: Area, hits: [Hit], more: Size) -> Listing? {
+  if hits.is_empty() { return none }
 
-pub spec fn are_in_order(entries: [Entry]) -> Bool {
-  every i in 1..entries.size { not is_simpler(entries[i].triangle, entries[i - 1].triangle) }
-}
-
-// Returns the triangle of each hit and `more` others, simplest first and with none twice. With no
-// hits there's nothing to make them from, and the list is empty.
-pub fn list_triangles(area: Area, hits: [Hit], more: Size) -> List<Entry> {
-  proved require are_for_area(hits, area)
-  claim have_area(result, area)
-  claim are_in_order(result)
-
-  if hits.is_empty() { return [] }
-
-  var pool = Pool { area }
-  var listed = List<Entry>()
-  for hit in hits {
-    invariant pool.area == area and have_area(listed, area)
-
-    origin = Origin.found(hit.numerator, hit.denominator)
-    if pool.new_entry(hit.point, Triangle(hit.point), origin) is some(entry) { listed.push(entry) }
-  }
-
-  listed.sort_with(comes_before)
-
-  var generators = List<Entry>(), combined = 0
+  var pool = Pool(area, hits), combined = 0
   for _ in 0..more {
-    invariant pool.area == area and have_area(listed, area) and have_area(generators, area)
-
-    while combined < listed.size {
-      pool.combine(listed[combined], listed[..combined], edit generators)
+    while combined < pool.listed.size {
+      pool.combine(Id(combined))
       combined += 1
     }
 
-    // A point off the x axis has endlessly many different multiples.
-    listed.push(pool.unlisted.pop(comes_before) else panic("there are no more sums"))
+    pool.list_simplest()
   }
 
-  listed.sort_with(comes_before)
-  listed
+  Pool { workshop, listed, .. } = take pool
+  var order = List.filled_by(listed.size, id => Id(id))
+  order.sort_with((a, b) => comes_before(workshop.lattice, listed[a], listed[b]))
+  Listing { entries: listed, order, workshop }
 }
 
-fn comes_before(a: Entry, b: Entry) -> Bool { a.triangle.is_simpler_than(b.triangle) }
+// Starts with the first hit of each triangle.
+fn Pool.new(area: Area, hits: [Hit]) -> Pool {
+  curve = Curve(area)
+  var first_hits = Map<(i128, i128), u32>()
+  for i, hit in hits {
+    _ = first_hits.get_or_insert(curve.pair_at(hit.numerator, hit.denominator), u32(i))
+  }
+
+  pairs = first_hits.keys().sorted()
+  elements = pairs.map(((p, q)) => curve.element(Integer.from_i128(p), Integer.from_i128(q)))
+  (spanned, vectors) = span(curve, elements)
+
+  var pool = Pool {
+    workshop: Workshop(spanned),
+    found: Set.of(vectors.map(vector => vector.abs())),
+  }
+
+  for i, vector in vectors {
+    pool.unmeasured.push(Entry {
+      vector: vector.abs(),
+      size: 0.0,
+      origin: :found(first_hits[pairs[i]]),
+    })
+  }
+
+  for _ in vectors { pool.list_simplest() }
+  pool
+}
+
+inline fn comes_before(lattice: Lattice, a: Entry, b: Entry) -> Bool {
+  if (a.size - b.size).abs() > doubt * a.size { return a.size < b.size }
+  a.vector != b.vector
+    and triangle_at(lattice, a.vector).is_simpler_than(triangle_at(lattice, b.vector))
+}
+
+fn triangle_at(lattice: Lattice, vector: Vector) -> Triangle {
+  Triangle(lattice.point_at(vector) else panic("a triangle's vector is 0"))
+}
 
 // An entry becomes a generator if the others haven't led to it. It also does if it's simpler than
 // one of them, since it then leads to simple triangles that they would only reach by a detour.
-fn Pool.combine(edit self, entry: Entry, earlier: [Entry], edit generators: List<Entry>) {
-  proved require have_area([entry], @area) and have_area(generators, @area)
-  claim have_area(generators, @area)
-
-  is_generator = not @reached.has(entry.triangle.hypotenuse)
-    or generators.any(generator => comes_before(entry, generator))
+fn Pool.combine(edit self, id: Id) {
+  entry = @listed[id]
+  is_generator = (entry.origin is :found(_) and not @reached.has(entry.vector))
+    or @generators.any(other => comes_before(@workshop.lattice, entry, @listed[other]))
   if is_generator {
-    generators.push(entry)
-    @offer(entry.point.add(entry.point), :tangent(entry.id))
-    for other in earlier { @offer_chords(entry, other) }
+    @generators.push(id)
+    @offer(2 * entry.vector, :tangent(id))
+    for other in 0..id { @offer_chords(id, Id(other)) }
   } else {
-    for other in generators { @offer_chords(entry, other) }
+    for i in 0..@generators.size { @offer_chords(id, @generators[i]) }
   }
 }
 
 // A point's mirror image has the same triangle, but leads to a different one.
-fn Pool.offer_chords(edit self, a: Entry, b: Entry) {
-  proved require a.point.area == @area
-
-  @offer(a.point.add(b.point), :chord(a.id, b.id))
-  @offer(a.point.add(b.point.reflected()), :chord(a.id, b.id))
+inline fn Pool.offer_chords(edit self, a: Id, b: Id) {
+  @offer(@listed[a].vector + @listed[b].vector, :chord(a, b))
+  @offer((@listed[a].vector - @listed[b].vector).abs(), :chord(a, b))
 }
 
-fn Pool.offer(edit self, sum: Point?, origin: Origin) {
-  proved require if sum is some(point) { point.area == @area }
-
-  point = sum else return
-  triangle = Triangle(point)
-  @reached.add(triangle.hypotenuse)
-  if @new_entry(point, triangle, origin) is some(entry) { @unlisted.push(entry, comes_before) }
+inline fn Pool.offer(edit self, vector: Vector, origin: Origin) {
+  if @reached.add(vector) and not @found.has(vector) {
+    @unmeasured.push(Entry { vector, size: 0.0, origin })
+  }
 }
 
-// Returns none if the triangle has come up before.
-fn Pool.new_entry(edit self, point: Point, triangle: Triangle, origin: Origin) -> Entry? {
-  if not @seen.add(triangle.hypotenuse) { return none }
-  Entry { id: @seen.size, origin, point, triangle }
+fn Pool.list_simplest(edit self) {
+  @measure()
+  for entry in @unmeasured {
+    @unlisted.push(entry, (a, b) => comes_before(@workshop.lattice, a, b))
+  }
+
+  @unmeasured.clear()
+
+  // A point off the x axis has endlessly many different multiples.
+  simplest = @unlisted.pop((a, b) => comes_before(@workshop.lattice, a, b))
+  @listed.push(simplest else panic("there are no more sums"))
+}
+
+fn Pool.measure(edit self) {
+  for edit entry in @unmeasured {
+    entry.size = @workshop.lattice.log_of_hypotenuse(entry.vector)
+  }
+
+  if @workshop.lattice.curve.scale == 1 { return }
+
+  // How much of the scale cancels can't be estimated.
+  recipes = @workshop.recipes(@unmeasured.map(entry => entry.vector))
+  for first in 0..recipes.size by lanes {
+    batch = recipes[first..].first_items(lanes)
+    factors = @workshop.enlargements(batch)
+    for lane in 0..batch.size { @unmeasured[first + lane].size += factors[lane].ln() }
+  }
 }

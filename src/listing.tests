@@ -1,60 +1,41 @@
-import ./curve { Area }
-import ./samples { point_at }
 import ./search { find_points }
-
-fn hypotenuses(entries: [Entry]) -> List<Text> {
-  entries.map(entry => "{entry.triangle.hypotenuse}")
-}
-
-fn gives(sum: Point?, entry: Entry) -> Bool {
-  sum is some(point) and Triangle(point) == entry.triangle
-}
 
 // Their curves have from one to four independent points, and the last has a square factor.
 const areas: List<Area> = [5, 6, 7, 34, 41, 210, 1254, 29_274, 600]
 
-test "one point leads to its multiples" {
-  entries = list_triangles(6, find_points(6, 3), 3)
-  expect hypotenuses(entries) == ["5", "1201/70", "7776485/1319901", "2094350404801/241717895860"]
+fn listing_for(area: Area, limit: Int, more: Size) -> Listing {
+  list_triangles(area, find_points(area, limit), more) else panic("nothing was found")
 }
 
-test "with no points there are no triangles" { expect list_triangles(6, [], 5).is_empty() }
+test "with no points there are no triangles" { expect list_triangles(6, [], 5) is none }
 
-test "every triangle that was found is listed, with as many more as were asked for" {
+test "the triangles have the area that was asked for, and come simplest first" {
   area = each(areas)
-  hits = find_points(area, 20_000)
-  more = each(0, 1, 7)
-  entries = list_triangles(area, hits, more)
-  found = Set.of(hits.map(hit => "{Triangle(hit.point).hypotenuse}"))
-  expect Set.of(hypotenuses(entries.filter(entry => entry.origin is :found(_, _)))) == found
-  expect entries.size == found.size + more
-  for i in 1..entries.size {
-    expect entries[i - 1].triangle.is_simpler_than(entries[i].triangle)
+  listing = listing_for(area, 20_000, 15)
+  triangles =
+    listing.order.map(id => triangle_at(listing.workshop.lattice, listing.entries[id].vector))
+  for i in 1..triangles.size {
+    expect triangles[i].area == area and triangles[i - 1].is_simpler_than(triangles[i])
   }
 }
 
-test "each triangle comes from the entries that it names" {
-  area = each(areas)
-  entries = list_triangles(area, find_points(area, 1000), 12)
-  points = Map.of(entries, entry => (entry.id, entry.point))
-  expect points.size == entries.size
-  for entry in entries {
-    match entry.origin {
-      :found(numerator, denominator) =>
-        expect entry.point.at.x.mul_int(denominator) == entry.point.at.z.mul_int(numerator)
-      :tangent(id) => expect gives(points[id].add(points[id]), entry)
-      :chord(a, b) => expect gives(points[a].add(points[b]), entry)
-        or gives(points[a].add(points[b].reflected()), entry)
+test "sizes that are too close to call are settled exactly" {
+  listing = listing_for(34, 100, 6)
+  for i, first in listing.order {
+    for j, second in listing.order {
+      a = Entry { ..listing.entries[first], size: 9.0 }
+      b = Entry { ..listing.entries[second], size: 9.0 - 1e-12 }
+      expect comes_before(listing.workshop.lattice, a, b) == (i < j)
     }
   }
 }
 
 test "elaborate points lead back to the simplest triangles" {
-  (p, q) = (point_at(34, -2, 48), point_at(34, -16, 120))
-  p_q = p.add(q) else panic("p + q is none")
-  first = p_q.add(p) else panic("2p + q is none")
-  second = first.add(p_q) else panic("3p + 2q is none")
-  hits = [first, second].map(point => Hit { numerator: 0, denominator: 1, point })
-  expect hypotenuses(list_triangles(34, hits, 20))[..10]
-    == hypotenuses(list_triangles(34, find_points(34, 100), 20))[..10]
+  simple = listing_for(34, 100, 20)
+  hits = find_points(34, 1_000_000_000_000).filter(hit => hit.numerator.abs() > 1_000_000)
+  elaborate = list_triangles(34, hits, 20) else panic("nothing was found")
+  for i in 0..10 {
+    expect triangle_at(simple.workshop.lattice, simple.entries[simple.order[i]].vector)
+      == triangle_at(elaborate.workshop.lattice, elaborate.entries[elaborate.order[i]].vector)
+  }
 }

@@ -16,17 +16,10 @@ data Options {
 Options is cli.Cli { area as "AREA", limit as "LIMIT", more as "-m --more N" }
 
 fn main() -> u8 {
-  // The triangles that are reported have the area that was asked for, and come simplest first.
-  claim before report.write(area, _, shown, _) {
-    listing.have_area(shown, area)
-      and listing.are_in_order(shown)
-      and any cli.read<Options>(_, _, _, _, _) returned asked { asked.area == area }
-  }
-
   options = cli.read<Options>("triangles") catch e { return cli.report(e) }
   hits = search.find_points(options.area, options.limit)
-  entries = listing.list_triangles(options.area, hits, options.more)
-  io.with_stdout(add => report.write(options.area, options.limit, entries, add)) catch e {
+  listed = listing.list_triangles(options.area, hits, options.more)
+  io.with_stdout(add => report.write(options.area, options.limit, hits, listed, add)) catch e {
     return io.report(3, "triangles: the output is incomplete: {e}")
   }
 

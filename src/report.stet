@@ -1,22 +1,31 @@
 // The words that the command prints.
 import io
 import ./curve { Area }
-import ./listing { Entry, Origin }
-import ./search { Limit }
+import ./decimals { lanes }
+import ./listing { Id, Listing, Origin }
+import ./search { Hit, Limit }
+import ./sides { Side }
 
-// Passes the report to `add` a triangle at a time, since the whole of it can be very long.
-pub fn write(area: Area, limit: Limit, entries: [Entry], add: fn([u8]) fails io.Error) {
+// Text is passed on once there's this much of it. Small writes are slow, and large ones take
+// memory.
+const piece_size = 1 << 16
+
+// Passes the report to `add` a piece at a time, since the whole of it can be very long.
+pub fn write(
+  area: Area,
+  limit: Limit,
+  hits: [Hit],
+  take listing: Listing?,
+  add: fn([u8]) fails io.Error,
+) {
   add("Right triangles of area {area} come from points on {equation(area)}.\n")
   add("Searched every x whose numerator and denominator are within {limit.with_commas()}.\n")
-  add(summary(entries))
-
-  var numbers = Map<Size, Int>()
-  for index, entry in entries { numbers[entry.id] = index + 1 }
-  for index, entry in entries {
-    add("\n#{index + 1}, {describe(entry.origin, numbers)}\n")
-    add("  leg         {entry.triangle.short_leg}\n")
-    add("  leg         {entry.triangle.long_leg}\n")
-    add("  hypotenuse  {entry.triangle.hypotenuse}\n")
+  match take listing {
+    some(listed) => write_triangles(hits, listed, add)
+    none => {
+      add("Found no triangle within this limit.\n")
+      add("That doesn't prove that there is none: this search can't see beyond its limit.\n")
+    }
   }
 }
 
@@ -24,27 +33,65 @@ fn equation(area: Area) -> Text {
   if area == 1 { "y^2 = x^3 - x" } else { "y^2 = x^3 - {i128(area) * area}x" }
 }
 
-fn summary(entries: [Entry]) -> Text {
-  if entries.is_empty() {
-    return "Found no triangle within this limit.\n"
-      + "That doesn't prove that there is none: this search can't see beyond its limit.\n"
+fn write_triangles(hits: [Hit], take listing: Listing, add: fn([u8]) fails io.Error) {
+  found = listing.entries.count(entry => entry.origin is :found(_))
+  made = listing.entries.size - found
+  rest = if made == 0 { "" } else { ", and made {made} more by chords and tangents" }
+  add("Found {found.with_noun("triangle", "triangles")}{rest}.\n")
+
+  var numbers = List<Id>.filled(listing.order.size, 0)
+  for index, id in listing.order { numbers[id] = Id(index + 1) }
+
+  recipes = listing.workshop.recipes(listing.order.map(id => listing.entries[id].vector))
+  var text = List<u8>()
+  for first in 0..recipes.size by lanes {
+    batch = recipes[first..].first_items(lanes)
+    sides = listing.workshop.sides(batch)
+    for lane in 0..batch.size {
+      text.extend("\n#")
+      text.extend_number(first + lane + 1, 10)
+      push_origin(edit text, listing.entries[listing.order[first + lane]].origin, hits, numbers)
+
+      short = Int(sides.is_second_shorter[lane])
+      text.extend("\n  leg         ")
+      push_side(edit text, sides.legs[short], lane)
+      text.extend("\n  leg         ")
+      push_side(edit text, sides.legs[1 - short], lane)
+      text.extend("\n  hypotenuse  ")
+      push_side(edit text, sides.hypotenuse, lane)
+      text.push('\n')
+      if text.size >= piece_size {
+        add(text)
+        text.clear()
+      }
+    }
   }
 
-  found = entries.count(entry => entry.origin is :found(_, _))
-  made = entries.size - found
-  rest = if made == 0 { "" } else { ", and made {made} more by chords and tangents" }
-  "Found {found.with_noun("triangle", "triangles")}{rest}.\n"
+  add(text)
 }
 
 // `numbers` has the number that each entry is printed with, by its id.
-fn describe(origin: Origin, numbers: Map<Size, Int>) -> Text {
+fn push_origin(edit text: List<u8>, origin: Origin, hits: [Hit], numbers: [Id]) {
   match origin {
-    :found(numerator, 1) => "found at x = {numerator}"
-    :found(numerator, denominator) => "found at x = {numerator}/{denominator}"
-    :tangent(id) => "from the tangent at #{numbers[id]}"
-    :chord(a, b) => {
-      (first, second) = (min(numbers[a], numbers[b]), max(numbers[a], numbers[b]))
-      "from a chord through #{first} and #{second}"
+    :found(at) => {
+      text.extend(", found at x = {hits[at].numerator}")
+      if hits[at].denominator != 1 { text.extend("/{hits[at].denominator}") }
     }
+    :tangent(id) => text.extend(", from the tangent at #{numbers[id]}")
+    :chord(a, b) => {
+      text.extend(", from a chord through #")
+      text.extend_number(min(numbers[a], numbers[b]), 10)
+      text.extend(" and #")
+      text.extend_number(max(numbers[a], numbers[b]), 10)
+    }
+  }
+}
+
+fn push_side(edit text: List<u8>, side: Side, lane: Size) {
+  text.extend(side.numerators.of_lane(lane))
+  denominator = side.denominators.of_lane(lane)
+  if denominator != "1".bytes {
+    text.push('/')
+    text.extend(denominator)
   }
 }

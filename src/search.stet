@@ -4,46 +4,38 @@
 // quadratic in two numbers (conic.stet). Those two only have to run up to about the limit's fourth
 // root, so there are about as many candidates to sieve as the limit's square root.
 import big { Integer }
-import ./curve { Area, Coordinates, Point, square }
+import ./curve { Area }
 import ./descent { Class }
 import ./fraction { exact_square_root }
 import ./sieve { Sieve }
 
 pub type Limit = Int where it >= 1
 
-// A point with y > 0, and its x in lowest terms.
-pub data Hit { numerator: Int, denominator: Int, point: Point }
+// The x of a point off the x axis, in lowest terms.
+pub data Hit { numerator: Int, denominator: Int }
 
 // Returns the points in order of their height, which is the least limit that finds them.
 pub fn find_points(area: Area, limit: Limit) -> List<Hit> {
-  claim are_for_area(result, area)
-
-  var sieve = Sieve(), xs = List<(Int, Int)>()
+  var sieve = Sieve(), hits = List<Hit>()
   for class in descent.classes(area, limit) {
     for family in class.conic.families() {
       for (s, t) in sieve.survivors(class, family) {
         root = family.x.at(s, t)
         if root <= class.last_root and s.gcd(t) == 1 {
-          confirm(edit xs, area, limit, class, Int(root), family.y.at(s, t))
+          confirm(edit hits, area, limit, class, Int(root), family.y.at(s, t))
         }
       }
     }
   }
 
-  xs.sort_by(((top, bottom)) => (max(top.abs(), bottom), bottom, top))
-  xs.dedup()
-  xs.map(((numerator, denominator)) => {
-    Hit { numerator, denominator, point: point_at(area, numerator, denominator) }
-  })
-}
-
-pub spec fn are_for_area(hits: [Hit], area: Int) -> Bool {
-  every hit in hits { hit.point.area == area }
+  hits.sort_by(hit => (max(hit.numerator.abs(), hit.denominator), hit.denominator, hit.numerator))
+  hits.dedup()
+  hits
 }
 
 // Settles a candidate that survived the sieve, by taking a long square root. If it's a point, this
 // adds its x and its partner −area²/x, whichever are within the limit.
-fn confirm(edit xs: List<(Int, Int)>, area: Area, limit: Limit, class: Class, root: Int, y: i128) {
+fn confirm(edit hits: List<Hit>, area: Area, limit: Limit, class: Class, root: Int, y: i128) {
   (large, small) = (class.conic.a * root * root, class.conic.b * y * y)
 
   // Both the numerator of x and that of its partner are at least `small`.
@@ -60,23 +52,13 @@ fn confirm(edit xs: List<(Int, Int)>, area: Area, limit: Limit, class: Class, ro
 
   sum = large + small
   if sum % class.d != 0 or exact_square_root(Integer.from_i128(sum / class.d)) is none { return }
-  if own is some(numerator) { xs.push((-numerator, root * root)) }
-  if partner is some(numerator) { xs.push((numerator, Int(small) / common)) }
+  if own is some(top) { hits.push(Hit { numerator: -top, denominator: root * root }) }
+  if partner is some(top) {
+    hits.push(Hit { numerator: top, denominator: Int(small) / common })
+  }
 }
 
 // Returns the product, if it's within the limit.
 fn scaled_within(n: i128, factor: Int, limit: Limit) -> Int? {
   if n <= limit and n * factor <= limit { Int(n * factor) } else { none }
-}
-
-// Returns the point with y > 0 at an x that's known to have one.
-fn point_at(area: Area, numerator: Int, denominator: Int) -> Point {
-  claim result.area == area
-
-  root = denominator.isqrt()
-  (top, bottom) = (Integer.from_int(numerator), Integer.from_int(denominator))
-  y = exact_square_root(top.mul(square(top).sub(square(bottom.mul_int(area)))))
-    else panic("a point that was found has no y")
-  Point.checked(area, Coordinates { x: top.mul_int(root), y, z: bottom.mul_int(root) })
-    else panic("a point that was found isn't on the curve")
 }

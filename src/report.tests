@@ -1,0 +1,53 @@
+// These compare all that's printed with what the plain version prints.
+import ./listing { list_triangles }
+import ./plain/listing as plain_listing
+import ./plain/report as plain_report
+import ./plain/search as plain_search
+import ./primes { factor }
+import ./search { find_points }
+
+type Small = Int where 1 <= it <= 60
+type Moderate = Int where 1 <= it <= 300_000
+type More = Int where 0 <= it <= 16
+
+fn printed(area: Area, limit: Limit, more: Size) -> Text {
+  var output = List<u8>()
+  hits = find_points(area, limit)
+  write(area, limit, hits, list_triangles(area, hits, more), piece => output.extend(piece))
+  output.into_text_lossy()
+}
+
+fn plainly_printed(area: Area, limit: Limit, more: Size) -> Text {
+  var output = List<u8>()
+  entries = plain_listing.list_triangles(area, plain_search.find_points(area, limit), more)
+  plain_report.write(area, limit, entries, piece => output.extend(piece))
+  output.into_text_lossy()
+}
+
+test "long lists are the plain version's" {
+  (area, limit, more) = each(
+    (6, 10, 50),
+    (34, 100, 150),
+    (1254, 1_000_000, 200),
+    (29_274, 100_000, 400),
+    (29_274 * 900, 10_000_000, 200),
+    (48_272_239, 30_000_000, 30),
+  )
+  expect printed(area, limit, more) == plainly_printed(area, limit, more)
+}
+
+test "so is the list for each small area" {
+  area = each(1..=130)
+  expect printed(area, 20_000, 4) == plainly_printed(area, 20_000, 4)
+}
+
+// Any two numbers give an area that has a triangle. A square factor changes which points are found.
+test "so is any other" (small: Small, gap: Small, scale: Small, limit: Moderate, more: More) {
+  large = small + gap
+  var area = scale * scale
+  for found in factor(small * large * gap * (large + small)) {
+    area *= found.prime.pow(found.exponent % 2)
+  }
+
+  expect printed(area, limit, more) == plainly_printed(area, limit, more)
+}
