@@ -16,8 +16,12 @@ import ./primes { Factor, Positive, factor, is_square_mod }
 // which say whether the prime comes an odd number of times in a·b, and in a·c.
 type Place = in_d | in_b | in_c | in_a
 
-// The conic is a·root² = b·y² + c·z². No root above `last_root` leads to a point within the limit.
-pub data Class { conic: Conic, d: i128, last_root: Int }
+// The conic is a·root² = b·y² + c·z².
+pub data Class { conic: Conic, d: i128, reach: Reach = Reach {} }
+
+// A point is only within the limit if its root and its y are at most `root` and `y` in size. Its
+// partner is only if the root is at most `partner_root`, which is never more than `root`.
+pub data Reach { root: Int = 0, y: Int = 0, partner_root: Int = 0 }
 
 // The numbers whose bits are those of `start`, with any of the `steps` flipped.
 data Solutions { start: Int, steps: List<Int> }
@@ -34,12 +38,17 @@ pub fn classes(area: Area, limit: Positive) -> List<Class> {
   var found = List<Class>()
   for bits in placements(placed) {
     for class in classes_for(factors, placed, bits) {
-      last_root = last_useful_root(class.conic, area, limit)
-      if last_root > 0 and is_possible(class) { found.push(Class { ..class, last_root }) }
+      if reach_of(class, area, limit) is some(reach) and is_possible(class) {
+        found.push(Class { ..class, reach })
+      }
     }
   }
 
   found
+}
+
+pub fn Reach.has(self, root: i128, y: i128) -> Bool {
+  root <= @partner_root or (root <= @root and -@y <= y <= @y)
 }
 
 // Returns the ways to place the primes, with two bits for each, that the remainders by the odd ones
@@ -91,7 +100,7 @@ fn Solutions.list(self) -> List<Int> {
 
 // Returns a class for each square factor of the area that a can have as well as its placed primes.
 fn classes_for(factors: [Factor], placed: [Factor], bits: Int) -> List<Class> {
-  var first = Class { conic: Conic { a: 1, b: 1, c: 1, powers: [] }, d: 1, last_root: 0 }
+  var first = Class { conic: Conic { a: 1, b: 1, c: 1, powers: [] }, d: 1 }
   for i, own in placed {
     place = Place.all[(bits >> (2 * i)) & 3]
     if own.exponent % 2 == 0 and place is :in_d { continue }
@@ -135,17 +144,16 @@ fn Class.place(edit self, place: Place, prime: Positive, value: Positive) {
   }
 }
 
-// A point's numerator is −(area/a)·b·y². Its partner's is above the area, and at least (a·root)².
-fn last_useful_root(conic: Conic, area: Area, limit: Positive) -> Int {
-  last = if area / conic.a * conic.b <= limit {
-    limit.isqrt()
-  } else if area < limit {
-    Int(limit.isqrt() / conic.a)
-  } else {
-    0
-  }
-
-  if conic.a * last * last < conic.b + conic.c { 0 } else { last }
+// A point's numerator is −shared·b·y². Its partner's is area·large over the gcd of `shared` and
+// `small`, which has no prime of c or d. Returns none if neither can be within the limit.
+fn reach_of(class: Class, area: Area, limit: Positive) -> Reach? {
+  Conic { a, b, c, .. } = class.conic
+  shared = Int(area / a)
+  left_in = shared.gcd(Int(c * class.d % shared))
+  partner_root = if area < limit { Int(limit / a / a / left_in).isqrt() } else { 0 }
+  y = Int(limit / shared / b).isqrt()
+  root = if y > 0 { limit.isqrt() } else { partner_root }
+  if a * root * root < b + c { none } else { Reach { root, y, partner_root } }
 }
 
 // Tries the remainders that `placements` doesn't: those by 16, and by a's square factors.

@@ -33,11 +33,17 @@ test "a point's class is listed, when the point or its partner is just within th
     root = (large / a).isqrt()
     expected =
       (a, squarefree_part(small), squarefree_part(large - small), squarefree_part(large + small))
-    for limit in [max(area / a * small, root * root), area / area.gcd(small) * large] {
-      expect classes(area, limit).any(
-        class => class.last_root >= root
-          and (class.conic.a, class.conic.b, class.conic.c, class.d) == expected
-      )
-    }
+    y = (small / expected.1).isqrt()
+    own = reach_in(area, max(area / a * small, root * root), expected)
+    expect own.root >= root and own.y >= y
+    expect reach_in(area, area / area.gcd(small) * large, expected).partner_root >= root
   }
+}
+
+fn reach_in(area: Area, limit: Positive, expected: (Int, Int, Int, Int)) -> Reach {
+  for class in classes(area, limit) {
+    if (class.conic.a, class.conic.b, class.conic.c, class.d) == expected { return class.reach }
+  }
+
+  Reach {}
 }

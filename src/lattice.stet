@@ -192,12 +192,16 @@ pub fn Lattice.point_at(self, vector: Vector) -> Point? {
   sum
 }
 
-fn multiple(take point: Point, times: Int) -> Point? {
-  if times < 0 { return multiple(point.reflected(), -times) }
-  if times == 1 { return point }
-  half = multiple(point, times / 2)
-  double = sum_of(half, half)
-  if times % 2 == 0 { double } else { sum_of(double, point) }
+// Doubles and adds, from the highest bit down.
+fn multiple(point: Point, times: Int) -> Point? {
+  step = if times < 0 { point.reflected() } else { copy point }
+  var sum: Point? = none
+  for bit in reverse 0..times.abs().bit_width() {
+    sum = sum_of(sum, sum)
+    if (times.abs() >> bit) % 2 == 1 { sum = sum_of(sum, step) }
+  }
+
+  sum
 }
 
 // None is the point at infinity.

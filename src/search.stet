@@ -20,9 +20,9 @@ pub fn find_points(area: Area, limit: Limit) -> List<Hit> {
   for class in descent.classes(area, limit) {
     for family in class.conic.families() {
       for (s, t) in sieve.survivors(class, family) {
-        root = family.x.at(s, t)
-        if root <= class.last_root and s.gcd(t) == 1 {
-          confirm(edit hits, area, limit, class, Int(root), family.y.at(s, t))
+        (root, y) = (family.x.at(s, t), family.y.at(s, t))
+        if class.reach.has(root, y) and s.gcd(t) == 1 {
+          confirm(edit hits, area, limit, class, Int(root), y)
         }
       }
     }
