@@ -22,8 +22,15 @@ const max_short_divisor = 9_000_000_000.0
 // bits.
 const rounder = 6_755_399_441_055_744.0
 
+// A product is given this much room to grow, since a sum often follows.
+const spare_rows = 4
+
+const eight_zeros: u64 = 0x3030_3030_3030_3030
+
 // The same limb of each of the eight numbers.
 pub type Row = [F64; lanes]
+
+pub const zeros: Row = [0.0; lanes]
 
 // The lowest limbs come first, and the last row isn't all zeros. No limb is more than 51% of the
 // base in size, so a number has the sign of its highest limb that isn't 0.
@@ -50,13 +57,13 @@ pub fn limbs_of(n: Nat) -> Limbs {
 pub fn Decimals.new() -> Decimals { Decimals { rows: [] } }
 
 // The values are whole numbers of up to 2⁵³.
-pub fn Decimals.of(values: Row) -> Decimals { carried([values, [0.0; lanes], [0.0; lanes]]) }
+pub fn Decimals.of(values: Row) -> Decimals { carried([values, zeros, zeros]) }
 
 // Puts a number in a lane that has 0.
 pub fn Decimals.set_lane(edit self, lane: Size, limbs: [i32]) {
   require lane < lanes
 
-  @rows.grow_to(limbs.size, [0.0; lanes])
+  @rows.grow_to(limbs.size, zeros)
   for i, limb in limbs { @rows[i][lane] = F64(limb) }
 }
 
@@ -73,47 +80,60 @@ fn Decimals.lane_size(self, lane: Size) -> Size {
   (@rows.find_last_where(row => row[lane] != 0.0) else -1) + 1
 }
 
-// Returns self + sign·other, where the sign is 1 or −1.
-simd fn Decimals.combined(self, sign: F64, other: Decimals) -> Decimals {
+// Returns a + b and a − b, in the memory that the two had.
+pub simd fn sum_and_difference(take a: Decimals, take b: Decimals) -> (Decimals, Decimals) {
   simd512.enable()
 
-  var rows = List<Row>.filled(max(@rows.size, other.rows.size) + 1, [0.0; lanes])
-  rows[..@rows.size].copy_from(@rows)
-  for i, row in other.rows { rows[i] = multiply_add([sign; lanes], row, rows[i]) }
-  carried(rows)
+  size = max(a.rows.size, b.rows.size) + 1
+  var sums = take a.rows, differences = take b.rows
+  sums.grow_to(size, zeros)
+  differences.grow_to(size, zeros)
+
+  var sum_carry = zeros, difference_carry = zeros
+  for i in 0..size {
+    var sum = zeros, difference = zeros
+    for k in 0..lanes {
+      (sum[k], difference[k]) = (sums[i][k] + differences[i][k], sums[i][k] - differences[i][k])
+    }
+
+    sums[i] = carry_once(sum, edit sum_carry)
+    differences[i] = carry_once(difference, edit difference_carry)
+  }
+
+  (trimmed(sums), trimmed(differences))
 }
-
-pub fn Decimals.plus(self, other: Decimals) -> Decimals { @combined(1.0, other) }
-
-pub fn Decimals.minus(self, other: Decimals) -> Decimals { @combined(-1.0, other) }
 
 // Multiplies two numbers that may both be long.
 pub simd fn Decimals.times_long(self, other: Decimals, edit transformer: Transformer) -> Decimals {
   simd512.enable()
 
   if min(@rows.size, other.rows.size) < rows_to_transform { return @times(other) }
-
-  var sums = List<Row>.filled(@rows.size + other.rows.size + 1, [0.0; lanes])
-  if transformer.convolve(edit sums, @rows, other.rows) { return carried(sums) }
+  if transformer.convolve(@rows, other.rows, spare_rows) is some(sums) { return carried(sums) }
 
   // Shorter factors have smaller rounding errors.
   half = @rows.size / 2
-  low = other.times_long(carried(@rows[..half] + [[0.0; lanes]]), edit transformer)
+  low = other.times_long(carried(@rows[..half] + [zeros]), edit transformer)
   high = other.times_long(Decimals { rows: copy @rows[half..] }, edit transformer)
-  low.plus(Decimals { rows: List<Row>.filled(half, [0.0; lanes]) + high.rows })
+  sum_and_difference(low, Decimals { rows: List.filled(half, zeros) + high.rows }).0
 }
 
-// Multiplies the long way. One of the two has fewer than 34,000 rows.
-pub simd fn Decimals.times(self, other: Decimals) -> Decimals {
+pub fn Decimals.times(self, other: Decimals) -> Decimals { Decimals().plus_product(self, other) }
+
+// Multiplies the long way. One of the two factors has fewer than 34,000 rows.
+pub simd fn Decimals.plus_product(take self, a: Decimals, b: Decimals) -> Decimals {
   simd512.enable()
 
-  (long, short) = if @rows.size >= other.rows.size {
-    (@rows[..], other.rows[..])
+  (long, short) = if a.rows.size >= b.rows.size {
+    (a.rows[..], b.rows[..])
   } else {
-    (other.rows[..], @rows[..])
+    (b.rows[..], a.rows[..])
   }
 
-  var sums = List<Row>.filled(long.size + short.size + 1, [0.0; lanes]), done = 0
+  size = max(@rows.size, long.size + short.size) + 1
+  var sums = take @rows, done = 0
+  if sums.is_empty() { sums.reserve_exact(size + spare_rows) }
+  sums.grow_to(size, zeros)
+
   while short.size - done >= 8 {
     add_product<8>(edit sums[done..], long, short[done..])
     done += 8
@@ -137,7 +157,7 @@ pub simd fn Decimals.times(self, other: Decimals) -> Decimals {
 inline fn add_product<n>(edit sums: [Row], long: [Row], short: [Row]) {
   require sums.size >= long.size + n, short.size >= n
 
-  var factors = [[0.0; lanes]; n], pending = [[0.0; lanes]; n]
+  var factors = [zeros; n], pending = [zeros; n]
   for j in 0..n {
     factors[j] = short[j]
     pending[j] = sums[j]
@@ -153,23 +173,30 @@ inline fn add_product<n>(edit sums: [Row], long: [Row], short: [Row]) {
   for j in 0..n { sums[long.size + j] = pending[j] }
 }
 
-// Brings limbs of up to 2⁵³ back within bounds, given enough rows for the result. Each row is split
-// twice and passes on only its own excess, so that no row has to wait for the one before.
+// Brings limbs of up to 2⁵³ back within bounds, given enough rows for the result.
 inline fn carried(take rows: List<Row>) -> Decimals {
-  var first_carry = [0.0; lanes], second_carry = [0.0; lanes]
+  var first_carry = zeros, second_carry = zeros
   for edit row in rows {
-    var limbs = row
-    for k in 0..lanes {
-      first = nearest(limbs[k], 1.0 / base)
-      once = first.mul_add(-base, limbs[k]) + first_carry[k]
-      second = nearest(once, 1.0 / base)
-      limbs[k] = second.mul_add(-base, once) + second_carry[k]
-      (first_carry[k], second_carry[k]) = (first, second)
-    }
-
-    row = limbs
+    row = carry_once(carry_once(row, edit first_carry), edit second_carry)
   }
 
+  trimmed(rows)
+}
+
+// Swaps a row's excess for that of the row before. It passes on only its own, so that no row has to
+// wait for another.
+inline fn carry_once(row: Row, edit carry: Row) -> Row {
+  var limbs = zeros
+  for k in 0..lanes {
+    excess = nearest(row[k], 1.0 / base)
+    limbs[k] = excess.mul_add(-base, row[k]) + carry[k]
+    carry[k] = excess
+  }
+
+  limbs
+}
+
+inline fn trimmed(take rows: List<Row>) -> Decimals {
   while rows.size > 0 and is_zero(rows[rows.size - 1]) { rows.pop() }
   Decimals { rows }
 }
@@ -183,14 +210,10 @@ inline fn multiply_add(a: Row, b: Row, c: Row) -> Row {
   result
 }
 
-inline fn is_zero(row: Row) -> Bool {
-  var any_set: u64 = 0
-  for k in 0..lanes { any_set |= u64(row[k] != 0.0) }
-  any_set == 0
-}
+inline fn is_zero(row: Row) -> Bool { row == zeros }
 
 // Divides by numbers that aren't 0, and that leave no remainder. It stops the program if one does.
-pub fn Decimals.divided_exactly(self, divisor: Decimals) -> Decimals {
+pub fn Decimals.divided_exactly(take self, divisor: Decimals) -> Decimals {
   if divisor.short_values() is some(values) {
     (quotient, remainders) = @divided_short(values)
     if not is_zero(remainders) { panic("a common factor left a remainder") }
@@ -198,7 +221,7 @@ pub fn Decimals.divided_exactly(self, divisor: Decimals) -> Decimals {
   }
 
   // Scale the shorter divisors up, so that they all have a highest limb in the same row.
-  var scale = List<Row>.filled(divisor.rows.size, [0.0; lanes]), scaled = copy scale
+  var scale = List<Row>.filled(divisor.rows.size, zeros), scaled = copy scale
   for lane in 0..lanes {
     shift = scale.size - divisor.lane_size(lane)
     scale[shift][lane] = 1.0
@@ -213,7 +236,7 @@ pub fn Decimals.divided_exactly(self, divisor: Decimals) -> Decimals {
 fn Decimals.short_values(self) -> Row? {
   if @rows.size > 2 { return none }
 
-  var values = [0.0; lanes]
+  var values = zeros
   for row in reverse @rows {
     for k in 0..lanes { values[k] = values[k] * base + row[k] }
   }
@@ -222,16 +245,15 @@ fn Decimals.short_values(self) -> Row? {
 }
 
 // Returns the nearest quotients, and the remainders, which may be negative.
-pub simd fn Decimals.divided_short(self, divisors: Row) -> (Decimals, Row) {
+pub simd fn Decimals.divided_short(take self, divisors: Row) -> (Decimals, Row) {
   simd512.enable()
 
-  var rows = List<Row>.filled(@rows.size + 1, [0.0; lanes])
-  var remainders = [0.0; lanes], reciprocals = divisors
+  var rows = take @rows, remainders = zeros, reciprocals = zeros
   for k in 0..lanes { reciprocals[k] = 1.0 / divisors[k] }
-  for i, row in reverse @rows {
-    var quotients = [0.0; lanes]
+  for i in reverse 0..rows.size {
+    var quotients = zeros
     for k in 0..lanes {
-      top = remainders[k].mul_add(base, row[k])
+      top = remainders[k].mul_add(base, rows[i][k])
       quotients[k] = nearest(top, reciprocals[k])
       remainders[k] = quotients[k].mul_add(-divisors[k], top)
     }
@@ -239,6 +261,7 @@ pub simd fn Decimals.divided_short(self, divisors: Row) -> (Decimals, Row) {
     rows[i] = quotients
   }
 
+  rows.push(zeros)
   (carried(rows), remainders)
 }
 
@@ -247,13 +270,13 @@ pub simd fn Decimals.divided_short(self, divisors: Row) -> (Decimals, Row) {
 simd fn Decimals.divided_long(self, divisor: [Row]) -> (Decimals, Decimals) {
   size = divisor.size
   var rest = copy @rows
-  rest.grow_to(max(rest.size, size) + 2, [0.0; lanes])
+  rest.grow_to(max(rest.size, size) + 2, zeros)
   leading = leading_value(divisor)
 
-  var quotient = List<Row>.filled(rest.size - size + 1, [0.0; lanes])
+  var quotient = List<Row>.filled(rest.size - size + 1, zeros)
   for i in reverse 0..rest.size - size {
     rest[i + size - 1] = multiply_add(rest[i + size], [base; lanes], rest[i + size - 1])
-    rest[i + size] = [0.0; lanes]
+    rest[i + size] = zeros
 
     var negated = leading_value(rest[..i + size])
     for k in 0..lanes {
@@ -269,7 +292,7 @@ simd fn Decimals.divided_long(self, divisor: [Row]) -> (Decimals, Decimals) {
 
 // Returns roughly what the rows stand for, in units of the last.
 inline fn leading_value(rows: [Row]) -> Row {
-  var value = [0.0; lanes]
+  var value = zeros
   for row in rows.last_items(4) { value = multiply_add(value, [1.0 / base; lanes], row) }
   value
 }
@@ -277,30 +300,28 @@ inline fn leading_value(rows: [Row]) -> Row {
 pub simd fn Decimals.digits(self) -> Digits {
   simd512.enable()
 
-  var signs = [0.0; lanes]
+  var signs = zeros
   for row in reverse @rows {
-    var unknown: u64 = 0
     for k in 0..lanes {
       signs[k] = if signs[k] == 0.0 { row[k] } else { signs[k] }
-      unknown |= u64(signs[k] == 0.0)
     }
 
-    if unknown == 0 { break }
+    if not signs.has(0.0) { break }
   }
 
   for k in 0..lanes {
     signs[k] = if signs[k] < 0.0 { -1.0 } else { 1.0 }
   }
 
-  // Each store has two spare bytes before its six digits, which the next store overwrites.
-  width = limb_digits * @rows.size + 8
+  // Each store has two zeros before its six digits, which the next store overwrites.
+  width = limb_digits * max(@rows.size, 1) + 2
   var bytes = List<u8>.filled(lanes * width, '0'), borrows = [0; lanes]
   for i, row in @rows {
     var texts = [u64(0); lanes]
     for k in 0..lanes {
       limb = Int.wrap(row[k].mul_add(signs[k], rounder).bits() -% rounder.bits()) +% borrows[k]
       borrows[k] = limb >> 63
-      texts[k] = six_digits(u32.wrap(limb +% (borrows[k] & 1_000_000)))
+      texts[k] = six_digits(u64.wrap(limb +% (borrows[k] & 1_000_000)))
     }
 
     at = width - 8 - limb_digits * i
@@ -309,21 +330,35 @@ pub simd fn Decimals.digits(self) -> Digits {
 
   var starts = [Size(0); lanes]
   for k in 0..lanes {
-    starts[k] = min(bytes.skip(k * width, "0"), (k + 1) * width - 1)
+    starts[k] = k * width + leading_zeros(bytes[k * width..(k + 1) * width])
   }
 
   Digits { bytes, width, starts }
 }
 
 // Returns the bytes of "00" and then of a limb's six digits, with the first byte lowest. The limb
-// is cut into three pairs, and then all three pairs are cut at once.
-inline fn six_digits(limb: u32) -> u64 {
-  hundreds = (u64(limb) * 42_949_673) >> 32
-  first = (u64(limb) * 429_497) >> 32
-  pairs =
-    (first << 16) | ((hundreds -% 100 * first) <<% 32) | ((u64(limb) -% 100 * hundreds) <<% 48)
-  tens = ((pairs *% 103) >> 10) & 0x000f_000f_000f_0000
-  tens | ((pairs -% 10 * tens) <<% 8) | 0x3030_3030_3030_3030
+// becomes a digit and a fraction of 32 bits, and ten times each fraction gives the next digit.
+inline fn six_digits(limb: u64) -> u64 {
+  digit_bits: u64 = 0xf_0000_0000
+  var fixed = (((limb & 0xffff_ffff) * 2_814_749_768) >> 16) + 1
+  var text = (fixed & digit_bits) >> 16
+  fixed = (fixed & 0xffff_ffff) * 10
+  text |= (fixed & digit_bits) >> 8
+  fixed = (fixed & 0xffff_ffff) * 10
+  text |= fixed & digit_bits
+  fixed = (fixed & 0xffff_ffff) * 10
+  text |= (fixed & digit_bits) << 8
+  fixed = (fixed & 0xffff_ffff) * 10
+  text |= (fixed & digit_bits) << 16
+  fixed = (fixed & 0xffff_ffff) * 10
+  text | ((fixed & digit_bits) << 24) | eight_zeros
+}
+
+// Counts the zeros before the first digit that's needed. There are at least eight bytes.
+inline fn leading_zeros(text: [u8]) -> Size {
+  var at = 0
+  while at < text.size - 8 and text.load_le64(at) == eight_zeros { at = min(at + 8, text.size - 8) }
+  at + min((text.load_le64(at) ^ eight_zeros).trailing_zeros() / 8, 7)
 }
 
 pub fn Digits.of_lane(self, lane: Size) -> [u8] {

@@ -46,9 +46,11 @@ test "sums and products are those of the library" (seed: u64, first: Length, sec
   var rng = random.new(seed)
   (a, b) = (any_numbers(edit rng, first), any_numbers(edit rng, second))
   (x, y) = (decimals_of(a), decimals_of(b))
-  expect values(x.plus(y)) == List.filled_by(lanes, k => a[k].add(b[k]))
-  expect values(x.minus(y)) == List.filled_by(lanes, k => a[k].sub(b[k]))
+  (sums, differences) = sum_and_difference(x, y)
+  expect values(sums) == List.filled_by(lanes, k => a[k].add(b[k]))
+  expect values(differences) == List.filled_by(lanes, k => a[k].sub(b[k]))
   expect values(x.times(y)) == List.filled_by(lanes, k => a[k].mul(b[k]))
+  expect values(y.plus_product(x, x)) == List.filled_by(lanes, k => b[k].add(a[k].mul(a[k])))
 }
 
 test "a transform gives the product that the long way does" {
@@ -61,8 +63,8 @@ test "a transform gives the product that the long way does" {
 
 test "it does so even for limbs that are too large for it to round" {
   x = Decimals { rows: List.filled_by(1500, i => [F64(499_999 - i % 3); lanes]) }
-  var transformer = Transformer(), sums = List<Row>.filled(3000, [0.0; lanes])
-  expect not transformer.convolve(edit sums, x.rows, x.rows)
+  var transformer = Transformer()
+  expect transformer.convolve(x.rows, x.rows, 0) is none
   expect x.times_long(x, edit transformer).digits() == x.times(x).digits()
 }
 
@@ -93,7 +95,7 @@ test "every limb has the right six digits" {
   var wrong = 0
   for limb in 0..1_000_000 {
     var read_back = 0
-    for byte in six_digits(u32(limb)).le_bytes() {
+    for byte in six_digits(u64(limb)).le_bytes() {
       read_back = 10 * read_back + if byte.is_digit() { Int(byte - '0') } else { 1_000_000 }
     }
 

@@ -6,7 +6,7 @@
 // are split until they're short, multiplied, and joined again.
 import math { pi }
 import cpu/simd512
-import ./decimals { Row, lanes, nearest }
+import ./decimals { Row, lanes, nearest, zeros }
 
 // Rounding errors are usually below a hundredth. If none is above this, none has reached a half and
 // passed for a smaller one, since they're spread evenly over thousands of limbs.
@@ -15,16 +15,16 @@ const max_error = 0.125
 data Complex { re: Row, im: Row }
 data Root { re: F64, im: F64 }
 
-// Node 1 is the modulus xⁿ − i, the factors of node k are nodes 2k and 2k + 1, and `roots` has each
-// node's w. The two lists are space to work in, which is kept since it's slow to get.
-pub type Transformer { roots: List<Root>, left: List<Complex>, right: List<Complex> }
+// Node 1 is the modulus xⁿ − i, and the factors of node k are nodes 2k and 2k + 1. This has the w
+// of each node that's been needed so far.
+pub type Transformer { roots: List<Root> }
 
-pub fn Transformer.new() -> Transformer { Transformer { roots: [], left: [], right: [] } }
+pub fn Transformer.new() -> Transformer { Transformer { roots: [] } }
 
-// Sets the first `a.size + b.size - 1` sums to the coefficients of the product. Returns false if
-// rounding has left them in doubt, which takes millions of digits, or limbs that repeat.
-pub simd fn Transformer.convolve(edit self, edit sums: [Row], a: [Row], b: [Row]) -> Bool {
-  require a.size > 0, b.size > 0, sums.size >= a.size + b.size - 1
+// Returns the coefficients of the product, and then some rows of zeros. Returns none if rounding
+// has left them in doubt, which takes millions of digits, or limbs that repeat.
+pub simd fn Transformer.convolve(edit self, a: [Row], b: [Row], spare_rows: Size) -> List<Row>? {
+  require a.size > 0, b.size > 0
 
   simd512.enable()
 
@@ -34,25 +34,32 @@ pub simd fn Transformer.convolve(edit self, edit sums: [Row], a: [Row], b: [Row]
   size = max(count.ceil_div(2 * leaves), 3) * leaves
   while @roots.size < 2 * leaves { @roots.push(root_of(@roots.size)) }
 
-  load(edit @left, a, size)
-  load(edit @right, b, size)
-  if leaves.trailing_zeros() % 2 == 0 {
-    multiply(edit @left, edit @right, @roots, 1)
-  } else {
-    split_in_two(edit @left, @roots[2])
-    split_in_two(edit @right, @roots[2])
-    half = size / 2
-    multiply(edit @left[..half], edit @right[..half], @roots, 2)
-    multiply(edit @left[half..], edit @right[half..], @roots, 3)
-    join_two(edit @left, @roots[2])
-  }
+  product = @product(a, b, size, leaves)
 
   // Each join has doubled the values.
   scale = 1.0 / F64(leaves)
-  var worst = [0.0; lanes]
-  for i in 0..min(size, count) { sums[i] = rounded(@left[i].re, scale, edit worst) }
-  for i in size..count { sums[i] = rounded(@left[i - size].im, scale, edit worst) }
-  worst.all(error => error <= max_error)
+  var sums = List<Row>(), worst = zeros
+  sums.reserve_exact(count + spare_rows)
+  for value in product.first_items(count) { sums.push(rounded(value.re, scale, edit worst)) }
+  for i in size..count { sums.push(rounded(product[i - size].im, scale, edit worst)) }
+  sums.grow_by(spare_rows, zeros)
+  if worst.all(error => error <= max_error) { sums } else { none }
+}
+
+inline fn Transformer.product(self, a: [Row], b: [Row], size: Size, leaves: Size) -> List<Complex> {
+  var left = folded(a, size), right = folded(b, size)
+  if leaves.trailing_zeros() % 2 == 0 {
+    multiply(edit left, edit right, @roots, 1)
+    return left
+  }
+
+  split_in_two(edit left, @roots[2])
+  split_in_two(edit right, @roots[2])
+  half = size / 2
+  multiply(edit left[..half], edit right[..half], @roots, 2)
+  multiply(edit left[half..], edit right[half..], @roots, 3)
+  join_two(edit left, @roots[2])
+  left
 }
 
 // A node's angle is half of its parent's, and half a turn more if it's the second factor.
@@ -65,14 +72,14 @@ fn root_of(node: Size) -> Root {
   Root { re: (pi * half_turns).cos(), im: (pi * half_turns).sin() }
 }
 
-inline fn load(edit values: List<Complex>, rows: [Row], size: Size) {
-  zeros = [0.0; lanes]
-  values.truncate(size)
-  values.reserve_exact(size - values.size)
-  values.grow_to(size, Complex { re: zeros, im: zeros })
-  for i in 0..min(size, rows.size) { values[i] = Complex { re: rows[i], im: zeros } }
-  for i in rows.size..size { values[i] = Complex { re: zeros, im: zeros } }
+// Returns the remainder by x^size − i.
+inline fn folded(rows: [Row], size: Size) -> List<Complex> {
+  var values = List<Complex>()
+  values.reserve_exact(size)
+  for row in rows.first_items(size) { values.push(Complex { re: row, im: zeros }) }
+  for _ in rows.size..size { values.push(Complex { re: zeros, im: zeros }) }
   for i in size..rows.size { values[i - size].im = rows[i] }
+  values
 }
 
 inline fn rounded(row: Row, scale: F64, edit worst: Row) -> Row {
@@ -116,7 +123,7 @@ simd fn multiply(edit left: [Complex], edit right: [Complex], roots: [Root], nod
 inline fn multiply_leaf<n>(edit left: [Complex], right: [Complex], root: Root) {
   require left.size == n, right.size == n
 
-  zero = Complex { re: [0.0; lanes], im: [0.0; lanes] }
+  zero = Complex { re: zeros, im: zeros }
   var sums = [zero; 2 * n]
   for i in 0..n {
     for j in 0..n { sums[i + j] = sums[i + j].plus_product(left[i], right[j]) }

@@ -13,13 +13,12 @@ fn any_rows(edit rng: random.Rng, count: Size) -> List<Row> {
 test "it gives the sums that the long way does" (seed: u64, first: Count, second: Count) {
   var rng = random.new(seed), transformer = Transformer()
   (a, b) = (any_rows(edit rng, first), any_rows(edit rng, second))
-  var sums = List<Row>.filled(first + second - 1, [0.0; lanes]), expected = copy sums
+  var expected = List.filled(first + second, zeros)
   for i, x in a {
     for j, y in b {
       for k in 0..lanes { expected[i + j][k] += x[k] * y[k] }
     }
   }
 
-  expect transformer.convolve(edit sums, a, b)
-  expect sums == expected
+  expect transformer.convolve(a, b, 1) == expected
 }

@@ -11,7 +11,7 @@
 // quarter as many digits, and no long gcd is ever needed.
 import arrays
 import big { Integer }
-import ./decimals { Decimals, Digits, Limbs, Row, lanes, limbs_of }
+import ./decimals { Decimals, Digits, Limbs, Row, lanes, limbs_of, sum_and_difference }
 import ./element { Element }
 import ./fourier { Transformer }
 import ./fraction { exact_square_root, gcd }
@@ -175,17 +175,19 @@ fn Workshop.roots(edit self, batch: [Recipe]) -> Roots {
   q2 = @gather(batch, recipe => @pairs[recipe.second].q)
   (pp, qq) = (p1.times_long(p2, edit @transformer), q1.times_long(q2, edit @transformer))
   (qp, pq) = (q1.times_long(p2, edit @transformer), p1.times_long(q2, edit @transformer))
-  (real, imaginary) = (pp.minus(qq), qp.plus(pq))
+  (for_a, real) = sum_and_difference(pp, qq)
+  (imaginary, for_b) = sum_and_difference(qp, pq)
+  (for_d, for_c) = sum_and_difference(real, imaginary)
   Roots {
-    a: @divide(batch, 0, pp.plus(qq)),
-    b: @divide(batch, 1, qp.minus(pq)),
-    c: @divide(batch, 2, real.minus(imaginary)),
-    d: @divide(batch, 3, real.plus(imaginary)),
+    a: for_a.divided_exactly(@divisors(batch, 0)),
+    b: for_b.divided_exactly(@divisors(batch, 1)),
+    c: for_c.divided_exactly(@divisors(batch, 2)),
+    d: for_d.divided_exactly(@divisors(batch, 3)),
   }
 }
 
-fn Workshop.divide(self, batch: [Recipe], part: Size, multiple: Decimals) -> Decimals {
-  multiple.divided_exactly(@gather(batch, recipe => @differences[recipe.difference].divisors[part]))
+fn Workshop.divisors(self, batch: [Recipe], part: Size) -> Decimals {
+  @gather(batch, recipe => @differences[recipe.difference].divisors[part])
 }
 
 fn Workshop.make_pairs(edit self, batch: [Recipe]) {
@@ -205,39 +207,46 @@ fn Workshop.make_pairs(edit self, batch: [Recipe]) {
 pub fn Workshop.sides(edit self, batch: [Recipe]) -> Sides {
   require 0 < batch.size <= lanes
 
-  Roots { a, b, c, d } = @roots(batch)
-  (ab, cd) = (a.times_long(b, edit @transformer), c.times_long(d, edit @transformer))
-  (in_ab, in_cd) = (@shared_with_scale(ab), @shared_with_scale(cd))
+  // The hypotenuse comes first, since it needs the most room to work in.
+  roots = @roots(batch)
+  hypotenuse = @hypotenuse(batch, roots)
+
+  ab = roots.a.times_long(roots.b, edit @transformer)
+  cd = roots.c.times_long(roots.d, edit @transformer)
   gamma_delta = @gather(batch, recipe => @differences[recipe.difference].gamma_delta)
   twice_alpha_beta = @gather(batch, recipe => @differences[recipe.difference].twice_alpha_beta)
-  legs = [@scaled(cd.times(gamma_delta), ab, in_ab), @scaled(ab.times(twice_alpha_beta), cd, in_cd)]
+  legs = [@scaled(cd.times(gamma_delta), ab), @scaled(ab.times(twice_alpha_beta), cd)]
 
-  // With u = ad and v = bc, p² + q² is αδ·u² − βγ·v². Given uv, that takes one more long product.
-  (u, v) = (a.times_long(d, edit @transformer), b.times_long(c, edit @transformer))
-  alpha_delta = @gather(batch, recipe => @differences[recipe.difference].alpha_delta)
-  beta_gamma = @gather(batch, recipe => @differences[recipe.difference].beta_gamma)
-  uv = u.times_long(v, edit @transformer)
-  squares = u.times(alpha_delta)
-    .plus(v.times(beta_gamma))
-    .times_long(u.minus(v), edit @transformer)
-    .plus(uv.times(alpha_delta.minus(beta_gamma)))
-
-  var in_both = copy in_ab, is_second_shorter = [false; lanes]
+  var is_second_shorter = [false; lanes]
   for lane, recipe in batch {
     is_second_shorter[lane] = @is_second_leg_shorter(recipe.vector)
   }
 
-  for lane in 0..lanes { in_both[lane] *= in_cd[lane] }
-  Sides { legs, hypotenuse: @scaled(squares, uv, in_both), is_second_shorter }
+  Sides { legs, hypotenuse, is_second_shorter }
 }
 
-// Returns scale·top/bottom in lowest terms, given the factors that the scale shares with `bottom`.
-fn Workshop.scaled(self, top: Decimals, bottom: Decimals, shared: Row) -> Side {
+// With u = ad and v = bc, p² + q² is αδ·u² − βγ·v², or (αδ·u + βγ·v)(u − v) + (αδ − βγ)·uv.
+fn Workshop.hypotenuse(edit self, batch: [Recipe], roots: Roots) -> Side {
+  alpha_delta = @gather(batch, recipe => @differences[recipe.difference].alpha_delta)
+  beta_gamma = @gather(batch, recipe => @differences[recipe.difference].beta_gamma)
+  u = roots.a.times_long(roots.d, edit @transformer)
+  v = roots.b.times_long(roots.c, edit @transformer)
+  uv = u.times_long(v, edit @transformer)
+  weighted = u.times(alpha_delta).plus_product(v, beta_gamma)
+  difference = sum_and_difference(u, v).1
+  squares = weighted.times_long(difference, edit @transformer)
+    .plus_product(uv, sum_and_difference(alpha_delta, beta_gamma).1)
+  @scaled(squares, uv)
+}
+
+// Returns scale·top/bottom in lowest terms, where top/bottom is.
+fn Workshop.scaled(self, top: Decimals, bottom: Decimals) -> Side {
   scale = @lattice.curve.scale
   if scale == 1 {
     return Side { numerators: top.digits(), denominators: bottom.digits() }
   }
 
+  shared = @shared_with_scale(bottom)
   Side {
     numerators: top.times(Decimals.of(arrays.map(shared, factor => F64(scale) / factor))).digits(),
     denominators: bottom.divided_exactly(Decimals.of(shared)).digits(),
@@ -247,8 +256,6 @@ fn Workshop.scaled(self, top: Decimals, bottom: Decimals, shared: Row) -> Side {
 // Returns each number's gcd with the area's scale.
 fn Workshop.shared_with_scale(self, numbers: Decimals) -> Row {
   scale = @lattice.curve.scale
-  if scale == 1 { return [1.0; lanes] }
-
   remainders = numbers.divided_short([F64(scale); lanes]).1
   arrays.map(remainders, remainder => F64(Int(remainder).gcd(scale)))
 }
