@@ -61,9 +61,7 @@ pub fn Sieve.survivors(edit self, class: Class, family: Family) -> List<(Int, In
 
 // Fills tables until `count` of the primes' rule out about half. Returns false as soon as one of
 // them rules out everything.
-simd fn Sieve.fill(edit self, class: Class, family: Family, count: Size) -> Bool {
-  simd512.enable()
-
+fn Sieve.fill(edit self, class: Class, family: Family, count: Size) -> Bool {
   weights = (class.d * class.conic.a, class.d * class.conic.b)
   @tables.grow_to(max_tables, Table { modulus: 16, words: [0; 64 + block_words] })
   @count = 0
@@ -72,8 +70,8 @@ simd fn Sieve.fill(edit self, class: Class, family: Family, count: Size) -> Bool
 
   product = weights.0 * class.conic.b * class.conic.c
   var filled = 0
-  for prime in odd_primes {
-    if filled == count { break }
+  while filled < count and @count < max_tables {
+    prime = odd_primes[@count - 1]
 
     // Modulo a prime of the area, the class has only squares.
     if remainder(product, prime.value) == 0.0 {
@@ -90,7 +88,7 @@ simd fn Sieve.fill(edit self, class: Class, family: Family, count: Size) -> Bool
 }
 
 // Repeats the new table's words, and says whether any pair survives it.
-inline fn Sieve.keep_table(edit self) -> Bool {
+fn Sieve.keep_table(edit self) -> Bool {
   edit table = @tables[@count]
   @count += 1
   for s in 0..block_words { table.words[table.modulus + s] = table.words[s] }
@@ -98,7 +96,7 @@ inline fn Sieve.keep_table(edit self) -> Bool {
 }
 
 // A pair whose x and y are both even is left out, since half of it is another solution.
-inline fn Table.fill_for_sixteen(edit self, weights: (i128, i128), family: Family) {
+simd fn Table.fill_for_sixteen(edit self, weights: (i128, i128), family: Family) {
   (x_weight, y_weight) = (u16.wrap(weights.0), u16.wrap(weights.1))
   for s in 0..16 {
     pattern = masks.bitmask_x16(t => {
@@ -117,14 +115,16 @@ inline fn low_bits_at(form: Form, s: u16, t: u16) -> u16 {
 }
 
 // Only rules out the pairs that are multiples of the prime.
-inline fn Table.fill_for_multiples(edit self, prime: Prime) {
+fn Table.fill_for_multiples(edit self, prime: Prime) {
   @modulus = prime.value
   for s in 0..64 { @words[s] = u64.max_value() }
   @words[0] = prime.not_multiples
 }
 
 // The value has degree 4 in s and t, so whether it's a square depends only on the ratio t/s.
-inline fn Table.fill_for_prime(edit self, prime: Prime, weights: (i128, i128), family: Family) {
+simd fn Table.fill_for_prime(edit self, prime: Prime, weights: (i128, i128), family: Family) {
+  simd512.enable()
+
   p = prime.value
   @modulus = p
 
