@@ -11,6 +11,7 @@ import ./lattice { Lattice, Vector, span }
 import ./search { Hit }
 import ./sides { Workshop }
 import ./triangle { Triangle }
+import ./vector_set { VectorSet }
 
 // Sizes that differ by less than this share are compared exactly. It's a hundred times their error.
 const doubt = 0.000_000_000_01
@@ -29,9 +30,10 @@ pub data Listing { entries: List<Entry>, order: List<Id>, workshop: Workshop }
 // The triangles that have come up so far, each known by the positive one of its two vectors.
 type Pool {
   workshop: Workshop,
-  found: Set<Vector>,
-  reached: Set<Vector> = Set(),  // those that a chord or a tangent has led to
+  found: VectorSet = VectorSet(),
+  reached: VectorSet = VectorSet(),  // those that a chord or a tangent has led to
   generators: List<Id> = [],
+  most_elaborate: Id = 0,  // of the generators, which always begin with the first entry
   listed: List<Entry> = [],
   unmeasured: List<Entry> = [],
   unlisted: Heap<Entry> = Heap(),
@@ -61,26 +63,17 @@ pub fn list_triangles(area: Area, hits: [Hit], more: Size) -> Listing? {
 // Starts with the first hit of each triangle.
 fn Pool.new(area: Area, hits: [Hit]) -> Pool {
   curve = Curve(area)
-  var first_hits = Map<(i128, i128), u32>()
-  for i, hit in hits {
-    _ = first_hits.get_or_insert(curve.pair_at(hit.numerator, hit.denominator), u32(i))
-  }
+  var firsts =
+    List.filled_by(hits.size, i => (curve.pair_at(hits[i].numerator, hits[i].denominator), u32(i)))
+  firsts.sort()
+  firsts.dedup_by(first => first.0)
 
-  pairs = first_hits.keys().sorted()
-  elements = pairs.map(((p, q)) => curve.element(Integer.from_i128(p), Integer.from_i128(q)))
+  elements = firsts.map((((p, q), _)) => curve.element(Integer.from_i128(p), Integer.from_i128(q)))
   (spanned, vectors) = span(curve, elements)
-
-  var pool = Pool {
-    workshop: Workshop(spanned),
-    found: Set.of(vectors.map(vector => vector.abs())),
-  }
-
+  var pool = Pool { workshop: Workshop(spanned) }
   for i, vector in vectors {
-    pool.unmeasured.push(Entry {
-      vector: vector.abs(),
-      size: 0.0,
-      origin: :found(first_hits[pairs[i]]),
-    })
+    if not pool.found.add(vector.abs()) { panic("two triangles have the same vector") }
+    pool.unmeasured.push(Entry { vector: vector.abs(), size: 0.0, origin: :found(firsts[i].1) })
   }
 
   for _ in vectors { pool.list_simplest() }
@@ -102,9 +95,11 @@ fn triangle_at(lattice: Lattice, vector: Vector) -> Triangle {
 fn Pool.combine(edit self, id: Id) {
   entry = @listed[id]
   is_generator = (entry.origin is :found(_) and not @reached.has(entry.vector))
-    or @generators.any(other => comes_before(@workshop.lattice, entry, @listed[other]))
+    or comes_before(@workshop.lattice, entry, @listed[@most_elaborate])
   if is_generator {
     @generators.push(id)
+    if comes_before(@workshop.lattice, @listed[@most_elaborate], entry) { @most_elaborate = id }
+
     @offer(2 * entry.vector, :tangent(id))
     for other in 0..id { @offer_chords(id, Id(other)) }
   } else {
