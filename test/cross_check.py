@@ -1,6 +1,8 @@
 #!/usr/bin/env python3
 """Checks what the built program, $PROGRAM, prints against Python's own exact arithmetic."""
+import hashlib
 import os
+import random
 import re
 import subprocess
 import sys
@@ -104,3 +106,33 @@ while 6 * area - smaller < 2**63:
     smaller, area = area, 6 * area - smaller
 expected = triangle_at(area, Fraction(-2), isqrt(2 * (area * area - 4)))
 assert expected in run(area, 10**9, 3)[1]
+
+# The largest limit. 103's simplest triangle is within it, and 157's is still far beyond.
+LARGEST = 2**63 - 1
+assert len(run(103, LARGEST, 2)[1]) == 1 and not run(157, LARGEST, 2)[1]
+for area in [5, 34, 600, 1254, 614889782588491410, LARGEST]:
+    run(area, LARGEST, 100 if area > 5 else 10)
+
+# Any two numbers give a triangle and its area. It's found at its own height, and not below that.
+rng = random.Random(1)
+for _ in range(150):
+    p, q = sorted(rng.sample(range(1, 2 ** rng.randint(3, 15)), 2), reverse=True)
+    area, scale = p * q * (p * p - q * q), Fraction(1)
+    for prime in [2, 3, 5, 7]:
+        while area % prime**2 == 0 and rng.random() < 0.8:
+            area, scale = area // prime**2, scale / prime
+    expected = tuple(sorted(side * scale for side in (p * p - q * q, 2 * p * q, p * p + q * q)))
+    height = least_height(area, expected)
+    assert expected in run(area, height, 3)[1], (area, height)
+    assert expected not in run(area, height - 1, 0)[1], (area, height)
+
+# These lists are too long to check by fractions. The sums are of what src/plain prints.
+for arguments, digest in [
+    ("6 10 --more 200", "ae8b533f0253149c9c43240a9f012eaa"),
+    ("34 100 --more 2000", "6a7db6c83a36db68cd533698675636ae"),
+    ("29274 100000 --more 10000", "2bdbdd209d667243409175e894d8977c"),
+    ("3400 10000 --more 1000", "485e1ffc2203e9b9ecfe6126174f50b8"),
+]:
+    command = [os.environ["PROGRAM"], *arguments.split()]
+    output = subprocess.run(command, check=True, capture_output=True).stdout
+    assert hashlib.sha256(output).hexdigest().startswith(digest), arguments
