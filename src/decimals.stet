@@ -315,13 +315,13 @@ pub simd fn Decimals.digits(self) -> Digits {
 
   // Each store has two zeros before its six digits, which the next store overwrites.
   width = limb_digits * max(@rows.size, 1) + 2
-  var bytes = List<u8>.filled(lanes * width, '0'), borrows = [0; lanes]
+  var bytes = List<u8>.filled(lanes * width, '0'), borrows = zeros
   for i, row in @rows {
     var texts = [u64(0); lanes]
     for k in 0..lanes {
-      limb = Int.wrap(row[k].mul_add(signs[k], rounder).bits() -% rounder.bits()) +% borrows[k]
-      borrows[k] = limb >> 63
-      texts[k] = six_digits(u64.wrap(limb +% (borrows[k] & 1_000_000)))
+      limb = row[k].mul_add(signs[k], -borrows[k])
+      borrows[k] = if limb < 0.0 { 1.0 } else { 0.0 }
+      texts[k] = six_digits((borrows[k].mul_add(base, limb) + rounder).bits() & 0xf_ffff)
     }
 
     at = width - 8 - limb_digits * i
@@ -339,8 +339,10 @@ pub simd fn Decimals.digits(self) -> Digits {
 // Returns the bytes of "00" and then of a limb's six digits, with the first byte lowest. The limb
 // becomes a digit and a fraction of 32 bits, and ten times each fraction gives the next digit.
 inline fn six_digits(limb: u64) -> u64 {
+  require limb <= 0xf_ffff
+
   digit_bits: u64 = 0xf_0000_0000
-  var fixed = (((limb & 0xffff_ffff) * 2_814_749_768) >> 16) + 1
+  var fixed = ((limb * 2_814_749_768) >> 16) + 1
   var text = (fixed & digit_bits) >> 16
   fixed = (fixed & 0xffff_ffff) * 10
   text |= (fixed & digit_bits) >> 8

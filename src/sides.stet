@@ -9,7 +9,6 @@
 //
 // So each vector is split into two halves whose difference is short. The halves' numbers have a
 // quarter as many digits, and no long gcd is ever needed.
-import arrays
 import big { Integer }
 import ./decimals { Decimals, Digits, Limbs, Row, lanes, limbs_of, sum_and_difference }
 import ./element { Element }
@@ -120,7 +119,8 @@ fn Workshop.add_difference(edit self, vector: Vector) -> u32 {
   Element { p, q, .. } = @lattice.element_at(vector) else panic("a difference is 0")
   parts = [copy p, copy q, p.sub(q), p.add(q)]
   core = Integer.from_int(@lattice.curve.core)
-  [alpha, beta, gamma, delta] = arrays.map(parts, part => gcd(part, core))
+  (alpha, beta) = (gcd(parts[0], core), gcd(parts[1], core))
+  (gamma, delta) = (gcd(parts[2], core), gcd(parts[3], core))
 
   var divisors = [nothing; 4]
   for i, part in parts {
@@ -247,8 +247,10 @@ fn Workshop.scaled(self, top: Decimals, bottom: Decimals) -> Side {
   }
 
   shared = @shared_with_scale(bottom)
+  var rest = [F64(scale); lanes]
+  for lane in 0..lanes { rest[lane] /= shared[lane] }
   Side {
-    numerators: top.times(Decimals.of(arrays.map(shared, factor => F64(scale) / factor))).digits(),
+    numerators: top.times(Decimals.of(rest)).digits(),
     denominators: bottom.divided_exactly(Decimals.of(shared)).digits(),
   }
 }
@@ -256,8 +258,9 @@ fn Workshop.scaled(self, top: Decimals, bottom: Decimals) -> Side {
 // Returns each number's gcd with the area's scale.
 fn Workshop.shared_with_scale(self, numbers: Decimals) -> Row {
   scale = @lattice.curve.scale
-  remainders = numbers.divided_short([F64(scale); lanes]).1
-  arrays.map(remainders, remainder => F64(Int(remainder).gcd(scale)))
+  var shared = numbers.divided_short([F64(scale); lanes]).1
+  for edit value in shared { value = F64(Int(value).gcd(scale)) }
+  shared
 }
 
 // Returns the factor by which the area's scale enlarges each hypotenuse's numerator.
