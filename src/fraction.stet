@@ -1,5 +1,7 @@
-// Positive fractions of any length, in lowest terms.
+// Positive fractions of any length, in lowest terms, and exact quotients and square roots.
 import big { Integer }
+
+part proofs/fraction
 
 pub type Fraction { pub readonly numerator: Integer, pub readonly denominator: Integer }
   claim @numerator.value() > 0 and @denominator.value() > 0
@@ -40,14 +42,23 @@ pub fn divide_exactly(multiple: Integer, factor: Integer) -> Integer {
   division.quotient
 }
 
+// A whole number of any size, for claims.
+pub spec data Whole { value: Int }
+
 // Returns none if n isn't a square. The library's square root isn't proved, so this checks it.
 pub fn exact_square_root(n: Integer) -> Integer? {
   require not n.negative
   claim if result is some(y) { y.value() * y.value() == n.value() }
+  claim if result is none {
+    every y: Whole { y.value * y.value != n.value() }
+  }
 
   root = n.magnitude.sqrt().to_integer()
   versus_n = root.mul(root).compare(n)
   if versus_n == 0 { return root }
-  if versus_n > 0 or root.add_int(1).pow(2).compare(n) <= 0 { panic("a square root is wrong") }
+
+  next = root.add_int(1)
+  if versus_n > 0 or next.mul(next).compare(n) <= 0 { panic("a square root is wrong") }
+  proof no_square_between(root.value(), n.value())
   none
 }
