@@ -1,3 +1,5 @@
+// The plain version of ../listing.stet, which the tests compare that with.
+//
 // Makes more triangles from those that the search found, and puts them all in order.
 //
 // Adding every point to every other would take time that grows with the square of their number. So

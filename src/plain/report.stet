@@ -1,3 +1,5 @@
+// The plain version of ../report.stet, which the tests compare that with.
+//
 // The words that the command prints.
 import io
 import ../curve { Area }

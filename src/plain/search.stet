@@ -1,3 +1,5 @@
+// The plain version of ../search.stet, which the tests compare that with.
+//
 // Finds the points on an area's curve whose x has a numerator and a denominator within a limit.
 //
 // A point's x is numerator / root² in lowest terms, and numerator·(numerator² − area²·root⁴) is a
