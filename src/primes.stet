@@ -94,11 +94,12 @@ fn pollard_divisor(n: Positive, increment: Int) -> Positive {
 
 pub fn mul_mod(a: Int, b: Int, modulus: Positive) -> Int {
   require 0 <= a < modulus, 0 <= b < modulus
+  claim result == a * b % modulus
 
   Int(u64(a).mul_high(u64(b)).div_wide(u64(a) *% u64(b), u64(modulus)).1)
 }
 
-fn pow_mod(base: Int, exponent: Int, modulus: Positive) -> Int {
+pub fn pow_mod(base: Int, exponent: Int, modulus: Positive) -> Int {
   var power = 1 % modulus, square = base.floor_mod(modulus), bits = exponent
   while bits > 0 {
     if bits % 2 == 1 { power = mul_mod(power, square, modulus) }

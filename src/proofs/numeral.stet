@@ -1,0 +1,119 @@
+// Why adding up columns of digits keeps a number's remainder.
+part of numeral
+
+const max_rows = max_digits / period + 1
+
+spec fn Columns.are_valid(self) -> Bool {
+  every k in 0..64 { @largest[k] <= 9 }
+}
+
+spec fn Columns.have_rows(self, count: Int) -> Bool {
+  every k in 0..64 { @sums[k] <= 9 * count }
+}
+
+spec fn Columns.total(self) -> Int { read_as_digits(@sums, 64) }
+
+spec fn Columns.stand_for(self, digits: [u8]) -> Bool {
+  are_digits(digits) and agree(@total(), value_of(digits))
+}
+
+spec fn read_as_digits(sums: [u32; 64], count: Int) -> Int {
+  opaque
+  if 0 < count <= 64 { 10 * read_as_digits(sums, count - 1) + sums[count - 1] } else { 0 }
+}
+
+spec fn weighted_sum(sums: [u32; 64], count: Int) -> Int {
+  if not (0 < count <= 64) { return 0 }
+  weighted_sum(sums, count - 1) + sums[count - 1] * weights[count - 1]
+}
+
+proof fn no_columns(sums: [u32; 64], count: Int) {
+  require every k in 0..64 { sums[k] == 0 }
+  claim read_as_digits(sums, count) == 0
+
+  if count > 0 { no_columns(sums, count - 1) }
+}
+
+proof fn row_adds_up(before: [u32; 64], after: [u32; 64], row: [u8], skipped: Int, count: Int) {
+  require row.size == 64, 0 <= skipped <= 64, 0 <= count <= 64
+  require every k in 0..skipped { after[k] == before[k] }
+  require every k in skipped..64 { after[k] == before[k] + digit_of(row[k]) }
+  claim read_as_digits(after, count)
+    == read_as_digits(before, count) + value_of(row[skipped..max(count, skipped)])
+
+  unfold read_as_digits(after, count)
+  unfold read_as_digits(before, count)
+  if count > 0 { row_adds_up(before, after, row, skipped, count - 1) }
+  if count > skipped { last_digit(row, skipped, count) }
+}
+
+proof fn last_digit(bytes: [u8], start: Int, end: Int) {
+  require 0 <= start < end <= bytes.size
+  claim value_of(bytes[start..end])
+    == 10 * value_of(bytes[start..end - 1]) + digit_of(bytes[end - 1])
+
+  prove bytes[start..end][..end - start - 1] == bytes[start..end - 1]
+}
+
+proof fn value_of_parts(bytes: [u8], start: Int, middle: Int, end: Int) {
+  require 0 <= start <= middle <= end <= bytes.size
+  decreases end
+  claim value_of(bytes[start..end])
+    == value_of(bytes[start..middle]) * Int(10).power(end - middle) + value_of(bytes[middle..end])
+
+  if end > middle {
+    value_of_parts(bytes, start, middle, end - 1)
+    last_digit(bytes, start, end)
+    last_digit(bytes, middle, end)
+    prove Int(10).power(end - middle) == 10 * Int(10).power(end - 1 - middle)
+  }
+}
+
+proof fn one_more_row(bytes: [u8], start: Int, middle: Int, end: Int, total: Int) {
+  require 0 <= start <= middle <= end <= bytes.size, middle == start or end == middle + period
+  claim if agree(total, value_of(bytes[start..middle])) {
+    agree(total + value_of(bytes[middle..end]), value_of(bytes[start..end]))
+  }
+
+  value_of_parts(bytes, start, middle, end)
+  weight_is_power(63 - period)
+  prove Int(10).power(period) % check_prime == 1
+}
+
+proof fn next_weight(k: Int) {
+  require 0 <= k < 63
+  claim weights[k] == 10 * weights[k + 1] % check_prime by { cases k }
+}
+
+proof fn weight_is_power(k: Int) {
+  require 0 <= k < 64
+  decreases 64 - k
+  claim weights[k] == Int(10).power(63 - k) % check_prime
+
+  if k < 63 {
+    weight_is_power(k + 1)
+    next_weight(k)
+  }
+}
+
+proof fn weights_stand_for_powers(sums: [u32; 64], count: Int) {
+  require 1 <= count <= 64
+  claim agree(weighted_sum(sums, count), read_as_digits(sums, count) * weights[count - 1])
+
+  unfold read_as_digits(sums, count) 2
+  if count > 1 {
+    weights_stand_for_powers(sums, count - 1)
+    next_weight(count - 2)
+    one_more_column(
+      weighted_sum(sums, count - 1),
+      read_as_digits(sums, count - 1),
+      sums[count - 1],
+      weights[count - 1],
+    )
+  }
+}
+
+proof fn one_more_column(total: Int, value: Int, sum: Int, weight: Int) {
+  require weight >= 0, agree(total, value * (10 * weight % check_prime))
+  claim agree(total + sum * weight, (10 * value + sum) * weight)
+}
