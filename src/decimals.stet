@@ -6,6 +6,7 @@
 import big { Nat }
 import cpu/simd512
 import ./fourier { Transformer }
+import ./numeral { Numeral, margin }
 
 pub const lanes = 8
 
@@ -39,7 +40,7 @@ pub type Decimals { rows: List<Row> }
 // The limbs of one number, for keeping.
 pub type Limbs = List<i32>
 
-// Eight numbers as text, without their signs.
+// Eight numbers as text, without their signs. They come after the margin that a Numeral needs.
 pub type Digits { bytes: List<u8>, width: Size, starts: [Size; lanes] }
 
 pub fn limbs_of(n: Nat) -> Limbs {
@@ -315,7 +316,7 @@ pub simd fn Decimals.digits(self) -> Digits {
 
   // Each store has two zeros before its six digits, which the next store overwrites.
   width = limb_digits * max(@rows.size, 1) + 2
-  var bytes = List<u8>.filled(lanes * width, '0'), borrows = zeros
+  var bytes = List<u8>.filled(margin + lanes * width, '0'), borrows = zeros
   for i, row in @rows {
     var texts = [u64(0); lanes]
     for k in 0..lanes {
@@ -325,12 +326,13 @@ pub simd fn Decimals.digits(self) -> Digits {
     }
 
     at = width - 8 - limb_digits * i
-    for k in 0..lanes { bytes.store_le64(k * width + at, texts[k]) }
+    for k in 0..lanes { bytes.store_le64(margin + k * width + at, texts[k]) }
   }
 
   var starts = [Size(0); lanes]
   for k in 0..lanes {
-    starts[k] = k * width + leading_zeros(bytes[k * width..(k + 1) * width])
+    start = margin + k * width
+    starts[k] = start + leading_zeros(bytes[start..start + width])
   }
 
   Digits { bytes, width, starts }
@@ -366,5 +368,12 @@ inline fn leading_zeros(text: [u8]) -> Size {
 pub fn Digits.of_lane(self, lane: Size) -> [u8] {
   require lane < lanes
 
-  @bytes[@starts[lane]..(lane + 1) * @width]
+  @bytes[@starts[lane]..margin + (lane + 1) * @width]
+}
+
+// Returns none unless the lane has a positive number's digits.
+pub fn Digits.numeral(self, lane: Size) -> Numeral? {
+  require lane < lanes
+
+  Numeral.checked(@bytes[..margin + (lane + 1) * @width], @starts[lane])
 }

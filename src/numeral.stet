@@ -1,4 +1,5 @@
 // Reads back the digits that are about to be printed, in much less time than it took to make them.
+import big { Integer, Nat }
 import masks
 import cpu/simd512
 import ./fraction { Whole }
@@ -15,6 +16,9 @@ pub const margin = 64
 
 // A column's sum has to fit 26 bits. A list would print terabytes before a side got this long.
 const max_digits = 400_000_000
+
+// Two products are first compared by this many digits of each factor.
+const leading_digits = 4
 
 // The remainder of each column's power of ten.
 const weights: List<Remainder> = List.filled_by(64, k => pow_mod(10, 63 - k, check_prime))
@@ -37,6 +41,13 @@ pub spec fn value_of(digits: [u8]) -> Int { value_of_digits(digits, 10) }
 
 pub spec fn Numeral.value(self) -> Int { @residue.value() }
 
+pub proof fn spells_its_value(digits: [u8]) {
+  require is_numeral(digits)
+  claim value_of(digits) > 0 and digits == signed_decimal(value_of(digits))
+
+  one_decimal(digits)
+}
+
 // Reads the bytes from `start` on. What's in the margin before them doesn't matter.
 pub fn Numeral.checked(bytes: [u8], start: Size) -> Numeral? {
   require margin <= start <= bytes.size <= start + max_digits
@@ -46,6 +57,43 @@ pub fn Numeral.checked(bytes: [u8], start: Size) -> Numeral? {
   if digits.is_empty() or digits[0] == '0' { return none }
   remainder = try remainder_of(bytes, start, weights)
   Numeral { digits, residue: Residue(remainder, proof_only(Whole { value: value_of(digits) })) }
+}
+
+// This is slow for a long number.
+pub fn Numeral.exact(self) -> Integer {
+  claim result.value() == @value()
+
+  (Nat.parse_decimal(@digits.utf8() else never, @digits.size) else never).to_integer()
+}
+
+// Says whether a·b < c·d. The leading digits nearly always settle that.
+pub fn is_product_less(a: Numeral, b: Numeral, c: Numeral, d: Numeral) -> Bool {
+  claim result == (a.value() * b.value() < c.value() * d.value())
+
+  gap = c.digits.size + d.digits.size - a.digits.size - b.digits.size
+  above = (leading(a.digits) + 1) * (leading(b.digits) + 1)
+  below = leading(c.digits) * leading(d.digits)
+  if gap >= -1 and 10 * above <= below * [1, 10, 100, 1000][min(gap + 1, 3)] {
+    proof leading_digits_decide(a.digits, b.digits, c.digits, d.digits, min(gap + 1, 3))
+    return true
+  }
+
+  a.exact().mul(b.exact()).compare(c.exact().mul(d.exact())) < 0
+}
+
+// A short number is filled out with zeros.
+inline fn leading(digits: [u8]) -> Int {
+  proved require is_numeral(digits)
+  claim result == first_digits(digits, leading_digits)
+
+  var value = 0
+  for i in 0..leading_digits {
+    invariant value == first_digits(digits, i)
+
+    value = 10 * value + if i < digits.size { Int(digits[i]) - '0' } else { 0 }
+  }
+
+  value
 }
 
 // Cuts the digits into rows, and adds up each column. Returns none if one of them isn't a digit.

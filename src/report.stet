@@ -4,7 +4,7 @@ import ./curve { Area }
 import ./decimals { lanes }
 import ./listing { Id, Listing, Origin }
 import ./search { Hit, Limit }
-import ./sides { Side }
+import ./written { WrittenSide }
 
 // Text is passed on once there's this much of it. Small writes are slow, and large ones take
 // memory.
@@ -21,7 +21,7 @@ pub fn write(
   add("Right triangles of area {area} come from points on {equation(area)}.\n")
   add("Searched every x whose numerator and denominator are within {limit.with_commas()}.\n")
   match take listing {
-    some(listed) => write_triangles(hits, listed, add)
+    some(listed) => write_triangles(area, hits, listed, add)
     none => {
       add("Found no triangle within this limit.\n")
       add("That doesn't prove that there is none: this search can't see beyond its limit.\n")
@@ -33,7 +33,7 @@ fn equation(area: Area) -> Text {
   if area == 1 { "y^2 = x^3 - x" } else { "y^2 = x^3 - {i128(area) * area}x" }
 }
 
-fn write_triangles(hits: [Hit], take listing: Listing, add: fn([u8]) fails io.Error) {
+fn write_triangles(area: Area, hits: [Hit], take listing: Listing, add: fn([u8]) fails io.Error) {
   found = listing.entries.count(entry => entry.origin is :found(_))
   made = listing.entries.size - found
   rest = if made == 0 { "" } else { ", and made {made} more by chords and tangents" }
@@ -48,17 +48,19 @@ fn write_triangles(hits: [Hit], take listing: Listing, add: fn([u8]) fails io.Er
     batch = recipes[first..].first_items(lanes)
     sides = listing.workshop.sides(batch)
     for lane in 0..batch.size {
+      triangle = sides.written(lane) else panic("a side isn't a positive fraction")
+      if not triangle.is_true_for(area) { panic("a triangle's sides are wrong") }
+
       text.extend("\n#")
       text.extend_number(first + lane + 1, 10)
       push_origin(edit text, listing.entries[listing.order[first + lane]].origin, hits, numbers)
 
-      short = Int(sides.is_second_shorter[lane])
       text.extend("\n  leg         ")
-      push_side(edit text, sides.legs[short], lane)
+      push_side(edit text, triangle.short_leg)
       text.extend("\n  leg         ")
-      push_side(edit text, sides.legs[1 - short], lane)
+      push_side(edit text, triangle.long_leg)
       text.extend("\n  hypotenuse  ")
-      push_side(edit text, sides.hypotenuse, lane)
+      push_side(edit text, triangle.hypotenuse)
       text.push('\n')
       if text.size >= piece_size {
         add(text)
@@ -87,11 +89,10 @@ fn push_origin(edit text: List<u8>, origin: Origin, hits: [Hit], numbers: [Id]) 
   }
 }
 
-fn push_side(edit text: List<u8>, side: Side, lane: Size) {
-  text.extend(side.numerators.of_lane(lane))
-  denominator = side.denominators.of_lane(lane)
-  if denominator != "1".bytes {
+fn push_side(edit text: List<u8>, side: WrittenSide) {
+  text.extend(side.top.digits)
+  if side.bottom.digits != "1".bytes {
     text.push('/')
-    text.extend(denominator)
+    text.extend(side.bottom.digits)
   }
 }

@@ -1,6 +1,9 @@
-// Points for the other tests to use.
+// Points and triangles for the other tests to use.
 import big { Integer }
 import ./curve { Area, Coordinates, Point }
+import ./numeral { Numeral, margin }
+import ./triangle { Triangle }
+import ./written { WrittenSide, WrittenTriangle }
 
 pub fn point_at(area: Area, x: Int, y: Int, z: Int = 1) -> Point {
   at = Coordinates { x: Integer.from_int(x), y: Integer.from_int(y), z: Integer.from_int(z) }
@@ -21,4 +24,36 @@ pub fn Sample.point(self) -> Point {
   for _ in 1..@first { sum = sum.add(p) else panic("a multiple is none") }
   for _ in 0..@second.abs() { sum = sum.add(q) else panic("a sum is none") }
   if @is_reflected { sum.reflected() } else { sum }
+}
+
+// A triangle's six numbers, each after the margin that a Numeral needs.
+pub type Draft { numbers: List<List<u8>> }
+
+// Takes three sides such as "3/2 20/3 41/6".
+pub fn Draft.new(sides: Str) -> Draft {
+  numbers = sides.replace("/", " ").words().map(word => List.filled(margin, u8(0)) + word.bytes)
+  Draft { numbers }
+}
+
+pub fn Draft.of(triangle: Triangle) -> Draft {
+  sides = [triangle.short_leg, triangle.long_leg, triangle.hypotenuse]
+  Draft(sides.map(side => "{side.numerator}/{side.denominator}").join(" "))
+}
+
+// Changes one digit to another that isn't 0.
+pub fn Draft.misprint(edit self, number: Size, place: Size) {
+  edit bytes = @numbers[number]
+  at = margin + place % (bytes.size - margin)
+  bytes[at] = if bytes[at] == '9' { '1' } else { bytes[at] + 1 }
+}
+
+pub fn Draft.written(self) -> WrittenTriangle {
+  WrittenTriangle { short_leg: @side(0), long_leg: @side(2), hypotenuse: @side(4) }
+}
+
+fn Draft.side(self, at: Size) -> WrittenSide {
+  WrittenSide {
+    top: Numeral.checked(@numbers[at], margin) else panic("that isn't a number"),
+    bottom: Numeral.checked(@numbers[at + 1], margin) else panic("that isn't a number"),
+  }
 }

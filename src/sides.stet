@@ -14,6 +14,7 @@ import ./decimals { Decimals, Digits, Limbs, Row, lanes, limbs_of, sum_and_diffe
 import ./element { Element }
 import ./fourier { Transformer }
 import ./fraction { exact_square_root, gcd }
+import ./written { WrittenSide, WrittenTriangle }
 import ./lattice { Lattice, Vector }
 
 // An angle is right to about 10⁻¹⁵ times the sum of the coordinates.
@@ -45,6 +46,20 @@ pub data Side { numerators: Digits, denominators: Digits }
 
 // The legs are from p² − q² and 2pq, and either may be the shorter.
 pub data Sides { legs: [Side; 2], hypotenuse: Side, is_second_shorter: [Bool; lanes] }
+
+// Reads back one triangle's digits. Returns none if a side isn't a positive fraction.
+pub fn Sides.written(self, lane: Size) -> WrittenTriangle? {
+  short = Int(@is_second_shorter[lane])
+  WrittenTriangle {
+    short_leg: try @legs[short].written(lane),
+    long_leg: try @legs[1 - short].written(lane),
+    hypotenuse: try @hypotenuse.written(lane),
+  }
+}
+
+fn Side.written(self, lane: Size) -> WrittenSide? {
+  WrittenSide { top: try @numerators.numeral(lane), bottom: try @denominators.numeral(lane) }
+}
 
 // It keeps the halves and differences that it has worked out.
 pub type Workshop {

@@ -1,0 +1,122 @@
+// Facts about divisors, for proofs. None of this runs.
+import ./fraction { Whole }
+
+pub spec fn divides(d: Int, n: Int) -> Bool {
+  opaque
+  n == d * quotient(n, d)
+}
+
+pub spec fn quotient(n: Int, d: Int) -> Int {
+  opaque
+  if d == 0 { 0 } else { n / d }
+}
+
+pub spec fn are_coprime(a: Int, b: Int) -> Bool {
+  opaque
+  every d: Whole {
+    if divides(d.value, a) and divides(d.value, b) { d.value == 1 or d.value == -1 }
+  }
+}
+
+pub proof fn is_multiple(d: Int, n: Int, times: Int) {
+  require n == d * times
+  claim divides(d, n), d == 0 or quotient(n, d) == times
+}
+
+pub proof fn has_quotient(d: Int, n: Int) {
+  require divides(d, n)
+  claim n == d * quotient(n, d)
+}
+
+// A divisor of a and of b divides n = a·x + b·y.
+pub proof fn divides_sum(d: Int, n: Int, a: Int, x: Int, b: Int, y: Int) {
+  require divides(d, a), divides(d, b), n == a * x + b * y
+  claim divides(d, n)
+
+  has_quotient(d, a)
+  has_quotient(d, b)
+  is_multiple(d, n, quotient(a, d) * x + quotient(b, d) * y)
+}
+
+pub proof fn divides_product(d: Int, n: Int, a: Int, x: Int) {
+  require divides(d, a), n == a * x
+  claim divides(d, n)
+
+  divides_sum(d, n, a, x, a, 0)
+}
+
+// Returns the x and y for which a·x + b·y is the greatest common divisor.
+pub spec fn bezout(a: Int, b: Int) -> (Int, Int) {
+  opaque
+
+  decreases max(b, -b)
+
+  if b == 0 {
+    return (if a < 0 { -1 } else { 1 }, 0)
+  }
+
+  (x, y) = bezout(b, a % b)
+  (y, x - a / b * y)
+}
+
+pub spec fn common_factor(a: Int, b: Int) -> Int {
+  opaque
+  a * bezout(a, b).0 + b * bezout(a, b).1
+}
+
+pub proof fn has_common_factor(a: Int, b: Int) {
+  spec common = common_factor(a, b)
+
+  decreases max(b, -b)
+
+  claim common >= 0, divides(common, a), divides(common, b)
+  claim common == a * bezout(a, b).0 + b * bezout(a, b).1
+
+  unfold bezout(a, b)
+  unfold common_factor(a, b)
+  if b == 0 {
+    is_multiple(common, a, if a < 0 { -1 } else { 1 })
+    is_multiple(common, b, 0)
+  } else {
+    has_common_factor(b, a % b)
+    prove common == common_factor(b, a % b)
+    divides_sum(common, a, b, a / b, a % b, 1)
+  }
+}
+
+pub proof fn coprime_sum(a: Int, b: Int) {
+  require are_coprime(a, b)
+  claim a * bezout(a, b).0 + b * bezout(a, b).1 == 1
+
+  has_common_factor(a, b)
+  shares_only_one(a, b, common_factor(a, b))
+}
+
+pub proof fn shares_only_one(a: Int, b: Int, d: Int) {
+  claim if are_coprime(a, b) and divides(d, a) and divides(d, b) { d == 1 or d == -1 }
+
+  unfold are_coprime(a, b)
+  prove divides(Whole { value: d }.value, a) == divides(d, a)
+}
+
+pub proof fn coprime_by_sum(a: Int, b: Int, x: Int, y: Int) {
+  require a * x + b * y == 1
+  claim are_coprime(a, b), are_coprime(b, a)
+
+  prove every d: Whole {
+    if divides(d.value, a) and divides(d.value, b) { d.value == 1 or d.value == -1 }
+  } by {
+    divides_sum(d.value, 1, a, x, b, y)
+    has_quotient(d.value, 1)
+  }
+}
+
+// This is a step of Euclid's algorithm.
+pub proof fn coprime_by_remainder(a: Int, b: Int) {
+  require b > 0
+  claim if are_coprime(b, a % b) { are_coprime(a, b) } by {
+    (x, y) = bezout(b, a % b)
+    coprime_sum(b, a % b)
+    coprime_by_sum(a, b, y, x - a / b * y)
+  }
+}

@@ -1,0 +1,29 @@
+import ./residue { check_prime }
+import ./samples { Draft, Sample }
+import ./triangle { Triangle }
+
+fn passes(sides: Str, area: Area) -> Bool { Draft(sides).written().is_true_for(area) }
+
+test passes {
+  "3/2 20/3 41/6", 5               => true
+  "3/2 20/3 41/6", 6               => false
+  "3/2 20/3 43/6", 5               => false
+  "3/2 20/3 41/7", 5               => false
+  "20/3 3/2 41/6", 5               => false
+  "21/14 20/3 287/42", 5           => false
+  "3/2 20/3 41/6", 5 + check_prime => false
+}
+
+test "a true triangle passes, but not with any digit changed" (sample: Sample, place: u8) {
+  var draft = Draft.of(Triangle(sample.point()))
+  expect draft.written().is_true_for(34) and not draft.written().is_true_for(35)
+  draft.misprint(each(0..6), place)
+  expect not draft.written().is_true_for(34)
+}
+
+test "nor with its legs swapped" (sample: Sample) {
+  draft = Draft.of(Triangle(sample.point()))
+  sides = draft.written()
+  swapped = WrittenTriangle { ..sides, short_leg: sides.long_leg, long_leg: sides.short_leg }
+  expect not swapped.is_true_for(34)
+}
