@@ -66,6 +66,29 @@ pub fn Numeral.exact(self) -> Integer {
   (Nat.parse_decimal(@digits.utf8() else never, @digits.size) else never).to_integer()
 }
 
+// Returns −1, 0 or 1 as the first number is less than, equal to or greater than the second.
+pub fn compare(a: [u8], b: [u8]) -> Int {
+  proved require is_numeral(a), is_numeral(b)
+  claim (result < 0) == (value_of(a) < value_of(b)), (result > 0) == (value_of(a) > value_of(b))
+
+  if a.size != b.size {
+    proof if a.size < b.size { shorter_is_less(a, b) } else { shorter_is_less(b, a) }
+    return (a.size - b.size).sign()
+  }
+
+  for at in 0..a.size {
+    invariant a[0..at] == b[0..at]
+
+    if a[at] != b[at] {
+      proof if a[at] < b[at] { first_difference(a, b, at) } else { first_difference(b, a, at) }
+      return (Int(a[at]) - b[at]).sign()
+    }
+  }
+
+  prove a == b
+  0
+}
+
 // Says whether a·b < c·d. The leading digits nearly always settle that.
 pub fn is_product_less(a: Numeral, b: Numeral, c: Numeral, d: Numeral) -> Bool {
   claim result == (a.value() * b.value() < c.value() * d.value())

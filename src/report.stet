@@ -1,8 +1,10 @@
 // The words that the command prints.
 import io
+import ./audit { Audit }
 import ./curve { Area }
 import ./decimals { lanes }
 import ./listing { Id, Listing, Origin }
+import ./rules { Source }
 import ./search { Hit, Limit }
 import ./written { WrittenSide }
 
@@ -39,21 +41,22 @@ fn write_triangles(area: Area, hits: [Hit], take listing: Listing, add: fn([u8])
   rest = if made == 0 { "" } else { ", and made {made} more by chords and tangents" }
   add("Found {found.with_noun("triangle", "triangles")}{rest}.\n")
 
-  var numbers = List<Id>.filled(listing.order.size, 0)
-  for index, id in listing.order { numbers[id] = Id(index + 1) }
+  var places = List<Id>.filled(listing.order.size, 0)
+  for index, id in listing.order { places[id] = Id(index) }
 
   recipes = listing.workshop.recipes(listing.order.map(id => listing.entries[id].vector))
-  var text = List<u8>()
+  var text = List<u8>(), audit = Audit(area)
   for first in 0..recipes.size by lanes {
     batch = recipes[first..].first_items(lanes)
     sides = listing.workshop.sides(batch)
     for lane in 0..batch.size {
       triangle = sides.written(lane) else panic("a side isn't a positive fraction")
-      if not triangle.is_true_for(area) { panic("a triangle's sides are wrong") }
+      source = source_of(listing.entries[listing.order[first + lane]].origin, hits, places)
+      audit.admit(source, triangle) catch fault { panic("a triangle failed its check: {fault}") }
 
       text.extend("\n#")
       text.extend_number(first + lane + 1, 10)
-      push_origin(edit text, listing.entries[listing.order[first + lane]].origin, hits, numbers)
+      push_source(edit text, source)
 
       text.extend("\n  leg         ")
       push_side(edit text, triangle.short_leg)
@@ -69,22 +72,31 @@ fn write_triangles(area: Area, hits: [Hit], take listing: Listing, add: fn([u8])
     }
   }
 
+  audit.finish() catch fault { panic("a triangle failed its check: {fault}") }
   add(text)
 }
 
-// `numbers` has the number that each entry is printed with, by its id.
-fn push_origin(edit text: List<u8>, origin: Origin, hits: [Hit], numbers: [Id]) {
+// `places` has each entry's place in the printed list, by its id.
+fn source_of(origin: Origin, hits: [Hit], places: [Id]) -> Source {
   match origin {
-    :found(at) => {
-      text.extend(", found at x = {hits[at].numerator}")
-      if hits[at].denominator != 1 { text.extend("/{hits[at].denominator}") }
+    :found(at) => :found(hits[at])
+    :tangent(id) => :tangent(places[id])
+    :chord(a, b) => :chord(min(places[a], places[b]), max(places[a], places[b]))
+  }
+}
+
+fn push_source(edit text: List<u8>, source: Source) {
+  match source {
+    :found(hit) => {
+      text.extend(", found at x = {hit.numerator}")
+      if hit.denominator != 1 { text.extend("/{hit.denominator}") }
     }
-    :tangent(id) => text.extend(", from the tangent at #{numbers[id]}")
+    :tangent(at) => text.extend(", from the tangent at #{at + 1}")
     :chord(a, b) => {
       text.extend(", from a chord through #")
-      text.extend_number(min(numbers[a], numbers[b]), 10)
+      text.extend_number(a + 1, 10)
       text.extend(" and #")
-      text.extend_number(max(numbers[a], numbers[b]), 10)
+      text.extend_number(b + 1, 10)
     }
   }
 }

@@ -1,14 +1,29 @@
 // What has to be true of the triangles that are printed, in terms of exact numbers.
 import ./divisors { are_coprime }
 import ./residue { agree }
+import ./search { Hit }
 
 // A triangle is checked exactly if its hypotenuse's numerator has at most this many digits. Doing
 // so for longer ones would take many times as long as making them does.
 pub const exact_digits = 38
 
+// What a triangle's first line says of it. A place in the list is one less than the printed number.
+pub type Source = found(Hit) | tangent(Size) | chord(Size, Size)
+
 pub spec data Ratio { top: Int, bottom: Int }
 
 pub spec data Lengths { short_leg: Ratio, long_leg: Ratio, hypotenuse: Ratio }
+
+pub spec data Printed { source: Source, sides: Lengths }
+
+// Each triangle is true, and simpler than all that follow it. So none comes twice.
+pub spec fn are_true_and_in_order(list: [Printed], area: Int) -> Bool {
+  every j, later in list {
+    later.sides.are_true_for(area) and every i in 0..j {
+      list[i].sides.hypotenuse.is_simpler_than(later.sides.hypotenuse)
+    }
+  }
+}
 
 // The sides are positive, the shorter leg is first, a² + b² = c², and a·b = 2·area. Those equations
 // hold exactly for short sides, and modulo a large prime for all. Short sides are in lowest terms.
@@ -33,6 +48,65 @@ pub spec fn Ratio.is_positive(self) -> Bool { @top > 0 and @bottom > 0 }
 
 pub spec fn Ratio.is_reduced(self) -> Bool { are_coprime(@top, @bottom) }
 
+pub spec fn Ratio.is_simpler_than(self, other: Ratio) -> Bool {
+  @top < other.top or (@top == other.top and @bottom < other.bottom)
+}
+
 pub spec fn are_equal(left: Int, right: Int, is_exact: Bool) -> Bool {
   agree(left, right) and (left == right or not is_exact)
+}
+
+// This triangle comes from the x, the tangent or the chord that its line names. A triangle has
+// eight points, but their doubles all have one x. So it's doubles that are compared: if three
+// points are in line, then so are their doubles.
+pub spec fn has_true_source(list: [Printed], at: Int, area: Int) -> Bool {
+  opaque
+  0 <= at < list.size and not list[at].source.names(at) and match list[at].source {
+    :found(hit) => {
+      x = Ratio { top: hit.numerator, bottom: area * hit.denominator }
+      are_in_line(x, x, list[at].double(area))
+    }
+    :tangent(a) => are_doubles_in_line(list, a, a, at, area)
+    :chord(a, b) => a < b and are_doubles_in_line(list, a, b, at, area)
+  }
+}
+
+pub spec fn Source.names(self, at: Int) -> Bool {
+  match self {
+    :found(_) => false
+    :tangent(a) => a == at
+    :chord(a, b) => a == at or b == at
+  }
+}
+
+pub spec fn are_doubles_in_line(list: [Printed], a: Int, b: Int, c: Int, area: Int) -> Bool {
+  0 <= a <= b < list.size
+    and 0 <= c < list.size
+    and are_in_line(list[a].double(area), list[b].double(area), list[c].double(area))
+}
+
+// The double's x is the square of half the hypotenuse. This is that x, over the area.
+pub spec fn Printed.double(self, area: Int) -> Ratio {
+  opaque
+  c = @sides.hypotenuse
+  Ratio { top: c.top * c.top, bottom: 4 * area * c.bottom * c.bottom }
+}
+
+// A line meets the curve at these three values of x/area, modulo the large prime. The condition is
+// (uv + vw + wu + 1)² = 4uvw(u + v + w), which is written here as a quadratic in w.
+pub spec fn are_in_line(u: Ratio, v: Ratio, w: Ratio) -> Bool {
+  opaque
+  agree(squares_for_line(u, v, w), product_for_line(u, v, w))
+}
+
+pub spec fn squares_for_line(u: Ratio, v: Ratio, w: Ratio) -> Int {
+  first = (u.top * v.bottom - u.bottom * v.top) * w.top
+  second = (u.top * v.top + u.bottom * v.bottom) * w.bottom
+  first * first + second * second
+}
+
+pub spec fn product_for_line(u: Ratio, v: Ratio, w: Ratio) -> Int {
+  first = (u.top * v.bottom + u.bottom * v.top) * w.top
+  second = (u.top * v.top - u.bottom * v.bottom) * w.bottom
+  (first + first) * second
 }

@@ -206,3 +206,36 @@ proof fn product_grows(a: Int, b: Int, c: Int, d: Int) {
   require 0 <= a <= c, 0 <= b <= d
   claim a * b <= c * d, if a < c and b < d { a * b < c * d }
 }
+
+proof fn prefix_bounds(digits: [u8], at: Int) {
+  spec prefix = 10 * value_of(digits[0..at]) + digit_of(digits[at])
+  spec unit = Int(10).power(digits.size - at - 1)
+
+  require 0 <= at < digits.size, is_numeral(digits)
+
+  claim prefix * unit <= value_of(digits) < (prefix + 1) * unit
+
+  prove digits[0..digits.size] == digits
+  last_digit(digits, 0, at + 1)
+  value_of_parts(digits, 0, at + 1, digits.size)
+  value_is_below_power(digits[at + 1..digits.size])
+}
+
+proof fn shorter_is_less(a: [u8], b: [u8]) {
+  require is_numeral(a), is_numeral(b), a.size < b.size
+  claim value_of(a) < value_of(b)
+
+  value_is_below_power(a)
+  prefix_bounds(b, 0)
+  power_grows_with_exponent(10, a.size, b.size - 1)
+}
+
+proof fn first_difference(a: [u8], b: [u8], at: Int) {
+  require is_numeral(a), is_numeral(b), 0 <= at < a.size, a.size == b.size
+  require a[0..at] == b[0..at], a[at] < b[at]
+  claim value_of(a) < value_of(b)
+
+  prefix_bounds(a, at)
+  prefix_bounds(b, at)
+  prove digit_of(a[at]) < digit_of(b[at])
+}

@@ -1,0 +1,149 @@
+// Checks the list of triangles as it's printed, by their digits alone.
+import ./curve { Area }
+import ./numeral { compare, is_numeral, value_of }
+import ./residue { Residue }
+import ./rules { Printed, Ratio, Source, are_in_line, are_true_and_in_order, has_true_source }
+import ./written { WrittenSide, WrittenTriangle }
+
+pub type Fault = wrong_sides | out_of_order | wrong_source
+
+// A point's x, over the area.
+data Position { top: Residue, bottom: Residue }
+
+spec fn Position.value(self) -> Ratio { Ratio { top: @top.value(), bottom: @bottom.value() } }
+
+pub type Audit {
+  pub readonly area: Area,
+  pub readonly list: ProofOnly<List<Printed>> = proof_only([]),
+  doubles: List<Position> = [],
+  last_top: List<u8> = [],  // of the latest hypotenuse
+  last_bottom: List<u8> = [],
+  waiting: List<(Size, Source)> = [],  // the triangles whose lines name a later one
+}
+  claim are_true_and_in_order(@list, @area)
+  claim are_doubles_of(@doubles, @list, @area)
+  claim if @list.size > 0 {
+    is_numeral(@last_top)
+      and is_numeral(@last_bottom)
+      and @list[@list.size - 1].sides.hypotenuse
+        == Ratio { top: value_of(@last_top), bottom: value_of(@last_bottom) }
+  }
+  claim every (at, source) in @waiting { not source.names(at) }
+  claim every at, printed in @list {
+    has_true_source(@list, at, @area) or @waiting.has((at, printed.source))
+  }
+
+spec fn are_doubles_of(doubles: [Position], list: [Printed], area: Int) -> Bool {
+  doubles.size == list.size
+    and every at, printed in list { doubles[at].value() == printed.double(area) }
+}
+
+pub fn Audit.new(area: Area) -> Audit {
+  claim result.area == area, result.list.size == 0
+
+  Audit { area }
+}
+
+// Checks the next triangle. If its line names a later one, that's left for `finish`.
+pub fn Audit.admit(edit self, source: Source, triangle: WrittenTriangle) {
+  claim @area == old @area
+  claim if succeeds {
+    @list == old @list + [Printed { source, sides: triangle.value() }]
+  }
+
+  c = triangle.hypotenuse
+  if not triangle.is_true_for(@area) { fail Fault.wrong_sides }
+  if not @doubles.is_empty() and not @is_last_simpler_than(c) { fail Fault.out_of_order }
+
+  spec printed = Printed { source, sides: triangle.value() }
+  own = double_of(c, @area)
+  prove own.value() == printed.double(@area)
+  if source is :tangent(a) | :chord(a, _) and a == @doubles.size { fail Fault.wrong_source }
+  has_to_wait = source is :tangent(last) | :chord(_, last) and last > @doubles.size
+  if not has_to_wait and not @leads_to(source, own) { fail Fault.wrong_source }
+
+  proof stays_in_order(@list, printed, @area)
+  proof sources_stay_true(@list, printed, @area)
+  prove has_to_wait or has_true_source(@list + [printed], @list.size, @area) by {
+    unfold has_true_source(@list + [printed], @list.size, @area)
+  }
+
+  if has_to_wait { @waiting.push((@doubles.size, source)) }
+  @doubles.push(own)
+  @last_top.clear()
+  @last_top.extend(c.top.digits)
+  @last_bottom.clear()
+  @last_bottom.extend(c.bottom.digits)
+  @list = proof_only(@list + [printed])
+}
+
+pub fn Audit.finish(self) {
+  claim if succeeds {
+    every at in 0..@list.size { has_true_source(@list, at, @area) }
+  }
+
+  for done, (at, source) in @waiting {
+    invariant every i, printed in @list {
+      has_true_source(@list, i, @area) or @waiting[done..].has((i, printed.source))
+    }
+
+    if not @leads_to(source, @doubles[at]) { fail Fault.wrong_source }
+    prove if @list[at].source == source { has_true_source(@list, at, @area) } by {
+      unfold has_true_source(@list, at, @area)
+    }
+  }
+}
+
+inline fn Audit.is_last_simpler_than(self, side: WrittenSide) -> Bool {
+  proved require @list.size > 0
+  claim result == @list[@list.size - 1].sides.hypotenuse.is_simpler_than(side.value())
+
+  by_top = compare(@last_top, side.top.digits)
+  by_top < 0 or (by_top == 0 and compare(@last_bottom, side.bottom.digits) < 0)
+}
+
+fn double_of(hypotenuse: WrittenSide, area: Area) -> Position {
+  bottom = hypotenuse.bottom.residue
+  Position {
+    top: hypotenuse.top.residue.squared(),
+    bottom: bottom.plus(bottom).squared().times(Residue.from_int(area)),
+  }
+}
+
+inline fn Audit.leads_to(self, source: Source, double: Position) -> Bool {
+  match source {
+    :found(hit) => {
+      bottom = Residue.from_int(@area).times(Residue.from_int(hit.denominator))
+      x = Position { top: Residue.from_int(hit.numerator), bottom }
+      line_up(x, x, double)
+    }
+    :tangent(a) => a < @doubles.size and line_up(@doubles[a], @doubles[a], double)
+    :chord(a, b) => a < b < @doubles.size and line_up(@doubles[a], @doubles[b], double)
+  }
+}
+
+fn line_up(u: Position, v: Position, w: Position) -> Bool {
+  claim result == are_in_line(u.value(), v.value(), w.value())
+
+  (tops, bottoms) = (u.top.times(v.top), u.bottom.times(v.bottom))
+  (down, up) = (u.top.times(v.bottom), u.bottom.times(v.top))
+  squares = down.minus(up).times(w.top).squared().plus(tops.plus(bottoms).times(w.bottom).squared())
+  first = down.plus(up).times(w.top)
+  squares.agrees_with(first.plus(first).times(tops.minus(bottoms).times(w.bottom)))
+}
+
+proof fn stays_in_order(list: [Printed], next: Printed, area: Int) {
+  require are_true_and_in_order(list, area), next.sides.are_true_for(area)
+  require list.size == 0
+    or list[list.size - 1].sides.hypotenuse.is_simpler_than(next.sides.hypotenuse)
+  claim are_true_and_in_order(list + [next], area)
+}
+
+proof fn sources_stay_true(list: [Printed], next: Printed, area: Int) {
+  claim every at in 0..list.size {
+    if has_true_source(list, at, area) { has_true_source(list + [next], at, area) }
+  } by {
+    unfold has_true_source(list, at, area)
+    unfold has_true_source(list + [next], at, area)
+  }
+}
