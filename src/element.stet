@@ -11,6 +11,8 @@ import math { pi, tau }
 import ./curve { Area, Coordinates, Point, square }
 import ./fraction { divide_exactly, exact_square_root, gcd }
 import ./primes { Positive, factor }
+import ./rules { has_shape }
+import ./search { Hit }
 
 // Twice the terms e^(−π·n²) of the curve's theta function. The next is too small for a float to
 // show.
@@ -23,6 +25,8 @@ pub data Curve { area: Area, core: Positive, scale: Positive }
 pub data Element { p: Integer, q: Integer, w: Integer, angle: F64, height: F64 }
 
 pub fn Curve.new(area: Area) -> Curve {
+  claim result.area == area
+
   var scale = 1
   for found in factor(area) { scale *= found.prime.pow(found.exponent / 2) }
   Curve { area, core: area / (scale * scale), scale }
@@ -30,10 +34,47 @@ pub fn Curve.new(area: Area) -> Curve {
 
 // Returns p and q for the triangle of the point with this x. Four values of x have the same pair.
 pub fn Curve.pair_at(self, numerator: Int, denominator: Int) -> (i128, i128) {
+  require denominator > 0
+  claim has_shape(Hit { numerator, denominator }, result, @area)
+
   common = numerator.gcd(@area)
   (top, bottom) = (i128(numerator.abs() / common), i128(@area / common) * denominator)
   (large, small) = (max(top, bottom), min(top, bottom))
-  if (large + small) % 2 == 1 { (large, small) } else { ((large + small) / 2, (large - small) / 2) }
+  is_odd = (large + small) % 2 == 1
+  pair = if is_odd { (large, small) } else { ((large + small) / 2, (large - small) / 2) }
+  proof pair_has_shape(Hit { numerator, denominator }, pair, @area, common, top, bottom)
+  pair
+}
+
+proof fn pair_has_shape(
+  hit: Hit,
+  pair: (i128, i128),
+  area: Int,
+  common: Int,
+  top: Int,
+  bottom: Int,
+) {
+  spec (p, q, large, small) = (pair.0, pair.1, max(top, bottom), min(top, bottom))
+
+  require max(hit.numerator, -hit.numerator) == common * top,
+    area * hit.denominator == common * bottom
+  require top >= 0, bottom > 0, (large == p and small == q) or (large == p + q and small == p - q)
+
+  claim has_shape(hit, pair, area)
+
+  (u, v) = (max(hit.numerator, -hit.numerator), area * hit.denominator)
+  (a, b) = (max(u * u - v * v, v * v - u * u), 2 * u * v)
+  prove a == common * common * (large * large - small * small)
+  prove b == 2 * common * common * large * small
+  legs_are_as(a, b, common * common, p, q)
+  unfold has_shape(hit, pair, area)
+}
+
+proof fn legs_are_as(a: Int, b: Int, k: Int, p: Int, q: Int) {
+  claim if a == k * (p * p - q * q) and b == 2 * k * p * q { a * 2 * p * q == b * (p * p - q * q) }
+  claim if a == 4 * k * p * q and b == 2 * k * (p * p - q * q) {
+    b * 2 * p * q == a * (p * p - q * q)
+  }
 }
 
 // Returns the element with y > 0.

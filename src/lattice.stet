@@ -23,6 +23,8 @@ pub type Lattice {
 // Returns the lattice that the elements generate, and each one's vector. It's quickest if the
 // simplest come first.
 pub fn span(curve: Curve, elements: [Element]) -> (Lattice, List<Vector>) {
+  claim result.1.size == elements.size
+
   var lattice = Lattice(curve, []), vectors = List<Vector>()
   while vectors.size < elements.size {
     next = elements[vectors.size]

@@ -8,6 +8,7 @@ import ./curve { Area }
 import ./decimals { lanes }
 import ./element { Curve }
 import ./lattice { Lattice, Vector, span }
+import ./rules { has_shape, have_one_triangle }
 import ./search { Hit }
 import ./sides { Workshop }
 import ./triangle { Triangle }
@@ -42,11 +43,19 @@ type Pool {
 // Lists the triangle of each hit and `more` others, with none twice. With no hits there's nothing
 // to make them from, and it returns none.
 pub fn list_triangles(area: Area, hits: [Hit], more: Size) -> Listing? {
+  claim (result is none) == hits.is_empty()
+  claim if result is some(listing) { listing.has_all(hits, area) }
+
   if hits.is_empty() { return none }
 
   var pool = Pool(area, hits), combined = 0
+  spec found = pool.listed
   for _ in 0..more {
+    invariant found.is_prefix_of(pool.listed)
+
     while combined < pool.listed.size {
+      invariant found.is_prefix_of(pool.listed)
+
       pool.combine(Id(combined))
       combined += 1
     }
@@ -56,28 +65,98 @@ pub fn list_triangles(area: Area, hits: [Hit], more: Size) -> Listing? {
 
   Pool { workshop, listed, .. } = take pool
   var order = List.filled_by(listed.size, id => Id(id))
+  prove every id in 0..listed.size { order[id] == id }
   order.sort_with((a, b) => comes_before(workshop.lattice, listed[a], listed[b]))
+  prove every at in 0..listed.size {
+    any id in order { id == at }
+  }
+
   Listing { entries: listed, order, workshop }
+}
+
+// Each hit's triangle has an entry, and that has a place in the order.
+pub spec fn Listing.has_all(self, hits: [Hit], area: Int) -> Bool {
+  stand_for_all(@entries, hits, area) and every at in 0..@entries.size {
+    any id in @order { id == at }
+  }
+}
+
+pub spec fn stand_for_all(entries: [Entry], hits: [Hit], area: Int) -> Bool {
+  every hit in hits {
+    any entry in entries { entry.origin.stands_for(hit, hits, area) }
+  }
+}
+
+pub spec fn Origin.stands_for(self, hit: Hit, hits: [Hit], area: Int) -> Bool {
+  self is :found(at) and at < hits.size and have_one_triangle(hit, hits[at], area)
+}
+
+// Returns each triangle's p and q, and the place of its first hit.
+fn first_hits(curve: Curve, hits: [Hit]) -> List<((i128, i128), u32)> {
+  claim every hit in hits {
+    any first in result { Origin.found(first.1).stands_for(hit, hits, curve.area) }
+  }
+
+  var firsts =
+    List.filled_by(hits.size, i => (curve.pair_at(hits[i].numerator, hits[i].denominator), u32(i)))
+  spec all = firsts
+  prove every i, hit in hits { all[i].1 == i and has_shape(hit, all[i].0, curve.area) }
+  firsts.sort()
+  firsts.dedup_by(first => first.0)
+  prove every first in firsts {
+    first.1 < hits.size and has_shape(hits[first.1], first.0, curve.area)
+  }
+
+  prove every each in all {
+    any first in firsts { first.0 == each.0 }
+  }
+
+  prove every i, hit in hits {
+    every first in firsts {
+      if first.0 == all[i].0 { have_one_triangle(hit, hits[first.1], curve.area) }
+    }
+  }
+
+  firsts
 }
 
 // Starts with the first hit of each triangle.
 fn Pool.new(area: Area, hits: [Hit]) -> Pool {
-  curve = Curve(area)
-  var firsts =
-    List.filled_by(hits.size, i => (curve.pair_at(hits[i].numerator, hits[i].denominator), u32(i)))
-  firsts.sort()
-  firsts.dedup_by(first => first.0)
+  claim stand_for_all(result.listed, hits, area)
 
+  curve = Curve(area)
+  firsts = first_hits(curve, hits)
   elements = firsts.map((((p, q), _)) => curve.element(Integer.from_i128(p), Integer.from_i128(q)))
   (spanned, vectors) = span(curve, elements)
   var pool = Pool { workshop: Workshop(spanned) }
   for i, vector in vectors {
+    invariant pool.unmeasured.size == i, pool.unlisted.items().size == 0
+    invariant every j in 0..i { pool.unmeasured[j].origin == :found(firsts[j].1) }
+
     if not pool.found.add(vector.abs()) { panic("two triangles have the same vector") }
     pool.unmeasured.push(Entry { vector: vector.abs(), size: 0.0, origin: :found(firsts[i].1) })
   }
 
-  for _ in vectors { pool.list_simplest() }
+  for done in 0..vectors.size {
+    invariant pool.waiting() == vectors.size - done
+    invariant every first in firsts { pool.holds(:found(first.1)) }
+
+    pool.list_simplest()
+  }
+
   pool
+}
+
+spec fn Pool.waiting(self) -> Int { @unmeasured.size + @unlisted.items().size }
+
+spec fn Pool.holds(self, origin: Origin) -> Bool {
+  has_origin(@listed, origin)
+    or has_origin(@unmeasured, origin)
+    or has_origin(@unlisted.items(), origin)
+}
+
+spec fn has_origin(entries: [Entry], origin: Origin) -> Bool {
+  any entry in entries { entry.origin == origin }
 }
 
 inline fn comes_before(lattice: Lattice, a: Entry, b: Entry) -> Bool {
@@ -120,8 +199,15 @@ inline fn Pool.offer(edit self, vector: Vector, origin: Origin) {
 }
 
 fn Pool.list_simplest(edit self) {
+  claim @waiting() == (old self).waiting() - 1, (old @listed).is_prefix_of(@listed)
+  claim every origin: Origin {
+    if (old self).holds(origin) { @holds(origin) }
+  }
+
   @measure()
-  for entry in @unmeasured {
+  for at, entry in @unmeasured {
+    invariant is_permutation(@unlisted.items(), (old @unlisted).items() + @unmeasured[..at])
+
     @unlisted.push(entry, (a, b) => comes_before(@workshop.lattice, a, b))
   }
 
@@ -133,6 +219,9 @@ fn Pool.list_simplest(edit self) {
 }
 
 fn Pool.measure(edit self) {
+  claim @unmeasured.size == old @unmeasured.size
+  claim every at, entry in old @unmeasured { @unmeasured[at].origin == entry.origin }
+
   for edit entry in @unmeasured {
     entry.size = @workshop.lattice.log_of_hypotenuse(entry.vector)
   }

@@ -56,6 +56,28 @@ pub spec fn are_equal(left: Int, right: Int, is_exact: Bool) -> Bool {
   agree(left, right) and (left == right or not is_exact)
 }
 
+// Some triangle's line names this point, or another that has the same triangle.
+pub spec fn shows(list: [Printed], hit: Hit, area: Int) -> Bool {
+  opaque
+  any printed in list {
+    printed.source is :found(named) and have_one_triangle(hit, named, area)
+  }
+}
+
+pub spec fn have_one_triangle(a: Hit, b: Hit, area: Int) -> Bool {
+  opaque
+  any pair: (i128, i128) { has_shape(a, pair, area) and has_shape(b, pair, area) }
+}
+
+// The legs of a point's triangle are as x² − area² is to 2·area·x. This says that they're as
+// p² − q² is to 2pq, in either order and apart from their signs.
+pub spec fn has_shape(hit: Hit, pair: (i128, i128), area: Int) -> Bool {
+  opaque
+  (u, v, p, q) = (max(hit.numerator, -hit.numerator), area * hit.denominator, pair.0, pair.1)
+  (a, b) = (max(u * u - v * v, v * v - u * u), 2 * u * v)
+  p > 0 and (a * 2 * p * q == b * (p * p - q * q) or b * 2 * p * q == a * (p * p - q * q))
+}
+
 // This triangle comes from the x, the tangent or the chord that its line names. A triangle has
 // eight points, but their doubles all have one x. So it's doubles that are compared: if three
 // points are in line, then so are their doubles.
