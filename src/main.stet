@@ -4,6 +4,7 @@ import io
 import ./curve { Area }
 import ./listing
 import ./report
+import ./rules { Printed, are_true_and_in_order, has_true_source, shows }
 import ./search { Limit }
 
 // Searches for right triangles whose sides are fractions and whose area is a given whole number.
@@ -16,12 +17,42 @@ data Options {
 Options is cli.Cli { area as "AREA", limit as "LIMIT", more as "-m --more N" }
 
 fn main() -> u8 {
+  // If it exits with 0, other than after --help, all that it printed is a list that keeps the
+  // rules.
+  claim if result == 0 {
+    cli.read<Options> failed _ or any cli.read<Options> returned options {
+      any answer returned list {
+        report.is_report(io.printed(), options.area, options.limit, list)
+          and keeps_the_rules(list, options)
+      }
+    }
+  }
+
   options = cli.read<Options>("triangles") catch e { return cli.report(e) }
-  hits = search.find_points(options.area, options.limit)
-  listed = listing.list_triangles(options.area, hits, options.more)
-  io.with_stdout(add => report.write(options.area, options.limit, hits, listed, add)) catch e {
+  _ = answer(options) catch e {
     return io.report(3, "triangles: the output is incomplete: {e}")
   }
 
   0
+}
+
+spec fn keeps_the_rules(list: [Printed], options: Options) -> Bool {
+  are_true_and_in_order(list, options.area)
+    and (every at in 0..list.size { has_true_source(list, at, options.area) })
+    and (every hit in search.find_points(options.area, options.limit) {
+      shows(list, hit, options.area)
+    })
+}
+
+// Returns the triangles that it printed, for claims.
+fn answer(options: Options) -> ProofOnly<List<Printed>> {
+  claim if succeeds {
+    report.is_report(io.printed(), options.area, options.limit, result)
+  }
+
+  claim if succeeds { keeps_the_rules(result, options) }
+
+  hits = search.find_points(options.area, options.limit)
+  listed = listing.list_triangles(options.area, hits, options.more)
+  report.print(options.area, options.limit, hits, listed)
 }

@@ -4,76 +4,91 @@ import ./audit { Audit }
 import ./curve { Area }
 import ./decimals { lanes }
 import ./listing { Id, Listing, Origin }
-import ./rules { Source }
+import ./numeral { spells_its_value }
+import ./rules { Printed, Ratio, Source, are_true_and_in_order, has_true_source, shows }
 import ./search { Hit, Limit }
-import ./written { WrittenSide }
+import ./sides { Recipe, Workshop }
+import ./written { WrittenSide, WrittenTriangle }
+
+part proofs/report
 
 // Text is passed on once there's this much of it. Small writes are slow, and large ones take
 // memory.
 const piece_size = 1 << 16
 
-// Passes the report to `add` a piece at a time, since the whole of it can be very long.
-pub fn write(
+const nothing_found = "Found no triangle within this limit.\n"
+  + "That doesn't prove that there is none: this search can't see beyond its limit.\n"
+
+// The text is the whole report of this list. An empty one says that it proves nothing.
+pub spec fn is_report(text: [u8]?, area: Area, limit: Limit, list: [Printed]) -> Bool {
+  opaque
+  found = list.count(printed => printed.source is :found(_))
+  if list.size == 0 {
+    return text == heading(area, limit).bytes + nothing_found.bytes
+  }
+
+  0 <= found <= list.size <= Int.max_value()
+    and text
+      == heading(area, limit).bytes + summary(found, list.size - found).bytes + text_of_all(list)
+}
+
+// Returns the triangles that it printed, for claims. It stops the program if one fails its check.
+pub fn print(
   area: Area,
   limit: Limit,
   hits: [Hit],
   take listing: Listing?,
-  add: fn([u8]) fails io.Error,
-) {
-  add("Right triangles of area {area} come from points on {equation(area)}.\n")
-  add("Searched every x whose numerator and denominator are within {limit.with_commas()}.\n")
-  match take listing {
-    some(listed) => write_triangles(area, hits, listed, add)
-    none => {
-      add("Found no triangle within this limit.\n")
-      add("That doesn't prove that there is none: this search can't see beyond its limit.\n")
-    }
+) -> ProofOnly<List<Printed>> {
+  proved require if listing is some(listed) { listed.has_all(hits, area) }
+  proved require (listing is none) == hits.is_empty()
+  claim if succeeds { is_report(io.printed(), area, limit, result) }
+  claim if succeeds { are_true_and_in_order(result, area) }
+  claim if succeeds {
+    every at in 0..result.size { has_true_source(result, at, area) }
   }
+
+  claim if succeeds {
+    every hit in hits { shows(result, hit, area) }
+  }
+
+  var text = heading(area, limit).into_bytes()
+  listed = take listing else {
+    send(text + nothing_found.bytes)
+    return proof_only([])
+  }
+
+  sources = sources_of(listed, hits, area)
+  prove any source in sources { stands_for(source, hits[0], area) }
+  found = sources.count(source => source is :found(_))
+  text.extend(summary(found, sources.size - found))
+
+  var workshop = take listed.workshop
+  recipes = workshop.recipes(listed.order.map(id => listed.entries[id].vector))
+  list = print_triangles(text, area, sources, recipes, edit workshop)
+  proof lists_its_sources(list, sources, hits, area)
+  list
 }
 
-fn equation(area: Area) -> Text {
-  if area == 1 { "y^2 = x^3 - x" } else { "y^2 = x^3 - {i128(area) * area}x" }
+fn heading(area: Area, limit: Limit) -> Text {
+  term = if area == 1 { "x" } else { "{i128(area) * area}x" }
+  "Right triangles of area {area} come from points on y^2 = x^3 - {term}.\n"
+    + "Searched every x whose numerator and denominator are within {limit.with_commas()}.\n"
 }
 
-fn write_triangles(area: Area, hits: [Hit], take listing: Listing, add: fn([u8]) fails io.Error) {
-  found = listing.entries.count(entry => entry.origin is :found(_))
-  made = listing.entries.size - found
+fn summary(found: Int, made: Int) -> Text {
   rest = if made == 0 { "" } else { ", and made {made} more by chords and tangents" }
-  add("Found {found.with_noun("triangle", "triangles")}{rest}.\n")
+  "Found {found.with_noun("triangle", "triangles")}{rest}.\n"
+}
+
+fn sources_of(listing: Listing, hits: [Hit], area: Area) -> List<Source> {
+  proved require listing.has_all(hits, area)
+  claim every hit in hits {
+    any source in result { stands_for(source, hit, area) }
+  }
 
   var places = List<Id>.filled(listing.order.size, 0)
   for index, id in listing.order { places[id] = Id(index) }
-
-  recipes = listing.workshop.recipes(listing.order.map(id => listing.entries[id].vector))
-  var text = List<u8>(), audit = Audit(area)
-  for first in 0..recipes.size by lanes {
-    batch = recipes[first..].first_items(lanes)
-    sides = listing.workshop.sides(batch)
-    for lane in 0..batch.size {
-      triangle = sides.written(lane) else panic("a side isn't a positive fraction")
-      source = source_of(listing.entries[listing.order[first + lane]].origin, hits, places)
-      audit.admit(source, triangle) catch fault { panic("a triangle failed its check: {fault}") }
-
-      text.extend("\n#")
-      text.extend_number(first + lane + 1, 10)
-      push_source(edit text, source)
-
-      text.extend("\n  leg         ")
-      push_side(edit text, triangle.short_leg)
-      text.extend("\n  leg         ")
-      push_side(edit text, triangle.long_leg)
-      text.extend("\n  hypotenuse  ")
-      push_side(edit text, triangle.hypotenuse)
-      text.push('\n')
-      if text.size >= piece_size {
-        add(text)
-        text.clear()
-      }
-    }
-  }
-
-  audit.finish() catch fault { panic("a triangle failed its check: {fault}") }
-  add(text)
+  listing.order.map(id => source_of(listing.entries[id].origin, hits, places))
 }
 
 // `places` has each entry's place in the printed list, by its id.
@@ -85,7 +100,77 @@ fn source_of(origin: Origin, hits: [Hit], places: [Id]) -> Source {
   }
 }
 
+// Prints the text and then the triangles, a piece at a time, since the whole can be very long.
+fn print_triangles(
+  take text: List<u8>,
+  area: Area,
+  sources: [Source],
+  recipes: [Recipe],
+  edit workshop: Workshop,
+) -> ProofOnly<List<Printed>> {
+  require sources.size == recipes.size
+  claim if succeeds { io.printed() == old text + text_of_all(result) }
+  claim if succeeds {
+    have_sources(result, sources) and are_true_and_in_order(result, area)
+  }
+
+  claim if succeeds {
+    every at in 0..result.size { has_true_source(result, at, area) }
+  }
+
+  var audit = Audit(area), first = 0
+  while first < recipes.size {
+    invariant first <= recipes.size, audit.area == area, have_sources(audit.list, sources[..first])
+    invariant sent() + text == old text + text_of_all(audit.list)
+
+    batch = recipes[first..].first_items(lanes)
+    sides = workshop.sides(batch)
+    for at in first..first + batch.size {
+      invariant audit.area == area, have_sources(audit.list, sources[..at])
+      invariant sent() + text == old text + text_of_all(audit.list)
+
+      triangle = sides.written(at - first) else panic("a side isn't a positive fraction")
+      proof one_more_text(audit.list, Printed { source: sources[at], sides: triangle.value() })
+      audit.admit(sources[at], triangle) catch fault {
+        panic("a triangle failed its check: {fault}")
+      }
+
+      push_triangle(edit text, at, sources[at], triangle)
+      if text.size >= piece_size {
+        send(text)
+        text.clear()
+      }
+    }
+
+    first += batch.size
+  }
+
+  audit.finish() catch fault { panic("a triangle failed its check: {fault}") }
+  send(text)
+  audit.list
+}
+
+fn send(text: [u8]) {
+  claim if succeeds { sent() == text }
+
+  io.with_stdout(add => add(text))
+}
+
+fn push_triangle(edit text: List<u8>, at: Size, source: Source, triangle: WrittenTriangle) {
+  claim text == old text + text_of_one(at, Printed { source, sides: triangle.value() })
+
+  text.extend("\n#")
+  text.extend_number(at + 1, 10)
+  push_source(edit text, source)
+  push_side(edit text, "\n  leg         ", triangle.short_leg)
+  push_side(edit text, "\n  leg         ", triangle.long_leg)
+  push_side(edit text, "\n  hypotenuse  ", triangle.hypotenuse)
+  text.push('\n')
+}
+
 fn push_source(edit text: List<u8>, source: Source) {
+  claim text == old text + text_of_source(source)
+
   match source {
     :found(hit) => {
       text.extend(", found at x = {hit.numerator}")
@@ -101,7 +186,12 @@ fn push_source(edit text: List<u8>, source: Source) {
   }
 }
 
-fn push_side(edit text: List<u8>, side: WrittenSide) {
+inline fn push_side(edit text: List<u8>, label: Str, side: WrittenSide) {
+  claim text == old text + label.bytes + text_of_ratio(side.value())
+
+  proof spells_its_value(side.top.digits)
+  proof spells_its_value(side.bottom.digits)
+  text.extend(label)
   text.extend(side.top.digits)
   if side.bottom.digits != "1".bytes {
     text.push('/')

@@ -1,4 +1,5 @@
 // These compare all that's printed with what the plain version prints.
+import system { FakeStdout }
 import ./listing { list_triangles }
 import ./plain/listing as plain_listing
 import ./plain/report as plain_report
@@ -10,11 +11,12 @@ type Small = Int where 1 <= it <= 60
 type Moderate = Int where 1 <= it <= 300_000
 type More = Int where 0 <= it <= 16
 
+with Stdout, Console = FakeStdout()
+
 fn printed(area: Area, limit: Limit, more: Size) -> Text {
-  var output = List<u8>()
   hits = find_points(area, limit)
-  write(area, limit, hits, list_triangles(area, hits, more), piece => output.extend(piece))
-  output.into_text_lossy()
+  _ = print(area, limit, hits, list_triangles(area, hits, more))
+  Stdout.out.utf8_lossy()
 }
 
 fn plainly_printed(area: Area, limit: Limit, more: Size) -> Text {

@@ -1,0 +1,69 @@
+// The text of a list of triangles, in terms of their exact numbers.
+part of report
+
+spec fn text_of_all(list: [Printed]) -> [u8] {
+  opaque
+  last = list.last() else return []
+  text_of_all(list[..list.size - 1]) + text_of_one(list.size - 1, last)
+}
+
+spec fn text_of_one(at: Int, printed: Printed) -> [u8] {
+  opaque
+  "\n#".bytes
+    + signed_decimal(at + 1)
+    + text_of_source(printed.source)
+    + "\n  leg         ".bytes
+    + text_of_ratio(printed.sides.short_leg)
+    + "\n  leg         ".bytes
+    + text_of_ratio(printed.sides.long_leg)
+    + "\n  hypotenuse  ".bytes
+    + text_of_ratio(printed.sides.hypotenuse)
+    + ['\n']
+}
+
+spec fn text_of_source(source: Source) -> [u8] {
+  opaque
+  match source {
+    :found(x) =>
+      ", found at x = ".bytes + text_of_ratio(Ratio { top: x.numerator, bottom: x.denominator })
+    :tangent(at) => ", from the tangent at #".bytes + signed_decimal(at + 1)
+    :chord(a, b) => ", from a chord through #".bytes
+      + signed_decimal(a + 1)
+      + " and #".bytes
+      + signed_decimal(b + 1)
+  }
+}
+
+spec fn text_of_ratio(ratio: Ratio) -> [u8] {
+  opaque
+  if ratio.bottom == 1 { return signed_decimal(ratio.top) }
+  signed_decimal(ratio.top) + ['/'] + signed_decimal(ratio.bottom)
+}
+
+spec fn sent() -> [u8] { Stdout.write.calls.flat_map(call => call.args.data) }
+
+spec fn stands_for(source: Source, hit: Hit, area: Int) -> Bool {
+  source is :found(named) and rules.have_one_triangle(hit, named, area)
+}
+
+spec fn have_sources(list: [Printed], sources: [Source]) -> Bool {
+  list.size == sources.size and every at, source in sources { list[at].source == source }
+}
+
+proof fn one_more_text(list: [Printed], next: Printed) {
+  claim text_of_all(list + [next]) == text_of_all(list) + text_of_one(list.size, next)
+
+  unfold text_of_all(list + [next])
+  prove (list + [next])[..list.size] == list
+}
+
+proof fn lists_its_sources(list: [Printed], sources: [Source], hits: [Hit], area: Int) {
+  require have_sources(list, sources)
+  require every hit in hits {
+    any source in sources { stands_for(source, hit, area) }
+  }
+
+  claim every hit in hits { shows(list, hit, area) }
+  claim list.count(printed => printed.source is :found(_))
+    == sources.count(source => source is :found(_))
+}
