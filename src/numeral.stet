@@ -20,6 +20,8 @@ const max_digits = 400_000_000
 // Two products are first compared by this many digits of each factor.
 const leading_digits = 4
 
+const ln_10 = F64(10.0).ln()
+
 // The remainder of each column's power of ten.
 const weights: List<Remainder> = List.filled_by(64, k => pow_mod(10, 63 - k, check_prime))
 
@@ -102,6 +104,12 @@ pub fn is_product_less(a: Numeral, b: Numeral, c: Numeral, d: Numeral) -> Bool {
   }
 
   a.exact().mul(b.exact()).compare(c.exact().mul(d.exact())) < 0
+}
+
+// Says whether the number's natural logarithm is within a few hundredths of this.
+pub fn Numeral.has_logarithm(self, estimate: F64) -> Bool {
+  rest = F64(@digits.size - leading_digits) * ln_10
+  (F64(leading(@digits)).ln() + rest - estimate).abs() < 0.02
 }
 
 // A short number is filled out with zeros.

@@ -49,3 +49,10 @@ test "products are compared exactly, however close they are" (a: u32, b: u32, c:
   w = max(each(x * y / z + each(-1, 0, 1), y, 1), 1)
   expect is_less(x, y, z, w) == (x * y < i128(z) * w)
 }
+
+test "a number's size shows a factor that was left in" (n: u32, zeros: u16) {
+  estimate = F64(Int(n) + 1).ln() + F64(zeros) * ln_10
+  factor = each(1, 2, 3, 10)
+  bytes = padded("{(Int(n) + 1) * factor}{"0".repeat(zeros)}")
+  expect read_back(bytes).has_logarithm(estimate) == (factor == 1)
+}

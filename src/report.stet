@@ -7,7 +7,6 @@ import ./listing { Id, Listing, Origin }
 import ./numeral { spells_its_value }
 import ./rules { Printed, Ratio, Source, are_true_and_in_order, has_true_source, shows }
 import ./search { Hit, Limit }
-import ./sides { Recipe, Workshop }
 import ./written { WrittenSide, WrittenTriangle }
 
 part proofs/report
@@ -62,9 +61,7 @@ pub fn print(
   found = sources.count(source => source is :found(_))
   text.extend(summary(found, sources.size - found))
 
-  var workshop = take listed.workshop
-  recipes = workshop.recipes(listed.order.map(id => listed.entries[id].vector))
-  list = print_triangles(text, area, sources, recipes, edit workshop)
+  list = print_triangles(text, area, sources, listed)
   proof lists_its_sources(list, sources, hits, area)
   list
 }
@@ -105,10 +102,9 @@ fn print_triangles(
   take text: List<u8>,
   area: Area,
   sources: [Source],
-  recipes: [Recipe],
-  edit workshop: Workshop,
+  take listing: Listing,
 ) -> ProofOnly<List<Printed>> {
-  require sources.size == recipes.size
+  require sources.size == listing.order.size
   claim if succeeds { io.printed() == old text + text_of_all(result) }
   claim if succeeds {
     have_sources(result, sources) and are_true_and_in_order(result, area)
@@ -118,18 +114,27 @@ fn print_triangles(
     every at in 0..result.size { has_true_source(result, at, area) }
   }
 
+  recipes = listing.workshop.recipes(listing.order.map(id => listing.entries[id].vector))
   var audit = Audit(area), first = 0
   while first < recipes.size {
     invariant first <= recipes.size, audit.area == area, have_sources(audit.list, sources[..first])
     invariant sent() + text == old text + text_of_all(audit.list)
 
     batch = recipes[first..].first_items(lanes)
-    sides = workshop.sides(batch)
+    sides = listing.workshop.sides(batch)
     for at in first..first + batch.size {
       invariant audit.area == area, have_sources(audit.list, sources[..at])
       invariant sent() + text == old text + text_of_all(audit.list)
 
       triangle = sides.written(at - first) else panic("a side isn't a positive fraction")
+
+      // A gcd would take too long, but a factor that was left in makes the number at least twice
+      // the size that its point's height gives.
+      size = listing.entries[listing.order[at]].size
+      if not triangle.hypotenuse.top.has_logarithm(size) {
+        panic("a hypotenuse has the wrong size")
+      }
+
       proof one_more_text(audit.list, Printed { source: sources[at], sides: triangle.value() })
       audit.admit(sources[at], triangle) catch fault {
         panic("a triangle failed its check: {fault}")

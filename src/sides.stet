@@ -80,6 +80,8 @@ pub fn Workshop.new(take lattice: Lattice) -> Workshop {
 
 // Works out the vectors' halves. It's quickest with many vectors, in order of their size.
 pub fn Workshop.recipes(edit self, vectors: [Vector]) -> List<Recipe> {
+  claim result.size == vectors.size
+
   var planned = List<Recipe>(), done = 0
   recipes = vectors.map(vector => @plan(vector, edit planned))
   while done < planned.size {
