@@ -27,6 +27,18 @@ pub spec fn Coordinates.cubic_value(self, area: Int) -> Int {
   cubic(area, @x.value(), @y.value(), @z.value())
 }
 
+pub spec data Triple { x: Int, y: Int, z: Int }
+
+pub spec fn Coordinates.value(self) -> Triple {
+  Triple { x: @x.value(), y: @y.value(), z: @z.value() }
+}
+
+pub spec fn Triple.reflected(self) -> Triple { Triple { ..self, y: -@y } }
+
+pub spec fn Triple.is_same(self, other: Triple) -> Bool {
+  @x * other.z == other.x * @z and @y * other.z == other.y * @z
+}
+
 // Returns none if the coordinates are off the curve, on the x axis or at infinity.
 pub fn Point.checked(area: Area, at: Coordinates) -> Point? {
   claim (result is not none)
@@ -39,7 +51,7 @@ pub fn Point.checked(area: Area, at: Coordinates) -> Point? {
 
 // Returns the mirror image in the x axis, which is the point's negative.
 pub fn Point.reflected(self) -> Point {
-  claim result.area == @area
+  claim result.area == @area, result.at.value() == @at.value().reflected()
 
   proof mirror_keeps_cubic(@area, @at.x.value(), @at.y.value(), @at.z.value())
   Point { area: @area, at: Coordinates { ..@at, y: @at.y.neg() } }
@@ -48,16 +60,45 @@ pub fn Point.reflected(self) -> Point {
 // Returns the mirror image of the third point on the line through these two. If they're the same
 // point, that line is its tangent. Returns none if the sum is on the x axis or at infinity.
 pub fn Point.add(self, other: Point) -> Point? {
+  spec expected = textbook_sum(@area, @at.value(), other.at.value())
   require other.area == @area
-  claim if result is some(sum) { sum.area == @area }
+  claim if result is some(sum) { sum.area == @area and sum.at.value().is_same(expected) }
+  claim (result is none) == (expected.y == 0 or expected.z == 0)
 
-  third = if @is_same(other) { @along_tangent() } else { @along_chord(other) }
+  is_tangent = @is_same(other)
+  third = if is_tangent { @along_tangent() } else { @along_chord(other) }
+  spec (z, w) = (@at.z.value(), other.at.z.value())
+  spec factor = if is_tangent { -z } else { -z * z * w * w }
+  spec unreduced = third.value()
+  proof scaling_keeps_zeros(unreduced, factor, expected)
   if third.y.is_zero() or third.z.is_zero() { return none }
-  Point { area: @area, at: third }.reduced().reflected()
+  sum = Point { area: @area, at: third }.reduced().reflected()
+  proof scaling_keeps_point(sum.at.value().reflected(), unreduced, factor)
+  sum
+}
+
+// The textbook's rule. If the line has the slope m, then x₃ = m² − x₁ − x₂, and
+// y₃ = −(y₁ + m·(x₃ − x₁)).
+pub spec fn textbook_sum(area: Int, p: Triple, q: Triple) -> Triple {
+  if p.is_same(q) {
+    return sum_by_slope(p, p, 3 * p.x * p.x - area * area * p.z * p.z, 2 * p.y * p.z)
+  }
+
+  sum_by_slope(p, q, q.y * p.z - p.y * q.z, q.x * p.z - p.x * q.z)
+}
+
+pub spec fn sum_by_slope(p: Triple, q: Triple, rise: Int, run: Int) -> Triple {
+  opaque
+  x = rise * rise * p.z * q.z - (p.x * q.z + q.x * p.z) * run * run
+  y = p.y * q.z * run * run * run + rise * (x - p.x * q.z * run * run)
+  Triple { x: x * run, y: -y, z: p.z * q.z * run * run * run }
 }
 
 fn Point.is_same(self, other: Point) -> Bool {
-  @at.x.mul(other.at.z) == other.at.x.mul(@at.z) and @at.y.mul(other.at.z) == other.at.y.mul(@at.z)
+  claim result == @at.value().is_same(other.at.value())
+
+  @at.x.mul(other.at.z).compare(other.at.x.mul(@at.z)) == 0
+    and @at.y.mul(other.at.z).compare(other.at.y.mul(@at.z)) == 0
 }
 
 // The points on the line through p and q are s·p + t·q, and there the cubic is
@@ -66,9 +107,14 @@ fn Point.is_same(self, other: Point) -> Bool {
 //
 // On a chord the first and last terms are 0, so choose s and t to make the other two cancel.
 fn Point.along_chord(self, other: Point) -> Coordinates {
+  spec p = @at.value()
+  spec q = other.at.value()
   require other.area == @area
   claim result.cubic_value(@area) == 0
+  claim result.value().times(-p.z * p.z * q.z * q.z).reflected()
+    == sum_by_slope(p, q, q.y * p.z - p.y * q.z, q.x * p.z - p.x * q.z)
 
+  proof chord_has_slope(@area, p, q)
   s = other.at.rate_toward(@at, @area)
   t = @at.rate_toward(other.at, @area).neg()
   proof cubic_on_line(@area, @at, other.at, s.value(), t.value())
@@ -77,7 +123,9 @@ fn Point.along_chord(self, other: Point) -> Coordinates {
 
 // Here q is where the tangent reaches infinity, so it's the first two terms that are 0.
 fn Point.along_tangent(self) -> Coordinates {
+  spec p = @at.value()
   claim result.cubic_value(@area) == 0
+  claim result.value().times(-p.z).reflected() == textbook_sum(@area, p, p)
 
   normal = @at.gradient(@area)
   direction = Coordinates { x: normal.y, y: normal.x.neg(), z: Integer.from_int(0) }
@@ -85,12 +133,17 @@ fn Point.along_tangent(self) -> Coordinates {
   t = direction.rate_toward(@at, @area).neg()
   prove @at.rate_value(direction, @area) == 0
   proof cubic_on_line(@area, @at, direction, s.value(), t.value())
+  spec (rise, run) = (3 * p.x * p.x - @area * @area * p.z * p.z, 2 * p.y * p.z)
+  prove direction.value() == Triple { x: -run, y: -rise, z: 0 }
+  prove s.value() == cubic(@area, -run, -rise, 0)
+  prove t.value() == -rate(@area, -run, -rise, 0, p.x, p.y, p.z)
+  proof tangent_has_slope(@area, p, rise, run)
   weighted_sum(s, @at, t, direction)
 }
 
 // Returns the same point, with no factor that all three coordinates share.
 fn Point.reduced(self) -> Point {
-  claim result.area == @area
+  claim result.area == @area, result.at.value().is_same(@at.value())
 
   common = gcd(gcd(@at.x, @at.z), @at.y)
   x = divide_exactly(@at.x, common)
@@ -125,6 +178,8 @@ fn Coordinates.rate_toward(self, other: Coordinates, area: Area) -> Integer {
 }
 
 fn weighted_sum(s: Integer, p: Coordinates, t: Integer, q: Coordinates) -> Coordinates {
+  claim result.value() == mixed(s.value(), p.value(), t.value(), q.value())
+
   Coordinates {
     x: s.mul(p.x).add(t.mul(q.x)),
     y: s.mul(p.y).add(t.mul(q.y)),
