@@ -45,7 +45,16 @@ pub fn Conic.families(self) -> List<Family> {
   families
 }
 
-pub fn Form.at(self, s: Int, t: Int) -> i128 { (@ss * s + @st * t) * s + @tt * t * t }
+pub fn Form.at(self, s: Int, t: Int) -> i128 {
+  claim result == @value(s, t)
+
+  (@ss * s + @st * t) * s + @tt * t * t
+}
+
+pub spec fn Form.value(self, s: Int, t: Int) -> Int {
+  opaque
+  @ss * s * s + @st * s * t + @tt * t * t
+}
 
 // Returns the congruences to choose from, for each prime.
 fn Conic.congruences(self) -> List<List<Congruence>> {

@@ -1,4 +1,4 @@
-// Facts about divisors, for proofs. None of this runs.
+// Facts about divisors and squares, for proofs. None of this runs.
 import ./fraction { Whole }
 
 pub spec fn divides(d: Int, n: Int) -> Bool {
@@ -119,4 +119,64 @@ pub proof fn coprime_by_remainder(a: Int, b: Int) {
     coprime_sum(b, a % b)
     coprime_by_sum(a, b, y, x - a / b * y)
   }
+}
+
+pub spec fn is_square(n: Int) -> Bool {
+  opaque
+  any root: Whole { root.value * root.value == n }
+}
+
+// This is rounded down.
+pub spec fn square_root(n: Int) -> Int {
+  opaque
+  if n <= 0 { return 0 }
+  below = square_root(n - 1)
+  if (below + 1) * (below + 1) <= n { below + 1 } else { below }
+}
+
+proof fn square_root_bounds(n: Int) {
+  spec root = square_root(n)
+
+  require n >= 0
+
+  claim root >= 0, root * root <= n < (root + 1) * (root + 1)
+
+  unfold square_root(n)
+  if n > 0 { square_root_bounds(n - 1) }
+}
+
+pub proof fn smaller_square(a: Int, b: Int) {
+  claim if b >= 0 and a * a < b * b { -b < a < b }
+}
+
+proof fn root_of_square(n: Int, root: Int) {
+  require n == root * root, root >= 0
+  claim square_root(n) == root
+
+  square_root_bounds(n)
+  smaller_square(root, square_root(n) + 1)
+  smaller_square(square_root(n), root + 1)
+}
+
+pub proof fn has_square_root(n: Int) {
+  require is_square(n)
+  claim square_root(n) >= 0, n == square_root(n) * square_root(n)
+
+  prove every root: Whole {
+    if root.value * root.value == n { square_root(n) >= 0 and n == square_root(n) * square_root(n) }
+  } by {
+    root_of_square(n, max(root.value, -root.value))
+  }
+}
+
+pub proof fn is_square_of(n: Int, root: Int) {
+  require n == root * root
+  claim is_square(n)
+
+  witness = Whole { value: root }
+  prove witness.value * witness.value == n
+}
+
+pub spec fn are_congruent(a: Int, b: Int, modulus: Int) -> Bool {
+  modulus > 0 and a.floor_mod(modulus) == b.floor_mod(modulus)
 }

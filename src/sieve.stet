@@ -7,7 +7,10 @@ import masks
 import cpu/simd512
 import ./conic { Family, Form }
 import ./descent { Class, Reach }
+import ./divisors { are_congruent, are_coprime, is_square }
 import ./primes { inverse_mod }
+
+part proofs/tables
 
 // A block is 32 values of s by 64 values of t, which fills four AVX-512 registers.
 const block_words = 32
@@ -33,6 +36,22 @@ type Prime {
   not_multiples: u64,
   remainders: [u8; 64],
   inverses: [u8; 64],
+  reciprocal: u16,  // in units of 2⁻¹⁶
+}
+  claim @has_squares(), @has_multiples(), @has_inverses(), @reciprocal == (1 << 16) / @value
+
+// These are d·a and d·b.
+type Weights = (i128, i128)
+
+pub spec data Pair { s: Int, t: Int }
+
+// A pair with a common factor, or whose x and y are both even, is a multiple of another solution.
+pub spec fn is_solution(x_weight: Int, y_weight: Int, family: Family, pair: Pair) -> Bool {
+  opaque
+  (x, y) = (family.x.value(pair.s, pair.t), family.y.value(pair.s, pair.t))
+  are_coprime(pair.s, pair.t)
+    and (x % 2 != 0 or y % 2 != 0)
+    and is_square(x_weight * x * x + y_weight * y * y)
 }
 
 // Word s has a bit for each of 64 values of t, which is set if the pair survives this modulus. The
@@ -74,7 +93,7 @@ fn Sieve.fill(edit self, class: Class, family: Family, count: Size) -> Bool {
     prime = odd_primes[@count - 1]
 
     // Modulo a prime of the area, the class has only squares.
-    if remainder(product, prime.value) == 0.0 {
+    if remainder(product, prime.value) == 0 {
       @tables[@count].fill_for_multiples(prime)
     } else {
       @tables[@count].fill_for_prime(prime, weights, family)
@@ -96,18 +115,30 @@ fn Sieve.keep_table(edit self) -> Bool {
 }
 
 // A pair whose x and y are both even is left out, since half of it is another solution.
-simd fn Table.fill_for_sixteen(edit self, weights: (i128, i128), family: Family) {
-  (x_weight, y_weight) = (u16.wrap(weights.0), u16.wrap(weights.1))
-  for s in 0..16 {
-    pattern = masks.bitmask_x16(t => {
-      x = low_bits_at(family.x, u16(s), u16(t))
-      y = low_bits_at(family.y, u16(s), u16(t))
-      value = (x_weight *% x *% x +% y_weight *% y *% y) & 15
-      (((x | y) & 1) == 1) & (((value & 7) == 1) | ((value & 11) == 0))
-    })
+simd fn Table.fill_for_sixteen(edit self, weights: Weights, family: Family) {
+  claim @keeps_solutions(weights.0, weights.1, family, 0)
 
+  @modulus = 16
+  for s in 0..16 {
+    invariant every done in 0..s { is_word_for_sixteen(@words[done], weights, family, done) }
+
+    pattern = masks.bitmask_x16(t => passes_sixteen(weights, family, u16(s), u16(t)))
+    proof repeats_four_times(pattern)
     @words[s] = u64(pattern) * 0x1_0001_0001_0001
+    prove is_word_for_sixteen(@words[s], weights, family, s)
   }
+
+  prove every pair: Pair {
+    if is_solution(weights.0, weights.1, family, pair) { @keeps(pair, 0) }
+  } by {
+    sixteen_keeps(self, weights, family, pair)
+  }
+}
+
+inline fn passes_sixteen(weights: Weights, family: Family, s: u16, t: u16) -> Bool {
+  (x, y) = (low_bits_at(family.x, s, t), low_bits_at(family.y, s, t))
+  value = (u16.wrap(weights.0) *% x *% x +% u16.wrap(weights.1) *% y *% y) & 15
+  (((x | y) & 1) == 1) & (((value & 7) == 1) | ((value & 11) == 0))
 }
 
 inline fn low_bits_at(form: Form, s: u16, t: u16) -> u16 {
@@ -116,56 +147,121 @@ inline fn low_bits_at(form: Form, s: u16, t: u16) -> u16 {
 
 // Only rules out the pairs that are multiples of the prime.
 fn Table.fill_for_multiples(edit self, prime: Prime) {
+  claim every pair: Pair {
+    if are_coprime(pair.s, pair.t) { @keeps(pair, 0) }
+  }
+
   @modulus = prime.value
   for s in 0..64 { @words[s] = u64.max_value() }
   @words[0] = prime.not_multiples
+  prove every pair: Pair {
+    if are_coprime(pair.s, pair.t) { @keeps(pair, 0) }
+  } by {
+    multiples_keep(self, prime, pair)
+  }
 }
 
 // The value has degree 4 in s and t, so whether it's a square depends only on the ratio t/s.
-simd fn Table.fill_for_prime(edit self, prime: Prime, weights: (i128, i128), family: Family) {
+simd fn Table.fill_for_prime(edit self, prime: Prime, weights: Weights, family: Family) {
+  claim @keeps_solutions(weights.0, weights.1, family, 0)
+
   simd512.enable()
 
   p = prime.value
   @modulus = p
 
-  // These floats are whole numbers below 2²⁰, so they're exact.
-  x = [remainder(family.x.ss, p), remainder(family.x.st, p), remainder(family.x.tt, p)]
-  y = [remainder(family.y.ss, p), remainder(family.y.st, p), remainder(family.y.tt, p)]
-  (x_weight, y_weight) = (remainder(weights.0, p), remainder(weights.1, p))
+  (x, y) = (Term(weights.0, family.x, p), Term(weights.1, family.y, p))
   var values = [u8(0); 64]
   for ratio in 0..64 {
-    t = F32(i32(ratio))
-    x_at = reduced(x[0] + t * (x[1] + t * x[2]), p)
-    y_at = reduced(y[0] + t * (y[1] + t * y[2]), p)
-    value = reduced(x_weight * x_at * x_at + y_weight * y_at * y_at, p)
+    invariant every t in 0..ratio { values[t] == value_remainder(weights, family, 1, t, p) }
 
-    // Adding 2²³ moves a whole number into the float's low bits.
-    values[ratio] = u8.wrap((value + 8_388_608.0).bits())
+    proof terms_add_up(x, y, weights, family, 1, ratio, p)
+    values[ratio] = u8.wrap(prime.reduced(x.at(1, u16(ratio), prime) +% y.at(1, u16(ratio), prime)))
   }
 
-  var is_square = copy prime.is_square, passes = [u8(0); 64]
-  for k in 0..64 { passes[k] = is_square[Int(values[k] & 63)] }
-
-  // Where the prime divides s, it doesn't divide t.
-  at_infinity = Int(reduced(x_weight * x[2] * x[2] + y_weight * y[2] * y[2], p))
-  @words[0] = prime.not_multiples * is_square[at_infinity]
+  var squares = copy prime.is_square, passes = [u8(0); 64]
+  for k in 0..64 { passes[k] = squares[Int(values[k] & 63)] }
+  prove every t in 0..64 {
+    passes[t] == prime.is_square[value_remainder(weights, family, 1, t, p)]
+  }
 
   var ratios = [u8(0); 64]
   for inverse in 1..p {
+    invariant every t in 0..64 { ratios[t] == product_remainder(inverse - 1, t, p) }
+    invariant every done in 1..inverse {
+      is_word_for_inverse(@words[prime.inverses[done]], passes, done, p)
+    }
+
+    spec before = ratios
     for t in 0..64 { ratios[t] = sum_mod(ratios[t], prime.remainders[t], u8(p)) }
+    prove every t in 0..64 { ratios[t] == product_remainder(inverse, t, p) } by {
+      prove ratios[t] == sum_mod(before[t], prime.remainders[t], u8(p))
+      next_ratio(prime, inverse, t, before[t])
+    }
 
     var row = [u8(0); 64]
     for t in 0..64 { row[t] = passes[Int(ratios[t] & 63)] }
-    @words[Int(prime.inverses[inverse])] = masks.bitmask_x64(t => row[t] != 0)
+    word = masks.bitmask_x64(t => row[t] != 0)
+    prove is_word_for_inverse(word, passes, inverse, p)
+    proof inverses_differ(prime)
+    @words[Int(prime.inverses[inverse])] = word
+  }
+
+  // Where the prime divides s, it doesn't divide t.
+  proof terms_add_up(x, y, weights, family, 0, 1, p)
+  at_infinity = prime.reduced(x.at(0, 1, prime) +% y.at(0, 1, prime))
+  prove at_infinity == value_remainder(weights, family, 0, 1, p)
+  @words[0] = prime.not_multiples * squares[Int(at_infinity)]
+  proof inverses_differ(prime)
+  prove every pair: Pair {
+    if is_solution(weights.0, weights.1, family, pair) { @keeps(pair, 0) }
+  } by {
+    prime_keeps(self, prime, passes, weights, family, pair)
   }
 }
 
-inline fn remainder(n: i128, modulus: Modulus) -> F32 {
-  F32(if Int.of(n) is some(short) { short.floor_mod(modulus) } else { Int(n.floor_mod(modulus)) })
+// A weight times the square of a form, with each number reduced by a prime.
+data Term { weight: u16, ss: u16, st: u16, tt: u16 }
+
+inline fn Term.new(weight: i128, form: Form, p: Modulus) -> Term {
+  claim result.stands_for(weight, form, p), result.is_small()
+
+  Term {
+    weight: remainder(weight, p),
+    ss: remainder(form.ss, p),
+    st: remainder(form.st, p),
+    tt: remainder(form.tt, p),
+  }
 }
 
-inline fn reduced(n: F32, modulus: Modulus) -> F32 {
-  n - F32(modulus) * ((n + 0.5) * (1.0 / F32(modulus))).floor()
+inline fn Term.at(self, s: u16, t: u16, prime: Prime) -> u16 {
+  proved require @is_small(), s <= 1, t < 64
+  claim result == @value(s, t, prime.value), result < 4096
+
+  prove @ss * s + @st * t <= 4096
+  form = prime.reduced((@ss *% s +% @st *% t) *% s +% prime.reduced(@tt *% t) *% t)
+  prove form == whole_remainder(
+    (@ss * s + @st * t) * s + whole_remainder(@tt * t, prime.value) * t,
+    prime.value,
+  )
+  @weight *% prime.reduced(form *% form)
+}
+
+// The quotient may be one too small. If it isn't, subtracting wraps around to something larger.
+inline fn Prime.reduced(self, n: u16) -> u16 {
+  claim result == Int(n).floor_mod(@value)
+
+  quotient = u16.wrap((u32(n) * u32(@reciprocal)) >> 16)
+  proof quotient_is_close(n, @value, @reciprocal, quotient)
+  rest = n -% quotient *% u16(@value)
+  prove rest == n - quotient * @value
+  min(rest, rest -% u16(@value))
+}
+
+inline fn remainder(n: i128, modulus: Modulus) -> u16 {
+  claim result == whole_remainder(n, modulus)
+
+  u16(if Int.of(n) is some(short) { short.floor_mod(modulus) } else { Int(n.floor_mod(modulus)) })
 }
 
 // Takes 64 values of t at a time, and runs along s. The points within reach are near the middle, or
@@ -265,21 +361,37 @@ inline fn push_pairs(
   }
 }
 
+// This only runs as the program is built, so its checks cost nothing.
 fn Prime.new(value: Modulus) -> Prime {
-  var prime = Prime {
-    value,
-    is_square: [0; 64],
-    not_multiples: 0,
-    remainders: [0; 64],
-    inverses: [0; 64],
-  }
-
+  var squares = [u8(0); 64], not_multiples: u64 = 0
+  var remainders = [u8(0); 64], inverses = [u8(0); 64]
   for n in 0..64 {
-    prime.is_square[n * n % value] = 1
-    prime.not_multiples |= u64(n % value != 0) << n
-    prime.remainders[n] = u8(n % value)
-    prime.inverses[n] = u8(inverse_mod(n, value))
+    invariant every i in 0..n { squares[i * i % value] == 1 }
+    invariant every i in 0..n {
+      remainders[i] == i % value and (i % value == 0 or has_bit(not_multiples, i))
+    }
+
+    squares[n * n % value] = 1
+    not_multiples |= u64(n % value != 0) << n
+    remainders[n] = u8(n % value)
+    inverses[n] = u8(inverse_mod(n, value))
   }
 
-  prime
+  for n in 1..value {
+    invariant every i in 1..n { is_inverse(inverses, i, value) }
+
+    inverse = Int(inverses[n])
+    if not (0 < inverse < value and n * inverse % value == 1 and inverses[inverse] == n) {
+      panic("a modulus isn't a prime")
+    }
+  }
+
+  Prime {
+    value,
+    is_square: squares,
+    not_multiples,
+    remainders,
+    inverses,
+    reciprocal: u16((1 << 16) / value),
+  }
 }
