@@ -21,6 +21,14 @@ pub data Form { ss: i128, st: i128, tt: i128 }
 // |st| ≤ ss ≤ tt, and its discriminant is −4·b·c.
 pub data Family { x: Form, y: Form }
 
+pub spec fn Family.is_reduced(self, conic: Conic) -> Bool {
+  -@x.ss <= @x.st <= @x.ss <= @x.tt and @x.is_positive(conic)
+}
+
+pub spec fn Form.is_positive(self, conic: Conic) -> Bool {
+  @ss > 0 and conic.b * conic.c > 0 and 4 * @ss * @tt - @st * @st == 4 * conic.b * conic.c
+}
+
 data Vector { x: i128, y: i128, z: i128 }
 
 // It holds for the vectors where the weighted sum of the coordinates is a multiple of the power.

@@ -47,7 +47,13 @@ pub fn classes(area: Area, limit: Positive) -> List<Class> {
   found
 }
 
+pub spec fn Reach.covers(self, root: Int, y: Int) -> Bool {
+  0 < root <= @root and (root <= @partner_root or -@y <= y <= @y)
+}
+
 pub fn Reach.has(self, root: i128, y: i128) -> Bool {
+  claim if @covers(root, y) { result }
+
   root <= @partner_root or (root <= @root and -@y <= y <= @y)
 }
 

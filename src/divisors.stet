@@ -180,3 +180,8 @@ pub proof fn is_square_of(n: Int, root: Int) {
 pub spec fn are_congruent(a: Int, b: Int, modulus: Int) -> Bool {
   modulus > 0 and a.floor_mod(modulus) == b.floor_mod(modulus)
 }
+
+pub proof fn is_within_quotient(n: Int, factor: Int, limit: Int) {
+  require factor > 0, n >= 0, n * factor <= limit
+  claim n <= limit / factor
+}

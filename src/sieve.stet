@@ -10,16 +10,13 @@ import ./descent { Class, Reach }
 import ./divisors { are_congruent, are_coprime, is_square }
 import ./primes { inverse_mod }
 
-part proofs/tables
+part proofs/sieve, proofs/tables
 
 // A block is 32 values of s by 64 values of t, which fills four AVX-512 registers.
 const block_words = 32
 
 // Filling a table takes about as long as checking this many survivors.
 const survivors_per_table = 8
-
-// A bound from floats is lowered by this share of its terms, which is far more than their error.
-const slack = 0.000_000_001
 
 // A table's bits have to repeat within one word, so these stop below 64.
 const odd_primes: List<Prime> =
@@ -67,29 +64,68 @@ pub fn Sieve.new() -> Sieve { Sieve { tables: [], count: 0 } }
 // Returns the pairs that no table rules out, of those that are within the class's reach or near it.
 // Of (s, t) and (−s, −t), it has the one with s ≥ 0.
 pub fn Sieve.survivors(edit self, class: Class, family: Family) -> List<(Int, Int)> {
-  if family.x.ss > class.reach.root { return [] }
+  // The sieve never discards a true solution.
+  claim every pair: Pair {
+    if is_wanted(class, family, pair) { has_pair(result, pair) }
+  }
+
+  if family.x.ss > class.reach.root {
+    prove every pair: Pair { not is_wanted(class, family, pair) } by {
+      first_is_least(class, family, pair)
+    }
+
+    return []
+  }
 
   // This is the box around the ellipse in which the root is within reach.
   bc = class.conic.b * class.conic.c
   last_t = Int(family.x.ss * class.reach.root / bc).isqrt()
   last_s = if last_t == 0 { 1 } else { Int(family.x.tt * class.reach.root / bc).isqrt() }
   halvings = ((last_s + 1) * (2 * last_t + 1) / survivors_per_table).bit_width()
+  prove every pair: Pair {
+    if is_wanted(class, family, pair) {
+      is_in_box(family, class.reach, pair, last_s, last_t) and solves(class, family, pair)
+    }
+  } by {
+    ellipse_is_in_box(class, family, pair, last_s, last_t)
+  }
+
   if not @fill(class, family, halvings) { return [] }
   @sift(family, class.reach, last_s, last_t)
+}
+
+// The pair is a true solution, and is within reach.
+pub spec fn is_wanted(class: Class, family: Family, pair: Pair) -> Bool {
+  opaque
+  family.is_reduced(class.conic)
+    and pair.s >= 0
+    and is_solution(class.d * class.conic.a, class.d * class.conic.b, family, pair)
+    and class.reach.covers(family.x.value(pair.s, pair.t), family.y.value(pair.s, pair.t))
+}
+
+pub spec fn has_pair(pairs: [(Int, Int)], pair: Pair) -> Bool {
+  any (s, t) in pairs { s == pair.s and t == pair.t }
 }
 
 // Fills tables until `count` of the primes' rule out about half. Returns false as soon as one of
 // them rules out everything.
 fn Sieve.fill(edit self, class: Class, family: Family, count: Size) -> Bool {
+  claim @count <= @tables.size, all_repeat(@tables[..@count])
+  claim every pair: Pair {
+    if solves(class, family, pair) { result and all_keep(@tables[..@count], pair, 0) }
+  }
+
   weights = (class.d * class.conic.a, class.d * class.conic.b)
   @tables.grow_to(max_tables, Table { modulus: 16, words: [0; 64 + block_words] })
   @count = 0
   @tables[0].fill_for_sixteen(weights, family)
-  if not @keep_table() { return false }
+  if not @keep_table(weights, family) { return false }
 
   product = weights.0 * class.conic.b * class.conic.c
   var filled = 0
   while filled < count and @count < max_tables {
+    invariant @is_safe(weights, family)
+
     prime = odd_primes[@count - 1]
 
     // Modulo a prime of the area, the class has only squares.
@@ -100,18 +136,51 @@ fn Sieve.fill(edit self, class: Class, family: Family, count: Size) -> Bool {
       filled += 1
     }
 
-    if not @keep_table() { return false }
+    if not @keep_table(weights, family) { return false }
   }
 
+  proof safe_tables_keep(@tables[..@count], weights, family)
   true
 }
 
 // Repeats the new table's words, and says whether any pair survives it.
-fn Sieve.keep_table(edit self) -> Bool {
-  edit table = @tables[@count]
+inline fn Sieve.keep_table(edit self, _weights: Weights, _family: Family) -> Bool {
+  require @count < @tables.size
+  proved require @is_safe(_weights, _family)
+  proved require @tables[@count].keeps_solutions(_weights.0, _weights.1, _family, 0)
+  claim @is_safe(_weights, _family), @count == old @count + 1
+  claim every pair: Pair {
+    if is_solution(_weights.0, _weights.1, _family, pair) { result }
+  }
+
+  proof unfold @tables[@count].keeps_solutions(_weights.0, _weights.1, _family, 0)
+  has_any = @tables[@count].repeat()
+  prove @tables[@count].keeps_solutions(_weights.0, _weights.1, _family, 0)
   @count += 1
-  for s in 0..block_words { table.words[table.modulus + s] = table.words[s] }
-  table.words[..table.modulus].any(word => word != 0)
+  has_any
+}
+
+fn Table.repeat(edit self) -> Bool {
+  claim @repeats()
+  claim every pair: Pair {
+    if (old self).keeps(pair, 0) { result and @keeps(pair, 0) }
+  }
+
+  for s in 0..block_words {
+    invariant every at in 0..@modulus + s { @words[at] == (old @words)[at % @modulus] }
+
+    prove (@modulus + s) % @modulus == s % @modulus
+    @words[@modulus + s] = @words[s]
+  }
+
+  prove every at in 0..@modulus { @words[at] == (old @words)[at] }
+  prove every pair: Pair {
+    if (old self).keeps(pair, 0) { @keeps(pair, 0) and @words[pair.s.floor_mod(@modulus)] != 0 }
+  } by {
+    same_word_keeps(old self, self, pair)
+  }
+
+  @words[..@modulus].any(word => word != 0)
 }
 
 // A pair whose x and y are both even is left out, since half of it is another solution.
@@ -273,72 +342,230 @@ simd fn Sieve.sift(
   last_s: Int,
   last_t: Int,
 ) -> List<(Int, Int)> {
+  require @count <= @tables.size, @count <= 32
+  proved require all_repeat(@tables[..@count])
+  claim every pair: Pair {
+    if is_in_box(family, reach, pair, last_s, last_t)
+        and all_keep((old @tables)[..old @count], pair, 0) {
+      has_pair(result, pair)
+    }
+  }
+
   simd512.enable()
 
   edit tables = @tables[..@count]
-  var moduli = [u8(1); 32], steps = [u8(0); 32]
-  for i, table in tables {
-    (moduli[i], steps[i]) = (u8(table.modulus), u8(block_words) % u8(table.modulus))
-  }
-
-  (x, y) = (Rough(family.x), Rough(family.y))
-  (root, last_y, partner_root) = (F64(reach.root), F64(reach.y), F64(reach.partner_root))
-  var pairs = List<(Int, Int)>()
-  for first_t in -last_t..last_t + 1 by 64 {
-    for edit table in tables {
-      table.advance(if first_t == -last_t { first_t } else { 64 })
+  spec filled = tables
+  strides = Strides(tables)
+  var pairs = List<(Int, Int)>(), first_t = -last_t, moved = 0
+  while first_t <= last_t {
+    invariant all_repeat(tables), strides.are_for(tables)
+    invariant every pair: Pair {
+      if all_keep(filled, pair, 0) { all_keep(tables, pair, moved) }
     }
 
-    in_range = u64.max_value() >> max(first_t + 63 - last_t, 0)
-    var offsets = [u8(0); 32]
-    for first_s in 0..last_s + 1 by block_words {
-      least_x = x.least_in_block(first_s, first_t)
-      if least_x <= partner_root
-          or (least_x <= root and y.least_in_block(first_s, first_t) <= last_y) {
-        var block = [in_range; block_words]
-        for i, table in tables {
-          words = table.words[offsets[i]..offsets[i] + block_words]
-          for k in 0..block_words { block[k] &= words[k] }
-        }
-
-        push_pairs(edit pairs, block, first_s, last_s, first_t)
+    invariant every pair: Pair {
+      if is_in_box(family, reach, pair, last_s, last_t)
+          and all_keep(filled, pair, 0)
+          and pair.t < first_t {
+        has_pair(pairs, pair)
       }
-
-      for i in 0..32 { offsets[i] = sum_mod(offsets[i], steps[i], moduli[i]) }
     }
+
+    advance_all(edit tables, moved, first_t)
+    sift_strip(edit pairs, tables, strides, family, reach, first_t, last_s, last_t)
+    (moved, first_t) = (first_t, first_t + 64)
   }
 
   pairs
 }
 
+// It tries to leap over twice as many blocks after each success, and half as many after a failure.
+inline fn sift_strip(
+  edit pairs: List<(Int, Int)>,
+  tables: [Table],
+  strides: Strides,
+  family: Family,
+  reach: Reach,
+  first_t: Int,
+  last_s: Int,
+  last_t: Int,
+) {
+  proved require all_repeat(tables), strides.are_for(tables)
+  claim (old pairs).is_prefix_of(pairs)
+  claim every pair: Pair {
+    if is_in_box(family, reach, pair, last_s, last_t) and is_in_strip(tables, pair, first_t) {
+      has_pair(pairs, pair)
+    }
+  }
+
+  in_range = u64.max_value() >> max(first_t + 63 - last_t, 0)
+  prove every bit in 0..64 {
+    if first_t + bit <= last_t { has_bit(in_range, bit) }
+  }
+
+  (x, y) = (Strip(family.x, first_t), Strip(family.y, first_t))
+  var offsets = [u8(0); 32], first_s = 0, leap = 1
+  while first_s <= last_s {
+    invariant first_s >= 0, are_offsets(offsets, tables, first_s), (old pairs).is_prefix_of(pairs)
+    invariant leap >= 1
+    invariant every pair: Pair {
+      if is_in_box(family, reach, pair, last_s, last_t)
+          and is_in_strip(tables, pair, first_t)
+          and pair.s < first_s {
+        has_pair(pairs, pair)
+      }
+    }
+
+    least_x = x.least(first_s, 16 * leap)
+    is_near = least_x <= reach.partner_root
+      or (least_x <= reach.root and y.least(first_s, 16 * leap) <= reach.y)
+    prove every pair: Pair {
+      if is_in_box(family, reach, pair, last_s, last_t)
+          and is_in_blocks(pair, first_s, 16 * leap, first_t) {
+        is_near
+      }
+    } by {
+      floor_is_below(x, family.x, pair, first_s, 16 * leap, first_t)
+      floor_is_below(y, family.y, pair, first_s, 16 * leap, first_t)
+    }
+
+    if is_near and leap > 1 {
+      leap /= 2
+      continue
+    }
+
+    if is_near {
+      block = sift_block(tables, offsets, in_range)
+      prove every pair: Pair {
+        if is_in_strip(tables, pair, first_t)
+            and is_in_block(pair, first_s, first_t)
+            and pair.t <= last_t {
+          is_marked(block, pair, first_s, first_t)
+        }
+      } by {
+        pair_is_in_every_table(tables, offsets, pair, first_s, first_t)
+      }
+
+      push_pairs(edit pairs, block, first_s, last_s, first_t)
+    }
+
+    for done in 0..leap {
+      invariant are_offsets(offsets, tables, first_s + block_words * done)
+
+      proof strides_move_offsets(strides, tables, offsets, first_s + block_words * done)
+      offsets = strides.after(offsets)
+    }
+
+    first_s += block_words * leap
+    if not is_near { leap *= 2 }
+  }
+}
+
+// How far a block moves the place in each table's words.
+data Strides { moduli: [u8; 32], steps: [u8; 32] }
+
+inline fn Strides.new(tables: [Table]) -> Strides {
+  require tables.size <= 32
+  claim result.are_for(tables)
+
+  var moduli = [u8(1); 32], steps = [u8(0); 32]
+  for i, table in tables {
+    invariant every j in 0..i {
+      moduli[j] == tables[j].modulus and steps[j] == block_words % tables[j].modulus
+    }
+
+    (moduli[i], steps[i]) = (u8(table.modulus), u8(block_words) % u8(table.modulus))
+  }
+
+  Strides { moduli, steps }
+}
+
+inline fn Strides.after(self, offsets: [u8; 32]) -> [u8; 32] {
+  claim every i in 0..32 { result[i] == sum_mod(offsets[i], @steps[i], @moduli[i]) }
+
+  var next = offsets
+  for i in 0..32 { next[i] = sum_mod(offsets[i], @steps[i], @moduli[i]) }
+  next
+}
+
 // Both are below the modulus. If the sum is too, subtracting wraps around to something larger.
 inline fn sum_mod(a: u8, b: u8, modulus: u8) -> u8 { min(a +% b, a +% b -% modulus) }
 
-// A form in floats, and the most that it can differ from its tangent plane within a block.
-data Rough { ss: F64, st: F64, tt: F64, bend: F64 }
+inline fn sift_block(tables: [Table], offsets: [u8; 32], in_range: u64) -> [u64; block_words] {
+  claim keeps_common_bits(result, tables, offsets, in_range)
 
-fn Rough.new(form: Form) -> Rough {
-  (ss, st, tt) = (F64(form.ss), F64(form.st), F64(form.tt))
-  Rough { ss, st, tt, bend: (16.0 * ss.abs() + 32.0 * st.abs()) * 16.0 + 1024.0 * tt.abs() }
+  var block = [in_range; block_words]
+  for i, table in tables {
+    invariant keeps_common_bits(block, tables, offsets, in_range)
+
+    spec before = block
+    words = table.words[offsets[i]..Int(offsets[i]) + block_words]
+    for k in 0..block_words { block[k] &= words[k] }
+    prove every k in 0..block_words { block[k] == before[k] & table.words[offsets[i] + k] }
+  }
+
+  block
 }
 
-// Returns a number that the form's size is never below in a block. The block's pairs are within 16
-// and 32 of (s, t).
-inline fn Rough.least_in_block(self, first_s: Int, first_t: Int) -> F64 {
-  (s, t) = (F64(first_s + 16), F64(first_t + 32))
-  (ss, st, tt) = (@ss * s * s, @st * s * t, @tt * t * t)
-  slope = 16.0 * (2.0 * @ss * s + @st * t).abs() + 32.0 * (2.0 * @tt * t + @st * s).abs()
-  (ss + st + tt).abs() - slope - @bend - slack * (ss.abs() + st.abs() + tt.abs() + @bend)
+// A form along the middle one of 64 values of t, where it's ss·s² + linear·s + constant.
+data Strip { form: Form, linear: i128, constant: i128, t_slope: i128 }
+
+inline fn Strip.new(form: Form, first_t: Int) -> Strip {
+  claim result.is_for(form, first_t + 32)
+
+  t = first_t + 32
+  Strip { form, linear: form.st * t, constant: form.tt * t * t, t_slope: form.tt * t * 2 }
+}
+
+// Returns a number that the form's size is never below, for 2·half values of s. That's
+// its size in the middle, less the most that its slopes and its bending can take away.
+inline fn Strip.least(self, first_s: Int, half: Int) -> i128 {
+  claim result == @floor(first_s + half, half)
+
+  s = first_s + half
+  part = @form.ss * s
+  along_s = (2 * part + @linear).abs() + @form.ss.abs() * half + 32 * @form.st.abs()
+  along_t = (@form.st * s + @t_slope).abs() + 32 * @form.tt.abs()
+  ((part + @linear) * s + @constant).abs() - along_s * half - 32 * along_t
+}
+
+inline fn advance_all(edit tables: [Table], from: Int, to: Int) {
+  proved require all_repeat(tables)
+  claim all_repeat(tables),
+    every i in 0..tables.size { tables[i].modulus == (old tables)[i].modulus }
+  claim every pair: Pair {
+    if all_keep(old tables, pair, from) { all_keep(tables, pair, to) }
+  }
+
+  for i in 0..tables.size {
+    invariant every j in 0..i { tables[j].is_moved((old tables)[j], to - from) }
+    invariant every j in i..tables.size { identical(tables[j], (old tables)[j]) }
+
+    tables[i].advance(to - from)
+  }
+
+  proof all_move(old tables, tables, from, to)
 }
 
 // Moves every word's 64 values of t along by this distance.
 inline fn Table.advance(edit self, distance: Int) {
+  claim @is_moved(old self, distance)
+
   down = distance.floor_mod(@modulus)
   up = @modulus - down
-  for first in 0..@modulus + block_words by 8 {
-    edit words = @words[first..first + 8]
-    for k in 0..8 { words[k] = (words[k] >> down) | (words[k] <<% up) }
+  for eighth in 0..(@modulus + block_words + 7) / 8 {
+    invariant every at in 0..8 * eighth { @words[at] == rotated((old @words)[at], down, up) }
+    invariant every at in 8 * eighth..64 + block_words { @words[at] == (old @words)[at] }
+
+    rotate_eight(edit @words[8 * eighth..8 * eighth + 8], down, up)
   }
+}
+
+inline fn rotate_eight(edit words: [u64], down: Int, up: Int) {
+  require words.size == 8, 0 <= down < 64, 0 <= up < 64
+  claim every k in 0..8 { words[k] == rotated((old words)[k], down, up) }
+
+  for k in 0..8 { words[k] = (words[k] >> down) | (words[k] <<% up) }
 }
 
 inline fn push_pairs(
@@ -348,16 +575,47 @@ inline fn push_pairs(
   last_s: Int,
   first_t: Int,
 ) {
+  claim (old pairs).is_prefix_of(pairs)
+  claim every pair: Pair {
+    if is_marked(block, pair, first_s, first_t) and pair.s <= last_s { has_pair(pairs, pair) }
+  }
+
   var rows = u64(masks.bitmask_x32(k => block[k] != 0))
+  prove every k in 0..block_words {
+    if block[k] != 0 { has_bit(rows, k) }
+  }
+
   while rows != 0 and first_s + masks.first_set_bit(rows) <= last_s {
-    k = masks.first_set_bit(rows)
-    var bits = block[k]
-    while bits != 0 {
-      pairs.push((first_s + k, first_t + masks.first_set_bit(bits)))
-      bits = masks.clear_first_set_bit(bits)
+    invariant (old pairs).is_prefix_of(pairs)
+    invariant every pair: Pair {
+      if is_marked(block, pair, first_s, first_t) {
+        has_pair(pairs, pair) or has_bit(rows, pair.s - first_s)
+      }
     }
 
+    k = masks.first_set_bit(rows)
+    push_word(edit pairs, block[k], first_s + k, first_t)
     rows = masks.clear_first_set_bit(rows)
+  }
+}
+
+inline fn push_word(edit pairs: List<(Int, Int)>, word: u64, s: Int, first_t: Int) {
+  claim (old pairs).is_prefix_of(pairs)
+  claim every pair: Pair {
+    if pair.s == s and has_bit(word, pair.t - first_t) { has_pair(pairs, pair) }
+  }
+
+  var bits = word
+  while bits != 0 {
+    invariant (old pairs).is_prefix_of(pairs)
+    invariant every pair: Pair {
+      if pair.s == s and has_bit(word, pair.t - first_t) {
+        has_pair(pairs, pair) or has_bit(bits, pair.t - first_t)
+      }
+    }
+
+    pairs.push((s, first_t + masks.first_set_bit(bits)))
+    bits = masks.clear_first_set_bit(bits)
   }
 }
 
