@@ -10,7 +10,10 @@
 // class is one choice of a, b, c and d. Most choices have no points, as their remainders show.
 import ./conic { Conic, PrimePower }
 import ./curve { Area }
+import ./divisors { are_coprime }
 import ./primes { Factor, Positive, factor, is_square_mod }
+
+part proofs/reach
 
 // Where a prime that comes an odd number of times in the area goes. A case's position has two bits,
 // which say whether the prime comes an odd number of times in a·b, and in a·c.
@@ -22,6 +25,49 @@ pub data Class { conic: Conic, d: i128, reach: Reach = Reach {} }
 // A point is only within the limit if its root and its y are at most `root` and `y` in size. Its
 // partner is only if the root is at most `partner_root`, which is never more than `root`.
 pub data Reach { root: Int = 0, y: Int = 0, partner_root: Int = 0 }
+
+// The four square roots in a class's equations.
+pub spec data Roots { root: Int, y: Int, z: Int, w: Int }
+
+// A point's x in lowest terms, and the roots that it has in its class.
+pub spec data Target { numerator: Int, denominator: Int, roots: Roots }
+
+pub spec fn Class.is_solved_by(self, roots: Roots) -> Bool {
+  opaque
+  Roots { root, y, z, w } = roots
+  (large, small) = (@conic.a * root * root, @conic.b * y * y)
+  root > 0
+    and y > 0
+    and z > 0
+    and w > 0
+    and @conic.a > 0
+    and @conic.b > 0
+    and @conic.c > 0
+    and @d > 0
+    and large - small == @conic.c * z * z
+    and large + small == @d * w * w
+    and are_coprime(large, small)
+}
+
+// The target is −area·small/large or its partner area·large/small, and is within the limit.
+pub spec fn Class.has(self, target: Target, area: Int, limit: Int) -> Bool {
+  opaque
+  Target { numerator, denominator, roots } = target
+  (large, small) = (@conic.a * roots.root * roots.root, @conic.b * roots.y * roots.y)
+  @is_solved_by(roots)
+    and @conic.a > 0
+    and area > 0
+    and area % @conic.a == 0
+    and are_coprime(area / @conic.a, roots.root)
+    and -limit <= numerator <= limit
+    and 0 < denominator <= limit
+    and are_coprime(numerator, denominator)
+    and if numerator < 0 {
+      -numerator * large == area * small * denominator
+    } else {
+      numerator * small == area * large * denominator
+    }
+}
 
 // The numbers whose bits are those of `start`, with any of the `steps` flipped.
 data Solutions { start: Int, steps: List<Int> }
@@ -153,12 +199,31 @@ fn Class.place(edit self, place: Place, prime: Positive, value: Positive) {
 // A point's numerator is −shared·b·y². Its partner's is area·large over the gcd of `shared` and
 // `small`, which has no prime of c or d. Returns none if neither can be within the limit.
 fn reach_of(class: Class, area: Area, limit: Positive) -> Reach? {
+  claim every target: Target {
+    if class.has(target, area, limit) {
+      result is some(reach) and reach.covers(target.roots.root, target.roots.y)
+    }
+  }
+
   Conic { a, b, c, .. } = class.conic
   shared = Int(area / a)
   left_in = shared.gcd(Int(c * class.d % shared))
   partner_root = if area < limit { Int(limit / a / a / left_in).isqrt() } else { 0 }
   y = Int(limit / shared / b).isqrt()
   root = if y > 0 { limit.isqrt() } else { partner_root }
+  prove every target: Target {
+    if class.has(target, area, limit) {
+      a * root * root >= b + c
+        and Reach { root, y, partner_root }.covers(target.roots.root, target.roots.y)
+    }
+  } by {
+    target_is_bounded(class, target, area, limit, left_in)
+    divisors.smaller_square(target.roots.y, y + 1)
+    divisors.smaller_square(target.roots.root, partner_root + 1)
+    divisors.smaller_square(target.roots.root, root + 1)
+    large_is_at_least(class, target.roots, root)
+  }
+
   if a * root * root < b + c { none } else { Reach { root, y, partner_root } }
 }
 

@@ -185,3 +185,102 @@ pub proof fn is_within_quotient(n: Int, factor: Int, limit: Int) {
   require factor > 0, n >= 0, n * factor <= limit
   claim n <= limit / factor
 }
+
+pub proof fn divides_by_remainder(d: Int, n: Int) {
+  require d > 0
+  claim divides(d, n) == (n % d == 0), divides(d, n) == (n.floor_mod(d) == 0)
+}
+
+pub proof fn divisor_is_smaller(d: Int, n: Int) {
+  require divides(d, n), n > 0, d >= 0
+  claim 0 < d <= n, 0 < quotient(n, d) <= n, n == d * quotient(n, d), quotient(n, d) == n / d
+
+  has_quotient(d, n)
+}
+
+pub proof fn coprime_both_ways(a: Int, b: Int) { claim are_coprime(a, b) == are_coprime(b, a) }
+
+pub proof fn coprime_to_product(a: Int, b: Int, c: Int) {
+  require are_coprime(a, b), are_coprime(a, c)
+  claim are_coprime(a, b * c), are_coprime(b * c, a)
+
+  ((x, y), (u, v)) = (bezout(a, b), bezout(a, c))
+  coprime_sum(a, b)
+  coprime_sum(a, c)
+  coprime_by_sum(a, b * c, x + b * y * u, y * v)
+}
+
+// If m and n share no factor, nor do two numbers that they can both be made from.
+pub proof fn coprime_parts(m: Int, n: Int, a: Int, b: Int, for_m: (Int, Int), for_n: (Int, Int)) {
+  require are_coprime(m, n), m == a * for_m.0 + b * for_m.1, n == a * for_n.0 + b * for_n.1
+  claim are_coprime(a, b), are_coprime(b, a)
+
+  (x, y) = bezout(m, n)
+  coprime_sum(m, n)
+  coprime_by_sum(a, b, for_m.0 * x + for_n.0 * y, for_m.1 * x + for_n.1 * y)
+}
+
+pub proof fn coprime_factors(a: Int, rest_a: Int, b: Int, rest_b: Int) {
+  require are_coprime(a * rest_a, b * rest_b)
+  claim are_coprime(a, b), are_coprime(b, a)
+
+  coprime_parts(a * rest_a, b * rest_b, a, b, (rest_a, 0), (0, rest_b))
+}
+
+// Euclid's lemma.
+pub proof fn divides_other_factor(d: Int, a: Int, b: Int) {
+  require are_coprime(d, a), divides(d, a * b)
+  claim divides(d, b)
+
+  (x, y) = bezout(d, a)
+  coprime_sum(d, a)
+  is_multiple(d, d, 1)
+  divides_sum(d, b, d, x * b, a * b, y)
+}
+
+// A fraction has only one form in lowest terms.
+pub proof fn same_lowest_terms(a: Int, b: Int, c: Int, d: Int) {
+  require b > 0, d > 0, are_coprime(a, b), are_coprime(c, d), a * d == c * b
+  claim a == c, b == d
+
+  coprime_both_ways(a, b)
+  coprime_both_ways(c, d)
+  is_multiple(b, a * d, c)
+  is_multiple(d, c * b, a)
+  divides_other_factor(b, a, d)
+  divides_other_factor(d, c, b)
+  divisor_is_smaller(b, d)
+  divisor_is_smaller(d, b)
+}
+
+// This is what `Int.gcd` claims of its result.
+pub spec fn is_gcd(common: Int, a: Int, b: Int) -> Bool {
+  0 < common <= Int.max_value() and a % common == 0 and b % common == 0 and every d: Int {
+    if d > 0 and a % d == 0 and b % d == 0 { common % d == 0 }
+  }
+}
+
+pub proof fn gcd_leaves_coprime(common: Int, a: Int, b: Int) {
+  require is_gcd(common, a, b), 0 < b <= Int.max_value()
+  claim are_coprime(a / common, b / common), if are_coprime(a, b) { common == 1 }
+  claim a == common * (a / common), b == common * (b / common)
+
+  (x, y) = bezout(a, b)
+  greatest = common_factor(a, b)
+  has_common_factor(a, b)
+  divisor_is_smaller(greatest, b)
+  divides_by_remainder(greatest, a)
+  divides_by_remainder(greatest, b)
+  prove common % greatest == 0
+  times = common / greatest
+  prove common * (a / common * x * times + b / common * y * times) == common
+  coprime_by_sum(a / common, b / common, x * times, y * times)
+  divides_by_remainder(common, a)
+  divides_by_remainder(common, b)
+  shares_only_one(a, b, common)
+}
+
+pub proof fn cancel(factor: Int, a: Int, b: Int) {
+  require factor != 0, factor * a == factor * b
+  claim a == b
+}
