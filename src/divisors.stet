@@ -45,6 +45,14 @@ pub proof fn divides_product(d: Int, n: Int, a: Int, x: Int) {
   divides_sum(d, n, a, x, a, 0)
 }
 
+pub proof fn divides_multiple(d: Int, middle: Int, n: Int) {
+  require divides(d, middle), divides(middle, n)
+  claim divides(d, n)
+
+  has_quotient(middle, n)
+  divides_product(d, n, middle, quotient(n, middle))
+}
+
 // Returns the x and y for which a·x + b·y is the greatest common divisor.
 pub spec fn bezout(a: Int, b: Int) -> (Int, Int) {
   opaque

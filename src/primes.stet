@@ -1,4 +1,8 @@
 // Prime factors, and arithmetic on remainders.
+import ./exponents { exponent, is_prime }
+import ./fraction { Whole }
+
+part proofs/primes
 
 // Trying divisors up to here settles every number below a million.
 const last_trial = 1000
@@ -13,8 +17,52 @@ pub type Positive = Int where it >= 1
 
 pub data Factor { prime: Positive, exponent: Positive }
 
+// That the Miller-Rabin test is right for every Int was settled by a computer search. So it isn't
+// proved that the factors are primes, and the claims that need it have this as a condition.
+pub spec fn are_prime(factors: [Factor]) -> Bool {
+  every found in factors { is_prime(found.prime) }
+}
+
+pub spec fn are_distinct(factors: [Factor]) -> Bool {
+  every j in 0..factors.size {
+    every i in 0..j { factors[i].prime != factors[j].prime }
+  }
+}
+
+pub spec fn lists(factors: [Factor], p: Int) -> Bool {
+  any found in factors { found.prime == p }
+}
+
+pub spec fn are_factors_of(factors: [Factor], n: Int) -> Bool {
+  opaque
+  are_prime(factors)
+    and are_distinct(factors)
+    and (every found in factors { found.exponent == exponent(found.prime, n) })
+    and (every p: Whole { exponent(p.value, n) == 0 or lists(factors, p.value) })
+}
+
 // Returns the prime factors, smallest first.
 pub fn factor(n: Positive) -> List<Factor> {
+  claim if are_prime(result) { are_factors_of(result, n) }
+
+  factors = find_factors(n)
+  var product: Positive = 1
+  proof no_factors(factors[..0])
+  for at, found in factors {
+    invariant if are_prime(factors) { are_factors_of(factors[..at], product) }
+    invariant every i in 0..at { factors[i].prime <= factors[at - 1].prime }
+
+    if at > 0 and factors[at - 1].prime >= found.prime { panic("the factors are out of order") }
+    proof if are_prime(factors) { one_more_factor(factors, at, product) }
+    product *= found.prime.pow(found.exponent)
+  }
+
+  if product != n { panic("the factors have the wrong product") }
+  prove factors[..factors.size] == factors
+  factors
+}
+
+fn find_factors(n: Positive) -> List<Factor> {
   var primes = List<Positive>(), rest = n, trial = 2
   while trial <= last_trial and trial * trial <= rest {
     while rest % trial == 0 {

@@ -4,7 +4,7 @@ fn pairs(n: Positive) -> List<(Int, Int)> {
   factor(n).map(found => (Int(found.prime), Int(found.exponent)))
 }
 
-fn is_prime(n: Int) -> Bool {
+fn has_no_divisor(n: Int) -> Bool {
   for trial in 2..=n.isqrt() {
     if n % trial == 0 { return false }
   }
@@ -27,7 +27,7 @@ test pairs {
 test "the factors are primes, in order, and multiply to the number" (a: Medium, b: Medium) {
   var product = 1, last = 1
   for found in factor(a * b) {
-    expect found.prime > last and is_prime(found.prime)
+    expect found.prime > last and has_no_divisor(found.prime)
     last = found.prime
     product *= last.pow(found.exponent)
   }
