@@ -1,5 +1,7 @@
 // Prime factors, and arithmetic on remainders.
-import ./exponents { exponent, is_prime }
+import ./divisors { are_congruent, divides }
+import ./euler { half_power, not_square }
+import ./exponents { exponent, is_power_of, is_prime }
 import ./fraction { Whole }
 
 part proofs/primes
@@ -147,9 +149,16 @@ pub fn mul_mod(a: Int, b: Int, modulus: Positive) -> Int {
   Int(u64(a).mul_high(u64(b)).div_wide(u64(a) *% u64(b), u64(modulus)).1)
 }
 
-pub fn pow_mod(base: Int, exponent: Int, modulus: Positive) -> Int {
-  var power = 1 % modulus, square = base.floor_mod(modulus), bits = exponent
+pub fn pow_mod(base: Int, times: Int, modulus: Positive) -> Int {
+  spec whole = base.floor_mod(modulus).power(times)
+  claim result == whole.floor_mod(modulus)
+
+  var power = 1 % modulus, square = base.floor_mod(modulus), bits = times
   while bits > 0 {
+    invariant 0 <= power < modulus, 0 <= square < modulus
+    invariant are_congruent(power * square.power(bits), whole, modulus)
+
+    proof square_and_multiply(power, square, bits, modulus)
     if bits % 2 == 1 { power = mul_mod(power, square, modulus) }
     square = mul_mod(square, square, modulus)
     bits /= 2
@@ -171,13 +180,37 @@ pub fn inverse_mod(n: Int, modulus: Positive) -> Int {
 }
 
 // Says whether some square leaves the same remainder as `n` does.
-pub fn is_square_mod(n: Int, prime: Positive) -> Bool { pow_mod(n, (prime - 1) / 2, prime) <= 1 }
+pub fn is_square_mod(n: Int, prime: Positive) -> Bool {
+  claim result == (not_square(n, prime) == 0)
+
+  proof unfold half_power(n, prime)
+  pow_mod(n, (prime - 1) / 2, prime) <= 1
+}
+
+pub spec fn is_root_mod(root: Int, n: Int, prime: Int, modulus: Int) -> Bool {
+  opaque
+  is_power_of(prime, modulus)
+    and 0 <= root < modulus
+    and not divides(prime, root)
+    and divides(modulus, n - root * root)
+}
 
 // Returns every square root of `n` modulo a power of a prime that doesn't divide n.
 pub fn square_roots_mod(n: Int, prime: Positive, modulus: Positive) -> List<Int> {
   require 0 <= n < modulus
+  claim every root: Int {
+    if is_root_mod(root, n, prime, modulus) { result.has(root) }
+  }
+
+  claim prime == 2 or result.size == 0 or (result.size == 2 and result[0] + result[1] == modulus)
 
   if prime == 2 { return square_roots_mod_twos(n, modulus) }
+  prove every root: Int {
+    if is_root_mod(root, n, prime, modulus) { not_square(n, prime) == 0 }
+  } by {
+    root_passes(root, n, prime, modulus)
+  }
+
   if not is_square_mod(n, prime) { return [] }
 
   // Each step of Newton's method doubles the power of the prime that the root is right for.
@@ -188,19 +221,87 @@ pub fn square_roots_mod(n: Int, prime: Positive, modulus: Positive) -> List<Int>
     root = (root - mul_mod(error, inverse_mod(slope, modulus), modulus)).floor_mod(modulus)
   }
 
+  prove every other: Int {
+    if is_root_mod(other, n, prime, modulus) { other == root or other == modulus - root }
+  } by {
+    only_two_roots(root, other, n, prime, modulus)
+  }
+
   [root, modulus - root]
 }
 
 // Chooses the roots' bits from the lowest up.
 fn square_roots_mod_twos(n: Int, modulus: Positive) -> List<Int> {
+  require n >= 0
+  claim every root: Int {
+    if is_root_mod(root, n, 2, modulus) { result.has(root) }
+  }
+
   var roots: List<Int> = [1], known = 2
+  prove every root: Int {
+    if is_root_mod(root, n, 2, modulus) { divides(2, modulus) and low_part(root, 2) == 1 }
+  } by {
+    root_is_odd(root, n, modulus)
+  }
+
   while known < modulus {
-    roots.append(roots.map(root => root + known))
+    invariant known >= 2
+    invariant every root: Int {
+      if is_root_mod(root, n, 2, modulus) {
+        divides(known, modulus) and roots.has(low_part(root, known))
+      }
+    }
+
+    prove every root: Int {
+      if is_root_mod(root, n, 2, modulus) {
+        divides(2 * known, modulus)
+          and extends(low_part(root, 2 * known), low_part(root, known), n, known)
+      }
+    } by {
+      one_more_bit(root, n, modulus, known, 2 * known)
+    }
+
+    roots = with_next_bit(roots, n, known)
     known *= 2
-    roots.retain(root => mul_mod(root, root, known) == n % known)
+  }
+
+  prove every root: Int {
+    if is_root_mod(root, n, 2, modulus) { low_part(root, known) == root }
   }
 
   roots
+}
+
+fn with_next_bit(roots: [Int], n: Int, known: Positive) -> List<Int> {
+  claim every low in roots {
+    every root: Whole {
+      if extends(root.value, low, n, known) {
+        any kept in result { kept == root.value }
+      }
+    }
+  }
+
+  var longer = List<Int>()
+  for at, low in roots {
+    invariant every done in roots[..at] {
+      every root: Whole {
+        if extends(root.value, done, n, known) {
+          any kept in longer { kept == root.value }
+        }
+      }
+    }
+
+    if has_square(low, n, 2 * known) { longer.push(low) }
+    if has_square(low + known, n, 2 * known) { longer.push(low + known) }
+  }
+
+  longer
+}
+
+fn has_square(root: Int, n: Int, modulus: Positive) -> Bool {
+  claim result == squares_to(root, n, modulus)
+
+  mul_mod(root, root, modulus) == n % modulus
 }
 
 // The method of Tonelli and Shanks. All along, root² = n·error, and the error's order is a power of
@@ -211,10 +312,10 @@ fn square_root_mod_prime(n: Int, prime: Positive) -> Int {
   var root = pow_mod(n, (odd + 1) / 2, prime), error = pow_mod(n, odd, prime)
   if error == 1 { return root }
 
-  var not_square = 2
-  while is_square_mod(not_square, prime) { not_square += 1 }
+  var base = 2
+  while is_square_mod(base, prime) { base += 1 }
 
-  var step = pow_mod(not_square, odd, prime)
+  var step = pow_mod(base, odd, prime)
   while error != 1 {
     twos -= 1
     if pow_mod(error, 1 << (twos - 1), prime) != 1 {
