@@ -4,7 +4,10 @@
 // of them for every prime leaves a lattice of vectors (x, y, z), and each solution with no common
 // factor is in one of those lattices. On a lattice, b·y² + c·z² − a·x² is a·b·c times a form whose
 // determinant is −1, so a short basis leads to one solution, and that leads to all the others.
+import ./divisors { are_coprime, divides, quotient }
 import ./primes { Positive, inverse_mod, mul_mod, square_roots_mod }
+
+part proofs/families
 
 // A step of reduction has to shrink a squared length to this share, so rounding can't make it loop.
 const progress = 0.99
@@ -26,13 +29,57 @@ pub spec fn Family.is_reduced(self, conic: Conic) -> Bool {
 }
 
 pub spec fn Form.is_positive(self, conic: Conic) -> Bool {
+  opaque
+
+  claim if result { @ss > 0 and @tt > 0 }
+
   @ss > 0 and conic.b * conic.c > 0 and 4 * @ss * @tt - @st * @st == 4 * conic.b * conic.c
 }
+
+pub spec data Pair { s: Int, t: Int }
+
+pub spec data Solution { x: Int, y: Int, z: Int }
+
+pub spec fn Conic.is_solved_by(self, v: Solution) -> Bool {
+  opaque
+  @a > 0
+    and @b > 0
+    and @c > 0
+    and v.x != 0
+    and v.y != 0
+    and v.z != 0
+    and @a * v.x * v.x == @b * v.y * v.y + @c * v.z * v.z
+    and are_coprime(@a * v.x * v.x, @b * v.y * v.y)
+}
+
+// The pair gives this x, and this y apart from its sign.
+pub spec fn Family.gives_at(self, pair: Pair, x: Int, y: Int) -> Bool {
+  opaque
+  are_coprime(pair.s, pair.t)
+    and @x.value(pair.s, pair.t) == x
+    and size(@y.value(pair.s, pair.t)) == y
+}
+
+pub spec fn Family.gives(self, x: Int, y: Int) -> Bool {
+  opaque
+  any pair: Pair { @gives_at(pair, x, y) }
+}
+
+pub spec fn Conic.is_given(self, families: [Family], v: Solution) -> Bool {
+  any family in families {
+    family.is_reduced(self) and family.gives(size(v.x), size(v.y))
+  }
+}
+
+pub spec fn size(n: Int) -> Int { max(n, -n) }
 
 data Vector { x: i128, y: i128, z: i128 }
 
 // It holds for the vectors where the weighted sum of the coordinates is a multiple of the power.
 data Congruence { weights: Vector, power: PrimePower }
+
+// A lattice's solutions are s²·start + 2st·across + t²·end, and halves of those.
+data Frame { start: Vector, across: Vector, end: Vector }
 
 type Basis = [Vector; 3]
 type Axis = Int where 0 <= it < 3
@@ -111,22 +158,93 @@ fn Conic.push_families(
     return
   }
 
-  // These are the solutions s²·start + 2st·across + t²·end.
+  @push_families_of(edit families, @frame(basis))
+}
+
+// The way to the frame isn't proved, so this checks the equations that the proof needs of it.
+fn Conic.frame(self, basis: Basis) -> Frame {
+  claim result.is_for(self)
+
   (solution, across) = @first_solution(@shortened(basis))
   start = if solution.x < 0 { solution.minus(2, solution) } else { solution }
-  end_x = (@b * @c + across.x * across.x) / start.x
-  end_y = (2 * across.x * across.y - end_x * start.y) / start.x
+  x = (@b * @c + across.x * across.x) / start.x
+  y = (2 * across.x * across.y - x * start.y) / start.x
+  z = (2 * across.x * across.z - x * start.z) / start.x
+  xs = Form { ss: start.x, st: 2 * across.x, tt: x }
+  ys = Form { ss: start.y, st: 2 * across.y, tt: y }
+  zs = Form { ss: start.z, st: 2 * across.z, tt: z }
+  is_right = start.x > 0
+    and xs.pairing(xs) == -2 * @b * @c
+    and ys.pairing(ys) == 2 * @a * @c
+    and zs.pairing(zs) == 2 * @a * @b
+    and xs.pairing(ys) == 0
+    and ys.pairing(zs) == 0
+    and zs.pairing(xs) == 0
+  if not is_right { panic("a frame is wrong") }
+  Frame { start, across, end: Vector { x, y, z } }
+}
+
+// With the same form twice, this is half of its discriminant.
+fn Form.pairing(self, other: Form) -> i128 {
+  claim result == @st / 2 * other.st - @ss * other.tt - @tt * other.ss
+
+  @st / 2 * other.st - @ss * other.tt - @tt * other.ss
+}
+
+fn Conic.push_families_of(self, edit families: List<Family>, frame: Frame) {
+  proved require frame.is_for(self)
+  claim (old families).is_prefix_of(families)
+  claim every v: Solution {
+    if @is_solved_by(v) and frame.has(self, v) { @is_given(families, v) }
+  }
+
+  Frame { start, across, end } = frame
   whole = Family {
-    x: Form { ss: start.x, st: 2 * across.x, tt: end_x },
-    y: Form { ss: start.y, st: 2 * across.y, tt: end_y },
+    x: Form { ss: start.x, st: 2 * across.x, tt: end.x },
+    y: Form { ss: start.y, st: 2 * across.y, tt: end.y },
+  }
+
+  // Those with an even s, an even s − t or an even t may all be twice another solution.
+  (shifted, swapped) = (whole.shifted(1), whole.swapped())
+  prove every v: Solution {
+    (x, y) = (size(v.x), size(v.y))
+    if @is_solved_by(v) and frame.has(self, v) {
+      whole.x.is_positive(self)
+        and (whole.gives(x, y)
+          or whole.gives_twice(x, y)
+          or shifted.gives_twice(x, y)
+          or swapped.gives_twice(x, y))
+    }
+  } by {
+    frame_gives(self, frame, v, whole, shifted, swapped)
   }
 
   families.push(whole.reduced())
+  @push_half(edit families, whole)
+  @push_half(edit families, shifted)
+  @push_half(edit families, swapped)
+}
 
-  // Those with an even s, or else those with an even s − t, are all twice another solution.
-  for family in [whole, whole.shifted(1)] {
-    if family.x.tt % 2 == 0 and family.y.tt % 2 == 0 { families.push(family.halved().reduced()) }
+fn Conic.push_half(self, edit families: List<Family>, whole: Family) {
+  claim (old families).is_prefix_of(families)
+  claim every v: Solution {
+    if whole.x.is_positive(self) and whole.gives_twice(size(v.x), size(v.y)) {
+      @is_given(families, v)
+    }
   }
+
+  if whole.x.tt % 2 != 0 or whole.y.tt % 2 != 0 { return }
+
+  half = Family { x: whole.x.halved(), y: whole.y.halved() }
+  prove every v: Solution {
+    if whole.x.is_positive(self) and whole.gives_twice(size(v.x), size(v.y)) {
+      half.x.is_positive(self) and half.gives(size(v.x), size(v.y))
+    }
+  } by {
+    half_gives(self, whole, half, size(v.x), size(v.y))
+  }
+
+  families.push(half.reduced())
 }
 
 // Returns a basis of the vectors in this lattice for which the congruence holds.
@@ -240,30 +358,55 @@ fn Conic.cancel(self, edit axes: Basis, changed: Axis, subtracted: Axis, judge: 
   axes[changed] = axes[changed].minus(times, axes[subtracted])
 }
 
-fn nearest_quotient(top: i128, bottom: i128) -> i128 { (2 * top + bottom).floor_div(2 * bottom) }
+fn nearest_quotient(top: i128, bottom: i128) -> i128 {
+  claim if bottom > 0 { -bottom <= 2 * (top - result * bottom) <= bottom }
+
+  (2 * top + bottom).floor_div(2 * bottom)
+}
 
 // Puts s + times·t in place of s.
 fn Family.shifted(self, times: i128) -> Family {
-  Family { x: @x.shifted(times), y: @y.shifted(times) }
+  claim result.is_shifted(self, times), result.stands_for(self)
+
+  shifted = Family { x: @x.shifted(times), y: @y.shifted(times) }
+  proof shifted_gives(self, shifted, times)
+  shifted
 }
 
 fn Form.shifted(self, times: i128) -> Form {
+  claim result.is_shifted(self, times)
+
   half_way = @st + times * @ss
   Form { ss: @ss, st: half_way + times * @ss, tt: @tt + times * half_way }
 }
 
-// Puts 2s in place of s, and halves the solutions.
-fn Family.halved(self) -> Family { Family { x: @x.halved(), y: @y.halved() } }
+// Exchanges s and t.
+fn Family.swapped(self) -> Family {
+  claim result.is_swapped(self), result.stands_for(self)
 
+  swapped = Family {
+    x: Form { ..@x, ss: @x.tt, tt: @x.ss },
+    y: Form { ..@y, ss: @y.tt, tt: @y.ss },
+  }
+
+  proof swapped_gives(self, swapped)
+  swapped
+}
+
+// Puts 2s in place of s, and halves the value.
 fn Form.halved(self) -> Form { Form { ss: 2 * @ss, st: @st, tt: @tt / 2 } }
 
 // Returns the same solutions, with the smallest x at the smallest s and t.
 fn Family.reduced(self) -> Family {
+  claim result.stands_for(self)
+  claim if result.x.ss > 0 { -result.x.ss <= result.x.st <= result.x.ss <= result.x.tt }
+
   var family = self
   loop {
+    invariant family.stands_for(self)
+
     family = family.shifted(-nearest_quotient(family.x.st, 2 * family.x.ss))
     if family.x.ss <= family.x.tt { return family }
-    swap(edit family.x.ss, edit family.x.tt)
-    swap(edit family.y.ss, edit family.y.tt)
+    family = family.swapped()
   }
 }

@@ -10,7 +10,9 @@ fn conic_of(a: Positive, b: Positive, c: Positive) -> Conic {
   Conic { a, b, c, powers }
 }
 
-fn are_coprime(a: Int, b: Int, c: Int) -> Bool { a.gcd(b) == 1 and a.gcd(c) == 1 and b.gcd(c) == 1 }
+fn share_no_factor(a: Int, b: Int, c: Int) -> Bool {
+  a.gcd(b) == 1 and a.gcd(c) == 1 and b.gcd(c) == 1
+}
 
 // Returns each x and |y| that the families give, up to this x.
 fn solutions(conic: Conic, last_x: Int) -> Set<(Int, Int)> {
@@ -30,7 +32,7 @@ fn solutions(conic: Conic, last_x: Int) -> Set<(Int, Int)> {
 
 test "the families have every solution that trying every x and y finds" {
   (a, b, c) = (each(1, 2, 5, 13, 16, 25, 65, 72), each(1, 2, 3, 7, 11), each(1, 2, 7, 14, 23))
-  if not are_coprime(a, b, c) { return }
+  if not share_no_factor(a, b, c) { return }
   found = solutions(conic_of(a, b, c), 60)
   for x in 1..=60 {
     for y in 1..=(a * x * x / b).isqrt() {
@@ -54,7 +56,7 @@ fn is_solution(conic: Conic, x: i128, y: i128) -> Bool {
 // Each of these conics has the solution (1, 1, 1), and some have coefficients near the largest.
 test "large and lopsided conics have reduced families of true solutions" (p: Side, q: Side) {
   (b, c) = each((Int(p), Int(q)), (1, p * 1000 + q), (p * 1000 + q, 1))
-  if not are_coprime(b + c, b, c) { return }
+  if not share_no_factor(b + c, b, c) { return }
   conic = conic_of(b + c, b, c)
   for family in conic.families() {
     x = family.x

@@ -292,3 +292,28 @@ pub proof fn cancel(factor: Int, a: Int, b: Int) {
   require factor != 0, factor * a == factor * b
   claim a == b
 }
+
+pub proof fn coprime_quotients(a: Int, b: Int) {
+  spec common = common_factor(a, b)
+
+  require a != 0 or b != 0
+
+  claim common > 0, are_coprime(quotient(a, common), quotient(b, common))
+  claim a == common * quotient(a, common), b == common * quotient(b, common)
+
+  (x, y) = bezout(a, b)
+  has_common_factor(a, b)
+  has_quotient(common, a)
+  has_quotient(common, b)
+  cancel(common, quotient(a, common) * x + quotient(b, common) * y, 1)
+  coprime_by_sum(quotient(a, common), quotient(b, common), x, y)
+}
+
+pub proof fn not_both_even(a: Int, b: Int) {
+  require are_coprime(a, b)
+  claim a % 2 != 0 or b % 2 != 0
+
+  divides_by_remainder(2, a)
+  divides_by_remainder(2, b)
+  shares_only_one(a, b, 2)
+}

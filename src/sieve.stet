@@ -5,7 +5,7 @@
 // so each prime rules out about half of the candidates.
 import masks
 import cpu/simd512
-import ./conic { Family, Form }
+import ./conic { Family, Form, Pair, size }
 import ./descent { Class, Reach }
 import ./divisors { are_congruent, are_coprime, is_square }
 import ./primes { inverse_mod }
@@ -39,8 +39,6 @@ type Prime {
 
 // These are d·a and d·b.
 type Weights = (i128, i128)
-
-pub spec data Pair { s: Int, t: Int }
 
 // A pair with a common factor, or whose x and y are both even, is a multiple of another solution.
 pub spec fn is_solution(x_weight: Int, y_weight: Int, family: Family, pair: Pair) -> Bool {

@@ -68,6 +68,7 @@ proof fn ellipse_is_in_box(class: Class, family: Family, pair: Pair, last_s: Int
   claim is_in_box(family, class.reach, pair, last_s, last_t), solves(class, family, pair)
 
   unfold is_wanted(class, family, pair)
+  unfold x.is_positive(class.conic)
   unfold x.value(pair.s, pair.t)
   within_ellipse(x.ss, x.st, x.tt, bc, pair.s, pair.t, root, last_t)
   if last_t == 0 {
@@ -81,8 +82,6 @@ proof fn ellipse_is_in_box(class: Class, family: Family, pair: Pair, last_s: Int
 }
 
 // ## Skipped blocks
-
-spec fn size(n: Int) -> Int { max(n, -n) }
 
 spec fn is_in_blocks(pair: Pair, first_s: Int, half: Int, first_t: Int) -> Bool {
   first_s <= pair.s < first_s + 2 * half and first_t <= pair.t < first_t + 64
