@@ -5,9 +5,11 @@
 // factor is in one of those lattices. On a lattice, b·y² + c·z² − a·x² is a·b·c times a form whose
 // determinant is −1, so a short basis leads to one solution, and that leads to all the others.
 import ./divisors { are_coprime, divides, quotient }
-import ./primes { Positive, inverse_mod, mul_mod, square_roots_mod }
+import ./exponents { exponent, is_power_of }
+import ./fraction { Whole }
+import ./primes { Positive, inverse_mod, is_root_mod, mul_mod, square_roots_mod }
 
-part proofs/families
+part proofs/congruences, proofs/families
 
 // A step of reduction has to shrink a squared length to this share, so rounding can't make it loop.
 const progress = 0.99
@@ -52,6 +54,21 @@ pub spec fn Conic.is_solved_by(self, v: Solution) -> Bool {
     and are_coprime(@a * v.x * v.x, @b * v.y * v.y)
 }
 
+pub spec fn Conic.exponent(self, p: Int) -> Int {
+  exponent(p, @a) + exponent(p, @b) + exponent(p, @c)
+}
+
+pub spec fn Conic.has_its_powers(self) -> Bool {
+  opaque
+  (every power in @powers {
+    is_power_of(power.prime, power.value)
+      and exponent(power.prime, power.value) == @exponent(power.prime)
+  })
+    and every p: Whole {
+      @exponent(p.value) == 0 or any power in @powers { power.prime == p.value }
+    }
+}
+
 // The pair gives this x, and this y apart from its sign.
 pub spec fn Family.gives_at(self, pair: Pair, x: Int, y: Int) -> Bool {
   opaque
@@ -87,16 +104,20 @@ type Axis = Int where 0 <= it < 3
 // Every solution with no common factor is given by one of these families, apart from its signs, and
 // by an s and t that share no factor.
 pub fn Conic.families(self) -> List<Family> {
+  claim every v: Solution {
+    if @has_its_powers() and @is_solved_by(v) { @is_given(result, v) }
+  }
+
   choices = @congruences()
   if choices.any(choice => choice.is_empty()) { return [] }
 
-  var families = List<Family>()
+  var families = List<Family>(), chosen = List<Congruence>()
   all_vectors = [
     Vector { x: 1, y: 0, z: 0 },
     Vector { x: 0, y: 1, z: 0 },
     Vector { x: 0, y: 0, z: 1 },
   ]
-  @push_families(edit families, all_vectors, choices)
+  @push_families(edit families, all_vectors, edit chosen, choices)
   families
 }
 
@@ -113,52 +134,134 @@ pub spec fn Form.value(self, s: Int, t: Int) -> Int {
 
 // Returns the congruences to choose from, for each prime.
 fn Conic.congruences(self) -> List<List<Congruence>> {
+  claim result.size == @powers.size
+  claim every v: Solution {
+    if @has_its_powers() and @is_solved_by(v) {
+      any u: Solution { u.mirrors(v) and @can_serve(result, u) }
+    }
+  }
+
   // Changing the signs of x, y and z can undo the choice for one prime of any two coefficients.
-  var fixed = List<i128>()
-  @powers.map(power => {
-    (coefficient, product) = if @a % power.prime == 0 {
-      (@a, -@b * @c)
-    } else if @b % power.prime == 0 {
-      (@b, @a * @c)
-    } else {
-      (@c, @a * @b)
+  first = @powers.find_where(power => power.prime != 2) else -1
+  second = @powers.find_where(
+    power => power.prime != 2 and @axis_of(power) != @axis_of(@powers[first])
+  ) else -1
+  var choices = List<List<Congruence>>()
+  for at, power in @powers {
+    invariant choices.size == at, @are_choices(choices, first, second)
+
+    choices.push(@choice(power, at == first or at == second))
+  }
+
+  prove every v: Solution {
+    if @has_its_powers() and @is_solved_by(v) {
+      any u: Solution { u.mirrors(v) and @can_serve(choices, u) }
     }
+  } by {
+    some_mirror_is_served(self, choices, first, second, v)
+  }
 
-    var roots = square_roots_mod(Int(product.floor_mod(power.value)), power.prime, power.value)
-    if power.prime != 2 and fixed.size < 2 and not fixed.has(coefficient) {
-      fixed.push(coefficient)
-      roots.truncate(1)
-    }
-
-    roots.map(root => {
-      weights = if coefficient == @a {
-        Vector { x: 0, y: @b, z: root }
-      } else if coefficient == @b {
-        Vector { x: @a, y: 0, z: root }
-      } else {
-        Vector { x: @a, y: root, z: 0 }
-      }
-
-      Congruence { weights, power }
-    })
-  })
+  choices
 }
 
+// Says which coefficient has this power.
+fn Conic.axis_of(self, power: PrimePower) -> Axis {
+  claim result == @axis(power.prime)
+
+  if @a % power.prime == 0 { 0 } else if @b % power.prime == 0 { 1 } else { 2 }
+}
+
+fn Conic.choice(self, power: PrimePower, is_fixed: Bool) -> List<Congruence> {
+  proved require power.prime != 2 or not is_fixed
+  claim @is_choice(result, power, is_fixed)
+
+  axis = @axis_of(power)
+  product = match axis {
+    0 => -@b * @c
+    1 => @a * @c
+    else => @a * @b
+  }
+
+  square = Int(product.floor_mod(power.value))
+  prove square == @square_for(power)
+  var roots = square_roots_mod(square, power.prime, power.value)
+  if is_fixed { roots.truncate(1) }
+  prove every root: Int {
+    if is_root_mod(root, square, power.prime, power.value) {
+      any kept in roots { kept == root or (is_fixed and kept == power.value - root) }
+    }
+  }
+
+  choice = roots.map(root => {
+    weights = match axis {
+      0 => Vector { x: 0, y: @b, z: root }
+      1 => Vector { x: @a, y: 0, z: root }
+      else => Vector { x: @a, y: root, z: 0 }
+    }
+
+    Congruence { weights, power }
+  })
+
+  prove every at, root in roots { @is_congruence(choice[at], power, root) }
+  choice
+}
+
+// Adds the families of each lattice that the remaining choices lead to.
 fn Conic.push_families(
   self,
   edit families: List<Family>,
   basis: Basis,
+  edit chosen: List<Congruence>,
   choices: [List<Congruence>],
 ) {
-  if choices.first() is some(choice) {
-    for congruence in choice {
-      @push_families(edit families, congruence.restrict(basis), choices[1..])
+  proved require chosen.size <= choices.size, choices.size == @powers.size
+  claim (old families).is_prefix_of(families), chosen == old chosen
+  claim every v: Solution {
+    if @can_serve(choices, v) and @all_serve(old chosen, v) { @is_given(families, v) }
+  }
+
+  if chosen.size < choices.size {
+    choice = choices[chosen.size]
+    for at, congruence in choice {
+      invariant (old families).is_prefix_of(families), chosen == old chosen
+      invariant every v: Solution {
+        if @can_serve(choices, v)
+            and @all_serve(chosen, v)
+            and @any_serves(choice[..at], chosen.size, v) {
+          @is_given(families, v)
+        }
+      }
+
+      chosen.push(congruence)
+      @push_families(edit families, congruence.restrict(basis), edit chosen, choices)
+      chosen.pop()
     }
 
     return
   }
 
-  @push_families_of(edit families, @frame(basis))
+  frame = @frame(basis)
+  if not chosen.all(congruence => congruence.holds_for(frame)) {
+    panic("a frame isn't in its lattice")
+  }
+
+  prove every v: Solution {
+    if @can_serve(choices, v) and @all_serve(chosen, v) { frame.has(self, v) }
+  } by {
+    all_powers_divide(self, chosen, v, frame.start)
+    all_powers_divide(self, chosen, v, frame.across)
+    all_powers_divide(self, chosen, v, frame.end)
+  }
+
+  @push_families_of(edit families, frame)
+}
+
+fn Congruence.holds_for(self, frame: Frame) -> Bool {
+  claim if result {
+    @holds(frame.start) and @holds(frame.across) and @holds(frame.end)
+  }
+
+  @remainder(frame.start) == 0 and @remainder(frame.across) == 0 and @remainder(frame.end) == 0
 }
 
 // The way to the frame isn't proved, so this checks the equations that the proof needs of it.
@@ -265,8 +368,22 @@ fn Congruence.restrict(self, basis: Basis) -> Basis {
 }
 
 fn Congruence.remainder(self, v: Vector) -> Int {
-  sum = @weights.x * v.x + @weights.y * v.y + @weights.z * v.z
-  Int(sum.floor_mod(@power.value))
+  claim (result == 0) == @holds(v)
+
+  modulus = @power.value
+  (x, y, z) = (shrunk(v.x, modulus), shrunk(v.y, modulus), shrunk(v.z, modulus))
+  proof divisors.divides_by_remainder(
+    modulus,
+    @weights.x * v.x + @weights.y * v.y + @weights.z * v.z,
+  )
+  shrunk(@weights.x * x + @weights.y * y + @weights.z * z, modulus).floor_mod(modulus)
+}
+
+// Returns an Int that has the same remainder.
+inline fn shrunk(n: i128, modulus: Positive) -> Int {
+  claim divisors.are_congruent(result, n, modulus)
+
+  Int.of(n) else Int(n.floor_mod(modulus))
 }
 
 fn Vector.minus(self, times: i128, other: Vector) -> Vector {
