@@ -10,10 +10,14 @@
 // class is one choice of a, b, c and d. Most choices have no points, as their remainders show.
 import ./conic { Conic, PrimePower }
 import ./curve { Area }
-import ./divisors { are_coprime }
-import ./primes { Factor, Positive, factor, is_square_mod }
+import ./divisors { are_coprime, divides }
+import ./euler { not_square }
+import ./exponents { exponent, is_prime }
+import ./fraction { Whole }
+import ./parity { Equation, Solutions, flipped, overlap }
+import ./primes { Factor, Positive, are_distinct, are_prime, factor, is_square_mod, lists }
 
-part proofs/reach
+part proofs/placements, proofs/reach
 
 // Where a prime that comes an odd number of times in the area goes. A case's position has two bits,
 // which say whether the prime comes an odd number of times in a·b, and in a·c.
@@ -25,6 +29,33 @@ pub data Class { conic: Conic, d: i128, reach: Reach = Reach {} }
 // A point is only within the limit if its root and its y are at most `root` and `y` in size. Its
 // partner is only if the root is at most `partner_root`, which is never more than `root`.
 pub data Reach { root: Int = 0, y: Int = 0, partner_root: Int = 0 }
+
+pub spec data Split { area: Int, large: Int, small: Int }
+
+// The product of the area and the four numbers is a square.
+pub spec fn Split.is_point(self) -> Bool {
+  opaque
+
+  claim if result { @area > 0 and 0 < @small < @large }
+
+  @area > 0 and 0 < @small < @large and are_coprime(@large, @small) and every p: Whole {
+    (exponent(p.value, @area) + @times(p.value).total()) % 2 == 0
+  }
+}
+
+// How many times a prime divides each of four numbers.
+pub spec data Times { a: Int = 0, b: Int = 0, c: Int = 0, d: Int = 0 }
+
+pub spec fn Times.total(self) -> Int { @a + @b + @c + @d }
+
+pub spec fn Split.times(self, p: Int) -> Times {
+  Times {
+    a: exponent(p, @large),
+    b: exponent(p, @small),
+    c: exponent(p, @large - @small),
+    d: exponent(p, @large + @small),
+  }
+}
 
 // The four square roots in a class's equations.
 pub spec data Roots { root: Int, y: Int, z: Int, w: Int }
@@ -69,9 +100,6 @@ pub spec fn Class.has(self, target: Target, area: Int, limit: Int) -> Bool {
     }
 }
 
-// The numbers whose bits are those of `start`, with any of the `steps` flipped.
-data Solutions { start: Int, steps: List<Int> }
-
 // Returns each class that may have a point within the limit, or a point x whose partner −area²/x is
 // within it. Every point with x > 0 is such a partner.
 pub fn classes(area: Area, limit: Positive) -> List<Class> {
@@ -106,55 +134,89 @@ pub fn Reach.has(self, root: i128, y: i128) -> Bool {
 // Returns the ways to place the primes, with two bits for each, that the remainders by the odd ones
 // allow. Each odd prime asks two products of the others to be squares, which is a linear condition
 // on the bits. These are the rows of Monsky's matrix.
-fn placements(placed: [Factor]) -> List<Int> {
-  var solutions = Solutions { start: 0, steps: List.filled_by(2 * placed.size, bit => 1 << bit) }
+fn placements(placed: [Factor]) -> List<u64> {
+  require placed.size < 32
+  claim every split: Split {
+    if split.suits(placed) { result.has(split.bits(placed)) }
+  }
+
+  var solutions = Solutions(2 * placed.size)
+  prove every split: Split { parity.fits(split.bits(placed), 2 * placed.size) } by {
+    has_its_bits(split, placed)
+  }
+
   for i, own in placed {
-    (in_ab, in_ac) = (1 << (2 * i), 2 << (2 * i))
-    if own.prime == 2 {
-      if own.exponent % 2 == 0 { solutions.keep(in_ab, 0) }
-      continue
+    invariant every split: Split {
+      if split.suits(placed) { solutions.has(split.bits(placed)) }
     }
 
-    // Each of these is 1 for a number that isn't a square modulo this prime.
-    minus_one = Int(own.prime % 4 == 3)
-    two = Int(own.prime % 8 is 3 | 5)
-    var others = 0, rest_of_area = 0
-    for j, other in placed {
-      if j != i and not is_square_mod(other.prime, own.prime) {
-        others |= 1 << (2 * j)
-        rest_of_area ^= other.exponent % 2
+    if own.prime != 2 {
+      (first, second) = equations(placed, i)
+      solutions.keep(first)
+      solutions.keep(second)
+    } else if own.exponent % 2 == 0 {
+      not_in_ab = Equation { mask: flipped(0, 2 * i, 1), parity: 0 }
+      prove every split: Split {
+        if split.suits(placed) { not_in_ab.holds(split.bits(placed)) }
+      } by {
+        even_two_is_not_in_ab(split, placed, i)
       }
-    }
 
-    solutions.keep(others | (in_ab * (rest_of_area ^ minus_one)) | (in_ac * minus_one), minus_one)
-    solutions.keep((others << 1) | (in_ab * two) | (in_ac * rest_of_area), two)
+      solutions.keep(not_in_ab)
+    }
   }
 
   solutions.list()
 }
 
-// Keeps the solutions in which an odd number of the mask's bits are set if `parity` is 1, and an
-// even number if it's 0. The equations here always leave some: the points on the x axis meet them.
-fn Solutions.keep(edit self, mask: Int, parity: Int) {
-  at = @steps.find_where(step => parity_of(step & mask) == 1) else return
-  pivot = @steps.swap_remove(at)
-  for edit step in @steps { step ^= pivot * parity_of(step & mask) }
-  if parity_of(@start & mask) != parity { @start ^= pivot }
-}
+fn equations(placed: [Factor], at: Size) -> (Equation, Equation) {
+  require at < placed.size < 32, placed[at].prime != 2
+  claim every split: Split {
+    if split.suits(placed) {
+      result.0.holds(split.bits(placed)) and result.1.holds(split.bits(placed))
+    }
+  }
 
-fn parity_of(bits: Int) -> Int { bits.count_ones() % 2 }
+  // Each of these is 1 for a number that isn't a square modulo this prime.
+  prime = placed[at].prime
+  (minus_one, two) = (Int(not is_square_mod(-1, prime)), Int(not is_square_mod(2, prime)))
+  var in_ab: u64 = 0, in_ac: u64 = 0, rest_of_area = 0
+  for j, other in placed {
+    invariant every split: Split {
+      if split.suits(placed) {
+        overlap(split.bits(placed), in_ab) == sign_by_primes(split.for_ab(), prime, placed, j)
+          and overlap(split.bits(placed), in_ac) == sign_by_primes(split.for_ac(), prime, placed, j)
+          and rest_of_area == sign_by_primes(split.area, prime, placed, j)
+      }
+    }
 
-fn Solutions.list(self) -> List<Int> {
-  var all: List<Int> = [@start]
-  for step in @steps { all.append(all.map(bits => bits ^ step)) }
-  all
+    sign = Int(other.prime != prime and not is_square_mod(other.prime, prime))
+    prove every split: Split {
+      if split.suits(placed) { split.adds_signs(prime, placed, j, sign) }
+    } by {
+      bits_add_signs(split, prime, placed, j, sign)
+    }
+
+    (in_ab, in_ac) = (flipped(in_ab, 2 * j, sign), flipped(in_ac, 2 * j + 1, sign))
+    if other.exponent % 2 == 1 { rest_of_area = (rest_of_area + sign) % 2 }
+  }
+
+  prove every split: Split {
+    if split.suits(placed) { split.meets_equations(placed, at) }
+  } by {
+    equations_are_met(split, placed, at)
+  }
+
+  in_ab = flipped(flipped(in_ab, 2 * at, (rest_of_area + minus_one) % 2), 2 * at + 1, minus_one)
+  in_ac = flipped(flipped(in_ac, 2 * at, two), 2 * at + 1, rest_of_area)
+  (Equation { mask: in_ab, parity: minus_one }, Equation { mask: in_ac, parity: two })
 }
 
 // Returns a class for each square factor of the area that a can have as well as its placed primes.
-fn classes_for(factors: [Factor], placed: [Factor], bits: Int) -> List<Class> {
+fn classes_for(factors: [Factor], placed: [Factor], bits: u64) -> List<Class> {
   var first = Class { conic: Conic { a: 1, b: 1, c: 1, powers: [] }, d: 1 }
   for i, own in placed {
-    place = Place.all[(bits >> (2 * i)) & 3]
+    place = Place.all[Int((bits >> (2 * i)) & 3)]
     if own.exponent % 2 == 0 and place is :in_d { continue }
     if own.exponent % 2 == 0 { first.place(:in_d, own.prime, own.prime) }
     first.place(place, own.prime, own.prime)

@@ -71,7 +71,7 @@ proof fn one_more_time(p: Int, n: Int, rest: Int) {
 pub proof fn exponent_of_product(p: Int, a: Int, b: Int) {
   require a > 0, b > 0
   decreases a + b
-  claim exponent(p, a * b) == exponent(p, a) + exponent(p, b)
+  claim exponent(p, a * b) == exponent(p, a) + exponent(p, b), a * b > 0
 
   if is_prime(p) and divides(p, a) {
     divisor_is_smaller(p, a)
