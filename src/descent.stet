@@ -10,14 +10,16 @@
 // class is one choice of a, b, c and d. Most choices have no points, as their remainders show.
 import ./conic { Conic, PrimePower }
 import ./curve { Area }
-import ./divisors { are_coprime, divides }
+import ./divisors { are_coprime, divides, square_root }
 import ./euler { not_square }
-import ./exponents { exponent, is_prime }
+import ./exponents { exponent, is_power_of, is_prime }
 import ./fraction { Whole }
 import ./parity { Equation, Solutions, flipped, overlap }
-import ./primes { Factor, Positive, are_distinct, are_prime, factor, is_square_mod, lists }
+import ./primes {
+  Factor, Positive, are_distinct, are_factors_of, are_prime, factor, is_square_mod, lists,
+}
 
-part proofs/placements, proofs/reach
+part proofs/classes, proofs/placements, proofs/reach
 
 // Where a prime that comes an odd number of times in the area goes. A case's position has two bits,
 // which say whether the prime comes an odd number of times in a·b, and in a·c.
@@ -100,25 +102,139 @@ pub spec fn Class.has(self, target: Target, area: Int, limit: Int) -> Bool {
     }
 }
 
+// A point's x in lowest terms, and its `large` and `small`.
+pub spec data Wanted { numerator: Int, denominator: Int, split: Split }
+
+pub spec fn Wanted.is_within(self, area: Int, limit: Int) -> Bool {
+  opaque
+
+  claim if result { @split.is_point() and @split.area == area }
+
+  Split { large, small, .. } = @split
+  @split.is_point()
+    and @split.area == area
+    and -limit <= @numerator <= limit
+    and 0 < @denominator <= limit
+    and are_coprime(@numerator, @denominator)
+    and if @numerator < 0 {
+      -@numerator * large == area * small * @denominator
+    } else {
+      @numerator * small == area * large * @denominator
+    }
+}
+
+pub spec fn Class.target(self, wanted: Wanted) -> Target {
+  Target {
+    numerator: wanted.numerator,
+    denominator: wanted.denominator,
+    roots: @roots(wanted.split),
+  }
+}
+
+pub spec fn Class.reaches(self, wanted: Wanted, area: Int, limit: Int) -> Bool {
+  opaque
+  target = @target(wanted)
+  @has(target, area, limit)
+    and @conic.has_its_powers()
+    and @reach.covers(target.roots.root, target.roots.y)
+}
+
 // Returns each class that may have a point within the limit, or a point x whose partner −area²/x is
 // within it. Every point with x > 0 is such a partner.
 pub fn classes(area: Area, limit: Positive) -> List<Class> {
-  factors = factor(area)
-
-  // If 2 comes an even number of times, it can still be in both c and d, which is written as :in_c.
-  var placed = factors.filter(found => found.exponent % 2 == 1)
-  if not placed.any(found => found.prime == 2) { placed.push(Factor { prime: 2, exponent: 2 }) }
-
-  var found = List<Class>()
-  for bits in placements(placed) {
-    for class in classes_for(factors, placed, bits) {
-      if reach_of(class, area, limit) is some(reach) and is_possible(class) {
-        found.push(Class { ..class, reach })
-      }
+  claim every wanted: Wanted {
+    if are_prime(factor(area)) and wanted.is_within(area, limit) {
+      any class in result { class.reaches(wanted, area, limit) }
     }
   }
 
+  factors = factor(area)
+  placed = placed_primes(factors)
+  ways = placements(placed)
+  prove if are_prime(factors) { are_placed(placed, area) and are_factors_of(factors, area) }
+  var found = List<Class>()
+  for at, bits in ways {
+    invariant every wanted: Wanted {
+      if are_prime(factors)
+          and wanted.is_within(area, limit)
+          and ways[..at].has(wanted.split.bits(placed)) {
+        any class in found { class.reaches(wanted, area, limit) }
+      }
+    }
+
+    push_possible(edit found, classes_for(factors, placed, bits), area, limit)
+  }
+
   found
+}
+
+// If 2 comes an even number of times, it can still be in both c and d, which is written as :in_c.
+fn placed_primes(factors: [Factor]) -> List<Factor> {
+  claim every area: Int {
+    if are_factors_of(factors, area) { are_placed(result, area) }
+  }
+
+  var placed = factors.filter(found => found.exponent % 2 == 1)
+  if not placed.any(found => found.prime == 2) { placed.push(Factor { prime: 2, exponent: 2 }) }
+  prove if are_distinct(factors) { are_distinct(placed) }
+  prove every area: Int {
+    if are_factors_of(factors, area) { are_placed(placed, area) }
+  } by {
+    unfold are_factors_of(factors, area)
+    odd_factors_are_placed(factors, placed, area)
+  }
+
+  placed
+}
+
+fn push_possible(edit found: List<Class>, candidates: [Class], area: Area, limit: Positive) {
+  claim (old found).is_prefix_of(found)
+  claim every wanted: Wanted {
+    if wanted.is_within(area, limit) and has_class(candidates, wanted.split) {
+      any class in found { class.reaches(wanted, area, limit) }
+    }
+  }
+
+  for at, class in candidates {
+    invariant (old found).is_prefix_of(found)
+    invariant every wanted: Wanted {
+      if wanted.is_within(area, limit) and has_class(candidates[..at], wanted.split) {
+        any kept in found { kept.reaches(wanted, area, limit) }
+      }
+    }
+
+    if with_reach(class, area, limit) is some(kept) { found.push(kept) }
+  }
+}
+
+fn with_reach(class: Class, area: Area, limit: Positive) -> Class? {
+  claim every wanted: Wanted {
+    if wanted.is_within(area, limit) and class.is_for(wanted.split) {
+      result is some(kept) and kept.reaches(wanted, area, limit)
+    }
+  }
+
+  prove every wanted: Wanted {
+    if wanted.is_within(area, limit) and class.is_for(wanted.split) {
+      class.has(class.target(wanted), area, limit) and class.conic.has_its_powers()
+    }
+  } by {
+    class_has_target(class, wanted, area, limit)
+  }
+
+  reach = try reach_of(class, area, limit)
+  if not is_possible(class) { return none }
+
+  kept = Class { ..class, reach }
+  prove every wanted: Wanted {
+    if wanted.is_within(area, limit) and class.is_for(wanted.split) {
+      kept.reaches(wanted, area, limit)
+    }
+  } by {
+    reach_changes_nothing(class, kept, wanted, area, limit)
+  }
+
+  kept
 }
 
 pub spec fn Reach.covers(self, root: Int, y: Int) -> Bool {
@@ -214,47 +330,158 @@ fn equations(placed: [Factor], at: Size) -> (Equation, Equation) {
 
 // Returns a class for each square factor of the area that a can have as well as its placed primes.
 fn classes_for(factors: [Factor], placed: [Factor], bits: u64) -> List<Class> {
-  var first = Class { conic: Conic { a: 1, b: 1, c: 1, powers: [] }, d: 1 }
-  for i, own in placed {
-    place = Place.all[Int((bits >> (2 * i)) & 3)]
-    if own.exponent % 2 == 0 and place is :in_d { continue }
-    if own.exponent % 2 == 0 { first.place(:in_d, own.prime, own.prime) }
-    first.place(place, own.prime, own.prime)
+  claim every split: Split {
+    if split.has_bits(placed, bits) and are_factors_of(factors, split.area) {
+      has_class(result, split)
+    }
   }
 
-  var all: List<Class> = [first]
-  for own in factors {
-    if own.exponent < 2 or (first.conic.b * first.conic.c * first.d) % own.prime == 0 { continue }
-    var more = List<Class>()
-    for class in all {
-      for half in 1..=own.exponent / 2 {
-        more.push(class)
-        more[more.size - 1].place(:in_a, own.prime, own.prime.pow(2 * half))
+  var all: List<Class> = [first_class(placed, bits)]
+  for at in 0..factors.size {
+    invariant every split: Split {
+      if split.has_bits(placed, bits) and are_factors_of(factors, split.area) {
+        any class in all { class.is_partly_for(split, factors[..at]) }
       }
     }
 
-    all.append(more)
+    add_squares(edit all, factors, at)
+  }
+
+  prove every split: Split {
+    if split.has_bits(placed, bits) and are_factors_of(factors, split.area) {
+      has_class(all, split)
+    }
+  } by {
+    prove every class in all {
+      if class.is_partly_for(split, factors) { class.is_for(split) }
+    } by {
+      no_factor_is_left(class, split, factors)
+    }
   }
 
   all
 }
 
+fn first_class(placed: [Factor], bits: u64) -> Class {
+  require placed.size < 32
+  claim every split: Split {
+    if split.has_bits(placed, bits) { result.is_partly_for(split, []) }
+  }
+
+  var class = Class { conic: Conic { a: 1, b: 1, c: 1, powers: [] }, d: 1 }
+  proof nothing_is_placed(class, placed)
+  for i, own in placed {
+    invariant every split: Split {
+      if split.has_bits(placed, bits) { class.has_placed(split, placed, i) }
+    }
+
+    spec before = class
+    place = place_at(bits, i)
+    if own.exponent % 2 == 0 and place is not :in_d { class.place(:in_d, own.prime, 1) }
+    spec middle = class
+    if own.exponent % 2 == 1 or place is not :in_d { class.place(place, own.prime, 1) }
+    prove every split: Split {
+      if split.has_bits(placed, bits) { class.has_placed(split, placed, i + 1) }
+    } by {
+      prove is_prime(own.prime) by { unfold are_placed(placed, split.area) }
+      one_more_is_placed(before, middle, class, split, placed, i, place)
+    }
+  }
+
+  prove every split: Split {
+    if split.has_bits(placed, bits) { class.is_partly_for(split, []) }
+  } by {
+    all_are_placed(class, split, placed)
+  }
+
+  class
+}
+
+fn place_at(bits: u64, at: Size) -> Place {
+  require at < 32
+  claim result.is_in_ab() == has_bit(bits, 2 * at), result.is_in_ac() == has_bit(bits, 2 * at + 1)
+
+  Place.all[Int((bits >> (2 * at)) & 3)]
+}
+
+// Adds the classes whose a has an even power of one more prime.
+fn add_squares(edit all: List<Class>, factors: [Factor], at: Size) {
+  require at < factors.size
+  claim every split: Split {
+    if split.is_point()
+        and are_factors_of(factors, split.area)
+        and has_partial_class(old all, split, factors[..at]) {
+      has_partial_class(all, split, factors[..at + 1])
+    }
+  }
+
+  for i in 0..all.size {
+    invariant (old all).is_prefix_of(all)
+    invariant every split: Split {
+      if split.is_point()
+          and are_factors_of(factors, split.area)
+          and has_partial_class((old all)[..i], split, factors[..at]) {
+        has_partial_class(all, split, factors[..at + 1])
+      }
+    }
+
+    more = with_squares(all[i], factors[at])
+    prove every split: Split {
+      if split.is_point()
+          and are_factors_of(factors, split.area)
+          and all[i].is_partly_for(split, factors[..at]) {
+        all[i].is_partly_for(split, factors[..at + 1])
+          or has_partial_class(more, split, factors[..at + 1])
+      }
+    } by {
+      one_more_square(all[i], more, split, factors, at)
+    }
+
+    all.append(more)
+  }
+}
+
+fn with_squares(class: Class, own: Factor) -> List<Class> {
+  claim class.has_squares(result, own)
+
+  if own.exponent < 2 or (class.conic.b * class.conic.c * class.d) % own.prime == 0 { return [] }
+
+  var more = List<Class>()
+  for done in 0..own.exponent / 2 {
+    invariant more.size == done,
+      every i in 0..done { more[i].follows(class, :in_a, own.prime, 2 * i + 2) }
+
+    var next = copy class
+    next.place(:in_a, own.prime, 2 * done + 2)
+    more.push(next)
+  }
+
+  more
+}
+
 // Multiplies one of the four coefficients by a power of a prime.
-fn Class.place(edit self, place: Place, prime: Positive, value: Positive) {
+fn Class.place(edit self, place: Place, prime: Positive, times: Positive) {
+  claim @follows(old self, place, prime, times)
+
+  value = prime.pow(times)
   match place {
     :in_a => @conic.a *= value
     :in_b => @conic.b *= value
     :in_c => @conic.c *= value
-    :in_d => {
-      @d *= value
-      return
-    }
+    :in_d => @d *= value
   }
 
-  if edit @conic.powers.first_where(power => power.prime == prime) is some(power) {
-    power.value *= value
+  if place is not :in_d { multiply_power(edit @conic.powers, prime, value) }
+  proof placing_follows(old self, self, place, prime, times)
+}
+
+fn multiply_power(edit powers: List<PrimePower>, prime: Positive, value: Positive) {
+  claim are_multiplied(old powers, powers, prime, value)
+
+  if powers.find_where(power => power.prime == prime) is some(at) {
+    powers[at].value *= value
   } else {
-    @conic.powers.push(PrimePower { prime, value })
+    powers.push(PrimePower { prime, value })
   }
 }
 
@@ -291,19 +518,55 @@ fn reach_of(class: Class, area: Area, limit: Positive) -> Reach? {
 
 // Tries the remainders that `placements` doesn't: those by 16, and by a's square factors.
 fn is_possible(class: Class) -> Bool {
+  claim every split: Split {
+    if split.is_point() and class.is_for(split) { result }
+  }
+
   conic = class.conic
   (a, b, c, d) = (Int(conic.a % 16), Int(conic.b % 16), Int(conic.c % 16), Int(class.d % 16))
-  squares = [0, 1, 4, 9]
-  has_remainders = squares.any(root_squared => squares.any(y_squared => {
-    (large, small) = (a * root_squared, b * y_squared)
-    (large | small) % 2 == 1
-      and squares.any(z_squared => (large - small - c * z_squared) % 16 == 0)
-      and squares.any(w_squared => (large + small - d * w_squared) % 16 == 0)
-  }))
+  prove every split: Split {
+    if split.is_point() and class.is_for(split) {
+      fit_sixteen(a, b, c, d, class.roots(split).squares()) and every power in conic.powers {
+        power.value == power.prime or class.suits_square(power.prime)
+      }
+    }
+  } by {
+    roots_solve(class, split)
+    squares_fit_sixteen(class, class.roots(split))
+    prove every power in conic.powers {
+      power.value == power.prime or class.suits_square(power.prime)
+    } by {
+      square_factor_suits(class, split, power)
+    }
+  }
 
-  has_remainders
-    and conic.powers.all(
-      power => power.value == power.prime
-        or is_square_mod(Int(conic.b * class.d % power.prime), power.prime)
-    )
+  passes_sixteen(a, b, c, d)
+    and conic.powers.all(power => power.value == power.prime or class.allows_square(power.prime))
+}
+
+fn passes_sixteen(a: Int, b: Int, c: Int, d: Int) -> Bool {
+  claim every own: Roots {
+    if fit_sixteen(a, b, c, d, own) { result }
+  }
+
+  squares = [0, 1, 4, 9]
+  squares.any(root_squared => squares.any(y_squared => {
+    (large, small) = (a * root_squared, b * y_squared)
+    (large % 2 != 0 or small % 2 != 0)
+      and is_square_times(large - small, c)
+      and is_square_times(large + small, d)
+  }))
+}
+
+// This is modulo 16.
+inline fn is_square_times(n: Int, times: Int) -> Bool {
+  claim result == fits_a_square(n, times)
+
+  n % 16 == 0 or (n - times) % 16 == 0 or (n - 4 * times) % 16 == 0 or (n - 9 * times) % 16 == 0
+}
+
+fn Class.allows_square(self, prime: Positive) -> Bool {
+  claim result == @suits_square(prime)
+
+  is_square_mod(Int(@conic.b * @d % prime), prime)
 }
