@@ -3,9 +3,10 @@ import cli
 import io
 import ./curve { Area }
 import ./listing
+import ./primes { are_prime, factor }
 import ./report
 import ./rules { Printed, are_true_and_in_order, has_true_source, shows }
-import ./search { Limit }
+import ./search { Hit, Limit }
 
 // Searches for right triangles whose sides are fractions and whose area is a given whole number.
 data Options {
@@ -37,10 +38,11 @@ fn main() -> u8 {
 }
 
 spec fn keeps_the_rules(list: [Printed], options: Options) -> Bool {
-  are_true_and_in_order(list, options.area)
-    and (every at in 0..list.size { has_true_source(list, at, options.area) })
-    and (every hit in search.find_points(options.area, options.limit) {
-      shows(list, hit, options.area)
+  Options { area, limit, .. } = options
+  are_true_and_in_order(list, area)
+    and (every at in 0..list.size { has_true_source(list, at, area) })
+    and (every hit: Hit {
+      if are_prime(factor(area)) and hit.is_within(area, limit) { shows(list, hit, area) }
     })
 }
 

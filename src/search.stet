@@ -4,11 +4,14 @@
 // quadratic in two numbers (conic.stet). Those two only have to run up to about the limit's fourth
 // root, so there are about as many candidates to sieve as the limit's square root.
 import big { Integer }
+import ./conic { Family, Pair, Solution }
 import ./curve { Area }
-import ./descent { Class, Target }
-import ./divisors { are_coprime, gcd_leaves_coprime }
+import ./descent { Class, Target, Wanted }
+import ./divisors { are_coprime, gcd_leaves_coprime, is_square }
+import ./exponents
 import ./fraction { Whole, exact_square_root }
-import ./sieve { Sieve }
+import ./primes { are_prime, factor }
+import ./sieve { Sieve, has_pair, is_solution, is_wanted }
 
 part proofs/search
 
@@ -17,23 +20,121 @@ pub type Limit = Int where it >= 1
 // The x of a point off the x axis, in lowest terms.
 pub data Hit { numerator: Int, denominator: Int }
 
+// There's a point off the x axis at this x, which is in lowest terms and within the limit.
+pub spec fn Hit.is_within(self, area: Int, limit: Int) -> Bool {
+  opaque
+  (top, bottom) = (@numerator, @denominator)
+
+  // This is y² times bottom⁴.
+  scaled = top * bottom * (top * top - area * area * bottom * bottom)
+  -limit <= top <= limit
+    and 0 < bottom <= limit
+    and are_coprime(top, bottom)
+    and scaled > 0
+    and is_square(scaled)
+}
+
 // Returns the points in order of their height, which is the least limit that finds them.
 pub fn find_points(area: Area, limit: Limit) -> List<Hit> {
+  // No point is missed.
+  claim every hit: Hit {
+    if are_prime(factor(area)) and hit.is_within(area, limit) { result.has(hit) }
+  }
+
+  classes = descent.classes(area, limit)
   var sieve = Sieve(), hits = List<Hit>()
-  for class in descent.classes(area, limit) {
-    for family in class.conic.families() {
-      for (s, t) in sieve.survivors(class, family) {
-        (root, y) = (family.x.at(s, t), family.y.at(s, t))
-        if class.reach.has(root, y) and s.gcd(t) == 1 {
-          confirm(edit hits, area, limit, class, Int(root), y)
-        }
+  for at, class in classes {
+    invariant every wanted: Wanted {
+      if any done in classes[..at] { done.reaches(wanted, area, limit) } {
+        has_wanted(hits, wanted)
       }
     }
+
+    search_class(edit hits, edit sieve, area, limit, class)
+  }
+
+  prove every hit: Hit {
+    if are_prime(factor(area)) and hit.is_within(area, limit) { hits.has(hit) }
+  } by {
+    point_is_wanted(hit, area, limit)
+    prove has_wanted(hits, wanted_for(hit, area))
   }
 
   hits.sort_by(hit => (max(hit.numerator.abs(), hit.denominator), hit.denominator, hit.numerator))
   hits.dedup()
   hits
+}
+
+fn search_class(edit hits: List<Hit>, edit sieve: Sieve, area: Area, limit: Limit, class: Class) {
+  claim (old hits).is_prefix_of(hits)
+  claim every wanted: Wanted {
+    if class.reaches(wanted, area, limit) { has_wanted(hits, wanted) }
+  }
+
+  families = class.conic.families()
+  for at, family in families {
+    invariant (old hits).is_prefix_of(hits)
+    invariant every target: Target {
+      if any done in families[..at] { is_in(done, class, target, area, limit) } {
+        has_target(hits, target)
+      }
+    }
+
+    confirm_all(edit hits, area, limit, class, family, sieve.survivors(class, family))
+  }
+
+  prove every wanted: Wanted {
+    if class.reaches(wanted, area, limit) { has_wanted(hits, wanted) }
+  } by {
+    unfold class.reaches(wanted, area, limit)
+    roots_solve_conic(class, class.target(wanted), area, limit)
+    prove has_target(hits, class.target(wanted))
+  }
+}
+
+fn confirm_all(
+  edit hits: List<Hit>,
+  area: Area,
+  limit: Limit,
+  class: Class,
+  family: Family,
+  survivors: [(Int, Int)],
+) {
+  proved require every pair: Pair {
+    if is_wanted(class, family, pair) { has_pair(survivors, pair) }
+  }
+
+  claim (old hits).is_prefix_of(hits)
+  claim every target: Target {
+    if is_in(family, class, target, area, limit) { has_target(hits, target) }
+  }
+
+  for at, (s, t) in survivors {
+    invariant (old hits).is_prefix_of(hits)
+    invariant every target: Target {
+      if is_in(family, class, target, area, limit)
+          and has_pair_for(survivors[..at], family, target) {
+        has_target(hits, target)
+      }
+    }
+
+    (root, y) = (family.x.at(s, t), family.y.at(s, t))
+    prove every target: Target {
+      if family.gives_at(Pair { s, t }, target.roots.root, target.roots.y) {
+        are_coprime(s, t) and root == target.roots.root and max(y, -y) == target.roots.y
+      }
+    }
+
+    if class.reach.has(root, y) and share_no_factor(s, t) {
+      confirm(edit hits, area, limit, class, Int(root), y)
+    }
+  }
+
+  prove every target: Target {
+    if is_in(family, class, target, area, limit) { has_pair_for(survivors, family, target) }
+  } by {
+    target_survives(family, class, target, area, limit, survivors)
+  }
 }
 
 // Settles a candidate that survived the sieve, by taking a long square root. If it's a point, this
@@ -68,7 +169,7 @@ fn confirm(edit hits: List<Hit>, area: Area, limit: Limit, class: Class, root: I
     target_passes(class, target, area, limit)
   }
 
-  if not is_lowest(shared, root) or not is_lowest(large, Int(small)) { return }
+  if not share_no_factor(shared, root) or not is_lowest(large, Int(small)) { return }
 
   common = shared.gcd(Int(small))
   prove every target: Target {
@@ -96,31 +197,42 @@ fn confirm(edit hits: List<Hit>, area: Area, limit: Limit, class: Class, root: I
 }
 
 fn is_lowest(top: i128, bottom: Int) -> Bool {
-  require bottom > 0
   claim if are_coprime(top, bottom) { result }
 
   rest = Int(top % bottom)
-  common = rest.gcd(bottom)
   proof if are_coprime(top, bottom) {
     divisors.coprime_parts(top, bottom, rest, bottom, (1, top / bottom), (0, 1))
-    gcd_leaves_coprime(common, rest, bottom)
+  }
+
+  share_no_factor(rest, bottom)
+}
+
+fn share_no_factor(a: Int, b: Int) -> Bool {
+  claim if are_coprime(a, b) { result }
+
+  common = a.gcd(b)
+  proof if are_coprime(a, b) {
+    divisors.not_both_even(a, b)
+    divisors.divides_by_remainder(common, a)
+    divisors.divides_by_remainder(common, b)
+    divisors.shares_only_one(a, b, common)
   }
 
   common == 1
 }
 
-fn has_square_quotient(n: i128, factor: i128) -> Bool {
-  claim if is_square_times(n, factor) { result }
+fn has_square_quotient(n: i128, times: i128) -> Bool {
+  claim if is_square_times(n, times) { result }
 
-  proof unfold is_square_times(n, factor)
-  n % factor == 0 and exact_square_root(Integer.from_i128(n / factor)) is not none
+  proof unfold is_square_times(n, times)
+  n % times == 0 and exact_square_root(Integer.from_i128(n / times)) is not none
 }
 
 // Returns the product, if it's within the limit.
-fn scaled_within(n: i128, factor: Int, limit: Limit) -> Int? {
-  claim if n > 0 and factor > 0 and n * factor <= limit {
-    result is some(product) and product == n * factor
+fn scaled_within(n: i128, times: Int, limit: Limit) -> Int? {
+  claim if n > 0 and times > 0 and n * times <= limit {
+    result is some(product) and product == n * times
   }
 
-  if n <= limit and n * factor <= limit { Int(n * factor) } else { none }
+  if n <= limit and n * times <= limit { Int(n * times) } else { none }
 }

@@ -1,5 +1,4 @@
 import ./plain/search as plain
-import ./primes { factor }
 
 type Small = Int where 1 <= it <= 250
 type Tiny = Int where 1 <= it <= 16
