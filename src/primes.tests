@@ -57,3 +57,21 @@ test "it finds square roots modulo the largest powers" (root: Positive) {
   n = mul_mod(root % modulus, root % modulus, modulus)
   expect square_roots_mod(n, prime, modulus).has(root % modulus)
 }
+
+// The proof that no point is missed takes it as given that the factors are primes. These are the
+// least numbers that pass the Miller-Rabin test for the first 2, 3, 5, 6, 8 and 11 witnesses.
+test "a number that fools the first witnesses isn't taken for a prime" {
+  n = each(
+    1_373_653,
+    25_326_001,
+    2_152_302_898_747,
+    3_474_749_660_383,
+    341_550_071_728_321,
+    3_825_123_056_546_413_051,
+  )
+  expect factor(n).size > 1 and factor(n).all(found => has_no_divisor(found.prime))
+}
+
+test "nor is one near where trying divisors ends" {
+  for n in 970_000..1_040_000 { expect factor(n).all(found => has_no_divisor(found.prime)) }
+}

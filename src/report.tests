@@ -1,5 +1,7 @@
 // These compare all that's printed with what the plain version prints.
+import sim
 import system { FakeStdout }
+import tasks
 import ./listing { list_triangles }
 import ./plain/listing as plain_listing
 import ./plain/report as plain_report
@@ -52,4 +54,34 @@ test "so is any other" (small: Small, gap: Small, scale: Small, limit: Moderate,
   }
 
   expect printed(area, limit, more) == plainly_printed(area, limit, more)
+}
+
+type Slip = nothing | swapped | repeated | other_source | other_size | other_area
+
+// Prints a list that has been spoiled in one way, and says whether the program stopped.
+fn stops_at(slip: Slip) -> Bool {
+  hits = find_points(34, 100)
+  var listed = list_triangles(34, hits, 5) else panic("nothing was found")
+  last = listed.order[listed.order.size - 1]
+  match slip {
+    :swapped => listed.order.swap(3, 4)
+    :repeated => listed.entries[last] = listed.entries[listed.order[listed.order.size - 2]]
+    :other_source => listed.entries[last].origin = :chord(0, 1)
+    :other_size => listed.entries[last].size -= F64(2.0).ln()
+    :nothing | :other_area => {}
+  }
+
+  area = if slip is :other_area { 35 } else { 34 }
+  tasks.isolated(() => { _ = print(area, 100, hits, listed) }) catch tasks.StopReport(_) {
+    return true
+  }
+
+  false
+}
+
+test "a short list with a slip in it stops the program before anything is printed" {
+  slip = each(Slip.all)
+  sim.allow_panics(Int(slip is not :nothing))
+  expect stops_at(slip) == (slip is not :nothing)
+  expect Stdout.out.is_empty() == (slip is not :nothing)
 }

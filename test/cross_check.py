@@ -20,7 +20,8 @@ def run(area, limit, more):
     command = [os.environ["PROGRAM"], str(area), str(limit), "--more", str(more)]
     output = subprocess.run(command, check=True, capture_output=True, text=True).stdout
     triangles, found = [], set()
-    for origin, *sides in ENTRY.findall(output):
+    entries = ENTRY.findall(output)
+    for origin, *sides in entries:
         a, b, c = triangle = tuple(map(Fraction, sides))
         assert [str(side) for side in triangle] == sides, (command, "not in lowest terms")
         assert 0 < a < b < c and a * a + b * b == c * c and a * b == 2 * area, (command, sides)
@@ -32,7 +33,18 @@ def run(area, limit, more):
         assert (triangle in found) == (least_height(area, triangle) <= limit), (command, sides)
     assert triangles == sorted(set(triangles), key=simplicity), (command, "out of order")
     assert len(triangles) == (len(found) + more if found else 0), command
+    for (origin, *_), triangle in zip(entries, triangles):
+        assert comes_from(area, origin, triangle, triangles), (command, origin)
     return triangles, found
+
+
+def comes_from(area, origin, triangle, triangles):
+    """Says whether the x, the tangent or the chord that a triangle's line names leads to it."""
+    if origin.startswith("found"):
+        return origin.split()[-1] in map(str, xs_of(area, triangle))
+    named = [triangles[int(number) - 1] for number in re.findall(r"#(\d+)", origin)]
+    assert len(set(named)) == (1 if "tangent" in origin else 2) and triangle not in named, origin
+    return triangle in sums(area, named[0], named[-1])
 
 
 def simplicity(triangle):
@@ -49,10 +61,13 @@ def point_of(area, triangle):
     return area * b / (c - a), 2 * area * area / (c - a)
 
 
-def least_height(area, triangle):
+def xs_of(area, triangle):
     a, b, c = triangle
-    xs = [area * p / (sign * c - q) for p, q in [(a, b), (b, a)] for sign in [1, -1]]
-    return min(max(abs(x.numerator), x.denominator) for x in xs)
+    return [area * p / (sign * c - q) for p, q in [(a, b), (b, a)] for sign in [1, -1]]
+
+
+def least_height(area, triangle):
+    return min(max(abs(x.numerator), x.denominator) for x in xs_of(area, triangle))
 
 
 def sums(area, first, second):
@@ -112,6 +127,24 @@ LARGEST = 2**63 - 1
 assert len(run(103, LARGEST, 2)[1]) == 1 and not run(157, LARGEST, 2)[1]
 for area in [5, 34, 600, 1254, 614889782588491410, LARGEST]:
     run(area, LARGEST, 100 if area > 5 else 10)
+
+# These have five, six and seven independent points, so many triangles have almost the same size.
+for area in [48272239, 6611719866, 797507543735]:
+    assert len(run(area, LARGEST, 2000)[0]) > 2000, area
+
+# How much of a square factor cancels differs from one side to the next.
+for core, scale, more in [
+    (5, 2**28, 35),
+    (6, 720720, 40),
+    (6, 999999937, 15),
+    (34, 3**17, 200),
+    (210, 2**5 * 3**3 * 5**2 * 7**2 * 11, 200),
+    (29274, 510510, 1000),
+    (48272239, 360, 1000),
+    (6611719866, 210, 1000),
+    (797507543735, 12, 1000),
+]:
+    assert len(run(core * scale**2, LARGEST, more)[0]) > more, (core, scale)
 
 # Any two numbers give a triangle and its area. It's found at its own height, and not below that.
 rng = random.Random(1)
