@@ -3,83 +3,11 @@
 import hashlib
 import os
 import random
-import re
 import subprocess
-import sys
 from fractions import Fraction
 from math import isqrt
 
-if hasattr(sys, "set_int_max_str_digits"):
-    sys.set_int_max_str_digits(0)
-
-ENTRY = re.compile(r"#\d+, (.*)\n  leg +(\S+)\n  leg +(\S+)\n  hypotenuse +(\S+)\n")
-
-
-def run(area, limit, more):
-    """Checks each triangle, and returns them all, and then those that the search found."""
-    command = [os.environ["PROGRAM"], str(area), str(limit), "--more", str(more)]
-    output = subprocess.run(command, check=True, capture_output=True, text=True).stdout
-    triangles, found = [], set()
-    entries = ENTRY.findall(output)
-    for origin, *sides in entries:
-        a, b, c = triangle = tuple(map(Fraction, sides))
-        assert [str(side) for side in triangle] == sides, (command, "not in lowest terms")
-        assert 0 < a < b < c and a * a + b * b == c * c and a * b == 2 * area, (command, sides)
-        triangles.append(triangle)
-        if origin.startswith("found"):
-            found.add(triangle)
-
-        # If a triangle that had to be made has a point within the limit, the search missed it.
-        assert (triangle in found) == (least_height(area, triangle) <= limit), (command, sides)
-    assert triangles == sorted(set(triangles), key=simplicity), (command, "out of order")
-    assert len(triangles) == (len(found) + more if found else 0), command
-    for (origin, *_), triangle in zip(entries, triangles):
-        assert comes_from(area, origin, triangle, triangles), (command, origin)
-    return triangles, found
-
-
-def comes_from(area, origin, triangle, triangles):
-    """Says whether the x, the tangent or the chord that a triangle's line names leads to it."""
-    if origin.startswith("found"):
-        return origin.split()[-1] in map(str, xs_of(area, triangle))
-    named = [triangles[int(number) - 1] for number in re.findall(r"#(\d+)", origin)]
-    assert len(set(named)) == (1 if "tangent" in origin else 2) and triangle not in named, origin
-    return triangle in sums(area, named[0], named[-1])
-
-
-def simplicity(triangle):
-    return triangle[2].numerator, triangle[2].denominator
-
-
-def triangle_at(area, x, y):
-    sides = (x * x - area * area, 2 * area * x, x * x + area * area)
-    return tuple(sorted(abs(side / y) for side in sides))
-
-
-def point_of(area, triangle):
-    a, b, c = triangle
-    return area * b / (c - a), 2 * area * area / (c - a)
-
-
-def xs_of(area, triangle):
-    a, b, c = triangle
-    return [area * p / (sign * c - q) for p, q in [(a, b), (b, a)] for sign in [1, -1]]
-
-
-def least_height(area, triangle):
-    return min(max(abs(x.numerator), x.denominator) for x in xs_of(area, triangle))
-
-
-def sums(area, first, second):
-    """Yields the triangles that the textbook's formulas for a chord and a tangent give."""
-    (x1, y1), (x2, y2) = point_of(area, first), point_of(area, second)
-    if first == second:
-        slopes = [(3 * x1 * x1 - area * area) / (2 * y1)]
-    else:
-        slopes = [(y2 - y1) / (x2 - x1), (-y2 - y1) / (x2 - x1)]
-    for slope in slopes:
-        x = slope * slope - x1 - x2
-        yield triangle_at(area, x, y1 + slope * (x - x1))
+from exact import LARGEST, check_hard_areas, least_height, run, simplicity, sums, triangle_at
 
 
 def plain_search(area, limit):
@@ -123,28 +51,9 @@ expected = triangle_at(area, Fraction(-2), isqrt(2 * (area * area - 4)))
 assert expected in run(area, 10**9, 3)[1]
 
 # The largest limit. 103's simplest triangle is within it, and 157's is still far beyond.
-LARGEST = 2**63 - 1
 assert len(run(103, LARGEST, 2)[1]) == 1 and not run(157, LARGEST, 2)[1]
 for area in [5, 34, 600, 1254, 614889782588491410, LARGEST]:
     run(area, LARGEST, 100 if area > 5 else 10)
-
-# These have five, six and seven independent points, so many triangles have almost the same size.
-for area in [48272239, 6611719866, 797507543735]:
-    assert len(run(area, LARGEST, 2000)[0]) > 2000, area
-
-# How much of a square factor cancels differs from one side to the next.
-for core, scale, more in [
-    (5, 2**28, 35),
-    (6, 720720, 40),
-    (6, 999999937, 15),
-    (34, 3**17, 200),
-    (210, 2**5 * 3**3 * 5**2 * 7**2 * 11, 200),
-    (29274, 510510, 1000),
-    (48272239, 360, 1000),
-    (6611719866, 210, 1000),
-    (797507543735, 12, 1000),
-]:
-    assert len(run(core * scale**2, LARGEST, more)[0]) > more, (core, scale)
 
 # Any two numbers give a triangle and its area. It's found at its own height, and not below that.
 rng = random.Random(1)
