@@ -34,6 +34,20 @@ pub spec fn Hit.is_within(self, area: Int, limit: Int) -> Bool {
     and is_square(scaled)
 }
 
+// These keep a slip in that definition from making the search's claim empty.
+pub proof fn known_points_are_within() {
+  claim Hit { numerator: -4, denominator: 1 }.is_within(5, 4)
+  claim Hit { numerator: -5, denominator: 9 }.is_within(5, 9)
+  claim Hit { numerator: 25, denominator: 4 }.is_within(5, 25)
+
+  divisors.coprime_by_sum(-4, 1, 0, 1)
+  divisors.coprime_by_sum(-5, 9, -2, -1)
+  divisors.coprime_by_sum(25, 4, 1, -6)
+  divisors.is_square_of(36, 6)
+  divisors.is_square_of(90_000, 300)
+  divisors.is_square_of(22_500, 150)
+}
+
 // Returns the points in order of their height, which is the least limit that finds them.
 pub fn find_points(area: Area, limit: Limit) -> List<Hit> {
   // No point is missed.

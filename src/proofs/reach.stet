@@ -100,12 +100,10 @@ proof fn greatest_leaves_coprime(a: Int, b: Int) {
     and b / common > 0
     and common <= b
 
-  (x, y) = divisors.bezout(a, b)
   divisors.has_common_factor(a, b)
+  divisors.coprime_quotients(a, b)
   divisors.divisor_is_smaller(common, a)
   divisors.divisor_is_smaller(common, b)
-  divisors.cancel(common, a / common * x + b / common * y, 1)
-  divisors.coprime_by_sum(a / common, b / common, x, y)
 }
 
 proof fn has_positive_parts(class: Class, target: Target, area: Int, limit: Int) {
