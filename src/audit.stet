@@ -64,9 +64,7 @@ pub fn Audit.admit(edit self, source: Source, triangle: WrittenTriangle) {
 
   proof stays_in_order(@list, printed, @area)
   proof sources_stay_true(@list, printed, @area)
-  prove has_to_wait or has_true_source(@list + [printed], @list.size, @area) by {
-    unfold has_true_source(@list + [printed], @list.size, @area)
-  }
+  prove has_to_wait or has_true_source(@list + [printed], @list.size, @area)
 
   if has_to_wait { @waiting.push((@doubles.size, source)) }
   @doubles.push(own)
@@ -88,9 +86,6 @@ pub fn Audit.finish(self) {
     }
 
     if not @leads_to(source, @doubles[at]) { fail Fault.wrong_source }
-    prove if @list[at].source == source { has_true_source(@list, at, @area) } by {
-      unfold has_true_source(@list, at, @area)
-    }
   }
 }
 
@@ -142,8 +137,5 @@ proof fn stays_in_order(list: [Printed], next: Printed, area: Int) {
 proof fn sources_stay_true(list: [Printed], next: Printed, area: Int) {
   claim every at in 0..list.size {
     if has_true_source(list, at, area) { has_true_source(list + [next], at, area) }
-  } by {
-    unfold has_true_source(list, at, area)
-    unfold has_true_source(list + [next], at, area)
   }
 }

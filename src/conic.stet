@@ -147,11 +147,7 @@ fn Conic.congruences(self) -> List<List<Congruence>> {
     power => power.prime != 2 and @axis_of(power) != @axis_of(@powers[first])
   ) else -1
   var choices = List<List<Congruence>>()
-  for at, power in @powers {
-    invariant choices.size == at, @are_choices(choices, first, second)
-
-    choices.push(@choice(power, at == first or at == second))
-  }
+  for at, power in @powers { choices.push(@choice(power, at == first or at == second)) }
 
   prove every v: Solution {
     if @has_its_powers() and @is_solved_by(v) {
@@ -183,14 +179,8 @@ fn Conic.choice(self, power: PrimePower, is_fixed: Bool) -> List<Congruence> {
   }
 
   square = Int(product.floor_mod(power.value))
-  prove square == @square_for(power)
   var roots = square_roots_mod(square, power.prime, power.value)
   if is_fixed { roots.truncate(1) }
-  prove every root: Int {
-    if is_root_mod(root, square, power.prime, power.value) {
-      any kept in roots { kept == root or (is_fixed and kept == power.value - root) }
-    }
-  }
 
   choice = roots.map(root => {
     weights = match axis {
@@ -222,16 +212,7 @@ fn Conic.push_families(
 
   if chosen.size < choices.size {
     choice = choices[chosen.size]
-    for at, congruence in choice {
-      invariant (old families).is_prefix_of(families), chosen == old chosen
-      invariant every v: Solution {
-        if @can_serve(choices, v)
-            and @all_serve(chosen, v)
-            and @any_serves(choice[..at], chosen.size, v) {
-          @is_given(families, v)
-        }
-      }
-
+    for congruence in choice {
       chosen.push(congruence)
       @push_families(edit families, congruence.restrict(basis), edit chosen, choices)
       chosen.pop()
@@ -250,7 +231,6 @@ fn Conic.push_families(
   } by {
     all_powers_divide(self, chosen, v, frame.start)
     all_powers_divide(self, chosen, v, frame.across)
-    all_powers_divide(self, chosen, v, frame.end)
   }
 
   @push_families_of(edit families, frame)
@@ -520,8 +500,6 @@ fn Family.reduced(self) -> Family {
 
   var family = self
   loop {
-    invariant family.stands_for(self)
-
     family = family.shifted(-nearest_quotient(family.x.st, 2 * family.x.ss))
     if family.x.ss <= family.x.tt { return family }
     family = family.swapped()

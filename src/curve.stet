@@ -135,8 +135,6 @@ fn Point.along_tangent(self) -> Coordinates {
   proof cubic_on_line(@area, @at, direction, s.value(), t.value())
   spec (rise, run) = (3 * p.x * p.x - @area * @area * p.z * p.z, 2 * p.y * p.z)
   prove direction.value() == Triple { x: -run, y: -rise, z: 0 }
-  prove s.value() == cubic(@area, -run, -rise, 0)
-  prove t.value() == -rate(@area, -run, -rise, 0, p.x, p.y, p.z)
   proof tangent_has_slope(@area, p, rise, run)
   weighted_sum(s, @at, t, direction)
 }

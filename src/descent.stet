@@ -151,7 +151,6 @@ pub fn classes(area: Area, limit: Positive) -> List<Class> {
   factors = factor(area)
   placed = placed_primes(factors)
   ways = placements(placed)
-  prove if are_prime(factors) { are_placed(placed, area) and are_factors_of(factors, area) }
   var found = List<Class>()
   for at, bits in ways {
     invariant every wanted: Wanted {
@@ -177,12 +176,6 @@ fn placed_primes(factors: [Factor]) -> List<Factor> {
   var placed = factors.filter(found => found.exponent % 2 == 1)
   if not placed.any(found => found.prime == 2) { placed.push(Factor { prime: 2, exponent: 2 }) }
   prove if are_distinct(factors) { are_distinct(placed) }
-  prove every area: Int {
-    if are_factors_of(factors, area) { are_placed(placed, area) }
-  } by {
-    unfold are_factors_of(factors, area)
-    odd_factors_are_placed(factors, placed, area)
-  }
 
   placed
 }
@@ -195,14 +188,7 @@ fn push_possible(edit found: List<Class>, candidates: [Class], area: Area, limit
     }
   }
 
-  for at, class in candidates {
-    invariant (old found).is_prefix_of(found)
-    invariant every wanted: Wanted {
-      if wanted.is_within(area, limit) and has_class(candidates[..at], wanted.split) {
-        any kept in found { kept.reaches(wanted, area, limit) }
-      }
-    }
-
+  for class in candidates {
     if with_reach(class, area, limit) is some(kept) { found.push(kept) }
   }
 }
@@ -257,9 +243,6 @@ fn placements(placed: [Factor]) -> List<u64> {
   }
 
   var solutions = Solutions(2 * placed.size)
-  prove every split: Split { parity.fits(split.bits(placed), 2 * placed.size) } by {
-    has_its_bits(split, placed)
-  }
 
   for i, own in placed {
     invariant every split: Split {
@@ -383,7 +366,6 @@ fn first_class(placed: [Factor], bits: u64) -> Class {
     prove every split: Split {
       if split.has_bits(placed, bits) { class.has_placed(split, placed, i + 1) }
     } by {
-      prove is_prime(own.prime) by { unfold are_placed(placed, split.area) }
       one_more_is_placed(before, middle, class, split, placed, i, place)
     }
   }
@@ -416,15 +398,6 @@ fn add_squares(edit all: List<Class>, factors: [Factor], at: Size) {
   }
 
   for i in 0..all.size {
-    invariant (old all).is_prefix_of(all)
-    invariant every split: Split {
-      if split.is_point()
-          and are_factors_of(factors, split.area)
-          and has_partial_class((old all)[..i], split, factors[..at]) {
-        has_partial_class(all, split, factors[..at + 1])
-      }
-    }
-
     more = with_squares(all[i], factors[at])
     prove every split: Split {
       if split.is_point()
@@ -509,7 +482,6 @@ fn reach_of(class: Class, area: Area, limit: Positive) -> Reach? {
     target_is_bounded(class, target, area, limit, left_in)
     divisors.smaller_square(target.roots.y, y + 1)
     divisors.smaller_square(target.roots.root, partner_root + 1)
-    divisors.smaller_square(target.roots.root, root + 1)
     large_is_at_least(class, target.roots, root)
   }
 

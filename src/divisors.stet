@@ -33,24 +33,17 @@ pub proof fn divides_sum(d: Int, n: Int, a: Int, x: Int, b: Int, y: Int) {
   require divides(d, a), divides(d, b), n == a * x + b * y
   claim divides(d, n)
 
-  has_quotient(d, a)
-  has_quotient(d, b)
   is_multiple(d, n, quotient(a, d) * x + quotient(b, d) * y)
 }
 
 pub proof fn divides_product(d: Int, n: Int, a: Int, x: Int) {
   require divides(d, a), n == a * x
   claim divides(d, n)
-
-  divides_sum(d, n, a, x, a, 0)
 }
 
 pub proof fn divides_multiple(d: Int, middle: Int, n: Int) {
   require divides(d, middle), divides(middle, n)
   claim divides(d, n)
-
-  has_quotient(middle, n)
-  divides_product(d, n, middle, quotient(n, middle))
 }
 
 // Returns the x and y for which a·x + b·y is the greatest common divisor.
@@ -81,13 +74,8 @@ pub proof fn has_common_factor(a: Int, b: Int) {
   claim common == a * bezout(a, b).0 + b * bezout(a, b).1
 
   unfold bezout(a, b)
-  unfold common_factor(a, b)
-  if b == 0 {
-    is_multiple(common, a, if a < 0 { -1 } else { 1 })
-    is_multiple(common, b, 0)
-  } else {
+  if b != 0 {
     has_common_factor(b, a % b)
-    prove common == common_factor(b, a % b)
     divides_sum(common, a, b, a / b, a % b, 1)
   }
 }
@@ -97,14 +85,10 @@ pub proof fn coprime_sum(a: Int, b: Int) {
   claim a * bezout(a, b).0 + b * bezout(a, b).1 == 1
 
   has_common_factor(a, b)
-  shares_only_one(a, b, common_factor(a, b))
 }
 
 pub proof fn shares_only_one(a: Int, b: Int, d: Int) {
   claim if are_coprime(a, b) and divides(d, a) and divides(d, b) { d == 1 or d == -1 }
-
-  unfold are_coprime(a, b)
-  prove divides(Whole { value: d }.value, a) == divides(d, a)
 }
 
 pub proof fn coprime_by_sum(a: Int, b: Int, x: Int, y: Int) {
@@ -115,7 +99,6 @@ pub proof fn coprime_by_sum(a: Int, b: Int, x: Int, y: Int) {
     if divides(d.value, a) and divides(d.value, b) { d.value == 1 or d.value == -1 }
   } by {
     divides_sum(d.value, 1, a, x, b, y)
-    has_quotient(d.value, 1)
   }
 }
 
@@ -149,7 +132,6 @@ proof fn square_root_bounds(n: Int) {
 
   claim root >= 0, root * root <= n < (root + 1) * (root + 1)
 
-  unfold square_root(n)
   if n > 0 { square_root_bounds(n - 1) }
 }
 
@@ -162,8 +144,6 @@ proof fn root_of_square(n: Int, root: Int) {
   claim square_root(n) == root
 
   square_root_bounds(n)
-  smaller_square(root, square_root(n) + 1)
-  smaller_square(square_root(n), root + 1)
 }
 
 pub proof fn has_square_root(n: Int) {
@@ -202,8 +182,6 @@ pub proof fn divides_by_remainder(d: Int, n: Int) {
 pub proof fn divisor_is_smaller(d: Int, n: Int) {
   require divides(d, n), n > 0, d >= 0
   claim 0 < d <= n, 0 < quotient(n, d) <= n, n == d * quotient(n, d), quotient(n, d) == n / d
-
-  has_quotient(d, n)
 }
 
 pub proof fn coprime_both_ways(a: Int, b: Int) { claim are_coprime(a, b) == are_coprime(b, a) }
@@ -214,7 +192,6 @@ pub proof fn coprime_to_product(a: Int, b: Int, c: Int) {
 
   ((x, y), (u, v)) = (bezout(a, b), bezout(a, c))
   coprime_sum(a, b)
-  coprime_sum(a, c)
   coprime_by_sum(a, b * c, x + b * y * u, y * v)
 }
 
@@ -242,7 +219,6 @@ pub proof fn divides_other_factor(d: Int, a: Int, b: Int) {
 
   (x, y) = bezout(d, a)
   coprime_sum(d, a)
-  is_multiple(d, d, 1)
   divides_sum(d, b, d, x * b, a * b, y)
 }
 
@@ -251,14 +227,8 @@ pub proof fn same_lowest_terms(a: Int, b: Int, c: Int, d: Int) {
   require b > 0, d > 0, are_coprime(a, b), are_coprime(c, d), a * d == c * b
   claim a == c, b == d
 
-  coprime_both_ways(a, b)
-  coprime_both_ways(c, d)
-  is_multiple(b, a * d, c)
-  is_multiple(d, c * b, a)
   divides_other_factor(b, a, d)
   divides_other_factor(d, c, b)
-  divisor_is_smaller(b, d)
-  divisor_is_smaller(d, b)
 }
 
 // This is what `Int.gcd` claims of its result.
@@ -276,16 +246,10 @@ pub proof fn gcd_leaves_coprime(common: Int, a: Int, b: Int) {
   (x, y) = bezout(a, b)
   greatest = common_factor(a, b)
   has_common_factor(a, b)
-  divisor_is_smaller(greatest, b)
-  divides_by_remainder(greatest, a)
-  divides_by_remainder(greatest, b)
   prove common % greatest == 0
   times = common / greatest
-  prove common * (a / common * x * times + b / common * y * times) == common
   coprime_by_sum(a / common, b / common, x * times, y * times)
-  divides_by_remainder(common, a)
   divides_by_remainder(common, b)
-  shares_only_one(a, b, common)
 }
 
 pub proof fn cancel(factor: Int, a: Int, b: Int) {
@@ -305,7 +269,6 @@ pub proof fn coprime_quotients(a: Int, b: Int) {
   has_common_factor(a, b)
   has_quotient(common, a)
   has_quotient(common, b)
-  cancel(common, quotient(a, common) * x + quotient(b, common) * y, 1)
   coprime_by_sum(quotient(a, common), quotient(b, common), x, y)
 }
 
@@ -314,6 +277,4 @@ pub proof fn not_both_even(a: Int, b: Int) {
   claim a % 2 != 0 or b % 2 != 0
 
   divides_by_remainder(2, a)
-  divides_by_remainder(2, b)
-  shares_only_one(a, b, 2)
 }

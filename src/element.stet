@@ -66,15 +66,6 @@ proof fn pair_has_shape(
   (a, b) = (max(u * u - v * v, v * v - u * u), 2 * u * v)
   prove a == common * common * (large * large - small * small)
   prove b == 2 * common * common * large * small
-  legs_are_as(a, b, common * common, p, q)
-  unfold has_shape(hit, pair, area)
-}
-
-proof fn legs_are_as(a: Int, b: Int, k: Int, p: Int, q: Int) {
-  claim if a == k * (p * p - q * q) and b == 2 * k * p * q { a * 2 * p * q == b * (p * p - q * q) }
-  claim if a == 4 * k * p * q and b == 2 * k * (p * p - q * q) {
-    b * 2 * p * q == a * (p * p - q * q)
-  }
 }
 
 // Returns the element with y > 0.

@@ -17,8 +17,6 @@ proof fn next_in_row(n: Int, k: Int) {
   decreases n
   claim k * choose(n, k) == (n - k + 1) * choose(n, k - 1)
 
-  unfold choose(n, k)
-  unfold choose(n, k - 1)
   if n > 0 {
     next_in_row(n - 1, k)
     next_in_row(n - 1, k - 1)
@@ -40,12 +38,7 @@ proof fn next_row(x: Int, n: Int, k: Int) {
   claim binomial(x, n, k) == binomial(x, n - 1, k) + x * binomial(x, n - 1, k - 1)
 
   unfold binomial(x, n, k) 2
-  unfold binomial(x, n - 1, k) 2
-  unfold choose(n, k)
-  if k > 0 {
-    next_row(x, n, k - 1)
-    prove x.power(k) == x * x.power(k - 1)
-  }
+  if k > 0 { next_row(x, n, k - 1) }
 }
 
 proof fn binomial_theorem(x: Int, n: Int) {
@@ -53,12 +46,9 @@ proof fn binomial_theorem(x: Int, n: Int) {
   decreases n
   claim binomial(x, n, n) == (x + 1).power(n)
 
-  if n == 0 {
-    unfold binomial(x, n, n) 2
-  } else {
+  if n > 0 {
     binomial_theorem(x, n - 1)
     next_row(x, n, n)
-    unfold binomial(x, n - 1, n)
   }
 }
 
@@ -88,7 +78,6 @@ proof fn power_of_prime(x: Int, p: Int) {
     power_of_prime(x - 1, p)
     binomial_theorem(x - 1, p)
     middle_terms_vanish(x - 1, p, p - 1)
-    unfold binomial(x - 1, p, p)
   }
 }
 
@@ -116,12 +105,6 @@ pub spec fn not_square(n: Int, p: Int) -> Int {
 pub proof fn is_odd(p: Int) {
   require is_prime(p), p != 2
   claim p % 2 == 1, not divides(p, 2), not divides(p, 1), not divides(p, -1)
-
-  divides_by_remainder(2, p)
-  divides_by_remainder(p, 2)
-  divides_by_remainder(p, 1)
-  divides_by_remainder(p, -1)
-  unfold is_prime(p)
 }
 
 proof fn half_power_is_a_sign(n: Int, p: Int) {
@@ -132,16 +115,16 @@ proof fn half_power_is_a_sign(n: Int, p: Int) {
   half = x.power((p - 1) / 2)
   is_odd(p)
   divides_by_remainder(p, n)
-  divides_by_remainder(p, x)
   power_of_prime(x, p)
   power_of_sum(x, (p - 1) / 2, (p - 1) / 2)
   congruent_by_difference(x.power(p), x, p)
+
+  // The prime divides this, but not x.
   prove x.power(p) - x == x * ((half - 1) * (half + 1))
   prime_in_product(p, x, (half - 1) * (half + 1))
   prime_in_product(p, half - 1, half + 1)
   congruent_by_difference(half, 1, p)
   congruent_by_difference(half, -1, p)
-  unfold half_power(n, p)
 }
 
 proof fn half_power_of_product(a: Int, b: Int, p: Int) {
@@ -152,9 +135,6 @@ proof fn half_power_of_product(a: Int, b: Int, p: Int) {
   prove (a * b).floor_mod(p) == x * y % p
   power_of_remainder(x * y, half, p)
   power_of_product(x, y, half)
-  unfold half_power(a, p)
-  unfold half_power(b, p)
-  unfold half_power(a * b, p)
 }
 
 pub proof fn signs_add_up(a: Int, b: Int, p: Int) {
@@ -165,10 +145,6 @@ pub proof fn signs_add_up(a: Int, b: Int, p: Int) {
   half_power_is_a_sign(a, p)
   half_power_is_a_sign(b, p)
   half_power_of_product(a, b, p)
-  prove ((p - 1) * (p - 1)).floor_mod(p) == 1
-  unfold not_square(a, p)
-  unfold not_square(b, p)
-  unfold not_square(a * b, p)
 }
 
 pub proof fn same_sign(a: Int, b: Int, p: Int) {
@@ -176,8 +152,6 @@ pub proof fn same_sign(a: Int, b: Int, p: Int) {
   claim not_square(a, p) == not_square(b, p), divides(p, a) == divides(p, b)
 
   congruent_by_difference(a, b, p)
-  divides_by_remainder(p, a)
-  divides_by_remainder(p, b)
 }
 
 // The test never refuses a number that has a square root, or a fraction top/bottom for one.
@@ -185,16 +159,9 @@ pub proof fn square_passes(n: Int, top: Int, bottom: Int, p: Int) {
   require is_prime(p), not divides(p, top), divides(p, n * (bottom * bottom) - top * top)
   claim not_square(n, p) == 0
 
-  if p == 2 {
-    unfold half_power(n, p)
-    unfold not_square(n, p)
-    return
-  }
+  if p == 2 { return }
 
   signs_add_up(top, top, p)
   same_sign(n * (bottom * bottom), top * top, p)
   prime_in_product(p, n, bottom * bottom)
-  prime_in_product(p, bottom, bottom)
-  signs_add_up(bottom, bottom, p)
-  signs_add_up(n, bottom * bottom, p)
 }

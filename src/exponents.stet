@@ -26,16 +26,11 @@ pub spec fn exponent(p: Int, n: Int) -> Int {
 
 pub proof fn has_exponent(p: Int, n: Int) {
   claim (exponent(p, n) > 0) == (n > 0 and is_prime(p) and divides(p, n))
-
-  unfold exponent(p, n)
 }
 
 pub proof fn prime_divisors(p: Int, d: Int) {
   require is_prime(p), d >= 0, divides(d, p)
   claim d == 1 or d == p
-
-  divisor_is_smaller(d, p)
-  unfold is_prime(p)
 }
 
 pub proof fn coprime_to_prime(p: Int, n: Int) {
@@ -43,7 +38,6 @@ pub proof fn coprime_to_prime(p: Int, n: Int) {
   claim are_coprime(p, n), are_coprime(n, p)
 
   has_common_factor(p, n)
-  prime_divisors(p, common_factor(p, n))
   coprime_by_sum(p, n, bezout(p, n).0, bezout(p, n).1)
 }
 
@@ -51,21 +45,10 @@ pub proof fn prime_in_product(p: Int, a: Int, b: Int) {
   require is_prime(p)
   claim divides(p, a * b) == (divides(p, a) or divides(p, b))
 
-  if divides(p, a) { divides_product(p, a * b, a, b) }
-  if divides(p, b) { divides_product(p, a * b, b, a) }
   if divides(p, a * b) and not divides(p, a) {
     coprime_to_prime(p, a)
     divides_other_factor(p, a, b)
   }
-}
-
-proof fn one_more_time(p: Int, n: Int, rest: Int) {
-  require is_prime(p), rest > 0, n == p * rest
-  claim exponent(p, n) == 1 + exponent(p, rest), rest < n
-
-  is_multiple(p, n, rest)
-  divisor_is_smaller(p, n)
-  unfold exponent(p, n)
 }
 
 pub proof fn exponent_of_product(p: Int, a: Int, b: Int) {
@@ -75,52 +58,31 @@ pub proof fn exponent_of_product(p: Int, a: Int, b: Int) {
 
   if is_prime(p) and divides(p, a) {
     divisor_is_smaller(p, a)
-    one_more_time(p, a, a / p)
-    one_more_time(p, a * b, a / p * b)
     exponent_of_product(p, a / p, b)
     return
   }
 
   if is_prime(p) and divides(p, b) {
-    divisor_is_smaller(p, b)
-    one_more_time(p, b, b / p)
-    one_more_time(p, a * b, a * (b / p))
     exponent_of_product(p, a, b / p)
     return
   }
 
   if is_prime(p) { prime_in_product(p, a, b) }
-  has_exponent(p, a)
-  has_exponent(p, b)
-  has_exponent(p, a * b)
 }
 
-pub proof fn exponent_of_one(p: Int) {
-  claim exponent(p, 1) == 0
-
-  has_exponent(p, 1)
-  if is_prime(p) and divides(p, 1) { divisor_is_smaller(p, 1) }
-}
+pub proof fn exponent_of_one(p: Int) { claim exponent(p, 1) == 0 }
 
 pub proof fn exponent_of_prime(p: Int, prime: Int) {
   require is_prime(prime)
   claim exponent(p, prime) == if p == prime { 1 } else { 0 }
-
-  exponent_of_one(prime)
-  one_more_time(prime, prime, 1)
-  has_exponent(p, prime)
-  if is_prime(p) and divides(p, prime) { prime_divisors(prime, p) }
 }
 
 pub proof fn exponent_of_power(p: Int, prime: Int, times: Int) {
   require is_prime(prime), times >= 0
   claim exponent(p, prime.power(times)) == if p == prime { times } else { 0 }
 
-  if times == 0 {
-    exponent_of_one(p)
-  } else {
+  if times > 0 {
     exponent_of_power(p, prime, times - 1)
-    exponent_of_prime(p, prime)
     exponent_of_product(p, prime, prime.power(times - 1))
   }
 }
@@ -145,12 +107,7 @@ pub proof fn has_least_prime(n: Int) {
 
   claim is_prime(p), divides(p, n), exponent(p, n) > 0
 
-  unfold least_prime(n)
-  is_multiple(n, n, 1)
-  divisor_is_smaller(p, n)
   prove every d in 2..p { not divides(d, p) } by { divides_product(d, n, p, quotient(n, p)) }
-  unfold is_prime(p)
-  has_exponent(p, n)
 }
 
 // Dividing by a prime lowers its exponent, and no other.
@@ -164,11 +121,7 @@ pub proof fn take_out(prime: Int, n: Int) {
     exponent(p.value, rest) == exponent(p.value, n) - Int(p.value == prime)
   } by {
     exponent_of_product(p.value, prime, rest)
-    exponent_of_prime(p.value, prime)
   }
-
-  has_exponent(prime, n)
-  divisor_is_smaller(prime, n)
 }
 
 pub proof fn divides_by_exponents(d: Int, n: Int) {
@@ -176,10 +129,7 @@ pub proof fn divides_by_exponents(d: Int, n: Int) {
   decreases d
   claim divides(d, n)
 
-  if d == 1 {
-    is_multiple(d, n, n)
-    return
-  }
+  if d == 1 { return }
 
   prime = least_prime(d).value
   (less_d, less_n) = (quotient(d, prime), quotient(n, prime))
@@ -187,7 +137,6 @@ pub proof fn divides_by_exponents(d: Int, n: Int) {
   take_out(prime, d)
   take_out(prime, n)
   divides_by_exponents(less_d, less_n)
-  divisor_is_smaller(less_d, less_n)
   is_multiple(d, n, quotient(less_n, less_d))
 }
 
@@ -195,7 +144,6 @@ pub proof fn exponent_of_divisor(p: Int, d: Int, n: Int) {
   require d > 0, n > 0, divides(d, n)
   claim exponent(p, n) == exponent(p, d) + exponent(p, n / d)
 
-  divisor_is_smaller(d, n)
   exponent_of_product(p, d, n / d)
 }
 
@@ -232,7 +180,6 @@ pub proof fn square_times_by_exponents(factor: Int, n: Int) {
   claim root > 0, n == factor * root * root
 
   divides_by_exponents(factor, n)
-  divisor_is_smaller(factor, n)
   prove every p: Whole { exponent(p.value, n / factor) % 2 == 0 } by {
     exponent_of_divisor(p.value, factor, n)
   }
@@ -247,7 +194,6 @@ pub proof fn coprime_by_exponents(a: Int, b: Int) {
 
   common = common_factor(a, b)
   has_common_factor(a, b)
-  divisor_is_smaller(common, a)
   if common > 1 {
     has_least_prime(common)
     exponent_of_divisor(least_prime(common).value, common, a)
@@ -260,10 +206,6 @@ pub proof fn coprime_by_exponents(a: Int, b: Int) {
 pub proof fn exponents_of_coprime(p: Int, a: Int, b: Int) {
   require are_coprime(a, b)
   claim exponent(p, a) == 0 or exponent(p, b) == 0
-
-  has_exponent(p, a)
-  has_exponent(p, b)
-  shares_only_one(a, b, p)
 }
 
 // The number is the prime, or its square, or a higher power.
@@ -278,11 +220,6 @@ pub spec fn is_power_of(prime: Int, n: Int) -> Bool {
 pub proof fn has_one_prime(prime: Int, n: Int, p: Int) {
   require is_power_of(prime, n)
   claim is_prime(prime), divides(prime, n), n >= prime, p == prime or exponent(p, n) == 0
-
-  has_exponent(prime, n)
-  divisor_is_smaller(prime, n)
-  unfold is_power_of(prime, n)
-  prove exponent(Whole { value: p }.value, n) == exponent(p, n)
 }
 
 pub proof fn coprime_to_power(prime: Int, power: Int, n: Int) {
@@ -291,9 +228,7 @@ pub proof fn coprime_to_power(prime: Int, power: Int, n: Int) {
 
   common = common_factor(power, n)
   p = least_prime(common).value
-  has_one_prime(prime, power, p)
   has_common_factor(power, n)
-  divisor_is_smaller(common, power)
   if common > 1 {
     has_least_prime(common)
     exponent_of_divisor(p, common, power)

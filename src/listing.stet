@@ -49,13 +49,8 @@ pub fn list_triangles(area: Area, hits: [Hit], more: Size) -> Listing? {
   if hits.is_empty() { return none }
 
   var pool = Pool(area, hits), combined = 0
-  spec found = pool.listed
   for _ in 0..more {
-    invariant found.is_prefix_of(pool.listed)
-
     while combined < pool.listed.size {
-      invariant found.is_prefix_of(pool.listed)
-
       pool.combine(Id(combined))
       combined += 1
     }
@@ -65,11 +60,7 @@ pub fn list_triangles(area: Area, hits: [Hit], more: Size) -> Listing? {
 
   Pool { workshop, listed, .. } = take pool
   var order = List.filled_by(listed.size, id => Id(id))
-  prove every id in 0..listed.size { order[id] == id }
   order.sort_with((a, b) => comes_before(workshop.lattice, listed[a], listed[b]))
-  prove every at in 0..listed.size {
-    any id in order { id == at }
-  }
 
   Listing { entries: listed, order, workshop }
 }
@@ -109,12 +100,6 @@ fn first_hits(curve: Curve, hits: [Hit]) -> List<((i128, i128), u32)> {
 
   prove every each in all {
     any first in firsts { first.0 == each.0 }
-  }
-
-  prove every i, hit in hits {
-    every first in firsts {
-      if first.0 == all[i].0 { have_one_triangle(hit, hits[first.1], curve.area) }
-    }
   }
 
   firsts

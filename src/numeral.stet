@@ -46,8 +46,6 @@ pub spec fn Numeral.value(self) -> Int { @residue.value() }
 pub proof fn spells_its_value(digits: [u8]) {
   require is_numeral(digits)
   claim value_of(digits) > 0 and digits == signed_decimal(value_of(digits))
-
-  one_decimal(digits)
 }
 
 // Reads the bytes from `start` on. What's in the margin before them doesn't matter.
@@ -79,15 +77,12 @@ pub fn compare(a: [u8], b: [u8]) -> Int {
   }
 
   for at in 0..a.size {
-    invariant a[0..at] == b[0..at]
-
     if a[at] != b[at] {
       proof if a[at] < b[at] { first_difference(a, b, at) } else { first_difference(b, a, at) }
       return (Int(a[at]) - b[at]).sign()
     }
   }
 
-  prove a == b
   0
 }
 
@@ -119,8 +114,6 @@ inline fn leading(digits: [u8]) -> Int {
 
   var value = 0
   for i in 0..leading_digits {
-    invariant value == first_digits(digits, i)
-
     value = 10 * value + if i < digits.size { Int(digits[i]) - '0' } else { 0 }
   }
 
@@ -139,22 +132,17 @@ simd fn remainder_of(bytes: [u8], start: Size, powers: [Remainder]) -> Remainder
   simd512.enable()
 
   var columns = Columns {}, at = start, count = (bytes.size - start - 1) % period + 1
-  proof no_columns(columns.sums, 64)
   while at < bytes.size {
-    invariant start <= at <= bytes.size, 1 <= count <= period, at == start or count == period
-    invariant if at == start { columns.total() == 0 }
     invariant if columns.are_valid() { columns.stand_for(bytes[start..at]) }
     invariant if columns.are_valid() { columns.have_rows((at - start + period - 1) / period) }
 
     spec before = columns
     columns.add(bytes[at + count - margin..at + count], u8(margin - count))
-    prove bytes[at + count - margin..at + count][margin - count..] == bytes[at..at + count]
     proof one_more_row(bytes, start, at, at + count, before.total())
     (at, count) = (at + count, period)
   }
 
   if masks.bitmask_x64(k => columns.largest[k] > 9) != 0 { return none }
-  prove columns.are_valid()
   columns.remainder(powers)
 }
 
@@ -173,13 +161,7 @@ inline fn Columns.add(edit self, row: [u8], skipped: u8) {
   values = digit_values(row, skipped)
   for k in 0..64 { @largest[k] = max(@largest[k], values[k]) }
   for k in 0..64 { @sums[k] +%= u32(values[k]) }
-  prove every k in 0..64 { @largest[k] == max((old @largest)[k], values[k]) }
-  prove every k in 0..64 { @sums[k] == (old @sums)[k] +% u32(values[k]) }
-  proof if @are_valid() {
-    prove every k in 0..64 { values[k] <= 9 }
-    prove (old self).are_valid()
-    row_adds_up(old @sums, @sums, row, skipped, 64)
-  }
+  proof if @are_valid() { row_adds_up(old @sums, @sums, row, skipped, 64) }
 }
 
 inline fn digit_values(row: [u8], skipped: u8) -> [u8; 64] {

@@ -40,8 +40,6 @@ pub fn Solutions.new(count: Size) -> Solutions {
     if fits(bits, count) { all.has(bits) }
   } by {
     single_bits_combine(all.steps, bits, count)
-    unfold fits(bits, count)
-    unfold all.has(bits)
   }
 
   all
@@ -63,9 +61,6 @@ pub fn Solutions.keep(edit self, equation: Equation) {
   prove every bits: u64 {
     if @has(bits) and equation.holds(bits) { kept.has(bits) }
   } by {
-    unfold @has(bits)
-    unfold kept.has(bits)
-    unfold overlap(@start, mask)
     cleared_steps_combine(@steps, kept.steps, pivot, mask, bits, @steps.size)
     flips_commute(@start, combined(@steps, bits, @steps.size), pivot)
     overlaps_add_up(@start, combined(@steps, bits, @steps.size), mask)
@@ -96,7 +91,6 @@ pub fn Solutions.list(self) -> List<u64> {
     prove every bits: u64 {
       if @has(bits) { all.has(@start ^ combined(@steps, bits, at + 1)) }
     } by {
-      unfold combined(@steps, bits, at + 1)
       known = @start ^ combined(@steps, bits, at)
       prove before.has(known), all.has(known), all.has(known ^ step)
       prove @start ^ combined(@steps, bits, at + 1)
@@ -111,7 +105,6 @@ fn doubled(all: [u64], step: u64) -> List<u64> {
   claim every bits in all { result.has(bits) and result.has(bits ^ step) }
 
   more = all.map(bits => bits ^ step)
-  prove every at, bits in all { more[at] == bits ^ step }
   all + more
 }
 

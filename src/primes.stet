@@ -49,9 +49,7 @@ pub fn factor(n: Positive) -> List<Factor> {
 
   factors = find_factors(n)
   var product: Positive = 1
-  proof no_factors(factors[..0])
   for at, found in factors {
-    invariant if are_prime(factors) { are_factors_of(factors[..at], product) }
     invariant every i in 0..at { factors[i].prime <= factors[at - 1].prime }
 
     if at > 0 and factors[at - 1].prime >= found.prime { panic("the factors are out of order") }
@@ -60,7 +58,6 @@ pub fn factor(n: Positive) -> List<Factor> {
   }
 
   if product != n { panic("the factors have the wrong product") }
-  prove factors[..factors.size] == factors
   factors
 }
 
@@ -155,7 +152,6 @@ pub fn pow_mod(base: Int, times: Int, modulus: Positive) -> Int {
 
   var power = 1 % modulus, square = base.floor_mod(modulus), bits = times
   while bits > 0 {
-    invariant 0 <= power < modulus, 0 <= square < modulus
     invariant are_congruent(power * square.power(bits), whole, modulus)
 
     proof square_and_multiply(power, square, bits, modulus)
@@ -183,7 +179,6 @@ pub fn inverse_mod(n: Int, modulus: Positive) -> Int {
 pub fn is_square_mod(n: Int, prime: Positive) -> Bool {
   claim result == (not_square(n, prime) == 0)
 
-  proof unfold half_power(n, prime)
   pow_mod(n, (prime - 1) / 2, prime) <= 1
 }
 
@@ -238,14 +233,8 @@ fn square_roots_mod_twos(n: Int, modulus: Positive) -> List<Int> {
   }
 
   var roots: List<Int> = [1], known = 2
-  prove every root: Int {
-    if is_root_mod(root, n, 2, modulus) { divides(2, modulus) and low_part(root, 2) == 1 }
-  } by {
-    root_is_odd(root, n, modulus)
-  }
 
   while known < modulus {
-    invariant known >= 2
     invariant every root: Int {
       if is_root_mod(root, n, 2, modulus) {
         divides(known, modulus) and roots.has(low_part(root, known))
@@ -265,10 +254,6 @@ fn square_roots_mod_twos(n: Int, modulus: Positive) -> List<Int> {
     known *= 2
   }
 
-  prove every root: Int {
-    if is_root_mod(root, n, 2, modulus) { low_part(root, known) == root }
-  }
-
   roots
 }
 
@@ -282,15 +267,7 @@ fn with_next_bit(roots: [Int], n: Int, known: Positive) -> List<Int> {
   }
 
   var longer = List<Int>()
-  for at, low in roots {
-    invariant every done in roots[..at] {
-      every root: Whole {
-        if extends(root.value, done, n, known) {
-          any kept in longer { kept == root.value }
-        }
-      }
-    }
-
+  for low in roots {
     if has_square(low, n, 2 * known) { longer.push(low) }
     if has_square(low + known, n, 2 * known) { longer.push(low + known) }
   }

@@ -57,12 +57,10 @@ pub fn print(
   }
 
   sources = sources_of(listed, hits, area)
-  prove any source in sources { stands_for(source, hits[0], area) }
   found = sources.count(source => source is :found(_))
   text.extend(summary(found, sources.size - found))
 
   list = print_triangles(text, area, sources, listed)
-  proof lists_its_sources(list, sources, hits, area)
   list
 }
 
@@ -117,9 +115,6 @@ fn print_triangles(
   recipes = listing.workshop.recipes(listing.order.map(id => listing.entries[id].vector))
   var audit = Audit(area), first = 0
   while first < recipes.size {
-    invariant first <= recipes.size, audit.area == area, have_sources(audit.list, sources[..first])
-    invariant sent() + text == old text + text_of_all(audit.list)
-
     batch = recipes[first..].first_items(lanes)
     sides = listing.workshop.sides(batch)
     for at in first..first + batch.size {
@@ -135,7 +130,6 @@ fn print_triangles(
         panic("a hypotenuse has the wrong size")
       }
 
-      proof one_more_text(audit.list, Printed { source: sources[at], sides: triangle.value() })
       audit.admit(sources[at], triangle) catch fault {
         panic("a triangle failed its check: {fault}")
       }

@@ -40,9 +40,6 @@ pub proof fn known_points_are_within() {
   claim Hit { numerator: -5, denominator: 9 }.is_within(5, 9)
   claim Hit { numerator: 25, denominator: 4 }.is_within(5, 25)
 
-  divisors.coprime_by_sum(-4, 1, 0, 1)
-  divisors.coprime_by_sum(-5, 9, -2, -1)
-  divisors.coprime_by_sum(25, 4, 1, -6)
   divisors.is_square_of(36, 6)
   divisors.is_square_of(90_000, 300)
   divisors.is_square_of(22_500, 150)
@@ -87,7 +84,6 @@ fn search_class(edit hits: List<Hit>, edit sieve: Sieve, area: Area, limit: Limi
 
   families = class.conic.families()
   for at, family in families {
-    invariant (old hits).is_prefix_of(hits)
     invariant every target: Target {
       if any done in families[..at] { is_in(done, class, target, area, limit) } {
         has_target(hits, target)
@@ -100,9 +96,7 @@ fn search_class(edit hits: List<Hit>, edit sieve: Sieve, area: Area, limit: Limi
   prove every wanted: Wanted {
     if class.reaches(wanted, area, limit) { has_wanted(hits, wanted) }
   } by {
-    unfold class.reaches(wanted, area, limit)
     roots_solve_conic(class, class.target(wanted), area, limit)
-    prove has_target(hits, class.target(wanted))
   }
 }
 
@@ -124,7 +118,6 @@ fn confirm_all(
   }
 
   for at, (s, t) in survivors {
-    invariant (old hits).is_prefix_of(hits)
     invariant every target: Target {
       if is_in(family, class, target, area, limit)
           and has_pair_for(survivors[..at], family, target) {
@@ -133,11 +126,6 @@ fn confirm_all(
     }
 
     (root, y) = (family.x.at(s, t), family.y.at(s, t))
-    prove every target: Target {
-      if family.gives_at(Pair { s, t }, target.roots.root, target.roots.y) {
-        are_coprime(s, t) and root == target.roots.root and max(y, -y) == target.roots.y
-      }
-    }
 
     if class.reach.has(root, y) and share_no_factor(s, t) {
       confirm(edit hits, area, limit, class, Int(root), y)
@@ -165,7 +153,6 @@ fn confirm(edit hits: List<Hit>, area: Area, limit: Limit, class: Class, root: I
     if is_at(class, target, area, limit, root, y) { 0 < small < large and small <= limit }
   } by {
     descent.small_is_bounded(class, target, area, limit)
-    unfold class.is_solved_by(target.roots)
   }
 
   // Both the numerator of x and that of its partner are at least `small`.
@@ -225,12 +212,7 @@ fn share_no_factor(a: Int, b: Int) -> Bool {
   claim if are_coprime(a, b) { result }
 
   common = a.gcd(b)
-  proof if are_coprime(a, b) {
-    divisors.not_both_even(a, b)
-    divisors.divides_by_remainder(common, a)
-    divisors.divides_by_remainder(common, b)
-    divisors.shares_only_one(a, b, common)
-  }
+  proof if are_coprime(a, b) { divisors.divides_by_remainder(common, a) }
 
   common == 1
 }
@@ -238,7 +220,6 @@ fn share_no_factor(a: Int, b: Int) -> Bool {
 fn has_square_quotient(n: i128, times: i128) -> Bool {
   claim if is_square_times(n, times) { result }
 
-  proof unfold is_square_times(n, times)
   n % times == 0 and exact_square_root(Integer.from_i128(n / times)) is not none
 }
 

@@ -122,8 +122,6 @@ fn Sieve.fill(edit self, class: Class, family: Family, count: Size) -> Bool {
   product = weights.0 * class.conic.b * class.conic.c
   var filled = 0
   while filled < count and @count < max_tables {
-    invariant @is_safe(weights, family)
-
     prime = odd_primes[@count - 1]
 
     // Modulo a prime of the area, the class has only squares.
@@ -137,7 +135,6 @@ fn Sieve.fill(edit self, class: Class, family: Family, count: Size) -> Bool {
     if not @keep_table(weights, family) { return false }
   }
 
-  proof safe_tables_keep(@tables[..@count], weights, family)
   true
 }
 
@@ -151,9 +148,7 @@ inline fn Sieve.keep_table(edit self, _weights: Weights, _family: Family) -> Boo
     if is_solution(_weights.0, _weights.1, _family, pair) { result }
   }
 
-  proof unfold @tables[@count].keeps_solutions(_weights.0, _weights.1, _family, 0)
   has_any = @tables[@count].repeat()
-  prove @tables[@count].keeps_solutions(_weights.0, _weights.1, _family, 0)
   @count += 1
   has_any
 }
@@ -167,11 +162,9 @@ fn Table.repeat(edit self) -> Bool {
   for s in 0..block_words {
     invariant every at in 0..@modulus + s { @words[at] == (old @words)[at % @modulus] }
 
-    prove (@modulus + s) % @modulus == s % @modulus
     @words[@modulus + s] = @words[s]
   }
 
-  prove every at in 0..@modulus { @words[at] == (old @words)[at] }
   prove every pair: Pair {
     if (old self).keeps(pair, 0) { @keeps(pair, 0) and @words[pair.s.floor_mod(@modulus)] != 0 }
   } by {
@@ -187,10 +180,7 @@ simd fn Table.fill_for_sixteen(edit self, weights: Weights, family: Family) {
 
   @modulus = 16
   for s in 0..16 {
-    invariant every done in 0..s { is_word_for_sixteen(@words[done], weights, family, done) }
-
     pattern = masks.bitmask_x16(t => passes_sixteen(weights, family, u16(s), u16(t)))
-    proof repeats_four_times(pattern)
     @words[s] = u64(pattern) * 0x1_0001_0001_0001
     prove is_word_for_sixteen(@words[s], weights, family, s)
   }
@@ -262,14 +252,12 @@ simd fn Table.fill_for_prime(edit self, prime: Prime, weights: Weights, family: 
     spec before = ratios
     for t in 0..64 { ratios[t] = sum_mod(ratios[t], prime.remainders[t], u8(p)) }
     prove every t in 0..64 { ratios[t] == product_remainder(inverse, t, p) } by {
-      prove ratios[t] == sum_mod(before[t], prime.remainders[t], u8(p))
       next_ratio(prime, inverse, t, before[t])
     }
 
     var row = [u8(0); 64]
     for t in 0..64 { row[t] = passes[Int(ratios[t] & 63)] }
     word = masks.bitmask_x64(t => row[t] != 0)
-    prove is_word_for_inverse(word, passes, inverse, p)
     proof inverses_differ(prime)
     @words[Int(prime.inverses[inverse])] = word
   }
@@ -277,7 +265,6 @@ simd fn Table.fill_for_prime(edit self, prime: Prime, weights: Weights, family: 
   // Where the prime divides s, it doesn't divide t.
   proof terms_add_up(x, y, weights, family, 0, 1, p)
   at_infinity = prime.reduced(x.at(0, 1, prime) +% y.at(0, 1, prime))
-  prove at_infinity == value_remainder(weights, family, 0, 1, p)
   @words[0] = prime.not_multiples * squares[Int(at_infinity)]
   proof inverses_differ(prime)
   prove every pair: Pair {
@@ -305,12 +292,7 @@ inline fn Term.at(self, s: u16, t: u16, prime: Prime) -> u16 {
   proved require @is_small(), s <= 1, t < 64
   claim result == @value(s, t, prime.value), result < 4096
 
-  prove @ss * s + @st * t <= 4096
   form = prime.reduced((@ss *% s +% @st *% t) *% s +% prime.reduced(@tt *% t) *% t)
-  prove form == whole_remainder(
-    (@ss * s + @st * t) * s + whole_remainder(@tt * t, prime.value) * t,
-    prime.value,
-  )
   @weight *% prime.reduced(form *% form)
 }
 
@@ -321,7 +303,6 @@ inline fn Prime.reduced(self, n: u16) -> u16 {
   quotient = u16.wrap((u32(n) * u32(@reciprocal)) >> 16)
   proof quotient_is_close(n, @value, @reciprocal, quotient)
   rest = n -% quotient *% u16(@value)
-  prove rest == n - quotient * @value
   min(rest, rest -% u16(@value))
 }
 
@@ -356,7 +337,6 @@ simd fn Sieve.sift(
   strides = Strides(tables)
   var pairs = List<(Int, Int)>(), first_t = -last_t, moved = 0
   while first_t <= last_t {
-    invariant all_repeat(tables), strides.are_for(tables)
     invariant every pair: Pair {
       if all_keep(filled, pair, 0) { all_keep(tables, pair, moved) }
     }
@@ -397,14 +377,10 @@ inline fn sift_strip(
   }
 
   in_range = u64.max_value() >> max(first_t + 63 - last_t, 0)
-  prove every bit in 0..64 {
-    if first_t + bit <= last_t { has_bit(in_range, bit) }
-  }
 
   (x, y) = (Strip(family.x, first_t), Strip(family.y, first_t))
   var offsets = [u8(0); 32], first_s = 0, leap = 1
   while first_s <= last_s {
-    invariant first_s >= 0, are_offsets(offsets, tables, first_s), (old pairs).is_prefix_of(pairs)
     invariant leap >= 1
     invariant every pair: Pair {
       if is_in_box(family, reach, pair, last_s, last_t)
@@ -468,10 +444,6 @@ inline fn Strides.new(tables: [Table]) -> Strides {
 
   var moduli = [u8(1); 32], steps = [u8(0); 32]
   for i, table in tables {
-    invariant every j in 0..i {
-      moduli[j] == tables[j].modulus and steps[j] == block_words % tables[j].modulus
-    }
-
     (moduli[i], steps[i]) = (u8(table.modulus), u8(block_words) % u8(table.modulus))
   }
 
@@ -494,12 +466,8 @@ inline fn sift_block(tables: [Table], offsets: [u8; 32], in_range: u64) -> [u64;
 
   var block = [in_range; block_words]
   for i, table in tables {
-    invariant keeps_common_bits(block, tables, offsets, in_range)
-
-    spec before = block
     words = table.words[offsets[i]..Int(offsets[i]) + block_words]
     for k in 0..block_words { block[k] &= words[k] }
-    prove every k in 0..block_words { block[k] == before[k] & table.words[offsets[i] + k] }
   }
 
   block
@@ -535,12 +503,7 @@ inline fn advance_all(edit tables: [Table], from: Int, to: Int) {
     if all_keep(old tables, pair, from) { all_keep(tables, pair, to) }
   }
 
-  for i in 0..tables.size {
-    invariant every j in 0..i { tables[j].is_moved((old tables)[j], to - from) }
-    invariant every j in i..tables.size { identical(tables[j], (old tables)[j]) }
-
-    tables[i].advance(to - from)
-  }
+  for i in 0..tables.size { tables[i].advance(to - from) }
 
   proof all_move(old tables, tables, from, to)
 }
@@ -552,7 +515,6 @@ inline fn Table.advance(edit self, distance: Int) {
   down = distance.floor_mod(@modulus)
   up = @modulus - down
   for eighth in 0..(@modulus + block_words + 7) / 8 {
-    invariant every at in 0..8 * eighth { @words[at] == rotated((old @words)[at], down, up) }
     invariant every at in 8 * eighth..64 + block_words { @words[at] == (old @words)[at] }
 
     rotate_eight(edit @words[8 * eighth..8 * eighth + 8], down, up)
@@ -579,12 +541,8 @@ inline fn push_pairs(
   }
 
   var rows = u64(masks.bitmask_x32(k => block[k] != 0))
-  prove every k in 0..block_words {
-    if block[k] != 0 { has_bit(rows, k) }
-  }
 
   while rows != 0 and first_s + masks.first_set_bit(rows) <= last_s {
-    invariant (old pairs).is_prefix_of(pairs)
     invariant every pair: Pair {
       if is_marked(block, pair, first_s, first_t) {
         has_pair(pairs, pair) or has_bit(rows, pair.s - first_s)
@@ -605,7 +563,6 @@ inline fn push_word(edit pairs: List<(Int, Int)>, word: u64, s: Int, first_t: In
 
   var bits = word
   while bits != 0 {
-    invariant (old pairs).is_prefix_of(pairs)
     invariant every pair: Pair {
       if pair.s == s and has_bit(word, pair.t - first_t) {
         has_pair(pairs, pair) or has_bit(bits, pair.t - first_t)

@@ -71,7 +71,6 @@ fn share_no_factor(top: Integer, bottom: Integer) -> Bool {
     (a, b) = (b, a % b)
   }
 
-  proof coprime_by_sum(1, 0, 1, 0)
   a == 1 and b == 0
 }
 
@@ -86,7 +85,6 @@ proof fn leg_is_reduced(a: Ratio, b: Ratio, c: Ratio) {
     (x, y) = bezout(c.top, c.bottom)
     coprime_sum(c.top, c.bottom)
     rest = y * (1 + c.top * x)
-    prove c.top * c.top * x * x + c.bottom * rest == 1
     coprime_by_sum(a.top, a.bottom, own * b.bottom * x * x, other * b.top * x * x + b.bottom * rest)
   }
 }

@@ -128,14 +128,7 @@ proof fn power_is_multiplied(own: Int, before: Int, after: Int, prime: Int, time
   } by {
     exponents.exponent_of_product(p.value, before, prime.power(times))
     exponents.exponent_of_power(p.value, prime, times)
-    if before == 1 {
-      exponents.exponent_of_one(p.value)
-    } else {
-      exponents.has_one_prime(prime, before, p.value)
-    }
   }
-
-  prove exponent(Whole { value: prime }.value, after) == exponent(prime, before) + times
 }
 
 proof fn powers_stay_right(before: Conic, after: Conic, prime: Int, times: Int) {
@@ -147,17 +140,11 @@ proof fn powers_stay_right(before: Conic, after: Conic, prime: Int, times: Int) 
 
   claim after.has_its_powers(), have_distinct_primes(after.powers)
 
-  unfold are_multiplied(before.powers, after.powers, prime, prime.power(times))
-  unfold before.has_its_powers()
   prove every i, power in after.powers {
     is_power_of(power.prime, power.value)
       and exponent(power.prime, power.value) == after.exponent(power.prime)
   } by {
-    own = Whole { value: power.prime }
-    prove after.exponent(own.value)
-      == before.exponent(own.value) + if own.value == prime { times } else { 0 }
     if i == before.powers.size {
-      prove before.exponent(own.value) == 0
       exponents.exponent_of_one(prime)
       power_is_multiplied(power.prime, 1, power.value, prime, times)
     }
@@ -166,13 +153,6 @@ proof fn powers_stay_right(before: Conic, after: Conic, prime: Int, times: Int) 
       power_is_multiplied(power.prime, before.powers[i].value, power.value, prime, times)
     }
   }
-
-  prove any power in after.powers { power.prime == prime }
-  prove every p: Whole {
-    after.exponent(p.value) == 0 or any power in after.powers { power.prime == p.value }
-  }
-
-  unfold after.has_its_powers()
 }
 
 proof fn placing_follows(before: Class, after: Class, place: Place, prime: Int, times: Int) {
@@ -191,7 +171,6 @@ proof fn placing_follows(before: Class, after: Class, place: Place, prime: Int, 
 
   claim after.follows(before, place, prime, times)
 
-  unfold after.follows(before, place, prime, times)
   if not (before.is_sound() and is_prime(prime)) { return }
 
   prove every p: Whole {
@@ -205,37 +184,10 @@ proof fn placing_follows(before: Class, after: Class, place: Place, prime: Int, 
     exponents.exponent_of_product(p.value, before.d, value)
   }
 
-  unfold before.is_sound()
-  if place is :in_d {
-    unfold before.conic.has_its_powers()
-    unfold after.conic.has_its_powers()
-  } else {
-    powers_stay_right(before.conic, after.conic, prime, times)
-  }
-
-  unfold after.is_sound()
+  if place is not :in_d { powers_stay_right(before.conic, after.conic, prime, times) }
 }
 
 // ## The placed primes
-
-proof fn odd_factors_are_placed(factors: [Factor], placed: [Factor], area: Int) {
-  require are_factors_of(factors, area), are_distinct(placed), lists(placed, 2)
-  require every own in factors { own.exponent % 2 == 0 or placed.has(own) }
-  require every own in placed {
-    if own.exponent % 2 == 1 {
-      factors.has(own)
-    } else {
-      own.prime == 2 and every other in factors { other.prime != 2 or other.exponent % 2 == 0 }
-    }
-  }
-
-  claim are_placed(placed, area)
-
-  unfold are_factors_of(factors, area)
-  unfold is_prime(2)
-  prove exponent(Whole { value: 2 }.value, area) == 0 or lists(factors, 2)
-  unfold are_placed(placed, area)
-}
 
 proof fn nothing_is_placed(class: Class, placed: [Factor]) {
   require class.conic.a == 1,
@@ -244,10 +196,6 @@ proof fn nothing_is_placed(class: Class, placed: [Factor]) {
     class.d == 1,
     class.conic.powers.size == 0
   claim every split: Split { class.has_placed(split, placed, 0) }
-
-  prove every p: Whole { exponent(p.value, 1) == 0 } by { exponents.exponent_of_one(p.value) }
-  prove class.conic.has_its_powers()
-  prove class.is_sound()
 }
 
 proof fn one_more_listed(factors: [Factor], at: Int, p: Int) {
@@ -287,7 +235,6 @@ proof fn one_more_is_placed(
 
   claim after.has_placed(split, placed, at + 1)
 
-  prove are_distinct(placed) by { unfold are_placed(placed, split.area) }
   (first, second) = (
     Int(own.exponent % 2 == 0 and place is not :in_d),
     Int(own.exponent % 2 == 1 or place is not :in_d),
@@ -302,32 +249,23 @@ proof fn one_more_is_placed(
       == if lists(placed[..at + 1], p.value) { split.times(p.value).odd() } else { Times {} }
   } by {
     one_more_listed(placed, at, p.value)
-    unfold before.has_placed(split, placed, at)
     if first == 1 { follows_at(before, middle, :in_d, own.prime, 1, p) }
-    if second == 1 { follows_at(middle, after, place, own.prime, 1, p) }
   }
-
-  unfold after.has_placed(split, placed, at + 1)
 }
 
 proof fn follows_at(before: Class, after: Class, place: Place, prime: Int, times: Int, p: Whole) {
   require after.follows(before, place, prime, times), before.is_sound(), is_prime(prime)
   claim after.times(p.value)
     == before.times(p.value).plus(place, if p.value == prime { times } else { 0 })
-
-  unfold after.follows(before, place, prime, times)
 }
 
 proof fn all_are_placed(class: Class, split: Split, placed: [Factor]) {
   require split.suits(placed), class.has_placed(split, placed, placed.size)
   claim class.is_partly_for(split, [])
 
-  unfold class.has_placed(split, placed, placed.size)
   prove every p: Whole { class.times(p.value) == split.times(p.value).odd() } by {
     if not lists(placed, p.value) { other_primes_are_even(split, placed, p) }
   }
-
-  unfold class.is_partly_for(split, [])
 }
 
 // ## The square factors
@@ -342,8 +280,6 @@ proof fn partly_at(class: Class, split: Split, done: [Factor], p: Whole) {
   require class.is_partly_for(split, done)
   claim class.times(p.value)
     == if lists(done, p.value) { split.in_class(p.value) } else { split.times(p.value).odd() }
-
-  unfold class.is_partly_for(split, done)
 }
 
 proof fn is_not_in_product(b: Int, c: Int, d: Int, p: Int) {
@@ -358,8 +294,6 @@ proof fn is_not_in_product(b: Int, c: Int, d: Int, p: Int) {
 
   exponents.exponent_of_product(p, b, c)
   exponents.exponent_of_product(p, b * c, d)
-  exponents.has_exponent(p, b * c * d)
-  divisors.divides_by_remainder(p, b * c * d)
 }
 
 proof fn one_more_square(class: Class, more: [Class], split: Split, factors: [Factor], at: Int) {
@@ -393,14 +327,6 @@ proof fn one_more_square(class: Class, more: [Class], split: Split, factors: [Fa
       } else {
         split.times(p.value).odd()
       }
-  } by {
-    one_more_listed(factors, at, p.value)
-    partly_at(class, split, factors[..at], p)
-    if half > 0 { follows_at(class, next, :in_a, prime, 2 * half, p) }
-  }
-
-  prove next.is_partly_for(split, factors[..at + 1]) by {
-    unfold next.is_partly_for(split, factors[..at + 1])
   }
 }
 
@@ -409,12 +335,8 @@ proof fn no_factor_is_left(class: Class, split: Split, factors: [Factor]) {
   claim class.is_for(split)
 
   prove every p: Whole { class.times(p.value) == split.in_class(p.value) } by {
-    unfold are_factors_of(factors, split.area)
-    partly_at(class, split, factors, p)
     prime_has_one_place(split, p.value)
   }
-
-  unfold class.is_for(split)
 }
 
 // ## The point's roots
@@ -450,9 +372,6 @@ proof fn roots_solve(class: Class, split: Split) {
   exponents.square_times_by_exponents(class.conic.b, split.small)
   exponents.square_times_by_exponents(class.conic.c, split.large - split.small)
   exponents.square_times_by_exponents(class.d, split.large + split.small)
-  prove are_coprime(split.large, split.small) by { unfold split.is_point() }
-  unfold class.roots(split)
-  unfold class.is_solved_by(roots)
 }
 
 proof fn class_has_target(class: Class, wanted: Wanted, area: Int, limit: Int) {
@@ -462,24 +381,17 @@ proof fn class_has_target(class: Class, wanted: Wanted, area: Int, limit: Int) {
   (split, a, root) = (wanted.split, class.conic.a, class.roots(wanted.split).root)
   roots_solve(class, split)
   prove area % a == 0 and are_coprime(area / a, root) by {
-    unfold class.is_for(split)
     exponents.divides_by_exponents(a, area)
-    divisors.divides_by_remainder(a, area)
     divisors.divisor_is_smaller(a, area)
-    prove root > 0 by { unfold class.is_solved_by(class.roots(split)) }
     prove every p: Whole {
       exponent(p.value, area / a) == 0 or exponent(p.value, root) == 0
     } by {
       exponents.exponent_of_divisor(p.value, a, area)
-      exponents.exponent_of_product(p.value, a, root)
       exponents.exponent_of_product(p.value, a * root, root)
     }
 
     exponents.coprime_by_exponents(area / a, root)
   }
-
-  unfold wanted.is_within(area, limit)
-  unfold class.has(class.target(wanted), area, limit)
 }
 
 proof fn reach_changes_nothing(class: Class, kept: Class, wanted: Wanted, area: Int, limit: Int) {
@@ -491,11 +403,9 @@ proof fn reach_changes_nothing(class: Class, kept: Class, wanted: Wanted, area: 
   claim kept.reaches(wanted, area, limit)
 
   prove kept.roots(wanted.split) == target.roots
-  unfold class.has(target, area, limit)
   unfold class.is_solved_by(target.roots)
   unfold kept.has(target, area, limit)
   unfold kept.is_solved_by(target.roots)
-  unfold kept.reaches(wanted, area, limit)
 }
 
 // ## The remainders by 16, and by square factors
@@ -535,9 +445,7 @@ proof fn term_has_remainder(factor: Int, root: Int) {
   claim (factor % 16 * square_remainder(root) - factor * root * root) % 16 == 0
 
   low = root.floor_mod(16)
-  unfold square_remainder(root)
-  prove square_remainder(root) == low * low % 16
-  prove low * low % 16 is 0 | 1 | 4 | 9 by { cases low }
+  prove low * low % 16 is 0 | 1 | 4 | 9
 }
 
 proof fn square_fits(n: Int, times: Int, square: Int) {
@@ -562,7 +470,6 @@ proof fn squares_fit_sixteen(class: Class, roots: Roots) {
   divisors.not_both_even(a * roots.root * roots.root, b * roots.y * roots.y)
   square_fits(large - small, c % 16, squares.z)
   square_fits(large + small, d % 16, squares.w)
-  unfold fit_sixteen(a % 16, b % 16, c % 16, d % 16, squares)
 }
 
 spec fn Class.suits_square(self, prime: Positive) -> Bool {
@@ -579,25 +486,11 @@ proof fn higher_power_is_in_a(class: Class, split: Split, power: PrimePower) {
 
   prime = power.prime
   prove is_power_of(prime, power.value)
-      and exponent(prime, power.value) == class.conic.exponent(prime) by {
-    unfold class.conic.has_its_powers()
-  }
-
-  prove class.times(prime) == split.in_class(Whole { value: prime }.value) by {
-    unfold class.is_for(split)
-  }
+    and exponent(prime, power.value) == class.conic.exponent(prime)
 
   prime_has_one_place(split, prime)
   exponents.has_one_prime(prime, power.value, prime)
-  if exponent(prime, power.value) == 1 {
-    prove every p: Whole { exponent(p.value, power.value) <= exponent(p.value, prime) } by {
-      exponents.has_one_prime(prime, power.value, p.value)
-      exponents.exponent_of_prime(p.value, prime)
-    }
-
-    exponents.divides_by_exponents(power.value, prime)
-    divisors.divisor_is_smaller(power.value, prime)
-  }
+  if exponent(prime, power.value) == 1 { exponents.divides_by_exponents(power.value, prime) }
 }
 
 proof fn square_factor_suits(class: Class, split: Split, power: PrimePower) {
@@ -609,20 +502,8 @@ proof fn square_factor_suits(class: Class, split: Split, power: PrimePower) {
   (p, b, d) = (power.prime, class.conic.b, class.d)
   Roots { y, w, .. } = class.roots(split)
   higher_power_is_in_a(class, split, power)
-  prime_has_one_place(split, p)
   exponents.has_exponent(p, split.large)
-  exponents.has_exponent(p, split.small)
   roots_solve(class, split)
   exponents.prime_in_product(p, b * y, y)
-  divisors.is_multiple(p, p, 1)
-  divisors.divides_sum(
-    p,
-    b * d % p * (w * w) - (b * y) * (b * y),
-    split.large,
-    b,
-    p,
-    -(b * d / p) * w * w,
-  )
   euler.square_passes(b * d % p, b * y, w, p)
-  unfold class.suits_square(p)
 }

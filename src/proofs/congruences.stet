@@ -93,7 +93,6 @@ proof fn terms_are_coprime(conic: Conic, v: Solution) {
   claim are_coprime(x, y), are_coprime(x, z), are_coprime(y, z), x == y + z
   claim conic.a > 0, conic.b > 0, conic.c > 0
 
-  unfold conic.is_solved_by(v)
   divisors.coprime_parts(x, y, x, z, (1, 0), (1, -1))
   divisors.coprime_parts(x, y, y, z, (1, 1), (1, 0))
 }
@@ -111,9 +110,6 @@ proof fn prime_is_in_one(conic: Conic, v: Solution, p: Int) {
   divisors.coprime_factors(a, v.x * v.x, c, v.z * v.z)
   divisors.coprime_factors(b, v.y * v.y, c, v.z * v.z)
   exponents.exponents_of_coprime(p, a, b)
-  exponents.exponents_of_coprime(p, a, c)
-  exponents.exponents_of_coprime(p, b, c)
-  exponents.exponent_of_product(p, a, b)
   exponents.exponent_of_product(p, a * b, c)
 }
 
@@ -125,20 +121,10 @@ proof fn power_divides_coefficient(conic: Conic, v: Solution, power: PrimePower)
 
   claim divides(power.value, coefficient), is_power_of(power.prime, power.value)
 
-  unfold conic.has_its_powers()
-  unfold conic.axis(power.prime)
-  terms_are_coprime(conic, v)
   prime_is_in_one(conic, v, power.prime)
   exponents.has_one_prime(power.prime, power.value, power.prime)
   exponents.has_exponent(power.prime, conic.a)
   exponents.has_exponent(power.prime, conic.b)
-  divisors.divides_by_remainder(power.prime, conic.a)
-  divisors.divides_by_remainder(power.prime, conic.b)
-  prove every p: Whole {
-    exponent(p.value, power.value) <= exponent(p.value, coefficient)
-  } by {
-    exponents.has_one_prime(power.prime, power.value, p.value)
-  }
 
   exponents.divides_by_exponents(power.value, coefficient)
 }
@@ -185,10 +171,8 @@ proof fn own_root_is_a_root(j: Int, k: Int, s: Int, t: Int, p: Int, m: Positive)
   claim is_root_mod(root, (-j * k).floor_mod(m), p, m), divides(m, root * s - k * t), 0 <= root < m
 
   sum = j * s * s + k * t * t
-  exponents.has_one_prime(p, m, p)
   prove not divides(p, s) and not divides(p, k * t) by {
     divisors.divides_multiple(p, m, sum)
-    divisors.shares_only_one(j * s * s, k * t * t, p)
     exponents.prime_in_product(p, j * s, s)
     exponents.prime_in_product(p, k * t, t)
     if divides(p, s) { divisors.divides_sum(p, k * t * t, sum, 1, j * s * s, -1) }
@@ -196,16 +180,13 @@ proof fn own_root_is_a_root(j: Int, k: Int, s: Int, t: Int, p: Int, m: Positive)
   }
 
   exponents.coprime_to_power(p, m, s)
-  divisors.is_multiple(m, m, 1)
   prove divides(m, root * s - k * t) and 0 <= root < m by {
     (x, y) = divisors.bezout(s, m)
-    unfold own_root(k, s, t, m)
     divisors.coprime_sum(s, m)
     divisors.is_multiple(m, root * s - k * t, -k * t * y - (k * t * x).floor_div(m) * s)
   }
 
   prove not divides(p, root) by {
-    divisors.divides_multiple(p, m, root * s - k * t)
     if divides(p, root) {
       divisors.divides_sum(p, k * t, root, s, root * s - k * t, -1)
     }
@@ -216,7 +197,6 @@ proof fn own_root_is_a_root(j: Int, k: Int, s: Int, t: Int, p: Int, m: Positive)
   divisors.coprime_to_product(m, s, s)
   divisors.divides_other_factor(m, s * s, error)
   divisors.divides_sum(m, (-j * k).floor_mod(m) - root * root, error, -1, m, -(-j * k).floor_div(m))
-  unfold is_root_mod(root, (-j * k).floor_mod(m), p, m)
 }
 
 // The root's congruence is the product with the solution, apart from a factor.
@@ -246,10 +226,7 @@ proof fn root_serves_vector(
   (s, t) = others(axis, v.x, v.y, v.z)
   (e, f) = others(axis, u.x, u.y, u.z)
   power_divides_coefficient(conic, v, power)
-  unfold conic.suits(power, root, v)
-  unfold conic.is_congruence(congruence, power, root)
   unfold congruence.holds(u)
-  unfold conic.product(v, u)
   rest = j * s * e + k * t * f
   divisors.divides_sum(m, rest, j * e + root * f, s, root * s - k * t, -f)
   if axis == 0 {
@@ -289,22 +266,16 @@ proof fn all_powers_divide(conic: Conic, chosen: [Congruence], v: Solution, u: V
 
   (whole, product) = (conic.a * conic.b * conic.c, conic.product(v, u))
   unfold conic.pairs_up(v, u)
-  if product == 0 {
-    divisors.is_multiple(whole, product, 0)
-    return
-  }
+  if product == 0 { return }
 
   sign = if product < 0 { -1 } else { 1 }
   prove every at, power in conic.powers {
     exponent(power.prime, power.value) <= exponent(power.prime, size(product))
   } by {
     unfold conic.serves(chosen[at], power.value, v)
-    divisors.divides_product(power.value, size(product), product, sign)
     exponents.exponent_of_divisor(power.prime, power.value, size(product))
   }
 
-  prime_is_in_one(conic, v, 2)
-  unfold conic.has_its_powers()
   prove every p: Whole { exponent(p.value, whole) <= exponent(p.value, size(product)) } by {
     prime_is_in_one(conic, v, p.value)
   }
@@ -319,16 +290,6 @@ proof fn all_powers_divide(conic: Conic, chosen: [Congruence], v: Solution, u: V
 spec fn Solution.is_flipped(self, v: Solution, axis: Int) -> Bool {
   (s, t) = others(axis, v.x, v.y, v.z)
   others(axis, @x, @y, @z) == (-s, t) or others(axis, @x, @y, @z) == (s, -t)
-}
-
-proof fn mirror_solves(conic: Conic, v: Solution, u: Solution) {
-  require conic.is_solved_by(v), u.mirrors(v)
-  claim conic.is_solved_by(u)
-
-  prove u.x * u.x == v.x * v.x, u.y * u.y == v.y * v.y, u.z * u.z == v.z * v.z
-
-  unfold conic.is_solved_by(v)
-  unfold conic.is_solved_by(u)
 }
 
 proof fn one_of_two_is_served(
@@ -355,24 +316,20 @@ proof fn one_of_two_is_served(
   two_terms_are_left(conic, v, power)
   own_root_is_a_root(j, k, s, t, power.prime, m)
   if conic.has_root(choice, power, root) {
-    unfold conic.suits(power, root, v)
     root_serves(conic, choice, at, root, v)
     return
   }
 
-  unfold conic.is_choice(choice, power, is_fixed)
   prove is_fixed and conic.has_root(choice, power, m - root)
   (e, f) = others(axis, u.x, u.y, u.z)
   other_root_suits(m, root, k, s, t, e, f)
   unfold conic.suits(power, m - root, u)
-  root_serves(conic, choice, at, m - root, u)
 }
 
 proof fn other_root_suits(m: Int, root: Int, k: Int, s: Int, t: Int, e: Int, f: Int) {
   require divides(m, root * s - k * t), (e, f) == (-s, t) or (e, f) == (s, -t)
   claim divides(m, (m - root) * e - k * f)
 
-  divisors.is_multiple(m, m, 1)
   divisors.divides_sum(
     m,
     (m - root) * e - k * f,
@@ -407,10 +364,6 @@ proof fn one_side_is_served(conic: Conic, choice: [Congruence], at: Int, v: Solu
     prove every j in 0..4 {
       side_of(j, axis) or conic.any_serves(choice, at, v.with_signs(j))
     } by {
-      unfold v.with_signs(i)
-      unfold v.with_signs(j)
-      mirror_solves(conic, v, v.with_signs(i))
-      mirror_solves(conic, v, v.with_signs(j))
       one_of_two_is_served(conic, choice, at, true, v.with_signs(i), v.with_signs(j))
     }
   }
@@ -467,13 +420,9 @@ proof fn some_mirror_is_served(
   signs = signs_for(for_first, conic.fixed(choices, second, v, (for_first.0 + 1) % 3))
   mirror = v.with_signs(signs)
   prove mirror.mirrors(v)
-  mirror_solves(conic, v, mirror)
   prove every at, choice in choices { conic.any_serves(choice, at, mirror) } by {
     if at == first or at == second {
       one_side_is_served(conic, choice, at, v)
-      side = side_of(signs, conic.axis(conic.powers[at].prime))
-      prove conic.serves_side(choice, at, v, side)
-      unfold conic.serves_side(choice, at, v, side)
     } else {
       one_of_two_is_served(conic, choice, at, false, mirror, mirror)
     }

@@ -116,12 +116,6 @@ proof fn chord_has_slope(area: Int, p: Triple, q: Triple) {
   rate_on_chord(area * area, p, q, rise, run, -t, 0, 0)
   rate_on_chord(area * area, q, p, -rise, -run, s, 0, 0)
   weights_give_sum(p, q, rise, run, q.z * p.z * p.z * s, -p.z * q.z * q.z * t)
-  weights_scale(p, q, s, t, q.z * p.z * p.z * s, -p.z * q.z * q.z * t)
-}
-
-proof fn weights_scale(p: Triple, q: Triple, s: Int, t: Int, u: Int, v: Int) {
-  require u == q.z * p.z * p.z * s, v == -p.z * q.z * q.z * t
-  claim mixed(s, p, t, q).times(-p.z * p.z * q.z * q.z) == mixed(-q.z * u, p, p.z * v, q)
 }
 
 proof fn weights_give_sum(p: Triple, q: Triple, rise: Int, run: Int, u: Int, v: Int) {
@@ -134,7 +128,6 @@ proof fn weights_give_sum(p: Triple, q: Triple, rise: Int, run: Int, u: Int, v: 
   prove v == x - p.x * q.z * run * run, u == v - run * run * run
   prove p.z * v * q.x - q.z * u * p.x == x * run
   prove p.z * v * q.y - q.z * u * p.y == p.y * q.z * run * run * run + rise * v
-  unfold sum_by_slope(p, q, rise, run)
 }
 
 proof fn scaling_keeps_zeros(p: Triple, factor: Int, q: Triple) {

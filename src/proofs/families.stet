@@ -85,26 +85,19 @@ proof fn shifted_gives_at(family: Family, shifted: Family, times: Int, pair: Pai
 
   claim shifted.gives_at(moved, x, y), shifted.gives(x, y)
 
-  unfold family.gives_at(pair, x, y)
   shifted_value(family.x, shifted.x, times, pair.s, pair.t)
   shifted_value(family.y, shifted.y, times, pair.s, pair.t)
   divisors.coprime_parts(pair.s, pair.t, moved.s, moved.t, (1, times), (0, 1))
-  prove shifted.gives_at(moved, x, y)
 }
 
 proof fn shifted_gives(family: Family, shifted: Family, times: Int) {
   require shifted.is_shifted(family, times)
   claim shifted.stands_for(family)
 
-  prove every conic: Conic {
-    if family.x.is_positive(conic) { shifted.x.is_positive(conic) }
-  }
-
   prove every v: Solution {
     if family.gives(size(v.x), size(v.y)) { shifted.gives(size(v.x), size(v.y)) }
   } by {
     (x, y) = (size(v.x), size(v.y))
-    unfold family.gives(x, y)
     prove every pair: Pair {
       if family.gives_at(pair, x, y) { shifted.gives(x, y) }
     } by {
@@ -119,27 +112,16 @@ proof fn swapped_gives_at(family: Family, swapped: Family, pair: Pair, x: Int, y
   require swapped.is_swapped(family), family.gives_at(pair, x, y)
 
   claim swapped.gives_at(moved, x, y), swapped.gives(x, y)
-
-  unfold family.gives_at(pair, x, y)
-  prove swapped.x.value(pair.t, pair.s) == family.x.value(pair.s, pair.t)
-  prove swapped.y.value(pair.t, pair.s) == family.y.value(pair.s, pair.t)
-  divisors.coprime_both_ways(pair.s, pair.t)
-  prove swapped.gives_at(moved, x, y)
 }
 
 proof fn swapped_gives(family: Family, swapped: Family) {
   require swapped.is_swapped(family)
   claim swapped.stands_for(family)
 
-  prove every conic: Conic {
-    if family.x.is_positive(conic) { swapped.x.is_positive(conic) }
-  }
-
   prove every v: Solution {
     if family.gives(size(v.x), size(v.y)) { swapped.gives(size(v.x), size(v.y)) }
   } by {
     (x, y) = (size(v.x), size(v.y))
-    unfold family.gives(x, y)
     prove every pair: Pair {
       if family.gives_at(pair, x, y) { swapped.gives(x, y) }
     } by {
@@ -170,33 +152,19 @@ proof fn half_gives(conic: Conic, whole: Family, half: Family, x: Int, y: Int) {
   require whole.x.is_positive(conic), whole.gives_twice(x, y)
   claim half.x.is_positive(conic), half.gives(x, y)
 
-  prove half.x.is_positive(conic) by { unfold whole.x.is_positive(conic) }
-
-  unfold whole.gives_twice(x, y)
   prove every pair: Pair {
     if pair.s % 2 == 0 and whole.gives_at(pair, 2 * x, 2 * y) { half.gives(x, y) }
   } by {
-    unfold whole.gives_at(pair, 2 * x, 2 * y)
     halved_value(whole.x, half.x, pair.s, pair.s / 2, pair.t)
     halved_value(whole.y, half.y, pair.s, pair.s / 2, pair.t)
     divisors.coprime_parts(pair.s, pair.t, pair.s / 2, pair.t, (2, 0), (0, 1))
-    prove half.gives_at(Pair { s: pair.s / 2, t: pair.t }, x, y)
   }
-}
-
-proof fn last_is_even(form: Form, s: Int, t: Int) {
-  require s % 2 == 0, t % 2 != 0, form.value(s, t) % 2 == 0
-  claim form.tt % 2 == 0
 }
 
 proof fn even_gives_twice(family: Family, pair: Pair, x: Int, y: Int) {
   require family.gives_at(pair, 2 * x, 2 * y)
   claim if pair.s % 2 == 0 { family.gives_twice(x, y) } by {
-    unfold family.gives_at(pair, 2 * x, 2 * y)
     divisors.not_both_even(pair.s, pair.t)
-    last_is_even(family.x, pair.s, pair.t)
-    last_is_even(family.y, pair.s, pair.t)
-    unfold family.gives_twice(x, y)
   }
 }
 
@@ -222,38 +190,7 @@ proof fn coordinate_of_sum(
 
   claim 2 * v.x == m * p.start + 2 * h * p.across + n * p.end
 
-  mixed_pairing(
-    k.x * v.x,
-    k.y * v.y,
-    k.z * v.z,
-    p,
-    q,
-    r,
-    Column { start: -n * whole, across: h * whole, end: -m * whole },
-    -2 * k.y * k.z,
-    0,
-    0,
-  )
   divisors.cancel(whole, 2 * v.x, m * p.start + 2 * h * p.across + n * p.end)
-}
-
-proof fn mixed_pairing(
-  i: Int,
-  j: Int,
-  k: Int,
-  p: Column,
-  q: Column,
-  r: Column,
-  sum: Column,
-  pp: Int,
-  pq: Int,
-  pr: Int,
-) {
-  require pp == pairing(p, p), pq == pairing(p, q), pr == pairing(r, p)
-  require sum.start == i * p.start + j * q.start + k * r.start
-  require sum.across == i * p.across + j * q.across + k * r.across
-  require sum.end == i * p.end + j * q.end + k * r.end
-  claim pairing(p, sum) == i * pp + j * pq + k * pr
 }
 
 spec fn Conic.share(self, v: Solution, u: Vector) -> Int { quotient(@product(v, u), @a * @b * @c) }
@@ -262,10 +199,6 @@ proof fn has_share(conic: Conic, v: Solution, u: Vector) {
   require conic.pairs_up(v, u)
   claim conic.b * v.y * u.y + conic.c * v.z * u.z - conic.a * v.x * u.x
     == conic.a * conic.b * conic.c * conic.share(v, u)
-
-  unfold conic.pairs_up(v, u)
-  unfold conic.product(v, u)
-  divisors.has_quotient(conic.a * conic.b * conic.c, conic.product(v, u))
 }
 
 proof fn weighted_sum_of_sum(
@@ -285,8 +218,6 @@ proof fn weighted_sum_of_sum(
   require v.z == m * s.z + 2 * h * a.z + n * e.z, w.x * e.x + w.y * e.y + w.z * e.z == -m * whole
 
   claim h * h == m * n
-
-  divisors.cancel(whole, h * h, m * n)
 }
 
 proof fn is_a_sum(conic: Conic, frame: Frame, v: Solution, m: Int, h: Int, n: Int) {
@@ -300,9 +231,7 @@ proof fn is_a_sum(conic: Conic, frame: Frame, v: Solution, m: Int, h: Int, n: In
 
   Conic { a, b, c, .. } = conic
   (xs, ys, zs) = (frame.xs(), frame.ys(), frame.zs())
-  unfold conic.is_solved_by(v)
   prove a * b * c > 0
-  unfold frame.is_for(conic)
   has_share(conic, v, frame.start)
   has_share(conic, v, frame.across)
   has_share(conic, v, frame.end)
@@ -336,29 +265,25 @@ proof fn are_squares(m: Int, h: Int, n: Int, times: Int, s: Int, t: Int) {
   claim are_coprime(s, t), m == times * s * s, h == times * s * t, n == times * t * t
 
   unfold as_squares(m, h, n)
-  if m == 0 {
-    divisors.coprime_by_sum(0, 1, 0, 1)
-    return
-  }
+  if m == 0 { return }
 
   common = divisors.common_factor(m, h)
   divisors.coprime_quotients(m, h)
   divisors.cancel(common, t * t * common, s * n)
   divisors.coprime_to_product(s, t, t)
+
+  // Since s shares no factor with t, this leaves it to divide the common factor.
   divisors.is_multiple(s, t * t * common, n)
   divisors.divides_other_factor(s, t * t, common)
   divisors.has_quotient(s, common)
-  divisors.cancel(s, n, times * t * t)
 }
 
 proof fn value_is_not_negative(form: Form, conic: Conic, s: Int, t: Int) {
   require form.is_positive(conic)
   claim form.value(s, t) >= 0
 
-  unfold form.is_positive(conic)
   middle = 2 * form.ss * s + form.st * t
   prove 4 * form.ss * form.value(s, t) == middle * middle + 4 * (conic.b * conic.c) * (t * t)
-  prove middle * middle >= 0, (conic.b * conic.c) * (t * t) >= 0
 }
 
 proof fn times_is_small(x: Int, y: Int, times: Int, for_x: Int, for_y: Int) {
@@ -394,8 +319,6 @@ proof fn frame_gives(
     or swapped.gives_twice(x, y)
 
   prove whole.x.is_positive(conic) and are_coprime(v.x, v.y) by {
-    unfold frame.is_for(conic)
-    unfold conic.is_solved_by(v)
     divisors.coprime_factors(v.x, conic.a * v.x, v.y, conic.b * v.y)
   }
 
@@ -410,11 +333,8 @@ proof fn frame_gives(
     multiple_of_value(whole.y, m, h, n, times, s, t)
     value_is_not_negative(whole.x, conic, s, t)
     times_is_small(v.x, v.y, times, whole.x.value(s, t), whole.y.value(s, t))
-    unfold whole.gives_at(pair, x, y)
-    unfold whole.gives_at(pair, 2 * x, 2 * y)
   }
 
-  unfold whole.gives(x, y)
   if whole.gives_at(pair, x, y) { return }
 
   shifted_gives_at(whole, shifted, 1, pair, 2 * x, 2 * y)

@@ -27,13 +27,6 @@ spec fn weighted_sum(sums: [u32; 64], count: Int) -> Int {
   weighted_sum(sums, count - 1) + sums[count - 1] * weights[count - 1]
 }
 
-proof fn no_columns(sums: [u32; 64], count: Int) {
-  require every k in 0..64 { sums[k] == 0 }
-  claim read_as_digits(sums, count) == 0
-
-  if count > 0 { no_columns(sums, count - 1) }
-}
-
 proof fn row_adds_up(before: [u32; 64], after: [u32; 64], row: [u8], skipped: Int, count: Int) {
   require row.size == 64, 0 <= skipped <= 64, 0 <= count <= 64
   require every k in 0..skipped { after[k] == before[k] }
@@ -41,18 +34,7 @@ proof fn row_adds_up(before: [u32; 64], after: [u32; 64], row: [u8], skipped: In
   claim read_as_digits(after, count)
     == read_as_digits(before, count) + value_of(row[skipped..max(count, skipped)])
 
-  unfold read_as_digits(after, count)
-  unfold read_as_digits(before, count)
   if count > 0 { row_adds_up(before, after, row, skipped, count - 1) }
-  if count > skipped { last_digit(row, skipped, count) }
-}
-
-proof fn last_digit(bytes: [u8], start: Int, end: Int) {
-  require 0 <= start < end <= bytes.size
-  claim value_of(bytes[start..end])
-    == 10 * value_of(bytes[start..end - 1]) + digit_of(bytes[end - 1])
-
-  prove bytes[start..end][..end - start - 1] == bytes[start..end - 1]
 }
 
 proof fn value_of_parts(bytes: [u8], start: Int, middle: Int, end: Int) {
@@ -61,12 +43,7 @@ proof fn value_of_parts(bytes: [u8], start: Int, middle: Int, end: Int) {
   claim value_of(bytes[start..end])
     == value_of(bytes[start..middle]) * Int(10).power(end - middle) + value_of(bytes[middle..end])
 
-  if end > middle {
-    value_of_parts(bytes, start, middle, end - 1)
-    last_digit(bytes, start, end)
-    last_digit(bytes, middle, end)
-    prove Int(10).power(end - middle) == 10 * Int(10).power(end - 1 - middle)
-  }
+  if end > middle { value_of_parts(bytes, start, middle, end - 1) }
 }
 
 proof fn one_more_row(bytes: [u8], start: Int, middle: Int, end: Int, total: Int) {
@@ -77,12 +54,11 @@ proof fn one_more_row(bytes: [u8], start: Int, middle: Int, end: Int, total: Int
 
   value_of_parts(bytes, start, middle, end)
   weight_is_power(63 - period)
-  prove Int(10).power(period) % check_prime == 1
 }
 
 proof fn next_weight(k: Int) {
   require 0 <= k < 63
-  claim weights[k] == 10 * weights[k + 1] % check_prime by { cases k }
+  claim weights[k] == 10 * weights[k + 1] % check_prime
 }
 
 proof fn weight_is_power(k: Int) {
@@ -90,32 +66,17 @@ proof fn weight_is_power(k: Int) {
   decreases 64 - k
   claim weights[k] == Int(10).power(63 - k) % check_prime
 
-  if k < 63 {
-    weight_is_power(k + 1)
-    next_weight(k)
-  }
+  if k < 63 { weight_is_power(k + 1) }
 }
 
 proof fn weights_stand_for_powers(sums: [u32; 64], count: Int) {
   require 1 <= count <= 64
   claim agree(weighted_sum(sums, count), read_as_digits(sums, count) * weights[count - 1])
 
-  unfold read_as_digits(sums, count) 2
   if count > 1 {
     weights_stand_for_powers(sums, count - 1)
     next_weight(count - 2)
-    one_more_column(
-      weighted_sum(sums, count - 1),
-      read_as_digits(sums, count - 1),
-      sums[count - 1],
-      weights[count - 1],
-    )
   }
-}
-
-proof fn one_more_column(total: Int, value: Int, sum: Int, weight: Int) {
-  require weight >= 0, agree(total, value * (10 * weight % check_prime))
-  claim agree(total + sum * weight, (10 * value + sum) * weight)
 }
 
 spec fn first_digits(digits: [u8], count: Int) -> Int {
@@ -139,7 +100,6 @@ proof fn first_digits_are_a_prefix(digits: [u8], count: Int) {
     == value_of(digits[0..min(count, digits.size)]) * Int(10).power(count - digits.size)
 
   if count > 0 { first_digits_are_a_prefix(digits, count - 1) }
-  if 0 < count <= digits.size { last_digit(digits, 0, count) }
 }
 
 proof fn leading_digits_bound(digits: [u8]) {
@@ -150,12 +110,7 @@ proof fn leading_digits_bound(digits: [u8]) {
     < (first_digits(digits, leading_digits) + 1) * Int(10).power(digits.size)
 
   first_digits_are_a_prefix(digits, leading_digits)
-  prove Int(10).power(leading_digits) == 10_000
-  prove digits[0..digits.size] == digits
-  if digits.size < leading_digits {
-    power_of_sum(10, leading_digits - digits.size, digits.size)
-  } else {
-    power_of_sum(10, digits.size - leading_digits, leading_digits)
+  if digits.size >= leading_digits {
     value_of_parts(digits, 0, leading_digits, digits.size)
     value_is_below_power(digits[leading_digits..digits.size])
   }
@@ -176,10 +131,7 @@ proof fn leading_digits_decide(a: [u8], b: [u8], c: [u8], d: [u8], shift: Int) {
   product_bounds(c, d)
   power_of_sum(10, a.size + b.size, shift)
   power_grows_with_exponent(10, a.size + b.size + shift, c.size + d.size + 1)
-  prove left * Int(10).power(shift) <= 10 * right
   product_grows(10 * above, left, below * Int(10).power(shift), left)
-  product_grows(below, left * Int(10).power(shift), below, 10 * right)
-  prove above * left <= below * right
 }
 
 proof fn product_bounds(a: [u8], b: [u8]) {
@@ -192,14 +144,9 @@ proof fn product_bounds(a: [u8], b: [u8]) {
   claim scaled
     < (first_digits(a, leading_digits) + 1) * (first_digits(b, leading_digits) + 1) * unit
 
-  (p, q) = (first_digits(a, leading_digits), first_digits(b, leading_digits))
-  (u, v) = (Int(10).power(a.size), Int(10).power(b.size))
-  (x, y) = (10_000 * value_of(a), 10_000 * value_of(b))
   leading_digits_bound(a)
   leading_digits_bound(b)
   power_of_sum(10, a.size, b.size)
-  product_grows(p * u, q * v, x, y)
-  product_grows(x, y, (p + 1) * u, (q + 1) * v)
 }
 
 proof fn product_grows(a: Int, b: Int, c: Int, d: Int) {
@@ -215,8 +162,6 @@ proof fn prefix_bounds(digits: [u8], at: Int) {
 
   claim prefix * unit <= value_of(digits) < (prefix + 1) * unit
 
-  prove digits[0..digits.size] == digits
-  last_digit(digits, 0, at + 1)
   value_of_parts(digits, 0, at + 1, digits.size)
   value_is_below_power(digits[at + 1..digits.size])
 }
@@ -225,8 +170,6 @@ proof fn shorter_is_less(a: [u8], b: [u8]) {
   require is_numeral(a), is_numeral(b), a.size < b.size
   claim value_of(a) < value_of(b)
 
-  value_is_below_power(a)
-  prefix_bounds(b, 0)
   power_grows_with_exponent(10, a.size, b.size - 1)
 }
 

@@ -22,7 +22,6 @@ proof fn overlaps_add_up(a: u64, b: u64, mask: u64) {
   claim (overlap(a ^ b, mask) == 0) == (overlap(a, mask) == overlap(b, mask))
 
   parities_add_up(a & mask, b & mask)
-  prove (a ^ b) & mask == (a & mask) ^ (b & mask)
 }
 
 proof fn one_more_bit(bits: u64, mask: u64, bit: Int) {
@@ -39,7 +38,6 @@ proof fn single_bits_combine(steps: [u64], bits: u64, count: Int) {
   require 0 <= count <= steps.size < 64, every bit, step in steps { step == u64(1) << bit }
   claim combined(steps, bits, count) == bits ^ ((bits >> count) <<% count)
 
-  unfold combined(steps, bits, count)
   if count > 0 {
     single_bits_combine(steps, bits, count - 1)
     next_low_bit(bits, count)
@@ -79,8 +77,6 @@ proof fn cleared_steps_combine(
   claim combined(after, bits, count) == without(combined(before, bits, count), pivot, mask)
 
   if count > 0 {
-    unfold combined(before, bits, count)
-    unfold combined(after, bits, count)
     cleared_steps_combine(before, after, pivot, mask, bits, count - 1)
     clearing_is_linear(combined(before, bits, count - 1), before[count - 1], pivot, mask)
   }

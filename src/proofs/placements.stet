@@ -56,13 +56,6 @@ spec fn Split.bits(self, placed: [Factor]) -> u64 {
   @low_bits(placed, 2 * placed.size)
 }
 
-proof fn has_its_bits(split: Split, placed: [Factor]) {
-  require placed.size < 32
-  claim parity.fits(split.bits(placed), 2 * placed.size)
-
-  unfold split.bits(placed)
-}
-
 proof fn bits_at(split: Split, placed: [Factor], at: Int) {
   spec times = split.times(placed[at].prime)
 
@@ -70,10 +63,6 @@ proof fn bits_at(split: Split, placed: [Factor], at: Int) {
 
   claim has_bit(split.bits(placed), 2 * at) == ((times.a + times.b) % 2 == 1)
   claim has_bit(split.bits(placed), 2 * at + 1) == ((times.a + times.c) % 2 == 1)
-
-  unfold split.bits(placed)
-  unfold split.sets_bit(placed, 2 * at)
-  unfold split.sets_bit(placed, 2 * at + 1)
 }
 
 // A prime is in only one of the four numbers, except that 2 can be in the last two.
@@ -88,24 +77,13 @@ proof fn prime_has_one_place(split: Split, p: Int) {
 
   Split { large, small, .. } = split
   (difference, sum) = (large - small, large + small)
-  unfold split.is_point()
-  prove (exponent(Whole { value: p }.value, split.area) + times.total()) % 2 == 0
   divisors.coprime_parts(large, small, large, difference, (1, 0), (1, -1))
   divisors.coprime_parts(large, small, large, sum, (1, 0), (-1, 1))
   divisors.coprime_parts(large, small, small, difference, (1, 1), (1, 0))
   divisors.coprime_parts(large, small, small, sum, (-1, 1), (1, 0))
-  exponents.exponents_of_coprime(p, large, small)
-  exponents.exponents_of_coprime(p, large, difference)
-  exponents.exponents_of_coprime(p, large, sum)
-  exponents.exponents_of_coprime(p, small, difference)
-  exponents.exponents_of_coprime(p, small, sum)
   if times.c > 0 and times.d > 0 {
-    exponents.has_exponent(p, difference)
-    exponents.has_exponent(p, sum)
-    exponents.has_exponent(p, large)
     divisors.divides_sum(p, 2 * large, difference, 1, sum, 1)
     exponents.prime_in_product(p, 2, large)
-    divisors.divisor_is_smaller(p, 2)
   }
 }
 
@@ -128,7 +106,6 @@ proof fn other_primes_are_even(split: Split, placed: [Factor], p: Whole) {
     times.c % 2 == 0,
     times.d % 2 == 0
 
-  unfold are_placed(placed, split.area)
   prime_has_one_place(split, p.value)
 }
 
@@ -147,10 +124,6 @@ spec fn sign_of(n: Int, p: Int) -> Int {
 proof fn prime_has_no_sign(n: Int, rest: Int, p: Int) {
   require p >= 2, rest > 0, n == p * rest
   claim sign_of(n, p) == sign_of(rest, p), rest < n
-
-  divisors.is_multiple(p, n, rest)
-  divisors.divisor_is_smaller(p, n)
-  unfold sign_of(n, p)
 }
 
 proof fn sign_of_product(a: Int, b: Int, p: Int) {
@@ -161,14 +134,11 @@ proof fn sign_of_product(a: Int, b: Int, p: Int) {
   if divides(p, a) {
     divisors.divisor_is_smaller(p, a)
     prime_has_no_sign(a, a / p, p)
-    prime_has_no_sign(a * b, a / p * b, p)
     sign_of_product(a / p, b, p)
     return
   }
 
   if divides(p, b) {
-    divisors.divisor_is_smaller(p, b)
-    prime_has_no_sign(b, b / p, p)
     prime_has_no_sign(a * b, a * (b / p), p)
     sign_of_product(a, b / p, p)
     return
@@ -197,8 +167,6 @@ proof fn one_more_sign(n: Int, p: Int, placed: [Factor], at: Int, sign: Int) {
   require 0 <= at < placed.size,
     sign == if placed[at].prime == p { 0 } else { not_square(placed[at].prime, p) }
   claim adds_sign(n, p, placed, at, exponent(placed[at].prime, n) % 2 == 1, sign)
-
-  unfold sign_by_primes(n, p, placed, at + 1)
 }
 
 spec fn Split.adds_signs(self, p: Int, placed: [Factor], at: Int, sign: Int) -> Bool {
@@ -216,8 +184,6 @@ proof fn exponents_of_products(split: Split, p: Int) {
   claim exponent(p, split.for_ab()) == times.a + times.b,
     exponent(p, split.for_ac()) == times.a + times.c
 
-  unfold split.for_ab()
-  unfold split.for_ac()
   exponents.exponent_of_product(p, split.large, split.small)
   exponents.exponent_of_product(p, split.large, split.large - split.small)
 }
@@ -230,8 +196,6 @@ proof fn bits_add_signs(split: Split, p: Int, placed: [Factor], at: Int, sign: I
   bits_at(split, placed, at)
   exponents_of_products(split, placed[at].prime)
   one_more_sign(split.area, p, placed, at, sign)
-  one_more_sign(split.for_ab(), p, placed, at, sign)
-  one_more_sign(split.for_ac(), p, placed, at, sign)
 }
 
 // The number `rest` has the first primes as often as n does, and all the others evenly often.
@@ -261,7 +225,6 @@ proof fn sign_is_by_primes(n: Int, rest: Int, p: Int, placed: [Factor], count: I
   }
 
   last = Int(placed[count - 1].prime)
-  unfold sign_by_primes(n, p, placed, count)
   if exponent(last, rest) % 2 == 0 {
     sign_is_by_primes(n, rest, p, placed, count - 1)
     return
@@ -275,10 +238,6 @@ proof fn sign_is_by_primes(n: Int, rest: Int, p: Int, placed: [Factor], count: I
     exponents.exponent_of_prime(q.value, last)
   }
 
-  prove every i in 0..count - 1 {
-    exponent(Whole { value: placed[i].prime }.value, next) == exponent(placed[i].prime, n)
-  }
-
   sign_is_by_primes(n, next, p, placed, count - 1)
   sign_of_product(rest, last, p)
   sign_of_prime(last, p)
@@ -289,8 +248,6 @@ proof fn sign_of_prime(prime: Int, p: Int) {
   claim sign_of(prime, p) == if prime == p { 0 } else { not_square(prime, p) }
 
   sign_of_product(1, 1, p)
-  prime_has_no_sign(p, 1, p)
-  if divides(p, prime) { exponents.prime_divisors(prime, p) }
 }
 
 // ## The equations
@@ -329,8 +286,6 @@ proof fn sign_of_multiple(n: Int, factor: Int, other: Int, multiple: Int, p: Int
   require n - factor * other == multiple or n - factor * other == -multiple
   claim sign_of(n, p) == plus(sign_of(other, p), factor != 1, not_square(factor, p))
 
-  euler.is_odd(p)
-  divisors.divides_product(p, -multiple, multiple, -1)
   euler.same_sign(n, factor * other, p)
   euler.signs_add_up(factor, other, p)
 }
@@ -356,6 +311,8 @@ proof fn signs_are_balanced(split: Split, p: Int) {
   exponents.has_exponent(p, small)
   exponents.has_exponent(p, difference)
   exponents.has_exponent(p, sum)
+
+  // Whichever of the four the prime divides, the other three are then 1, −1 or 2 times each other.
   if times.a > 0 {
     sign_of_multiple(difference, -1, small, large, p)
     sign_of_multiple(sum, 1, small, large, p)
@@ -389,10 +346,8 @@ pub proof fn exponent_of_all(split: Split, p: Int) {
     split.product() > 0
 
   Split { large, small, .. } = split
-  exponents.exponent_of_product(p, large, small)
   exponents.exponent_of_product(p, large - small, large + small)
   exponents.exponent_of_product(p, large * small, (large - small) * (large + small))
-  exponents.exponent_of_product(p, split.area, split.product())
 }
 
 proof fn sign_of_area(split: Split, p: Int) {
@@ -406,9 +361,7 @@ proof fn sign_of_area(split: Split, p: Int) {
     ) % 2
 
   whole = split.area * split.product()
-  exponent_of_all(split, p)
   prove sign_of(whole, p) == 0 by {
-    unfold split.is_point()
     prove every q: Whole { exponent(q.value, whole) % 2 == 0 } by {
       exponent_of_all(split, q.value)
     }
@@ -427,14 +380,7 @@ proof fn equations_are_met(split: Split, placed: [Factor], at: Int) {
   claim split.meets_equations(placed, at)
 
   (p, ab, ac) = (placed[at].prime, split.for_ab(), split.for_ac())
-  prove is_prime(p)
-      and exponent(p, split.area) % 2 == 1
-      and are_prime(placed)
-      and are_distinct(placed) by {
-    unfold are_placed(placed, split.area)
-  }
 
-  prove ab == split.large * split.small, ac == split.large * (split.large - split.small)
   prove every q: Whole {
     if not lists(placed, q.value) {
       exponent(q.value, split.area) % 2 == 0

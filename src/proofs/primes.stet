@@ -1,13 +1,6 @@
 // Why factors that multiply to a number have all of its exponents, and no square root is left out.
 part of primes
 
-proof fn no_factors(factors: [Factor]) {
-  require factors.size == 0
-  claim are_factors_of(factors, 1)
-
-  prove every p: Whole { exponent(p.value, 1) == 0 } by { exponents.exponent_of_one(p.value) }
-}
-
 proof fn one_more_factor(factors: [Factor], at: Int, product: Int) {
   require 0 <= at < factors.size,
     product > 0,
@@ -21,16 +14,11 @@ proof fn one_more_factor(factors: [Factor], at: Int, product: Int) {
 
   (prime, times) = (Int(factors[at].prime), Int(factors[at].exponent))
   next = product * prime.power(times)
-  unfold are_factors_of(factors[..at], product)
   prove every p: Whole {
     exponent(p.value, next) == exponent(p.value, product) + if p.value == prime { times } else { 0 }
   } by {
     exponents.exponent_of_product(p.value, product, prime.power(times))
     exponents.exponent_of_power(p.value, prime, times)
-  }
-
-  prove every i in 0..at + 1 {
-    factors[i].exponent == exponent(Whole { value: factors[i].prime }.value, next)
   }
 }
 
@@ -53,7 +41,6 @@ proof fn root_passes(root: Int, n: Int, prime: Int, modulus: Int) {
 
   unfold is_root_mod(root, n, prime, modulus)
   exponents.has_one_prime(prime, modulus, prime)
-  divisors.divides_multiple(prime, modulus, n - root * root)
   euler.square_passes(n, root, 1, prime)
 }
 
@@ -66,9 +53,6 @@ proof fn only_two_roots(root: Int, other: Int, n: Int, prime: Int, modulus: Int)
   claim other == root or other == modulus - root
 
   (sum, difference) = (root + other, root - other)
-  unfold is_root_mod(other, n, prime, modulus)
-  exponents.has_one_prime(prime, modulus, prime)
-  divisors.is_multiple(modulus, modulus, 1)
   divisors.divides_sum(
     modulus,
     sum * difference,
@@ -77,7 +61,6 @@ proof fn only_two_roots(root: Int, other: Int, n: Int, prime: Int, modulus: Int)
     modulus,
     root * root / modulus,
   )
-  euler.is_odd(prime)
   exponents.prime_in_product(prime, 2, other)
   if divides(prime, sum) {
     if divides(prime, difference) {
@@ -85,12 +68,9 @@ proof fn only_two_roots(root: Int, other: Int, n: Int, prime: Int, modulus: Int)
     }
 
     exponents.coprime_to_power(prime, modulus, difference)
-    divisors.divides_other_factor(modulus, difference, sum)
     divisors.has_quotient(modulus, sum)
   } else {
-    exponents.coprime_to_power(prime, modulus, sum)
     divisors.divides_other_factor(modulus, sum, difference)
-    divisors.has_quotient(modulus, difference)
   }
 }
 
@@ -112,15 +92,6 @@ spec fn extends(root: Int, low: Int, n: Int, known: Int) -> Bool {
   (root == low or root == low + known) and squares_to(root, n, 2 * known)
 }
 
-proof fn root_is_odd(root: Int, n: Int, modulus: Int) {
-  require is_root_mod(root, n, 2, modulus)
-  claim divides(2, modulus), low_part(root, 2) == 1
-
-  unfold is_root_mod(root, n, 2, modulus)
-  exponents.has_one_prime(2, modulus, 2)
-  divisors.divides_by_remainder(2, root)
-}
-
 proof fn one_more_bit(root: Int, n: Int, modulus: Int, half: Int, known: Int) {
   spec low = low_part(root, known)
 
@@ -132,9 +103,6 @@ proof fn one_more_bit(root: Int, n: Int, modulus: Int, half: Int, known: Int) {
 
   claim divides(known, modulus), extends(low, low_part(root, half), n, half)
 
-  unfold is_root_mod(root, n, 2, modulus)
-  unfold low_part(root, known)
-  unfold low_part(root, half)
   twice_divides(half, modulus)
   divisors.divides_multiple(known, modulus, n - root * root)
   euler.congruent_by_difference(n, root * root, known)
@@ -150,7 +118,5 @@ proof fn twice_divides(half: Int, modulus: Int) {
   divisors.divisor_is_smaller(half, modulus)
   exponents.has_least_prime(rest)
   exponents.exponent_of_divisor(p, half, modulus)
-  exponents.has_one_prime(2, modulus, p)
   divisors.divisor_is_smaller(2, rest)
-  divisors.is_multiple(2 * half, modulus, rest / 2)
 }

@@ -6,11 +6,8 @@ proof fn own_terms(top: Int, bottom: Int, a: Int, root: Int, shared: Int, small:
   require are_coprime(top, bottom), are_coprime(shared, root), are_coprime(a * root * root, small)
   claim top == -small * shared, bottom == root * root
 
-  divisors.cancel(a, top * (root * root), -small * shared * bottom)
   divisors.coprime_factors(root, a * root, -small, -1)
-  divisors.coprime_both_ways(root, shared)
   divisors.coprime_to_product(root, -small, shared)
-  divisors.coprime_to_product(-small * shared, root, root)
   divisors.same_lowest_terms(top, bottom, -small * shared, root * root)
 }
 
@@ -34,12 +31,9 @@ proof fn partner_terms(
 
   claim top == large * (a * shared), bottom == small
 
-  divisors.cancel(common, top * small, large * (a * shared) * bottom)
   divisors.coprime_factors(large, 1, small, common)
   divisors.coprime_factors(a, root * root, small, 1)
-  divisors.coprime_both_ways(small, shared)
   divisors.coprime_to_product(small, a, shared)
-  divisors.coprime_to_product(small, large, a * shared)
   divisors.same_lowest_terms(top, bottom, large * (a * shared), small)
 }
 
@@ -62,11 +56,6 @@ pub proof fn in_lowest_terms(class: Class, target: Target, area: Int, limit: Int
     target.numerator == a * root * root * (area / common) and target.denominator == small / common
   }
 
-  unfold class.has(target, area, limit)
-  unfold class.is_solved_by(target.roots)
-  prove area == a * shared, small > 0
-  exact_quotient(small, common, small / common)
-  exact_quotient(area, common, a * (shared / common))
   if target.numerator < 0 {
     own_terms(target.numerator, target.denominator, a, root, shared, small)
   } else {
@@ -82,11 +71,6 @@ pub proof fn in_lowest_terms(class: Class, target: Target, area: Int, limit: Int
   }
 }
 
-proof fn exact_quotient(n: Int, factor: Int, times: Int) {
-  require n > 0, factor > 0, n == factor * times
-  claim n / factor == times, times > 0, factor <= n
-}
-
 proof fn greatest_leaves_coprime(a: Int, b: Int) {
   spec common = divisors.common_factor(a, b)
 
@@ -100,10 +84,7 @@ proof fn greatest_leaves_coprime(a: Int, b: Int) {
     and b / common > 0
     and common <= b
 
-  divisors.has_common_factor(a, b)
   divisors.coprime_quotients(a, b)
-  divisors.divisor_is_smaller(common, a)
-  divisors.divisor_is_smaller(common, b)
 }
 
 proof fn has_positive_parts(class: Class, target: Target, area: Int, limit: Int) {
@@ -117,10 +98,6 @@ proof fn has_positive_parts(class: Class, target: Target, area: Int, limit: Int)
     root > 0,
     target.roots.y > 0,
     0 < target.denominator <= limit
-
-  unfold class.has(target, area, limit)
-  unfold class.is_solved_by(target.roots)
-  prove class.conic.c * target.roots.z * target.roots.z > 0
 }
 
 pub proof fn small_is_bounded(class: Class, target: Target, area: Int, limit: Int) {
@@ -136,24 +113,11 @@ pub proof fn small_is_bounded(class: Class, target: Target, area: Int, limit: In
   common = divisors.common_factor(shared, small)
   greatest_leaves_coprime(shared, small)
   in_lowest_terms(class, target, area, limit, common)
-  prove small <= small * shared, large <= large * (area / common)
 }
 
 proof fn large_is_at_least(class: Class, roots: Roots, root: Int) {
   require class.is_solved_by(roots), roots.root <= root
   claim class.conic.a * root * root >= class.conic.b + class.conic.c
-
-  unfold class.is_solved_by(roots)
-  term_grows(class.conic.a, roots.root, root)
-  term_grows(class.conic.b, 1, roots.y)
-  term_grows(class.conic.c, 1, roots.z)
-}
-
-proof fn term_grows(factor: Int, low: Int, high: Int) {
-  require factor > 0, 0 <= low <= high
-  claim factor * low * low <= factor * high * high
-
-  prove low * low <= high * high
 }
 
 // A factor of c·d can't cancel against `small`.
@@ -174,14 +138,11 @@ proof fn stays_in_partner(
 
   (large, whole, c, d) =
     (class.conic.a * roots.root * roots.root, common * small, class.conic.c, class.d)
-  unfold class.is_solved_by(roots)
   divisors.coprime_parts(large, whole, common, c, (small, roots.z * roots.z), (small, 0))
   divisors.coprime_parts(large, whole, common, d, (-small, roots.w * roots.w), (small, 0))
   divisors.coprime_to_product(common, c, d)
-  divisors.has_quotient(left_in, c * d)
   divisors.coprime_factors(left_in, divisors.quotient(c * d, left_in), common, 1)
   divisors.divides_other_factor(left_in, common, shared)
-  divisors.divisor_is_smaller(left_in, shared)
 }
 
 proof fn partner_is_bounded(
@@ -199,13 +160,7 @@ proof fn partner_is_bounded(
     a * square * (a * shared) <= limit
   claim a * common * shared < limit, square <= limit / a / a / left_in, square <= limit
 
-  prove a * shared > 0, a * a * square >= square
-  prove a * shared * common < a * shared * (a * square)
-  prove a * a * square <= a * a * square * left_in <= a * a * square * shared
-
   divisors.is_within_quotient(a * square * left_in, a, limit)
-  divisors.is_within_quotient(square * left_in, a, limit / a)
-  divisors.is_within_quotient(square, left_in, limit / a / a)
 }
 
 proof fn target_is_bounded(class: Class, target: Target, area: Int, limit: Int, left_in: Int) {
@@ -227,12 +182,9 @@ proof fn target_is_bounded(class: Class, target: Target, area: Int, limit: Int, 
   in_lowest_terms(class, target, area, limit, common)
   if target.numerator < 0 {
     divisors.is_within_quotient(small, shared, limit)
-    divisors.is_within_quotient(y * y, b, limit / shared)
     return
   }
 
-  divisors.divides_by_remainder(left_in, shared)
-  divisors.divides_by_remainder(left_in, cd % shared)
   divisors.divides_sum(left_in, cd, shared, cd / shared, cd % shared, 1)
   stays_in_partner(class, target.roots, left_in, common, shared / common, small / common)
   partner_is_bounded(a, root * root, common, shared / common, left_in, limit)

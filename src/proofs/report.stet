@@ -49,21 +49,3 @@ spec fn stands_for(source: Source, hit: Hit, area: Int) -> Bool {
 spec fn have_sources(list: [Printed], sources: [Source]) -> Bool {
   list.size == sources.size and every at, source in sources { list[at].source == source }
 }
-
-proof fn one_more_text(list: [Printed], next: Printed) {
-  claim text_of_all(list + [next]) == text_of_all(list) + text_of_one(list.size, next)
-
-  unfold text_of_all(list + [next])
-  prove (list + [next])[..list.size] == list
-}
-
-proof fn lists_its_sources(list: [Printed], sources: [Source], hits: [Hit], area: Int) {
-  require have_sources(list, sources)
-  require every hit in hits {
-    any source in sources { stands_for(source, hit, area) }
-  }
-
-  claim every hit in hits { shows(list, hit, area) }
-  claim list.count(printed => printed.source is :found(_))
-    == sources.count(source => source is :found(_))
-}

@@ -33,8 +33,6 @@ proof fn target_passes(class: Class, target: Target, area: Int, limit: Int) {
 proof fn square_times(n: Int, factor: Int, w: Whole) {
   require factor > 0, n == factor * w.value * w.value
   claim is_square_times(n, factor)
-
-  prove n % factor == 0 and w.value * w.value == n / factor
 }
 
 spec fn has_wanted(hits: [Hit], wanted: Wanted) -> Bool {
@@ -65,18 +63,12 @@ proof fn roots_solve_conic(class: Class, target: Target, area: Int, limit: Int) 
   claim class.conic.is_solved_by(Solution { x: roots.root, y: roots.y, z: roots.z }),
     roots.root > 0,
     roots.y > 0
-
-  unfold class.has(target, area, limit)
-  unfold class.is_solved_by(roots)
 }
 
 proof fn opposite_gives(family: Family, pair: Pair, x: Int, y: Int) {
   require family.gives_at(pair, x, y)
   claim family.gives_at(Pair { s: -pair.s, t: -pair.t }, x, y)
 
-  unfold family.gives_at(pair, x, y)
-  prove family.x.value(-pair.s, -pair.t) == family.x.value(pair.s, pair.t)
-  prove family.y.value(-pair.s, -pair.t) == family.y.value(pair.s, pair.t)
   divisors.coprime_factors(-pair.s, -1, -pair.t, -1)
 }
 
@@ -102,13 +94,8 @@ proof fn pair_is_wanted(
   claim is_wanted(class, family, pair)
 
   y = family.y.value(pair.s, pair.t)
-  unfold family.gives_at(pair, target.roots.root, target.roots.y)
-  unfold class.has(target, area, limit)
   unfold class.is_solved_by(target.roots)
-  prove y * y == target.roots.y * target.roots.y
   value_is_square(class.conic.a, class.conic.b, class.d, target.roots.root, y, target.roots.w)
-  unfold is_solution(class.d * class.conic.a, class.d * class.conic.b, family, pair)
-  unfold is_wanted(class, family, pair)
 }
 
 proof fn target_survives(
@@ -127,14 +114,12 @@ proof fn target_survives(
   claim has_pair_for(survivors, family, target)
 
   (root, y) = (target.roots.root, target.roots.y)
-  unfold family.gives(root, y)
   prove every pair: Pair {
     if family.gives_at(pair, root, y) { has_pair_for(survivors, family, target) }
   } by {
     kept = if pair.s < 0 { Pair { s: -pair.s, t: -pair.t } } else { pair }
     opposite_gives(family, pair, root, y)
     pair_is_wanted(family, class, target, area, limit, kept)
-    prove has_pair(survivors, kept)
   }
 }
 
@@ -172,22 +157,15 @@ proof fn split_is_a_point(area: Int, large: Int, small: Int, root: Int) {
   common = divisors.common_factor(large, small)
   square = common * common
   divisors.coprime_quotients(large, small)
-  unfold reduced_split(area, large, small)
-  prove 0 < split.small < split.large
   product_scales(large, small, common, split.large, split.small, split.product())
   prove every p: Whole {
     (exponents.exponent(p.value, area) + split.times(p.value).total()) % 2 == 0
   } by {
     descent.exponent_of_all(split, p.value)
-    exponents.exponent_of_product(p.value, area, split.product())
-    exponents.exponent_of_product(p.value, root, root)
     exponents.exponent_of_product(p.value, area, root * root)
-    exponents.exponent_of_product(p.value, common, common)
     exponents.exponent_of_product(p.value, square, square)
     exponents.exponent_of_product(p.value, square * square, split.product())
   }
-
-  unfold split.is_point()
 }
 
 proof fn product_scales(large: Int, small: Int, common: Int, p: Int, q: Int, product: Int) {
@@ -206,10 +184,6 @@ proof fn where_value_is_positive(top: Int, bottom: Int, large: Int, small: Int) 
     small == min(max(top, -top), bottom)
 
   claim -bottom < top < 0 or bottom < top, value == large * small * (large * large - small * small)
-
-  prove top * (top * top - bottom * bottom) > 0
-  divisors.smaller_square(top, bottom)
-  divisors.smaller_square(bottom, top)
 }
 
 proof fn point_is_wanted(hit: Hit, area: Int, limit: Int) {
@@ -220,10 +194,7 @@ proof fn point_is_wanted(hit: Hit, area: Int, limit: Int) {
   bottom = area * denominator
   (large, small) = (max(max(top, -top), bottom), min(max(top, -top), bottom))
   scaled = top * denominator * (top * top - area * area * denominator * denominator)
-  unfold hit.is_within(area, limit)
   divisors.has_square_root(scaled)
-  prove area * scaled > 0
   where_value_is_positive(top, bottom, large, small)
   split_is_a_point(area, large, small, divisors.square_root(scaled))
-  unfold wanted_for(hit, area).is_within(area, limit)
 }

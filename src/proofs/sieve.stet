@@ -27,10 +27,6 @@ spec fn is_marked(block: [u64; block_words], pair: Pair, first_s: Int, first_t: 
 
 proof fn first_is_least(class: Class, family: Family, pair: Pair) {
   claim if is_wanted(class, family, pair) { family.x.ss <= class.reach.root } by {
-    unfold is_wanted(class, family, pair)
-    unfold is_solution(class.d * class.conic.a, class.d * class.conic.b, family, pair)
-    unfold family.x.value(pair.s, pair.t)
-    not_both_multiples(pair, 2)
     reduced_is_at_least(family.x.ss, family.x.st, family.x.tt, pair.s, pair.t)
   }
 }
@@ -41,9 +37,6 @@ proof fn reduced_is_at_least(a: Int, b: Int, c: Int, s: Int, t: Int) {
 
   cross = size(s * t)
   prove b * s * t >= -a * cross, c * t * t >= a * t * t
-  prove (s - t) * (s - t) >= 0, (s + t) * (s + t) >= 0
-  prove s * s + t * t - cross >= 1
-  prove a * (s * s + t * t - cross) >= a
 }
 
 proof fn within_ellipse(a: Int, b: Int, c: Int, bc: Int, s: Int, t: Int, root: Int, last: Int) {
@@ -52,10 +45,11 @@ proof fn within_ellipse(a: Int, b: Int, c: Int, bc: Int, s: Int, t: Int, root: I
   claim -last <= t <= last
 
   value = a * s * s + b * s * t + c * t * t
+
+  // Completing the square leaves t by itself.
   prove 4 * a * value == (2 * a * s + b * t) * (2 * a * s + b * t) + 4 * bc * t * t
   prove (2 * a * s + b * t) * (2 * a * s + b * t) >= 0, a * value <= a * root
   divisors.is_within_quotient(t * t, bc, a * root)
-  divisors.smaller_square(t, last + 1)
 }
 
 proof fn ellipse_is_in_box(class: Class, family: Family, pair: Pair, last_s: Int, last_t: Int) {
@@ -67,15 +61,11 @@ proof fn ellipse_is_in_box(class: Class, family: Family, pair: Pair, last_s: Int
 
   claim is_in_box(family, class.reach, pair, last_s, last_t), solves(class, family, pair)
 
-  unfold is_wanted(class, family, pair)
-  unfold x.is_positive(class.conic)
-  unfold x.value(pair.s, pair.t)
   within_ellipse(x.ss, x.st, x.tt, bc, pair.s, pair.t, root, last_t)
   if last_t == 0 {
     unfold is_solution(class.d * class.conic.a, class.d * class.conic.b, family, pair)
     divisors.is_multiple(pair.s, pair.s, 1)
     divisors.is_multiple(pair.s, pair.t, 0)
-    divisors.shares_only_one(pair.s, pair.t, pair.s)
   } else {
     within_ellipse(x.tt, x.st, x.ss, bc, pair.t, pair.s, root, last_s)
   }
@@ -125,9 +115,6 @@ proof fn floor_is_below(
   (s, t) = (first_s + half, first_t + 32)
   (s_slope, t_slope) = (2 * form.ss * s + strip.linear, form.st * s + strip.t_slope)
   change = form.value(pair.s, pair.t) - ((form.ss * s + strip.linear) * s + strip.constant)
-  unfold strip.is_for(form, t)
-  unfold strip.floor(s, half)
-  unfold form.value(pair.s, pair.t)
   change_is_within(form, s_slope, t_slope, half, pair.s - s, pair.t - t, change)
 }
 
@@ -144,9 +131,6 @@ proof fn change_is_within(
   require change == s_slope * u + t_slope * v + form.ss * u * u + form.st * u * v + form.tt * v * v
   claim size(change) <= most_change(form, s_slope, t_slope, half)
 
-  product_is_within(u, u, half)
-  product_is_within(u, v, 32)
-  product_is_within(v, v, 32)
   product_is_within(s_slope, u, half)
   product_is_within(t_slope, v, 32)
   product_is_within(form.ss, u * u, half * half)
@@ -176,13 +160,6 @@ spec fn Sieve.is_safe(self, weights: Weights, family: Family) -> Bool {
   }
 }
 
-proof fn safe_tables_keep(tables: [Table], weights: Weights, family: Family) {
-  require every table in tables { table.keeps_solutions(weights.0, weights.1, family, 0) }
-  claim every pair: Pair {
-    if is_solution(weights.0, weights.1, family, pair) { all_keep(tables, pair, 0) }
-  }
-}
-
 proof fn same_word_keeps(before: Table, after: Table, pair: Pair) {
   spec s = pair.s.floor_mod(before.modulus)
 
@@ -190,7 +167,6 @@ proof fn same_word_keeps(before: Table, after: Table, pair: Pair) {
 
   claim after.keeps(pair, 0), after.words[s] != 0
 
-  unfold before.keeps(pair, 0)
   prove has_bit(before.words[s], pair.t.floor_mod(before.modulus))
 }
 
@@ -207,13 +183,6 @@ spec fn Table.is_moved(self, before: Table, distance: Int) -> Bool {
   }
 }
 
-proof fn rotated_has_bit(word: u64, down: Int, up: Int, bit: Int) {
-  require 0 <= down < 64, 0 <= up < 64, 0 <= bit < 64
-  claim if has_bit(word, bit + down) or has_bit(word, bit - up) {
-    has_bit(rotated(word, down, up), bit)
-  }
-}
-
 proof fn one_moves(before: Table, after: Table, pair: Pair, from: Int, to: Int) {
   require after.is_moved(before, to - from), before.keeps(pair, from)
   claim after.keeps(pair, to)
@@ -221,38 +190,22 @@ proof fn one_moves(before: Table, after: Table, pair: Pair, from: Int, to: Int) 
   m = before.modulus
   (s, down) = (pair.s.floor_mod(m), (to - from).floor_mod(m))
   unfold after.is_moved(before, to - from)
-  unfold before.keeps(pair, from)
   prove every bit in 0..64 {
     if are_congruent(to + bit, pair.t, m) { has_bit(after.words[s], bit) }
   } by {
     source = if bit + down < 64 { bit + down } else { bit + down - m }
     prove are_congruent(from + source, pair.t, m)
-    prove has_bit(before.words[s], source)
-    rotated_has_bit(before.words[s], down, m - down, bit)
   }
-}
-
-proof fn moved_repeats(before: Table, after: Table, distance: Int) {
-  require after.is_moved(before, distance), before.repeats()
-  claim after.repeats(), after.modulus == before.modulus
-
-  unfold after.is_moved(before, distance)
-  unfold before.repeats()
 }
 
 proof fn all_move(before: [Table], after: [Table], from: Int, to: Int) {
   require before.size == after.size, all_repeat(before)
   require every i in 0..after.size { after[i].is_moved(before[i], to - from) }
-  claim every i in 0..after.size {
-    after[i].repeats() and after[i].modulus == before[i].modulus
-  } by {
-    moved_repeats(before[i], after[i], to - from)
-  }
+  claim every i in 0..after.size { after[i].repeats() and after[i].modulus == before[i].modulus }
 
   claim every pair: Pair {
     if all_keep(before, pair, from) { all_keep(after, pair, to) }
   } by {
-    unfold all_keep(before, pair, from)
     prove every i in 0..after.size { after[i].keeps(pair, to) } by {
       one_moves(before[i], after[i], pair, from, to)
     }
@@ -274,8 +227,6 @@ proof fn strides_move_offsets(strides: Strides, tables: [Table], offsets: [u8; 3
   claim every i, table in tables {
     sum_mod(offsets[i], strides.steps[i], strides.moduli[i])
       == (first_s + block_words) % table.modulus
-  } by {
-    sum_wraps(offsets[i], strides.steps[i], table.modulus)
   }
 }
 
@@ -298,19 +249,6 @@ spec fn keeps_common_bits(
   }
 }
 
-proof fn pair_is_in_table(table: Table, pair: Pair, first_s: Int, first_t: Int) {
-  require table.repeats(),
-    table.keeps(pair, first_t),
-    first_s >= 0,
-    is_in_block(pair, first_s, first_t)
-  claim has_bit(table.words[first_s % table.modulus + pair.s - first_s], pair.t - first_t)
-
-  unfold table.repeats()
-  unfold table.keeps(pair, first_t)
-  prove (first_s % table.modulus + pair.s - first_s) % table.modulus
-    == pair.s.floor_mod(table.modulus)
-}
-
 proof fn pair_is_in_every_table(
   tables: [Table],
   offsets: [u8; 32],
@@ -322,10 +260,7 @@ proof fn pair_is_in_every_table(
   require first_s >= 0, is_in_block(pair, first_s, first_t)
   claim all_have_bit(tables, offsets, pair.s - first_s, pair.t - first_t)
 
-  unfold all_keep(tables, pair, first_t)
   prove every i, table in tables {
     has_bit(table.words[offsets[i] + pair.s - first_s], pair.t - first_t)
-  } by {
-    pair_is_in_table(table, pair, first_s, first_t)
   }
 }

@@ -73,9 +73,6 @@ spec fn product_remainder(a: Int, b: Int, m: Modulus) -> Int {
 proof fn form_scales(form: Form, s: Int, t: Int, times: Int, u: Int, v: Int, m: Modulus) {
   require are_congruent(u, times * s, m), are_congruent(v, times * t, m)
   claim are_congruent(form.value(u, v), times * times * form.value(s, t), m)
-
-  form_repeats(form, u, v, times * s, times * t, m)
-  prove form.value(times * s, times * t) == times * times * form.value(s, t)
 }
 
 proof fn form_repeats(form: Form, s: Int, t: Int, u: Int, v: Int, m: Modulus) {
@@ -99,14 +96,6 @@ proof fn square_scales(weights: Weights, x: Int, y: Int, root: Int, k: Int, m: M
 
   claim whole_remainder(weights.0 * (k * x) * (k * x) + weights.1 * (k * y) * (k * y), m)
     == n * n % m
-
-  prove weights.0 * (k * x) * (k * x) + weights.1 * (k * y) * (k * y) == (k * root) * (k * root)
-  square_repeats(k * root, m)
-  prove n == (k * root).floor_mod(m)
-}
-
-proof fn square_repeats(n: Int, m: Modulus) {
-  claim (n * n).floor_mod(m) == n.floor_mod(m) * n.floor_mod(m) % m
 }
 
 // A number whose square has the remainder of the value at a multiple of a solution.
@@ -136,10 +125,7 @@ proof fn multiple_passes(
 
   (x, y, k) = (family.x.value(pair.s, pair.t), family.y.value(pair.s, pair.t), times * times)
   value = value_at(weights, family, pair.s, pair.t)
-  unfold is_solution(weights.0, weights.1, family, pair)
-  unfold value_at(weights, family, pair.s, pair.t)
   unfold value_at(weights, family, u, v)
-  unfold value_remainder(weights, family, u, v, m)
   divisors.has_square_root(value)
   form_scales(family.x, pair.s, pair.t, times, u, v, m)
   form_scales(family.y, pair.s, pair.t, times, u, v, m)
@@ -154,24 +140,12 @@ spec fn is_word_for_sixteen(word: u64, weights: Weights, family: Family, s: Int)
   }
 }
 
-proof fn repeats_four_times(pattern: u16) {
-  claim every bit in 0..64 {
-    has_bit(u64(pattern) * 0x1_0001_0001_0001, bit) == has_bit(pattern, bit % 16)
-  }
-}
-
-proof fn low_bits_are_right(form: Form, s: u16, t: u16) {
-  claim are_congruent(low_bits_at(form, s, t), form.value(s, t), 16)
-}
-
 proof fn solution_passes_sixteen(weights: Weights, family: Family, pair: Pair, s: u16, t: u16) {
   require is_solution(weights.0, weights.1, family, pair)
   require s == pair.s.floor_mod(16), t == pair.t.floor_mod(16)
   claim passes_sixteen(weights, family, s, t)
 
   (x, y) = (low_bits_at(family.x, s, t), low_bits_at(family.y, s, t))
-  low_bits_are_right(family.x, s, t)
-  low_bits_are_right(family.y, s, t)
   form_repeats(family.x, s, t, pair.s, pair.t, 16)
   form_repeats(family.y, s, t, pair.s, pair.t, 16)
   multiple_passes(weights, family, pair, 1, s, t, 16)
@@ -190,7 +164,6 @@ proof fn square_has_low_bits(weights: Weights, x: u16, y: u16, n: Int) {
 
   claim ((x | y) & 1) == 1, ((sum & 15) & 7) == 1 or ((sum & 15) & 11) == 0
 
-  prove n * n % 16 is 0 | 1 | 4 | 9 by { cases n }
   prove sum % 16 == whole_remainder(weights.0 * x * x + weights.1 * y * y, 16)
 }
 
@@ -210,8 +183,6 @@ proof fn not_both_multiples(pair: Pair, m: Modulus) {
 
   if pair.s.floor_mod(m) == 0 and pair.t.floor_mod(m) == 0 {
     divisors.is_multiple(m, pair.s, pair.s.floor_div(m))
-    divisors.is_multiple(m, pair.t, pair.t.floor_div(m))
-    divisors.shares_only_one(pair.s, pair.t, m)
   }
 }
 
@@ -224,7 +195,6 @@ proof fn multiples_keep(table: Table, prime: Prime, pair: Pair) {
   claim table.keeps(pair, 0)
 
   not_both_multiples(pair, prime.value)
-  unfold prime.has_multiples()
 }
 
 spec fn Term.is_small(self) -> Bool { @weight < 64 and @ss < 64 and @st < 64 and @tt < 64 }
@@ -246,13 +216,6 @@ spec fn Term.value(self, s: Int, t: Int, p: Modulus) -> Int {
 proof fn term_is_right(term: Term, weight: Int, form: Form, s: Int, t: Int, p: Modulus) {
   require term.stands_for(weight, form, p)
   claim are_congruent(term.value(s, t, p), weight * form.value(s, t) * form.value(s, t), p)
-
-  unfold term.stands_for(weight, form, p)
-  prove are_congruent(
-    (term.ss * s + term.st * t) * s + (term.tt * t).floor_mod(p) * t,
-    form.value(s, t),
-    p,
-  )
 }
 
 proof fn terms_add_up(
@@ -271,7 +234,6 @@ proof fn terms_add_up(
   term_is_right(x, weights.0, family.x, s, t, p)
   term_is_right(y, weights.1, family.y, s, t, p)
   unfold value_at(weights, family, s, t)
-  unfold value_remainder(weights, family, s, t, p)
 }
 
 proof fn quotient_is_close(n: Int, p: Modulus, reciprocal: Int, quotient: Int) {
@@ -283,8 +245,6 @@ proof fn next_ratio(prime: Prime, inverse: Int, t: Int, before: u8) {
   require 0 <= t < 64, before == product_remainder(inverse - 1, t, prime.value)
   claim sum_mod(before, prime.remainders[t], u8(prime.value))
     == product_remainder(inverse, t, prime.value)
-
-  prove prime.remainders[t] == t % prime.value by { unfold prime.has_multiples() }
 
   sum_wraps(before, prime.remainders[t], prime.value)
   prove (before + t % prime.value).floor_mod(prime.value)
@@ -306,9 +266,6 @@ spec fn is_word_for_inverse(word: u64, passes: [u8; 64], inverse: Int, p: Modulu
 proof fn inverses_differ(prime: Prime) {
   claim every n in 1..prime.value {
     0 < prime.inverses[n] < prime.value and prime.inverses[prime.inverses[n]] == n
-  } by {
-    unfold prime.has_inverses()
-    unfold is_inverse(prime.inverses, n, prime.value)
   }
 }
 
@@ -342,7 +299,6 @@ proof fn inverse_undoes(prime: Prime, n: Int) {
 
   claim are_congruent(1, prime.inverses[rest] * n, prime.value)
 
-  unfold prime.has_inverses()
   prove is_inverse(prime.inverses, rest, prime.value)
 }
 
@@ -376,7 +332,6 @@ proof fn prime_keeps(
 
   s = pair.s.floor_mod(p)
   if s == 0 {
-    prove are_coprime(pair.s, pair.t) by { unfold is_solution(weights.0, weights.1, family, pair) }
     not_both_multiples(pair, p)
     inverse_undoes(prime, pair.t)
     multiple_is_marked(prime, weights, family, pair, prime.inverses[pair.t.floor_mod(p)], 0, 1)
@@ -385,13 +340,11 @@ proof fn prime_keeps(
   }
 
   inverse = Int(prime.inverses[s])
-  inverse_undoes(prime, pair.s)
   prove is_word_for_inverse(table.words[s], passes, inverse, p) by { inverses_differ(prime) }
   prove every bit in 0..64 {
     if are_congruent(bit, pair.t, p) { has_bit(table.words[s], bit) }
   } by {
     ratio_repeats(inverse, bit, pair.t, p)
     multiple_is_marked(prime, weights, family, pair, inverse, 1, product_remainder(inverse, bit, p))
-    unfold is_word_for_inverse(table.words[s], passes, inverse, p)
   }
 }
