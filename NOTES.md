@@ -20,4 +20,5 @@
 - Each triangle that's made is the simplest that a chord or a tangent has led to so far. The list doesn't claim that there are no others between the ones that it has.
 - A chord "through #1 and #2" may go through either point's mirror image in the x axis, which has the same triangle.
 - The shorter leg comes first, and a whole side has no denominator.
-- The exit code is 0 whether or not anything was found, so that a script can't take it as a "no". It's 2 for a wrong command line, and 3 if the output couldn't be written.
+- The exit code is 0 whether or not anything was found, so that a script can't take it as a "no". It's 2 for a wrong command line, 3 if the output couldn't be written, and 101 if the program finds a slip in its own arithmetic. After 101, part of the list may have been printed.
+- A side may have up to 400 million digits in its numerator or its denominator. A list would print terabytes before it got there.
