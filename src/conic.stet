@@ -352,11 +352,17 @@ fn Congruence.remainder(self, v: Vector) -> Int {
 
   modulus = @power.value
   (x, y, z) = (shrunk(v.x, modulus), shrunk(v.y, modulus), shrunk(v.z, modulus))
-  proof divisors.divides_by_remainder(
-    modulus,
-    @weights.x * v.x + @weights.y * v.y + @weights.z * v.z,
-  )
-  shrunk(@weights.x * x + @weights.y * y + @weights.z * z, modulus).floor_mod(modulus)
+  sum = @weights.x * x + @weights.y * y + @weights.z * z
+
+  // Shrinking the coordinates keeps the sum from overflowing, and doesn't change its remainder.
+  proof {
+    whole = @weights.x * v.x + @weights.y * v.y + @weights.z * v.z
+    prove divisors.are_congruent(sum, whole, modulus)
+    divisors.divides_by_remainder(modulus, whole)
+    unfold @holds(v)
+  }
+
+  shrunk(sum, modulus).floor_mod(modulus)
 }
 
 // Returns an Int that has the same remainder.
