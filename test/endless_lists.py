@@ -1,0 +1,26 @@
+#!/usr/bin/env python3
+"""Checks that a list that's too long ever to finish still starts, as it has to for `| less`."""
+import os
+import subprocess
+import threading
+
+# It takes a small fraction of a second.
+PATIENCE = 30
+START_SIZE = 20_000
+
+
+def start_of_list(area, limit, more):
+    """Returns the first bytes after the opening lines, and ends the program there."""
+    command = [os.environ["PROGRAM"], str(area), str(limit), "--more", str(more)]
+    with subprocess.Popen(command, stdout=subprocess.PIPE) as program:
+        timer = threading.Timer(PATIENCE, program.kill)
+        timer.start()
+        output = program.stdout.read(2 * START_SIZE)
+        timer.cancel()
+        program.kill()
+    assert len(output) == 2 * START_SIZE, (command, f"printed only {len(output)} bytes")
+    return output.partition(b"\n\n")[2][:START_SIZE]
+
+
+for area in [6, 24]:
+    assert start_of_list(area, 100, 100_000) == start_of_list(area, 100, 100), area
