@@ -1,6 +1,7 @@
 #!/usr/bin/env python3
 """Checks that a list that's too long ever to finish still starts, as it has to for `| less`."""
 import os
+import random
 import subprocess
 import threading
 
@@ -24,3 +25,10 @@ def start_of_list(area, limit, more):
 
 for area in [6, 24]:
     assert start_of_list(area, 100, 100_000) == start_of_list(area, 100, 100), area
+
+# These have from one to seven independent points. Each is tried with square factors too.
+rng = random.Random(1)
+for core in [5, 7, 34, 210, 1254, 29274, 48272239, 6611719866, 797507543735]:
+    for scale in [1, rng.randint(2, 12), rng.randint(13, 300)]:
+        area, limit = core * scale**2, 10 * core * scale**2
+        assert start_of_list(area, limit, 100_000) == start_of_list(area, limit, 2000), area
