@@ -7,6 +7,7 @@ import ./listing { Id, Listing, Origin }
 import ./numeral { spells_its_value }
 import ./rules { Printed, Ratio, Source, are_true_and_in_order, has_true_source, shows }
 import ./search { Hit, Limit }
+import ./sides { Recipe }
 import ./written { WrittenSide, WrittenTriangle }
 
 part proofs/report
@@ -14,6 +15,10 @@ part proofs/report
 // Text is passed on once there's this much of it. Small writes are slow, and large ones take
 // memory.
 const piece_size = 1 << 16
+
+// Recipes are made for this many triangles at a time. That's quicker than a batch at a time, and
+// doesn't make the start of a long list wait for its end.
+const group_size = 32 * lanes
 
 const nothing_found = "Found no triangle within this limit.\n"
   + "That doesn't prove that there is none: this search can't see beyond its limit.\n"
@@ -112,10 +117,14 @@ fn print_triangles(
     every at in 0..result.size { has_true_source(result, at, area) }
   }
 
-  recipes = listing.workshop.recipes(listing.order.map(id => listing.entries[id].vector))
-  var audit = Audit(area), first = 0
-  while first < recipes.size {
-    batch = recipes[first..].first_items(lanes)
+  vectors = listing.order.map(id => listing.entries[id].vector)
+  var audit = Audit(area), recipes = List<Recipe>(), first = 0
+  while first < vectors.size {
+    if first % group_size == 0 {
+      recipes = listing.workshop.recipes(vectors[first..].first_items(group_size))
+    }
+
+    batch = recipes[first % group_size..].first_items(lanes)
     sides = listing.workshop.sides(batch)
     for at in first..first + batch.size {
       invariant audit.area == area, have_sources(audit.list, sources[..at])
