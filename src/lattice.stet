@@ -14,7 +14,7 @@ pub type Vector = Int
 
 pub type Lattice {
   pub readonly curve: Curve,
-  generators: List<Element>,
+  pub readonly generators: List<Element>,
   products: List<List<F64>>,  // the generators' inner products
   digit_bits: Size,
   ones: Vector,  // the sum of the generators
@@ -132,7 +132,7 @@ inline fn Lattice.with_room(self, coordinate: Int) -> Int {
 }
 
 // Returns the first coordinate, and a vector of the others.
-inline fn Lattice.first_and_rest(self, vector: Vector) -> (Int, Vector) {
+pub inline fn Lattice.first_and_rest(self, vector: Vector) -> (Int, Vector) {
   spare_bits = 64 - @digit_bits
   first = (vector <<% spare_bits) >> spare_bits
   (first, (vector - first) >> @digit_bits)

@@ -5,12 +5,11 @@
 // with vectors and estimated sizes, and the sides are left for the report to ask for.
 import big { Integer }
 import ./curve { Area }
-import ./decimals { lanes }
 import ./element { Curve }
 import ./lattice { Lattice, Vector, span }
 import ./rules { has_shape, have_one_triangle }
+import ./scaling { Scaling }
 import ./search { Hit }
-import ./sides { Workshop }
 import ./triangle { Triangle }
 import ./vector_set { VectorSet }
 
@@ -26,11 +25,12 @@ pub type Origin = found(hit: u32) | tangent(Id) | chord(Id, Id)
 pub data Entry { vector: Vector, size: F64, origin: Origin }
 
 // `order` has the ids, simplest first.
-pub data Listing { entries: List<Entry>, order: List<Id>, workshop: Workshop }
+pub data Listing { entries: List<Entry>, order: List<Id>, lattice: Lattice }
 
 // The triangles that have come up so far, each known by the positive one of its two vectors.
 type Pool {
-  workshop: Workshop,
+  lattice: Lattice,
+  scaling: Scaling,
   found: VectorSet = VectorSet(),
   reached: VectorSet = VectorSet(),  // those that a chord or a tangent has led to
   generators: List<Id> = [],
@@ -58,11 +58,11 @@ pub fn list_triangles(area: Area, hits: [Hit], more: Size) -> Listing? {
     pool.list_simplest()
   }
 
-  Pool { workshop, listed, .. } = take pool
+  Pool { lattice, listed, .. } = take pool
   var order = List.filled_by(listed.size, id => Id(id))
-  order.sort_with((a, b) => comes_before(workshop.lattice, listed[a], listed[b]))
+  order.sort_with((a, b) => comes_before(lattice, listed[a], listed[b]))
 
-  Listing { entries: listed, order, workshop }
+  Listing { entries: listed, order, lattice }
 }
 
 // Each hit's triangle has an entry, and that has a place in the order.
@@ -113,7 +113,7 @@ fn Pool.new(area: Area, hits: [Hit]) -> Pool {
   firsts = first_hits(curve, hits)
   elements = firsts.map((((p, q), _)) => curve.element(Integer.from_i128(p), Integer.from_i128(q)))
   (spanned, vectors) = span(curve, elements)
-  var pool = Pool { workshop: Workshop(spanned) }
+  var pool = Pool { scaling: Scaling(spanned), lattice: spanned }
   for i, vector in vectors {
     invariant pool.unmeasured.size == i, pool.unlisted.items().size == 0
     invariant every j in 0..i { pool.unmeasured[j].origin == :found(firsts[j].1) }
@@ -159,10 +159,10 @@ fn triangle_at(lattice: Lattice, vector: Vector) -> Triangle {
 fn Pool.combine(edit self, id: Id) {
   entry = @listed[id]
   is_generator = (entry.origin is :found(_) and not @reached.has(entry.vector))
-    or comes_before(@workshop.lattice, entry, @listed[@most_elaborate])
+    or comes_before(@lattice, entry, @listed[@most_elaborate])
   if is_generator {
     @generators.push(id)
-    if comes_before(@workshop.lattice, @listed[@most_elaborate], entry) { @most_elaborate = id }
+    if comes_before(@lattice, @listed[@most_elaborate], entry) { @most_elaborate = id }
 
     @offer(2 * entry.vector, :tangent(id))
     for other in 0..id { @offer_chords(id, Id(other)) }
@@ -193,13 +193,13 @@ fn Pool.list_simplest(edit self) {
   for at, entry in @unmeasured {
     invariant is_permutation(@unlisted.items(), (old @unlisted).items() + @unmeasured[..at])
 
-    @unlisted.push(entry, (a, b) => comes_before(@workshop.lattice, a, b))
+    @unlisted.push(entry, (a, b) => comes_before(@lattice, a, b))
   }
 
   @unmeasured.clear()
 
   // A point off the x axis has endlessly many different multiples.
-  simplest = @unlisted.pop((a, b) => comes_before(@workshop.lattice, a, b))
+  simplest = @unlisted.pop((a, b) => comes_before(@lattice, a, b))
   @listed.push(simplest else panic("there are no more sums"))
 }
 
@@ -208,16 +208,9 @@ fn Pool.measure(edit self) {
   claim every at, entry in old @unmeasured { @unmeasured[at].origin == entry.origin }
 
   for edit entry in @unmeasured {
-    entry.size = @workshop.lattice.log_of_hypotenuse(entry.vector)
-  }
-
-  if @workshop.lattice.curve.scale == 1 { return }
-
-  // How much of the scale cancels can't be estimated.
-  recipes = @workshop.recipes(@unmeasured.map(entry => entry.vector))
-  for first in 0..recipes.size by lanes {
-    batch = recipes[first..].first_items(lanes)
-    factors = @workshop.enlargements(batch)
-    for lane in 0..batch.size { @unmeasured[first + lane].size += factors[lane].ln() }
+    entry.size = @lattice.log_of_hypotenuse(entry.vector)
+    if @lattice.curve.scale > 1 {
+      entry.size += F64(@scaling.enlargement(@lattice, entry.vector)).ln()
+    }
   }
 }

@@ -12,8 +12,7 @@ test "with no points there are no triangles" { expect list_triangles(6, [], 5) i
 test "the triangles have the area that was asked for, and come simplest first" {
   area = each(areas)
   listing = listing_for(area, 20_000, 15)
-  triangles =
-    listing.order.map(id => triangle_at(listing.workshop.lattice, listing.entries[id].vector))
+  triangles = listing.order.map(id => triangle_at(listing.lattice, listing.entries[id].vector))
   for i in 1..triangles.size {
     expect triangles[i].area == area and triangles[i - 1].is_simpler_than(triangles[i])
   }
@@ -25,7 +24,7 @@ test "sizes that are too close to call are settled exactly" {
     for j, second in listing.order {
       a = Entry { ..listing.entries[first], size: 9.0 }
       b = Entry { ..listing.entries[second], size: 9.0 - 1e-12 }
-      expect comes_before(listing.workshop.lattice, a, b) == (i < j)
+      expect comes_before(listing.lattice, a, b) == (i < j)
     }
   }
 }
@@ -35,7 +34,7 @@ test "elaborate points lead back to the simplest triangles" {
   hits = find_points(34, 1_000_000_000_000).filter(hit => hit.numerator.abs() > 1_000_000)
   elaborate = list_triangles(34, hits, 20) else panic("nothing was found")
   for i in 0..10 {
-    expect triangle_at(simple.workshop.lattice, simple.entries[simple.order[i]].vector)
-      == triangle_at(elaborate.workshop.lattice, elaborate.entries[elaborate.order[i]].vector)
+    expect triangle_at(simple.lattice, simple.entries[simple.order[i]].vector)
+      == triangle_at(elaborate.lattice, elaborate.entries[elaborate.order[i]].vector)
   }
 }

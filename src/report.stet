@@ -7,7 +7,7 @@ import ./listing { Id, Listing, Origin }
 import ./numeral { spells_its_value }
 import ./rules { Printed, Ratio, Source, are_true_and_in_order, has_true_source, shows }
 import ./search { Hit, Limit }
-import ./sides { Recipe }
+import ./sides { Recipe, Workshop }
 import ./written { WrittenSide, WrittenTriangle }
 
 part proofs/report
@@ -37,12 +37,7 @@ pub spec fn is_report(text: [u8]?, area: Area, limit: Limit, list: [Printed]) ->
 }
 
 // Returns the triangles that it printed, for claims. It stops the program if one fails its check.
-pub fn print(
-  area: Area,
-  limit: Limit,
-  hits: [Hit],
-  take listing: Listing?,
-) -> ProofOnly<List<Printed>> {
+pub fn print(area: Area, limit: Limit, hits: [Hit], listing: Listing?) -> ProofOnly<List<Printed>> {
   proved require if listing is some(listed) { listed.has_all(hits, area) }
   proved require (listing is none) == hits.is_empty()
   claim if succeeds { is_report(io.printed(), area, limit, result) }
@@ -56,7 +51,7 @@ pub fn print(
   }
 
   var text = heading(area, limit).into_bytes()
-  listed = take listing else {
+  listed = listing else {
     send(text + nothing_found.bytes)
     return proof_only([])
   }
@@ -105,7 +100,7 @@ fn print_triangles(
   take text: List<u8>,
   area: Area,
   sources: [Source],
-  take listing: Listing,
+  listing: Listing,
 ) -> ProofOnly<List<Printed>> {
   require sources.size == listing.order.size
   claim if succeeds { io.printed() == old text + text_of_all(result) }
@@ -118,14 +113,15 @@ fn print_triangles(
   }
 
   vectors = listing.order.map(id => listing.entries[id].vector)
-  var audit = Audit(area), recipes = List<Recipe>(), first = 0
+  var workshop = Workshop(listing.lattice), recipes = List<Recipe>()
+  var audit = Audit(area), first = 0
   while first < vectors.size {
     if first % group_size == 0 {
-      recipes = listing.workshop.recipes(vectors[first..].first_items(group_size))
+      recipes = workshop.recipes(vectors[first..].first_items(group_size))
     }
 
     batch = recipes[first % group_size..].first_items(lanes)
-    sides = listing.workshop.sides(batch)
+    sides = workshop.sides(batch)
     for at in first..first + batch.size {
       invariant audit.area == area, have_sources(audit.list, sources[..at])
       invariant sent() + text == old text + text_of_all(audit.list)

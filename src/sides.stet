@@ -280,19 +280,6 @@ fn Workshop.shared_with_scale(self, numbers: Decimals) -> Row {
   shared
 }
 
-// Returns the factor by which the area's scale enlarges each hypotenuse's numerator.
-pub fn Workshop.enlargements(edit self, batch: [Recipe]) -> Row {
-  require 0 < batch.size <= lanes
-
-  Roots { a, b, c, d } = @roots(batch)
-  var factors = [F64(@lattice.curve.scale); lanes]
-  for root in [a, b, c, d] {
-    for lane, shared in @shared_with_scale(root) { factors[lane] /= shared }
-  }
-
-  factors
-}
-
 // The legs are equal at a quarter of a turn, and 2pq is the shorter on the side toward 0.
 fn Workshop.is_second_leg_shorter(self, vector: Vector) -> Bool {
   angle = @lattice.angle(vector)

@@ -1,6 +1,7 @@
 import ./curve { Area }
 import ./element { Curve }
 import ./lattice { span }
+import ./scaling { Scaling }
 import ./triangle { Triangle }
 
 type Times = Int where -5 <= it <= 5
@@ -22,9 +23,9 @@ fn text_of(side: Side, lane: Size) -> Text {
 // Compares each triangle with the one that reducing its point gives.
 fn check_sides(edit workshop: Workshop, vectors: [Vector]) {
   recipes = workshop.recipes(vectors.filter(vector => vector != 0))
+  var scaling = Scaling(workshop.lattice)
   for batch in recipes.chunks(lanes) {
     sides = workshop.sides(batch)
-    enlargements = workshop.enlargements(batch)
     for lane, recipe in batch {
       plain = Triangle(workshop.lattice.point_at(recipe.vector) else panic("a vector is 0"))
       short = Int(sides.is_second_shorter[lane])
@@ -34,7 +35,8 @@ fn check_sides(edit workshop: Workshop, vectors: [Vector]) {
         )
 
       Element { p, q, .. } = workshop.lattice.element_at(recipe.vector) else panic("a vector is 0")
-      expect p.mul(p).add(q.mul(q)).mul_int(Int(enlargements[lane])) == plain.hypotenuse.numerator
+      enlargement = scaling.enlargement(workshop.lattice, recipe.vector)
+      expect p.mul(p).add(q.mul(q)).mul_int(enlargement) == plain.hypotenuse.numerator
     }
   }
 }
