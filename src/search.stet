@@ -10,15 +10,16 @@ import ./descent { Class, Target, Wanted }
 import ./divisors { are_coprime, gcd_leaves_coprime, is_square }
 import ./exponents
 import ./fraction { Whole, exact_square_root }
-import ./primes { are_prime, factor }
+import ./primes { Positive, are_prime, factor }
 import ./sieve { Sieve, has_pair, is_solution, is_wanted }
 
 part proofs/search
 
 pub type Limit = Int where it >= 1
 
-// The x of a point off the x axis, in lowest terms.
-pub data Hit { numerator: Int, denominator: Int }
+// The x of a point off the x axis, in lowest terms. The claims rely on the denominator's type,
+// since 0/0 would pass for an x of every triangle.
+pub data Hit { numerator: Int, denominator: Positive }
 
 // There's a point off the x axis at this x, which is in lowest terms and within the limit.
 pub spec fn Hit.is_within(self, area: Int, limit: Int) -> Bool {
