@@ -38,7 +38,8 @@ def run(area, limit, more):
 def comes_from(area, origin, triangle, triangles):
     """Says whether the x, the tangent or the chord that a triangle's line names leads to it."""
     if origin.startswith("found"):
-        return origin.split()[-1] in map(str, xs_of(area, triangle))
+        lowest = [x for x in xs_of(area, triangle) if height(x) == least_height(area, triangle)]
+        return origin.split()[-1] in map(str, lowest)
     named = [triangles[int(number) - 1] for number in re.findall(r"#(\d+)", origin)]
     assert len(set(named)) == (1 if "tangent" in origin else 2) and triangle not in named, origin
     return triangle in sums(area, named[0], named[-1])
@@ -63,8 +64,12 @@ def xs_of(area, triangle):
     return [area * p / (sign * c - q) for p, q in [(a, b), (b, a)] for sign in [1, -1]]
 
 
+def height(x):
+    return max(abs(x.numerator), x.denominator)
+
+
 def least_height(area, triangle):
-    return min(max(abs(x.numerator), x.denominator) for x in xs_of(area, triangle))
+    return min(map(height, xs_of(area, triangle)))
 
 
 def sums(area, first, second):
