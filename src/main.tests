@@ -59,3 +59,10 @@ test "a number that's missing or out of range is refused" with scenarios {
     expect outcome.exit_code == 2 and outcome.stdout == "" and outcome.stderr != ""
   })
 }
+
+test "one more than 100,000 extra triangles is refused" with scenarios {
+  with_tool(() => {
+    outcome = run_command("1 100 -m 100001")
+    expect outcome.exit_code == 2 and outcome.stdout == "" and outcome.stderr.contains("--more")
+  })
+}
