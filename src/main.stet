@@ -29,6 +29,9 @@ fn main() -> u8 {
     }
   }
 
+  // No search or list is begun for more than 100,000 extra triangles.
+  claim before answer(asked) { asked.more <= 100_000 }
+
   options = cli.read<Options>("triangles") catch e { return cli.report(e) }
   _ = answer(options) catch e {
     return io.report(3, "triangles: the output is incomplete: {e}")

@@ -66,3 +66,18 @@ test "one more than 100,000 extra triangles is refused" with scenarios {
     expect outcome.exit_code == 2 and outcome.stdout == "" and outcome.stderr.contains("--more")
   })
 }
+
+// The area 1 has no triangle, so a run that isn't refused still ends at once.
+test "any count is taken up to 100,000, and refused above it" (drawn: u64, shift: u8)
+    with scenarios {
+  count = drawn >> (shift % 64)
+  option = each("--more ", "--more=", "-m ")
+  with_tool(() => {
+    outcome = run_command("1 100 {option}{count}")
+    if count <= 100_000 {
+      expect outcome.exit_code == 0 and outcome.stderr == ""
+    } else {
+      expect outcome.exit_code == 2 and outcome.stdout == "" and outcome.stderr.contains("--more")
+    }
+  })
+}
