@@ -8,11 +8,14 @@ import ./report
 import ./rules { Printed, are_true_and_in_order, has_true_source, shows }
 import ./search { Hit, Limit }
 
+// The whole list is put in order before any of it is printed, so its length needs a ceiling.
+type More = Int where 0 <= it <= 100_000
+
 // Searches for right triangles whose sides are fractions and whose area is a given whole number.
 data Options {
   area: Area,      // the area that the triangles have
   limit: Limit,    // the largest numerator and denominator to try for x on the curve
-  more: Size = 5,  // how many more triangles to make from those that are found
+  more: More = 5,  // how many more triangles to make from those that are found
 }
 
 Options is cli.Cli { area as "AREA", limit as "LIMIT", more as "-m --more N" }

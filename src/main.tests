@@ -81,3 +81,18 @@ test "any count is taken up to 100,000, and refused above it" (drawn: u64, shift
     }
   })
 }
+
+test "the refusal gives the ceiling, even where there are triangles to find" with scenarios {
+  arguments = each("6 10 --more 1000000000", "34 100 --more 1000000", "6 10 -m 9223372036854775807")
+  stderr = "triangles: --more must be 0 to 100000 (see --help)\n"
+  with_tool(() => {
+    expect run_command(arguments) == CommandResult { exit_code: 2, stderr }
+  })
+}
+
+test "the ceiling itself is allowed, and the help gives it" with scenarios {
+  with_tool(() => {
+    expect run_command("1 100 --more 100000") == run_command("1 100")
+    expect run_command("--help").stdout.contains("0 to 100000")
+  })
+}
