@@ -26,6 +26,13 @@ pub fn Sample.point(self) -> Point {
   if @is_reflected { sum.reflected() } else { sum }
 }
 
+// This has hundreds or thousands of digits in each of its numbers.
+pub fn Sample.long_triangle(self) -> Triangle {
+  var point = @point()
+  for _ in 0..4 { point = point.add(point) else panic("a double is none") }
+  Triangle(point)
+}
+
 // A triangle's six numbers, each after the margin that a Numeral needs.
 pub type Draft { numbers: List<List<u8>> }
 
@@ -45,6 +52,12 @@ pub fn Draft.misprint(edit self, number: Size, place: Size) {
   edit bytes = @numbers[number]
   at = margin + place % (bytes.size - margin)
   bytes[at] = if bytes[at] == '9' { '1' } else { bytes[at] + 1 }
+}
+
+pub fn Draft.swap_digits(edit self, number: Size, first: Size, second: Size) {
+  edit bytes = @numbers[number]
+  size = bytes.size - margin
+  bytes.swap(margin + first % size, margin + second % size)
 }
 
 pub fn Draft.written(self) -> WrittenTriangle {

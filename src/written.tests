@@ -27,3 +27,9 @@ test "nor with its legs swapped" (sample: Sample) {
   swapped = WrittenTriangle { ..sides, short_leg: sides.long_leg, long_leg: sides.short_leg }
   expect not swapped.is_true_for(34)
 }
+
+test "nor does a long one with its 100th and 161st digits swapped" {
+  var draft = Draft.of(Sample { first: 1, second: 1, is_reflected: false }.long_triangle())
+  draft.swap_digits(4, 99, 160)
+  expect not draft.written().is_true_for(34)
+}
