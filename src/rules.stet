@@ -3,9 +3,9 @@ import ./divisors { are_coprime }
 import ./residue { agree }
 import ./search { Hit }
 
-// A triangle is checked exactly if its hypotenuse's numerator has at most this many digits. Doing
-// so for longer ones would take many times as long as making them does.
-pub const exact_digits = 38
+// A triangle is checked for lowest terms if its hypotenuse's numerator has at most this many
+// digits. A gcd of longer ones would take many times as long as making them does.
+pub const short_digits = 38
 
 // What a triangle's first line says of it. A place in the list is one less than the printed number.
 pub type Source = found(Hit) | tangent(Size) | chord(Size, Size)
@@ -25,12 +25,12 @@ pub spec fn are_true_and_in_order(list: [Printed], area: Int) -> Bool {
   }
 }
 
-// The sides are positive, the shorter leg is first, a² + b² = c², and a·b = 2·area. Those equations
-// hold exactly for short sides, and modulo a large prime for all. Short sides are in lowest terms.
+// The sides are positive, the shorter leg is first, a² + b² = c², and a·b = 2·area. That's all
+// exact, at any length. Short sides are in lowest terms.
 pub spec fn Lengths.are_true_for(self, area: Int) -> Bool {
   opaque
   (a, b, c) = (@short_leg, @long_leg, @hypotenuse)
-  is_short = signed_decimal(c.top).size <= exact_digits
+  is_short = signed_decimal(c.top).size <= short_digits
 
   // These are the legs' numerators over the hypotenuse's denominator.
   (short, long) = (a.top * b.bottom, b.top * a.bottom)
@@ -38,9 +38,9 @@ pub spec fn Lengths.are_true_for(self, area: Int) -> Bool {
     and b.is_positive()
     and c.is_positive()
     and short < long
-    and are_equal(a.bottom * b.bottom, c.bottom, is_short)
-    and are_equal(short * short + long * long, c.top * c.top, is_short)
-    and are_equal(a.top * b.top, (area + area) * c.bottom, is_short)
+    and a.bottom * b.bottom == c.bottom
+    and short * short + long * long == c.top * c.top
+    and a.top * b.top == (area + area) * c.bottom
     and (not is_short or (a.is_reduced() and b.is_reduced() and c.is_reduced()))
 }
 
@@ -50,10 +50,6 @@ pub spec fn Ratio.is_reduced(self) -> Bool { are_coprime(@top, @bottom) }
 
 pub spec fn Ratio.is_simpler_than(self, other: Ratio) -> Bool {
   @top < other.top or (@top == other.top and @bottom < other.bottom)
-}
-
-pub spec fn are_equal(left: Int, right: Int, is_exact: Bool) -> Bool {
-  agree(left, right) and (left == right or not is_exact)
 }
 
 // Some triangle's line names this point, or another that has the same triangle.

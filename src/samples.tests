@@ -60,6 +60,13 @@ pub fn Draft.swap_digits(edit self, number: Size, first: Size, second: Size) {
   bytes.swap(margin + first % size, margin + second % size)
 }
 
+pub fn Draft.increase(edit self, number: Size, amount: Integer) {
+  numeral = Numeral.checked(@numbers[number], margin) else panic("that isn't a number")
+  digits = numeral.exact().add(amount).decimal()
+  @numbers[number].truncate(margin)
+  @numbers[number].extend(digits)
+}
+
 pub fn Draft.written(self) -> WrittenTriangle {
   WrittenTriangle { short_leg: @side(0), long_leg: @side(2), hypotenuse: @side(4) }
 }

@@ -5,7 +5,7 @@ import ./curve { Area, square }
 import ./divisors { are_coprime, bezout, coprime_by_remainder, coprime_by_sum, coprime_sum }
 import ./numeral { Numeral, is_product_less, spells_its_value }
 import ./residue { Residue }
-import ./rules { Lengths, Ratio, exact_digits }
+import ./rules { Lengths, Ratio, short_digits }
 
 pub data WrittenSide { top: Numeral, bottom: Numeral }
 
@@ -45,7 +45,7 @@ pub fn WrittenTriangle.is_true_for(self, area: Area) -> Bool {
     and short.squared().plus(long.squared()).agrees_with(c.top.residue.squared())
     and a.top.residue.times(b.top.residue).agrees_with(twice_area.times(c.bottom.residue))
     and is_product_less(a.top, b.bottom, b.top, a.bottom)
-    and (c.top.digits.size > exact_digits or @is_exact(area))
+    and (c.top.digits.size > short_digits or @is_exact(area))
 }
 
 // Checks the same equations in full, and that the hypotenuse is in lowest terms.
