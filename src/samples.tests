@@ -67,6 +67,11 @@ pub fn Draft.increase(edit self, number: Size, amount: Integer) {
   @numbers[number].extend(digits)
 }
 
+// A number with a zero in front is refused as it's read, before any other check.
+pub fn Draft.is_legible(self) -> Bool {
+  @numbers.all(bytes => Numeral.checked(bytes, margin) is not none)
+}
+
 pub fn Draft.written(self) -> WrittenTriangle {
   WrittenTriangle { short_leg: @side(0), long_leg: @side(2), hypotenuse: @side(4) }
 }

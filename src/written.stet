@@ -4,7 +4,6 @@ import big { Integer }
 import ./curve { Area, square }
 import ./divisors { are_coprime, bezout, coprime_by_remainder, coprime_by_sum, coprime_sum }
 import ./numeral { Numeral, is_product_less, spells_its_value }
-import ./residue { Residue }
 import ./rules { Lengths, Ratio, short_digits }
 
 pub data WrittenSide { top: Numeral, bottom: Numeral }
@@ -39,16 +38,12 @@ pub fn WrittenTriangle.is_true_for(self, area: Area) -> Bool {
 
   proof leg_is_reduced(a.value(), b.value(), c.value())
   proof leg_is_reduced(b.value(), a.value(), c.value())
-  (short, long) = (a.top.residue.times(b.bottom.residue), b.top.residue.times(a.bottom.residue))
-  twice_area = Residue.from_int(area).plus(Residue.from_int(area))
-  a.bottom.residue.times(b.bottom.residue).agrees_with(c.bottom.residue)
-    and short.squared().plus(long.squared()).agrees_with(c.top.residue.squared())
-    and a.top.residue.times(b.top.residue).agrees_with(twice_area.times(c.bottom.residue))
+  @is_exact(area)
     and is_product_less(a.top, b.bottom, b.top, a.bottom)
-    and (c.top.digits.size > short_digits or @is_exact(area))
+    and (c.top.digits.size > short_digits or share_no_factor(c.top.exact(), c.bottom.exact()))
 }
 
-// Checks the same equations in full, and that the hypotenuse is in lowest terms.
+// Checks the right angle and the area in full.
 fn WrittenTriangle.is_exact(self, area: Area) -> Bool {
   (a_top, a_bottom) = (@short_leg.top.exact(), @short_leg.bottom.exact())
   (b_top, b_bottom) = (@long_leg.top.exact(), @long_leg.bottom.exact())
@@ -56,7 +51,6 @@ fn WrittenTriangle.is_exact(self, area: Area) -> Bool {
   a_bottom.mul(b_bottom).compare(c_bottom) == 0
     and square(a_top.mul(b_bottom)).add(square(b_top.mul(a_bottom))).compare(square(c_top)) == 0
     and a_top.mul(b_top).compare(c_bottom.mul_int(area).mul_int(2)) == 0
-    and share_no_factor(c_top, c_bottom)
 }
 
 fn share_no_factor(top: Integer, bottom: Integer) -> Bool {

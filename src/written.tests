@@ -39,7 +39,7 @@ test "nor with any two unequal digits swapped" (sample: Sample, place: u16, dist
   true_draft = Draft.of(sample.long_triangle())
   var draft = copy true_draft
   draft.swap_digits(each(0..6), place, Int(place) + Int(distance) * each(1, 61))
-  expect draft.written().is_true_for(34) == (draft == true_draft)
+  expect (draft.is_legible() and draft.written().is_true_for(34)) == (draft == true_draft)
 }
 
 // No set of remainders would show all of these.

@@ -74,6 +74,12 @@ for arguments, digest in [
     ("34 100 --more 2000", "6a7db6c83a36db68cd533698675636ae"),
     ("29274 100000 --more 10000", "2bdbdd209d667243409175e894d8977c"),
     ("3400 10000 --more 1000", "485e1ffc2203e9b9ecfe6126174f50b8"),
+    # These are the owner's examples of lists that pass 38 digits.
+    ("6 10 --more 9", "47efae975b0c46efaf97e7498892138b"),
+    ("24 100 --more 7", "a3df32a8c3f7337393b1bdd267616a31"),
+    ("101 4000000000 --more 1", "861516affc190408dae7c5a857eea4fe"),
+    # This one reaches 70,000 digits. Its triangles were checked once with Python's integers.
+    ("6 10 --more 300", "34a82c93c929c705043d886e8647df76"),
 ]:
     command = [os.environ["PROGRAM"], *arguments.split()]
     output = subprocess.run(command, check=True, capture_output=True).stdout
