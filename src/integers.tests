@@ -1,0 +1,53 @@
+import big { Integer }
+import random
+import ./numeral { margin }
+
+type Length = Int where 1 <= it <= 150
+
+// Returns numbers of up to this many digits, with runs of the digits that make carries go far.
+fn any_numbers(edit rng: random.Rng, max_digits: Size) -> (Integers, List<Integer>) {
+  texts = List.filled_by(lanes, _ => {
+    var text = "{1 + rng.below(9)}"
+    size = if rng.below(2) == 0 { max_digits } else { 1 + rng.below(max_digits) }
+    while text.size < size {
+      piece =
+        ["000000", "999999", "500000", "499999", "{rng.below(1_000_000)}"][min(rng.below(8), 4)]
+      text.add(piece.repeat(1 + rng.below(3)))
+    }
+
+    List.filled(margin, u8('7')) + text.bytes[..size]
+  })
+
+  numerals = texts.map(text => Numeral.checked(text, margin) else panic("that isn't a number"))
+  (Integers.from_numerals(numerals), numerals.map(numeral => numeral.exact()))
+}
+
+fn values(numbers: Integers) -> List<Integer> {
+  List.filled_by(lanes, lane => {
+    var value = Integer.from_int(0)
+    for row in reverse numbers.rows { value = value.mul_int(1_000_000).add_int(row[lane]) }
+    value
+  })
+}
+
+test "sums and products are those of the library" (seed: u64, first: Length, second: Length) {
+  var rng = random.new(seed)
+  ((x, a), (y, b)) = (any_numbers(edit rng, first), any_numbers(edit rng, second))
+  expect values(x) == a
+  expect values(x.plus(y)) == List.filled_by(lanes, k => a[k].add(b[k]))
+  expect values(x.times(y).carried()) == List.filled_by(lanes, k => a[k].mul(b[k]))
+  expect values(x.minus(y).carried().squared()) == List.filled_by(lanes, k => a[k].sub(b[k]).pow(2))
+}
+
+test "equal numbers are seen to be, however they were reached" (seed: u64, length: Length) {
+  var rng = random.new(seed), ones = [u64(0); lanes]
+  (x, y) = (any_numbers(edit rng, length).0, any_numbers(edit rng, length).0)
+  product = x.plus(y).carried().times(x.minus(y).carried())
+  expect product.plus(y.squared()).equals(x.squared())
+  ones[rng.below(lanes)] = 1
+  expect not product.plus(Integers.of(ones)).equals(product)
+}
+
+test "any 64 bits can be a number" (numbers: [u64; lanes]) {
+  expect values(Integers.of(numbers)) == numbers.map(n => Integer.from_i128(n))
+}
