@@ -4,8 +4,9 @@ import arrays
 import cpu/simd512
 import ./decimals { lanes }
 import ./numeral { Numeral }
+import ./squarer { Squarer }
 
-const base = 1_000_000
+pub const base = 1_000_000
 const limb_digits = 6
 
 // The same limb of each of the eight numbers.
@@ -15,6 +16,9 @@ const zeros: Row = [0; lanes]
 
 // This is 2⁵⁰ over the base, to the nearest.
 const reciprocal = 1_125_899_907
+
+// From this many rows, a transform squares faster than the long way.
+const rows_to_transform = 400
 
 // A carry reaches this far.
 const carry_rows = 3
@@ -117,13 +121,17 @@ pub simd fn Integers.times(self, other: Integers) -> Integers {
   Integers { rows, largest }
 }
 
-pub simd fn Integers.squared(self) -> Integers {
+pub simd fn Integers.squared(self, edit squarer: Squarer) -> Integers {
   require @largest <= base
 
   simd512.enable()
 
   a = @rows[..]
   largest = Bound(a.size * base * base)
+  if a.size >= rows_to_transform {
+    return Integers { rows: squarer.square(a, carry_rows), largest }
+  }
+
   var rows = List<Row>()
   rows.reserve_exact(2 * a.size + carry_rows)
   for middle in 0..a.size {

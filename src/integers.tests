@@ -31,23 +31,32 @@ fn values(numbers: Integers) -> List<Integer> {
 }
 
 test "sums and products are those of the library" (seed: u64, first: Length, second: Length) {
-  var rng = random.new(seed)
+  var rng = random.new(seed), squarer = Squarer()
   ((x, a), (y, b)) = (any_numbers(edit rng, first), any_numbers(edit rng, second))
   expect values(x) == a
   expect values(x.plus(y)) == List.filled_by(lanes, k => a[k].add(b[k]))
   expect values(x.times(y).carried()) == List.filled_by(lanes, k => a[k].mul(b[k]))
-  expect values(x.minus(y).carried().squared()) == List.filled_by(lanes, k => a[k].sub(b[k]).pow(2))
+  expect values(x.minus(y).carried().squared(edit squarer))
+    == List.filled_by(lanes, k => a[k].sub(b[k]).pow(2))
 }
 
 test "equal numbers are seen to be, however they were reached" (seed: u64, length: Length) {
-  var rng = random.new(seed), ones = [u64(0); lanes]
+  var rng = random.new(seed), squarer = Squarer(), ones = [u64(0); lanes]
   (x, y) = (any_numbers(edit rng, length).0, any_numbers(edit rng, length).0)
   product = x.plus(y).carried().times(x.minus(y).carried())
-  expect product.plus(y.squared()).equals(x.squared())
+  expect product.plus(y.squared(edit squarer)).equals(x.squared(edit squarer))
   ones[rng.below(lanes)] = 1
   expect not product.plus(Integers.of(ones)).equals(product)
 }
 
 test "any 64 bits can be a number" (numbers: [u64; lanes]) {
   expect values(Integers.of(numbers)) == numbers.map(n => Integer.from_i128(n))
+}
+
+test "long squares are those of the library" {
+  var rng = random.new(1), squarer = Squarer()
+  for size in [2390, 2400, 7000, 3500] {
+    (x, a) = any_numbers(edit rng, size)
+    expect values(x.squared(edit squarer).carried()) == a.map(n => n.pow(2))
+  }
 }
