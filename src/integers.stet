@@ -4,7 +4,7 @@ import arrays
 import cpu/simd512
 import ./decimals { lanes }
 import ./numeral { Numeral }
-import ./squarer { Squarer }
+import ./squarer { Squarer, max_rows }
 
 pub const base = 1_000_000
 const limb_digits = 6
@@ -121,8 +121,27 @@ pub simd fn Integers.times(self, other: Integers) -> Integers {
   Integers { rows, largest }
 }
 
-pub simd fn Integers.squared(self, edit squarer: Squarer) -> Integers {
-  require @largest <= base
+// It has been carried. A number that's too long for one transform is squared by halves.
+pub fn Integers.squared(self, edit squarer: Squarer, longest: Size = max_rows) -> Integers {
+  require @largest <= base, 8 <= longest <= max_rows
+
+  if @rows.size <= longest { return @squared_whole(edit squarer) }
+
+  half = @rows.size / 2
+  low = Integers { rows: copy @rows[..half], largest: base }
+  high = Integers { rows: copy @rows[half..], largest: base }
+  first = low.squared(edit squarer, longest)
+  last = high.squared(edit squarer, longest)
+  middle = low.plus(high).carried().squared(edit squarer, longest).minus(first).minus(last)
+  last.shifted(half).plus(middle.carried()).shifted(half).plus(first).carried()
+}
+
+fn Integers.shifted(self, count: Size) -> Integers {
+  Integers { rows: List.filled(count, zeros) + @rows, largest: @largest }
+}
+
+simd fn Integers.squared_whole(self, edit squarer: Squarer) -> Integers {
+  require @largest <= base, @rows.size <= max_rows
 
   simd512.enable()
 

@@ -60,3 +60,18 @@ test "long squares are those of the library" {
     expect values(x.squared(edit squarer).carried()) == a.map(n => n.pow(2))
   }
 }
+
+test "so are those that are made by halves" (seed: u64, length: Length) {
+  var rng = random.new(seed), squarer = Squarer()
+  (x, a) = any_numbers(edit rng, 3 * length)
+  expect values(x.squared(edit squarer, longest: 8)) == a.map(n => n.pow(2))
+}
+
+// If x is 10ⁿ − 1, then x² + x is x·10ⁿ. Its halves have the largest coefficients that there can
+// be.
+test "the square of seven million nines is right" {
+  set_time_limit(120s)
+  var squarer = Squarer()
+  nines = Integers { rows: List.filled(2 * max_rows, [base - 1; lanes]), largest: base }
+  expect nines.squared(edit squarer).plus(nines).equals(nines.shifted(2 * max_rows))
+}
