@@ -1,9 +1,11 @@
 // Checks the list of triangles as it's printed, by their digits alone.
 import ./curve { Area }
+import ./decimals { lanes }
 import ./numeral { compare, is_numeral, value_of }
 import ./residue { Residue }
 import ./rules { Printed, Ratio, Source, are_in_line, are_true_and_in_order, has_true_source }
-import ./written { WrittenSide, WrittenTriangle }
+import ./squarer { Squarer }
+import ./written { WrittenSide, WrittenTriangle, are_true }
 
 pub type Fault = wrong_sides | out_of_order | wrong_source
 
@@ -19,6 +21,7 @@ pub type Audit {
   last_top: List<u8> = [],  // of the latest hypotenuse
   last_bottom: List<u8> = [],
   waiting: List<(Size, Source)> = [],  // the triangles whose lines name a later one
+  squarer: Squarer = Squarer(),
 }
   claim are_true_and_in_order(@list, @area)
   claim are_doubles_of(@doubles, @list, @area)
@@ -44,15 +47,42 @@ pub fn Audit.new(area: Area) -> Audit {
   Audit { area }
 }
 
-// Checks the next triangle. If its line names a later one, that's left for `finish`.
-pub fn Audit.admit(edit self, source: Source, triangle: WrittenTriangle) {
+// Checks the next few triangles. If a line names a later triangle, that's left for `finish`.
+pub fn Audit.admit(edit self, sources: [Source], triangles: [WrittenTriangle]) {
+  require sources.size == triangles.size, triangles.size <= lanes
+  claim @area == old @area
+  claim if succeeds { is_extended(@list, old @list, sources, triangles) }
+
+  if not are_true(triangles, @area, edit @squarer) { fail Fault.wrong_sides }
+  for at, triangle in triangles {
+    invariant @area == old @area, is_extended(@list, old @list, sources[..at], triangles[..at])
+
+    @admit_true(sources[at], triangle)
+  }
+}
+
+pub spec fn is_extended(
+  list: [Printed],
+  before: [Printed],
+  sources: [Source],
+  triangles: [WrittenTriangle],
+) -> Bool {
+  sources.size == triangles.size
+    and list.size == before.size + triangles.size
+    and list[..before.size] == before
+    and every at, triangle in triangles {
+      list[before.size + at] == Printed { source: sources[at], sides: triangle.value() }
+    }
+}
+
+fn Audit.admit_true(edit self, source: Source, triangle: WrittenTriangle) {
+  proved require triangle.value().are_true_for(@area)
   claim @area == old @area
   claim if succeeds {
     @list == old @list + [Printed { source, sides: triangle.value() }]
   }
 
   c = triangle.hypotenuse
-  if not triangle.is_true_for(@area) { fail Fault.wrong_sides }
   if not @doubles.is_empty() and not @is_last_simpler_than(c) { fail Fault.out_of_order }
 
   spec printed = Printed { source, sides: triangle.value() }

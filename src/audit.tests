@@ -19,7 +19,11 @@ fn true_list() -> List<(Source, Triangle)> {
 
 fn audit_all(list: [(Source, Triangle)], area: Area = 34) {
   var audit = Audit(area)
-  for (source, triangle) in list { audit.admit(source, Draft.of(triangle).written()) }
+  for batch in list.chunks(3) {
+    drafts = batch.map(entry => Draft.of(entry.1))
+    audit.admit(batch.map(entry => entry.0), drafts.map(draft => draft.written()))
+  }
+
   audit.finish()
 }
 

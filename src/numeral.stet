@@ -20,6 +20,9 @@ const max_digits = 400_000_000
 // Two products are first compared by this many digits of each factor.
 const leading_digits = 4
 
+// A float holds this many digits exactly.
+const float_digits = 15
+
 const ln_10 = F64(10.0).ln()
 
 // The remainder of each column's power of ten.
@@ -105,6 +108,17 @@ pub fn is_product_less(a: Numeral, b: Numeral, c: Numeral, d: Numeral) -> Bool {
 pub fn Numeral.has_logarithm(self, estimate: F64) -> Bool {
   rest = F64(@digits.size - leading_digits) * ln_10
   (F64(leading(@digits)).ln() + rest - estimate).abs() < 0.02
+}
+
+// Returns the quotient, to about 13 digits.
+pub fn Numeral.rough_ratio(self, other: Numeral) -> F64 {
+  (own, others) = (@digits.first_items(float_digits), other.digits.first_items(float_digits))
+  exponent = (@digits.size - own.size) - (other.digits.size - others.size)
+  float_of(own) / float_of(others) * F64(10.0).powi(exponent)
+}
+
+fn float_of(digits: [u8]) -> F64 {
+  F64(digits.to_u64() else panic("a numeral isn't all digits"))
 }
 
 // A short number is filled out with zeros.

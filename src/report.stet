@@ -122,21 +122,24 @@ fn print_triangles(
 
     batch = recipes[first % group_size..].first_items(lanes)
     sides = workshop.sides(batch)
-    for at in first..first + batch.size {
-      invariant audit.area == area, have_sources(audit.list, sources[..at])
-      invariant sent() + text == old text + text_of_all(audit.list)
+    triangles = List.filled_by(
+      batch.size,
+      lane => sides.written(lane) else panic("a side isn't a positive fraction"),
+    )
+    audit.admit(sources[first..first + batch.size], triangles) catch fault {
+      panic("a triangle failed its check: {fault}")
+    }
 
-      triangle = sides.written(at - first) else panic("a side isn't a positive fraction")
+    for at in first..first + batch.size {
+      invariant sent() + text == old text + text_of_all(audit.list[..at])
+
+      triangle = triangles[at - first]
 
       // A gcd would take too long, but a factor that was left in makes the number at least twice
       // the size that its point's height gives.
       size = listing.entries[listing.order[at]].size
       if not triangle.hypotenuse.top.has_logarithm(size) {
         panic("a hypotenuse has the wrong size")
-      }
-
-      audit.admit(sources[at], triangle) catch fault {
-        panic("a triangle failed its check: {fault}")
       }
 
       push_triangle(edit text, at, sources[at], triangle)

@@ -25,23 +25,29 @@ pub spec fn are_true_and_in_order(list: [Printed], area: Int) -> Bool {
   }
 }
 
-// The sides are positive, the shorter leg is first, a² + b² = c², and a·b = 2·area. That's all
-// exact, at any length. Short sides are in lowest terms.
+// The sides are positive and exact, and the shorter leg is first. Short sides are in lowest terms.
 pub spec fn Lengths.are_true_for(self, area: Int) -> Bool {
   opaque
   (a, b, c) = (@short_leg, @long_leg, @hypotenuse)
   is_short = signed_decimal(c.top).size <= short_digits
-
-  // These are the legs' numerators over the hypotenuse's denominator.
-  (short, long) = (a.top * b.bottom, b.top * a.bottom)
   a.is_positive()
     and b.is_positive()
     and c.is_positive()
-    and short < long
-    and a.bottom * b.bottom == c.bottom
+    and a.top * b.bottom < b.top * a.bottom
+    and @are_exact_for(area)
+    and (not is_short or (a.is_reduced() and b.is_reduced() and c.is_reduced()))
+}
+
+// a² + b² = c² and a·b = 2·area, at any length.
+pub spec fn Lengths.are_exact_for(self, area: Int) -> Bool {
+  opaque
+  (a, b, c) = (@short_leg, @long_leg, @hypotenuse)
+
+  // These are the legs' numerators over the hypotenuse's denominator.
+  (short, long) = (a.top * b.bottom, b.top * a.bottom)
+  a.bottom * b.bottom == c.bottom
     and short * short + long * long == c.top * c.top
     and a.top * b.top == (area + area) * c.bottom
-    and (not is_short or (a.is_reduced() and b.is_reduced() and c.is_reduced()))
 }
 
 pub spec fn Ratio.is_positive(self) -> Bool { @top > 0 and @bottom > 0 }

@@ -1,10 +1,13 @@
 // Checks a triangle by the digits that are about to be printed. The arithmetic that made them uses
 // floats and isn't proved, so none of it is used here.
 import big { Integer }
-import ./curve { Area, square }
+import ./curve { Area }
+import ./decimals { lanes }
 import ./divisors { are_coprime, bezout, coprime_by_remainder, coprime_by_sum, coprime_sum }
+import ./integers { Integers }
 import ./numeral { Numeral, is_product_less, spells_its_value }
 import ./rules { Lengths, Ratio, short_digits }
+import ./squarer { Squarer }
 
 pub data WrittenSide { top: Numeral, bottom: Numeral }
 
@@ -22,8 +25,68 @@ pub spec fn WrittenTriangle.value(self) -> Lengths {
   }
 }
 
-pub fn WrittenTriangle.is_true_for(self, area: Area) -> Bool {
-  claim if result { @value().are_true_for(area) }
+// Checks up to eight triangles at once.
+pub fn are_true(triangles: [WrittenTriangle], area: Area, edit squarer: Squarer) -> Bool {
+  require triangles.size <= lanes
+  claim if result {
+    every triangle in triangles { triangle.value().are_true_for(area) }
+  }
+
+  are_exact(triangles, area, edit squarer) and triangles.all(triangle => triangle.is_tidy())
+}
+
+// In lowest terms, legs that multiply to twice the area are s·y/x and t·x/y, where s·t is twice the
+// area. Over the denominator x·y, they're s·y² and t·x². So the only long products that this needs
+// are squares, which are quicker than others.
+fn are_exact(triangles: [WrittenTriangle], area: Area, edit squarer: Squarer) -> Bool {
+  require triangles.size <= lanes
+  claim if result {
+    every triangle in triangles { triangle.value().are_exact_for(area) }
+  }
+
+  var short_factors = [u64(0); lanes], long_factors = [u64(0); lanes]
+  for lane, triangle in triangles {
+    (short_factors[lane], long_factors[lane]) = triangle.leg_factors(area) else return false
+  }
+
+  (s, t) = (Integers.of(short_factors), Integers.of(long_factors))
+  (sy, x) = tops_and_bottoms(triangles.map(triangle => triangle.short_leg))
+  (tx, y) = tops_and_bottoms(triangles.map(triangle => triangle.long_leg))
+  if not sy.equals(s.times(y)) or not tx.equals(t.times(x)) { return false }
+
+  (c, xy) = tops_and_bottoms(triangles.map(triangle => triangle.hypotenuse))
+  (xx, yy) = (x.squared(edit squarer).carried(), y.squared(edit squarer).carried())
+  twice_xy = x.plus(y).carried().squared(edit squarer).minus(xx).minus(yy)
+  if not twice_xy.minus(xy).equals(xy) { return false }
+
+  (a, b) = (s.times(yy).carried(), t.times(xx).carried())
+  a.squared(edit squarer).plus(b.squared(edit squarer)).equals(c.squared(edit squarer))
+}
+
+fn tops_and_bottoms(sides: [WrittenSide]) -> (Integers, Integers) {
+  require sides.size <= lanes
+
+  tops = Integers.from_numerals(sides.map(side => side.top))
+  (tops, Integers.from_numerals(sides.map(side => side.bottom)))
+}
+
+// Guesses s and t from the leading digits. Those are enough for the smaller, which is at most 2³².
+fn WrittenTriangle.leg_factors(self, area: Area) -> (u64, u64)? {
+  claim if result is some((first, second)) { first * second == 2 * area }
+
+  s = @short_leg.top.rough_ratio(@long_leg.bottom)
+  t = @long_leg.top.rough_ratio(@short_leg.bottom)
+  smaller = u64(try min(s, t).round().to_int(1, 1 << 32))
+  twice_area = 2 * u64(area)
+  if twice_area % smaller != 0 { return none }
+  if s < t { (smaller, twice_area / smaller) } else { (twice_area / smaller, smaller) }
+}
+
+// Checks that the shorter leg is first, and that short sides are in lowest terms.
+fn WrittenTriangle.is_tidy(self) -> Bool {
+  claim every area: Area {
+    if result and @value().are_exact_for(area) { @value().are_true_for(area) }
+  }
 
   WrittenTriangle { short_leg: a, long_leg: b, hypotenuse: c } = self
   proof {
@@ -33,24 +96,12 @@ pub fn WrittenTriangle.is_true_for(self, area: Area) -> Bool {
     spells_its_value(b.bottom.digits)
     spells_its_value(c.top.digits)
     spells_its_value(c.bottom.digits)
-    unfold @value().are_true_for(area)
   }
 
   proof leg_is_reduced(a.value(), b.value(), c.value())
   proof leg_is_reduced(b.value(), a.value(), c.value())
-  @is_exact(area)
-    and is_product_less(a.top, b.bottom, b.top, a.bottom)
+  is_product_less(a.top, b.bottom, b.top, a.bottom)
     and (c.top.digits.size > short_digits or share_no_factor(c.top.exact(), c.bottom.exact()))
-}
-
-// Checks the right angle and the area in full.
-fn WrittenTriangle.is_exact(self, area: Area) -> Bool {
-  (a_top, a_bottom) = (@short_leg.top.exact(), @short_leg.bottom.exact())
-  (b_top, b_bottom) = (@long_leg.top.exact(), @long_leg.bottom.exact())
-  (c_top, c_bottom) = (@hypotenuse.top.exact(), @hypotenuse.bottom.exact())
-  a_bottom.mul(b_bottom).compare(c_bottom) == 0
-    and square(a_top.mul(b_bottom)).add(square(b_top.mul(a_bottom))).compare(square(c_top)) == 0
-    and a_top.mul(b_top).compare(c_bottom.mul_int(area).mul_int(2)) == 0
 }
 
 fn share_no_factor(top: Integer, bottom: Integer) -> Bool {

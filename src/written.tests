@@ -3,6 +3,11 @@ import ./residue { check_prime }
 import ./samples { Draft, Sample }
 import ./triangle { Triangle }
 
+fn WrittenTriangle.is_true_for(self, area: Area) -> Bool {
+  var squarer = Squarer()
+  are_true([self], area, edit squarer)
+}
+
 fn passes(sides: Str, area: Area) -> Bool { Draft(sides).written().is_true_for(area) }
 
 test passes {
@@ -12,6 +17,7 @@ test passes {
   "3/2 20/3 41/7", 5               => false
   "20/3 3/2 41/6", 5               => false
   "21/14 20/3 287/42", 5           => false
+  "3/2 22/3 41/6", 5               => false
   "3/2 20/3 41/6", 5 + check_prime => false
 }
 
@@ -48,4 +54,32 @@ test "nor with a multiple of any modulus added" (sample: Sample, modulus: u32, z
   var draft = Draft.of(sample.long_triangle())
   draft.increase(each(0..6), amount)
   expect not draft.written().is_true_for(34)
+}
+
+test "one wrong triangle spoils a batch, in any lane" (samples: [Sample; lanes], place: u16) {
+  var drafts = samples.map(sample => Draft.of(Triangle(sample.point()))), squarer = Squarer()
+  expect are_true(drafts.map(draft => draft.written()), 34, edit squarer)
+  drafts[each(0..lanes)].misprint(place % 6, place / 6)
+  expect not are_true(drafts.map(draft => draft.written()), 34, edit squarer)
+}
+
+test "a swap is caught in each number of a triangle with over 40,000 digits" {
+  var point = Sample { first: 1, second: 0, is_reflected: false }.point()
+  for _ in 0..8 { point = point.add(point) else panic("a double is none") }
+  true_draft = Draft.of(Triangle(point))
+  expect true_draft.written().short_leg.bottom.digits.size > 40_000
+  expect true_draft.written().is_true_for(34)
+  for number in 0..6 {
+    var draft = copy true_draft
+    draft.swap_digits(number, 99, 160)
+    expect draft.written().is_true_for(34) == (draft == true_draft)
+  }
+}
+
+// The first has s and t almost as large as they can both be. The second has them far apart.
+test "the legs' factors are found for the largest areas" {
+  k = 1_239_850_262
+  expect passes("{3 * k}/1 {4 * k}/1 {5 * k}/1", 6 * k * k)
+  (odd, even) = (3_329_021, (3_329_021 * 3_329_021 - 1) / 2)
+  expect passes("{odd}/1 {even}/1 {even + 1}/1", odd * (even / 2))
 }
