@@ -116,6 +116,9 @@ fn print_triangles(
   var workshop = Workshop(listing.lattice), recipes = List<Recipe>()
   var audit = Audit(area), first = 0
   while first < vectors.size {
+    invariant audit.area == area, have_sources(audit.list, sources[..first])
+    invariant sent() + text == old text + text_of_all(audit.list)
+
     if first % group_size == 0 {
       recipes = workshop.recipes(vectors[first..].first_items(group_size))
     }

@@ -5,7 +5,7 @@
 // remainder by xⁿ − w is known from those by the two factors x^(n/2) ∓ √w.
 import cpu/simd512
 import ./decimals { lanes }
-import ./integers { Row, base }
+import ./integers { Row, are_coefficients, are_within, base }
 import ./modular {
   Factor, Loose, Reduced, add, balanced, lost_scale, max_balanced, modulus, subtract,
 }
@@ -32,6 +32,8 @@ pub fn Squarer.new() -> Squarer { Squarer { roots: [] } }
 // Returns the coefficients of the square, with room for some more rows.
 pub simd fn Squarer.square(edit self, rows: [Row], spare_rows: Size) -> List<Row> {
   require rows.size <= max_rows
+  proved require are_within(rows, base)
+  claim result.size == 2 * rows.size, are_coefficients(result, rows, rows)
 
   simd512.enable()
 

@@ -46,25 +46,59 @@ fn are_exact(triangles: [WrittenTriangle], area: Area, edit squarer: Squarer) ->
 
   var short_factors = [u64(0); lanes], long_factors = [u64(0); lanes]
   for lane, triangle in triangles {
+    invariant every k in 0..lane { short_factors[k] * long_factors[k] == 2 * area }
+
     (short_factors[lane], long_factors[lane]) = triangle.leg_factors(area) else return false
   }
 
   (s, t) = (Integers.of(short_factors), Integers.of(long_factors))
   (sy, x) = tops_and_bottoms(triangles.map(triangle => triangle.short_leg))
   (tx, y) = tops_and_bottoms(triangles.map(triangle => triangle.long_leg))
-  if not sy.equals(s.times(y)) or not tx.equals(t.times(x)) { return false }
-
   (c, xy) = tops_and_bottoms(triangles.map(triangle => triangle.hypotenuse))
+  is_exact = s.times(y).equals(sy)
+    and t.times(x).equals(tx)
+    and are_hypotenuses(c, xy, s, t, x, y, edit squarer)
+  prove every k, triangle in triangles {
+    if is_exact { triangle.value().are_exact_for(area) }
+  } by {
+    prove triangle.short_leg.value() == Ratio { top: sy.value(k), bottom: x.value(k) }
+    prove triangle.long_leg.value() == Ratio { top: tx.value(k), bottom: y.value(k) }
+    prove triangle.hypotenuse.value() == Ratio { top: c.value(k), bottom: xy.value(k) }
+    factors_are_enough(triangle.value(), area, s.value(k), t.value(k))
+  }
+
+  is_exact
+}
+
+// Says whether each top/bottom is the hypotenuse for the legs s·y/x and t·x/y.
+fn are_hypotenuses(
+  top: Integers,
+  bottom: Integers,
+  s: Integers,
+  t: Integers,
+  x: Integers,
+  y: Integers,
+  edit squarer: Squarer,
+) -> Bool {
+  claim every k in 0..lanes {
+    if result {
+      is_hypotenuse(top.value(k), bottom.value(k), s.value(k), t.value(k), x.value(k), y.value(k))
+    }
+  }
+
   (xx, yy) = (x.squared(edit squarer).carried(), y.squared(edit squarer).carried())
   twice_xy = x.plus(y).carried().squared(edit squarer).minus(xx).minus(yy)
-  if not twice_xy.minus(xy).equals(xy) { return false }
+  if not twice_xy.minus(bottom).equals(bottom) { return false }
 
   (a, b) = (s.times(yy).carried(), t.times(xx).carried())
-  a.squared(edit squarer).plus(b.squared(edit squarer)).equals(c.squared(edit squarer))
+  a.squared(edit squarer).plus(b.squared(edit squarer)).equals(top.squared(edit squarer))
 }
 
 fn tops_and_bottoms(sides: [WrittenSide]) -> (Integers, Integers) {
   require sides.size <= lanes
+  claim every k, side in sides {
+    side.value() == Ratio { top: result.0.value(k), bottom: result.1.value(k) }
+  }
 
   tops = Integers.from_numerals(sides.map(side => side.top))
   (tops, Integers.from_numerals(sides.map(side => side.bottom)))
@@ -117,6 +151,21 @@ fn share_no_factor(top: Integer, bottom: Integer) -> Bool {
   }
 
   a == 1 and b == 0
+}
+
+spec fn is_hypotenuse(top: Int, bottom: Int, s: Int, t: Int, x: Int, y: Int) -> Bool {
+  opaque
+  (a, b) = (s * (y * y), t * (x * x))
+  bottom == x * y and a * a + b * b == top * top
+}
+
+proof fn factors_are_enough(sides: Lengths, area: Int, s: Int, t: Int) {
+  spec (a, b, c) = (sides.short_leg, sides.long_leg, sides.hypotenuse)
+
+  require s * t == 2 * area, a.top == s * b.bottom, b.top == t * a.bottom
+  require is_hypotenuse(c.top, c.bottom, s, t, a.bottom, b.bottom)
+
+  claim sides.are_exact_for(area)
 }
 
 // A factor that a leg could lose would be in both parts of the hypotenuse.
