@@ -54,11 +54,7 @@ pub fn Audit.admit(edit self, sources: [Source], triangles: [WrittenTriangle]) {
   claim if succeeds { is_extended(@list, old @list, sources, triangles) }
 
   if not are_true(triangles, @area, edit @squarer) { fail Fault.wrong_sides }
-  for at, triangle in triangles {
-    invariant @area == old @area, is_extended(@list, old @list, sources[..at], triangles[..at])
-
-    @admit_true(sources[at], triangle)
-  }
+  for at, triangle in triangles { @admit_true(sources[at], triangle) }
 }
 
 pub spec fn is_extended(

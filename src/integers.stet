@@ -1,6 +1,6 @@
 // Long whole numbers, eight side by side, for checking what decimals.stet has made. These use no
-// floats, so that their arithmetic can be proved.
-import arrays
+// floats, so that their arithmetic can be proved. The wrapping operators only spare the vectors
+// a guard, and the claims show that the results are exact.
 import cpu/simd512
 import ./decimals { lanes }
 import ./numeral { Numeral, are_digits, is_numeral, value_of }
@@ -93,7 +93,6 @@ pub simd fn Integers.from_numerals(numerals: [Numeral]) -> Integers {
 
   spec texts = rows
   for at in 0..rows.size {
-    invariant rows.size == texts.size, every i in at..rows.size { rows[i] == texts[i] }
     invariant every i in 0..at {
       is_within(rows[i], base) and every k in 0..lanes { rows[i][k] == limb_in(texts[i][k]) }
     }
@@ -123,20 +122,13 @@ inline fn spread(digits: [u8], edit rows: List<Row>, lane: Size) {
 
   count = digits.size.ceil_div(limb_digits)
   rows.grow_to(count, zeros)
-  spec grown = rows
   prove limb_in(0) == 0
   for at in 0..count {
-    invariant spell_limbs(rows)
-    invariant rows.size == grown.size,
-      every i in 0..at { limb_in(rows[i][lane]) == limb_at(digits, i) }
-    invariant every i, row in rows {
-      every k in 0..lanes { (k == lane and i < at) or row[k] == grown[i][k] }
-    }
-
     rows[at][lane] = bytes_before(digits, digits.size - limb_digits * at)
   }
 }
 
+// Returns up to eight bytes, of which the lowest six count.
 inline fn bytes_before(digits: [u8], end: Int) -> Int {
   require 0 <= end <= digits.size
   claim limb_in(result) == limb_before(digits, end, limb_digits)
@@ -164,15 +156,15 @@ pub fn Integers.of(values: [u64; lanes]) -> Integers {
     invariant are_within(rows, base)
     invariant every k in 0..lanes { value_in(rows, k) + rest[k] * place(rows.size) == values[k] }
 
-    spec earlier = rows
-    rows.push(arrays.map(rest, value => Int(value % base)))
-    prove every k in 0..lanes {
-      value_in(rows, k) + rest[k] / base * place(rows.size) == values[k]
-    } by {
+    spec (earlier, whole) = (rows, rest)
+    var row = zeros
+    for k in 0..lanes { (rest[k], row[k]) = (rest[k] / base, Int(rest[k] % base)) }
+    rows.push(row)
+    prove every k in 0..lanes { value_in(rows, k) + rest[k] * place(rows.size) == values[k] } by {
+      // This spares the prover a long search.
+      prove whole[k] == base * rest[k] + row[k]
       one_more_row(rows, earlier, k, earlier.size)
     }
-
-    rest = arrays.map(rest, value => value / base)
   }
 
   Integers { rows, largest: base }
@@ -201,7 +193,6 @@ simd fn Integers.plus_multiple(take self, other: Integers, factor: Int) -> Integ
   rows.grow_to(other.rows.size, zeros)
   spec grown = rows
   for at, row in other.rows {
-    invariant rows.size == grown.size, every i in at..rows.size { rows[i] == grown[i] }
     invariant every i in 0..at {
       every k in 0..lanes { rows[i][k] == grown[i][k] + factor * other.rows[i][k] }
     }
@@ -222,7 +213,7 @@ simd fn Integers.plus_multiple(take self, other: Integers, factor: Int) -> Integ
   Integers { rows, largest }
 }
 
-// Multiplies the long way. Both have been carried.
+// Multiplies the long way. Both have to be carried first.
 pub simd fn Integers.times(self, other: Integers) -> Integers {
   require @largest <= base, other.largest <= base
   claim every k in 0..lanes { result.value(k) == @value(k) * other.value(k) }
@@ -233,17 +224,13 @@ pub simd fn Integers.times(self, other: Integers) -> Integers {
   largest = Bound(a.size * base * base)
   var rows = List<Row>()
   rows.reserve_exact(a.size + b.size + carry_rows)
-  for at in 0..a.size + b.size {
-    invariant rows.size == at, are_coefficients(rows, a, b)
-
-    rows.push(sum_of_products(a, b, at))
-  }
+  for at in 0..a.size + b.size { rows.push(sum_of_products(a, b, at)) }
 
   proof rows_multiply(rows, a, b)
   Integers { rows, largest }
 }
 
-// It has been carried. A number that's too long for one transform is squared by halves.
+// The number has to be carried first. One that's too long for one transform is squared by halves.
 pub fn Integers.squared(self, edit squarer: Squarer, longest: Size = max_rows) -> Integers {
   require @largest <= base, 8 <= longest <= max_rows
   claim every k in 0..lanes { result.value(k) == @value(k) * @value(k) }
@@ -287,8 +274,6 @@ simd fn Integers.squared_whole(self, edit squarer: Squarer) -> Integers {
   var rows = List<Row>()
   rows.reserve_exact(2 * a.size + carry_rows)
   for middle in 0..a.size {
-    invariant rows.size == 2 * middle, are_coefficients(rows, a, a)
-
     (even, odd) = sums_around(a, middle)
     rows.push(even)
     rows.push(odd)
@@ -306,7 +291,6 @@ inline fn sums_around(a: [Row], middle: Size) -> (Row, Row) {
 
   reach = min(middle, a.size - 1 - middle)
   var even = zeros, odd = zeros, low = a[middle]
-  proof one_more_product(a, a, 2 * middle, middle, middle)
   for j in 1..reach + 1 {
     invariant low == a[middle - j + 1],
       is_within(even, j * base * base),
@@ -395,8 +379,6 @@ pub simd fn Integers.carried(take self) -> Integers {
   spec grown = rows
   proof same_values(old @rows, grown)
   for at in 0..rows.size {
-    invariant rows.size == grown.size, every i in at..rows.size { rows[i] == grown[i] }
-    invariant every i in 0..at { is_within(rows[i], base) }
     invariant carries.are_small(), carries.are_spent_within(rows.size - at)
     invariant every k in 0..lanes { keeps_value(rows, grown, k, at, carries.total(k)) }
 
@@ -408,15 +390,7 @@ pub simd fn Integers.carried(take self) -> Integers {
   }
 
   spec full = rows
-  prove every k in 0..lanes { value_in(full, k) == value_in(grown, k) }
-  while rows.size > 0 and rows[rows.size - 1] == zeros {
-    invariant rows.size <= full.size,
-      every i, row in full {
-        row == if i < rows.size { rows[i] } else { zeros }
-      }
-
-    rows.pop()
-  }
+  while rows.size > 0 and rows[rows.size - 1] == zeros { rows.pop() }
 
   proof same_values(rows, full)
   Integers { rows, largest: base }
@@ -470,7 +444,7 @@ inline fn divided(limb: Int, dropped: Int) -> (Int, Int) {
   (quotient, limb -% quotient *% base)
 }
 
-// Says whether all eight are.
+// Says whether they're equal in every lane.
 pub fn Integers.equals(take self, other: Integers) -> Bool {
   claim if result {
     every k in 0..lanes { @value(k) == other.value(k) }

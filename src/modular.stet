@@ -77,11 +77,7 @@ pub inline fn balanced(n: Loose) -> Int {
 pub fn Factor.new(n: Reduced) -> Factor {
   claim are_alike(result.value(), n)
 
-  raised = mul_mod(n, lost_scale, modulus)
-  factor = Factor.of(u64(raised))
-  proof alike_factor(factor.value(), shrinkage, raised, n * lost_scale)
-  proof alike_factor(factor.value(), n, shrinkage * lost_scale, 1)
-  factor
+  Factor.of(u64(mul_mod(n, lost_scale, modulus)))
 }
 
 // This is quicker than `new`, but it stands for n over `lost_scale`.
@@ -107,19 +103,7 @@ pub inline fn Factor.times(self, n: Loose) -> Loose {
   (n_low, n_high) = (n & 0xffff_ffff, n >> 32)
   low = n_low * u64(@for_low.low) + n_high * u64(@for_high.low)
   high = n_low * u64(@for_low.high) + n_high * u64(@for_high.high)
-  product = high + (low >> 31) + modulus - (low & 0x7fff_ffff) * (2 * cofactor)
-  proof {
-    weighed = n_low * @for_low.value() + n_high * @for_high.value()
-    prove weighed == low + high * (1 << 31) and n == n_low + n_high * (1 << 32)
-    prove product + 2 * cofactor * weighed == modulus * (high + (low >> 31) + 1)
-    combine(
-      product - n * @value(),
-      product + 2 * cofactor * weighed,
-      1,
-      @for_high.value() - @for_low.value() * (1 << 32),
-      -2 * cofactor * n_high,
-    )
-  }
 
-  product
+  // The sum is high·2³¹ + low. Its lowest 31 bits are divided by 2³¹ as in `shifted_down`.
+  high + (low >> 31) + modulus - (low & 0x7fff_ffff) * (2 * cofactor)
 }

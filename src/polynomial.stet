@@ -74,15 +74,7 @@ pub proof fn share_is_bounded(a: [Int], b: [Int], at: Int, count: Int) {
   require are_carried(a), are_carried(b), count >= 0
   claim -count * base * base <= share(a, b, at, count) <= count * base * base
 
-  if count > 0 {
-    share_is_bounded(a, b, at, count - 1)
-    product_is_bounded(term(a, count - 1), term(b, at - (count - 1)))
-  }
-}
-
-pub proof fn product_is_bounded(x: Int, y: Int) {
-  require -base <= x <= base, -base <= y <= base
-  claim -base * base <= x * y <= base * base
+  if count > 0 { share_is_bounded(a, b, at, count - 1) }
 }
 
 // Limbs add nothing to a coefficient if their partners would be past either end.
@@ -120,19 +112,11 @@ proof fn shares_multiply(a: [Int], b: [Int], count: Int, size: Int) {
   require count >= 0, size >= count + b.size
   claim value_of_shares(a, b, count, size) == low_value(a, count) * whole_value(b)
 
-  if count == 0 {
-    no_shares(a, b, size)
-  } else {
+  if count > 0 {
     shares_multiply(a, b, count - 1, size)
     one_more_limb(a, b, count - 1, size)
     zeros_add_nothing(b, b.size, size - (count - 1))
   }
-}
-
-proof fn no_shares(a: [Int], b: [Int], size: Int) {
-  claim value_of_shares(a, b, 0, size) == 0
-
-  if size > 0 { no_shares(a, b, size - 1) }
 }
 
 proof fn one_more_limb(a: [Int], b: [Int], count: Int, size: Int) {

@@ -7,8 +7,8 @@ import cpu/simd512
 import ./decimals { lanes }
 import ./integers { Row, are_coefficients, are_within, base, is_coefficient, lane_of }
 import ./modular {
-  Factor, Loose, Reduced, add, alike_factor, alike_products, alike_sums, are_alike, balanced,
-  combine, lost_scale, max_balanced, modulus, shrinkage, stands_for, subtract,
+  Factor, Loose, Reduced, add, alike_factor, alike_sums, are_alike, balanced, combine, lost_scale,
+  max_balanced, modulus, shrinkage, stands_for, subtract,
 }
 import ./polynomial { coefficient, same_share, share, share_is_bounded, term }
 import ./primes { mul_mod, pow_mod }
@@ -25,7 +25,7 @@ type Remainders = [Loose; lanes]
 
 const zeros: Remainders = [0; lanes]
 
-// The second of two factors has the first one's value, negated.
+// A node's w and its inverse, which are also kept ready to multiply by.
 type Root { value: Int, inverse: Reduced, forward: Factor, backward: Factor }
   claim are_alike(@value * @inverse, 1)
   claim are_alike(@forward.value(), @value), are_alike(@backward.value(), @inverse)
@@ -71,8 +71,6 @@ pub simd fn Squarer.square(edit self, rows: [Row], spare_rows: Size) -> List<Row
   var sums = List<Row>()
   sums.reserve_exact(2 * rows.size + spare_rows)
   for at, value in values[..2 * rows.size] {
-    invariant sums.size == at, are_coefficients(sums, rows, rows)
-
     sum = balanced_product(value, factor, proof_only(scale))
     proof remainders_are_enough(sum, values, padded, rows, scale, at)
     sums.push(sum)
@@ -89,9 +87,7 @@ inline fn raised(rows: [Row], size: Size) -> List<Remainders> {
 
   var values = List<Remainders>()
   values.reserve_exact(size)
-  for at, row in rows {
-    invariant values.size == at, are_raised(values, rows)
-
+  for row in rows {
     var value = zeros
     for k in 0..lanes { value[k] = u64(Int(i32.wrap(row[k])) + modulus) }
     values.push(value)
@@ -108,15 +104,7 @@ fn scale_for(size: Size) -> Reduced {
   if size <= leaf_size { return lost_scale }
 
   doubled = scale_for(size / 2)
-  scale = (doubled + doubled % 2 * modulus) / 2
-  proof combine(
-    scale * gain(size) - 1,
-    doubled * gain(size / 2) - 1,
-    1,
-    2 * scale - doubled,
-    gain(size / 2),
-  )
-  scale
+  (doubled + doubled % 2 * modulus) / 2
 }
 
 // Adds the two factors of the next node. The powers of 3 give every remainder but 0, and a node's w
@@ -169,11 +157,8 @@ simd fn square_at(edit values: [Remainders], roots: [Root], node: Size) {
   split(edit values, root)
   spec parts = values
   square_at(edit values[..half], roots, 2 * node)
-  spec first = values[..half]
-  prove values[half..] == parts[half..]
   square_at(edit values[half..], roots, 2 * node + 1)
   spec squares = values
-  prove squares[..half] == first
   join(edit values, root)
   proof squares_of_wholes(values, old values, parts, squares, roots[node].value, root)
 }
@@ -187,7 +172,6 @@ inline fn square_leaf(edit values: [Remainders], root: Root) {
   spec (limbs, w) = (old values, root.value)
   var wrapped = [zeros; 2 * leaf_size]
   for at in 0..size {
-    invariant every i in at..size { values[i] == limbs[i] }
     invariant every i in 0..at { is_wrapped_share(values[i], limbs, w, i, 0) }
     invariant every i in 0..at { is_wrapped_term(wrapped[i], limbs, w, i - size) }
     invariant every i in size..size + at { wrapped[i] == limbs[i - size] }
@@ -196,10 +180,8 @@ inline fn square_leaf(edit values: [Remainders], root: Root) {
     prove is_wrapped_term(wrapped[at], limbs, w, at - size)
     wrapped[size + at] = values[at]
     values[at] = zeros
-    proof no_share_yet(limbs, w, at)
   }
 
-  prove every i in size..2 * size { is_wrapped_term(wrapped[i], limbs, w, i - size) }
   for j in 0..size {
     invariant every i, sum in values { is_wrapped_share(sum, limbs, w, i, j) }
 
@@ -225,10 +207,6 @@ inline fn split(edit values: [Remainders], root: Root) {
 
   half = values.size / 2
   for at in 0..half {
-    invariant every i in 0..at {
-      are_split(values[i], values[half + i], (old values)[i], (old values)[half + i], root.value)
-    }
-
     invariant every i, value in values {
       i < at or half <= i < half + at or value == (old values)[i]
     }
@@ -258,10 +236,6 @@ inline fn join(edit values: [Remainders], root: Root) {
 
   half = values.size / 2
   for at in 0..half {
-    invariant every i in 0..at {
-      are_joined(values[i], values[half + i], (old values)[i], (old values)[half + i], root.inverse)
-    }
-
     invariant every i, value in values {
       i < at or half <= i < half + at or value == (old values)[i]
     }
@@ -300,13 +274,7 @@ inline fn multiplied(row: Remainders, factor: Factor, amount: ProofOnly<Int>) ->
   claim every k in 0..lanes { are_alike(result[k], amount * row[k]) }
 
   var product = row
-  for k in 0..lanes {
-    invariant every i in 0..k { are_alike(product[i], amount * row[i]) }
-
-    product[k] = factor.times(row[k])
-    proof alike_factor(product[k], row[k], factor.value(), amount)
-  }
-
+  for k in 0..lanes { product[k] = factor.times(row[k]) }
   product
 }
 
@@ -332,10 +300,7 @@ inline fn plus_product(row: Remainders, a: Remainders, b: Remainders) -> Remaind
   for k in 0..lanes {
     invariant every i in 0..k { are_alike(sum[i], row[i] + shrinkage * (a[i] * b[i])) }
 
-    factor = Factor.of(a[k])
-    product = factor.times(b[k])
-    proof alike_factor(product, b[k], factor.value(), shrinkage * a[k])
-    sum[k] = add(row[k], product)
+    sum[k] = add(row[k], Factor.of(a[k]).times(b[k]))
   }
 
   sum

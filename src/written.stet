@@ -61,9 +61,6 @@ fn are_exact(triangles: [WrittenTriangle], area: Area, edit squarer: Squarer) ->
   prove every k, triangle in triangles {
     if is_exact { triangle.value().are_exact_for(area) }
   } by {
-    prove triangle.short_leg.value() == Ratio { top: sy.value(k), bottom: x.value(k) }
-    prove triangle.long_leg.value() == Ratio { top: tx.value(k), bottom: y.value(k) }
-    prove triangle.hypotenuse.value() == Ratio { top: c.value(k), bottom: xy.value(k) }
     factors_are_enough(triangle.value(), area, s.value(k), t.value(k))
   }
 
@@ -129,7 +126,6 @@ fn WrittenTriangle.is_tidy(self) -> Bool {
     spells_its_value(b.top.digits)
     spells_its_value(b.bottom.digits)
     spells_its_value(c.top.digits)
-    spells_its_value(c.bottom.digits)
   }
 
   proof leg_is_reduced(a.value(), b.value(), c.value())

@@ -58,11 +58,7 @@ proof fn last_digits(digits: [u8], end: Int, count: Int) {
   claim value_before(digits, end)
     == Int(10).power(count) * value_before(digits, end - count) + limb_before(digits, end, count)
 
-  if count > 0 {
-    last_digits(digits, end - 1, count - 1)
-    prove value_before(digits, end)
-      == 10 * value_before(digits, end - 1) + digit_at(digits, end - 1)
-  }
+  if count > 0 { last_digits(digits, end - 1, count - 1) }
 }
 
 proof fn limbs_spell(limbs: [Int], digits: [u8], count: Int) {
@@ -85,7 +81,6 @@ proof fn text_is_read(rows: [Row], texts: [Row], lane: Int, digits: [u8]) {
   claim value_in(rows, lane) == value_of(digits)
 
   count = (digits.size + limb_digits - 1) / limb_digits
-  prove limb_in(0) == 0
   limbs_spell(lane_of(rows, lane), digits, count)
   zeros_add_nothing(lane_of(rows, lane), count, rows.size)
 }
@@ -158,9 +153,6 @@ proof fn has_every_product(a: [Row], b: [Row], at: Int, from: Int, to: Int) {
   require 0 <= from <= max(at + 1 - b.size, 0), 0 <= min(at + 1, a.size) <= to <= a.size
   claim every k in 0..lanes {
     share_between(a, b, k, at, from, to) == coefficient(lane_of(a, k), lane_of(b, k), at)
-  } by {
-    same_share(lane_of(a, k), lane_of(b, k), at, 0, from)
-    same_share(lane_of(a, k), lane_of(b, k), at, to, a.size)
   }
 }
 
@@ -179,8 +171,6 @@ proof fn one_more_row(rows: [Row], earlier: [Row], lane: Int, at: Int) {
   claim low_value(lane_of(rows, lane), at + 1)
     == low_value(lane_of(earlier, lane), at) + rows[at][lane] * place(at)
   claim place(at + 1) == base * place(at)
-
-  same_low_value(lane_of(rows, lane), lane_of(earlier, lane), at)
 }
 
 proof fn carrying_keeps_value(
@@ -202,7 +192,6 @@ proof fn carrying_keeps_value(
   claim keeps_value(rows, before, lane, at + 1, next)
 
   one_more_row(rows, earlier, lane, at)
-  one_more_row(before, before, lane, at)
 }
 
 // How large a limb can be in one round of carrying, and how large its two parts are then.

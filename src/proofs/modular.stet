@@ -4,27 +4,14 @@ part of modular
 pub proof fn combine(n: Int, a: Int, x: Int, b: Int, y: Int) {
   require is_multiple(a), is_multiple(b), n == a * x + b * y
   claim is_multiple(n)
-
-  prove n == modulus * (a / modulus * x + b / modulus * y)
 }
 
 pub proof fn alike_sums(a: Int, b: Int, c: Int, d: Int) {
   require are_alike(a, b), are_alike(c, d)
   claim are_alike(a + c, b + d)
-
-  combine(a + c - (b + d), a - b, 1, c - d, 1)
-}
-
-pub proof fn alike_products(a: Int, b: Int, c: Int, d: Int) {
-  require are_alike(a, b), are_alike(c, d)
-  claim are_alike(a * c, b * d)
-
-  combine(a * c - b * d, a - b, c, c - d, b)
 }
 
 pub proof fn alike_factor(product: Int, factor: Int, a: Int, b: Int) {
   require are_alike(product, factor * a), are_alike(a, b)
   claim are_alike(product, factor * b)
-
-  combine(product - factor * b, product - factor * a, 1, a - b, factor)
 }

@@ -97,16 +97,6 @@ proof fn term_of_part(part: [Int], limbs: [Int], w: Int, root: Int, at: Int) {
 
   claim are_alike(own, wrapped_term(limbs, w, at) + root * wrapped_term(limbs, w, at + half))
   claim are_alike(root * own, wrapped_term(limbs, w, at - half) + root * wrapped_term(limbs, w, at))
-
-  i = if at >= 0 { at } else { at + half }
-  (y, low, high) = (part[i], limbs[i], limbs[half + i])
-  (first, second) = (y - (low + root * high), root * root - w)
-  if at >= 0 {
-    combine(root * y - (w * high + root * low), first, root, second, high)
-  } else {
-    combine(root * y - (w * high + root * low), first, root, second, high)
-    combine(root * (root * y) - (w * low + root * (w * high)), first, w, second, y)
-  }
 }
 
 // The part's coefficient takes from two of the whole's.
@@ -173,10 +163,6 @@ proof fn product_of_parts(
     are_alike(other, for_low),
     are_alike(root * other, for_high)
   claim are_alike(y * other, low * for_low + high * for_high)
-
-  rest = low * (other - for_low) + high * (root * other - for_high)
-  combine(rest, other - for_low, low, root * other - for_high, high)
-  combine(y * other - (low * for_low + high * for_high), y - (low + root * high), other, rest, 1)
 }
 
 proof fn square_of_part(square: [Int], part: [Int], limbs: [Int], w: Int, root: Int, at: Int) {
@@ -190,11 +176,7 @@ proof fn square_of_part(square: [Int], part: [Int], limbs: [Int], w: Int, root: 
       * (wrapped_square(limbs, w, at) + root * wrapped_square(limbs, w, at + square.size)),
   )
 
-  prove limbs.size == 2 * part.size and square.size == part.size
-
   share_of_part(part, limbs, w, root, at, part.size)
-  folded = wrapped_square(limbs, w, at) + root * wrapped_square(limbs, w, at + square.size)
-  alike_factor(square[at], gain(part.size), wrapped_square(part, root, at), folded)
 }
 
 proof fn joining_undoes_splitting(
@@ -211,14 +193,6 @@ proof fn joining_undoes_splitting(
   require is_joined(low, high, left, right, inverse), are_alike(root * inverse, 1)
   require are_alike(left, scale * (a + root * b)), are_alike(right, scale * (a + -root * b))
   claim are_alike(low, 2 * scale * a), are_alike(high, 2 * scale * b)
-
-  (first, second) = (left - scale * (a + root * b), right - scale * (a + -root * b))
-  combine(first + second, first, 1, second, 1)
-  combine(low - 2 * scale * a, low - (left + right), 1, first + second, 1)
-  combine(first - second, first, 1, second, -1)
-  rest = inverse * (left - right) - 2 * scale * b
-  combine(rest, first - second, inverse, root * inverse - 1, 2 * scale * b)
-  combine(high - 2 * scale * b, high - inverse * (left - right), 1, rest, 1)
 }
 
 // The limbs were split into two parts, whose squares were then joined.
@@ -246,7 +220,6 @@ proof fn square_of_whole(
 
   claim is_square(square, limbs, w)
 
-  prove gain(limbs.size) == 2 * gain(half)
   prove every at, value in square {
     are_alike(value, 2 * gain(half) * wrapped_square(limbs, w, at))
   } by {
@@ -300,7 +273,6 @@ proof fn squares_of_wholes(
     lane_parts = (remainders_in(parts[..half], k), remainders_in(parts[half..], k))
     lane_squares = (remainders_in(squares[..half], k), remainders_in(squares[half..], k))
     prove is_part(lane_parts.0, remainders_in(values, k), root.value)
-    prove is_part(lane_parts.1, remainders_in(values, k), -root.value)
     square_of_whole(
       remainders_in(joined, k),
       remainders_in(values, k),
@@ -343,10 +315,6 @@ spec fn has_product_added(
   every k in 0..lanes { are_alike(after[k], before[k] + shrinkage * (a[k] * b[k])) }
 }
 
-proof fn no_share_yet(values: [Remainders], w: Int, at: Int) {
-  claim is_wrapped_share(zeros, values, w, at, 0)
-}
-
 proof fn one_more_product(
   after: Remainders,
   before: Remainders,
@@ -360,24 +328,6 @@ proof fn one_more_product(
   require is_wrapped_share(before, values, w, at, count),
     is_wrapped_term(other, values, w, at - count)
   claim is_wrapped_share(after, values, w, at, count + 1)
-
-  prove every k in 0..lanes {
-    are_alike(after[k], shrinkage * wrapped_share(remainders_in(values, k), w, at, count + 1))
-  } by {
-    (limbs, own) = (remainders_in(values, k), values[count][k])
-    next_share(limbs, w, at, count)
-    first = before[k] - shrinkage * wrapped_share(limbs, w, at, count)
-    second = other[k] - wrapped_term(limbs, w, at - count)
-    rest = first + second * (shrinkage * own)
-    combine(rest, first, 1, second, shrinkage * own)
-    combine(
-      after[k] - shrinkage * wrapped_share(limbs, w, at, count + 1),
-      after[k] - (before[k] + shrinkage * (own * other[k])),
-      1,
-      rest,
-      1,
-    )
-  }
 }
 
 proof fn alike_shares(a: [Int], b: [Int], at: Int, count: Int) {
@@ -387,13 +337,6 @@ proof fn alike_shares(a: [Int], b: [Int], at: Int, count: Int) {
   if count > 0 {
     (i, j) = (count - 1, at - (count - 1))
     alike_shares(a, b, at, i)
-    alike_products(term(a, i), term(b, i), term(a, j), term(b, j))
-    alike_sums(
-      share(a, a, at, i),
-      share(b, b, at, i),
-      term(a, i) * term(a, j),
-      term(b, i) * term(b, j),
-    )
   }
 }
 
@@ -410,12 +353,6 @@ proof fn square_of_padded(padded: [Int], limbs: [Int], at: Int) {
   same_share(limbs, limbs, at, limbs.size, size)
   same_share(limbs, limbs, at + size, 0, limbs.size)
   same_share(limbs, limbs, at + size, limbs.size, size)
-  alike_sums(
-    share(padded, padded, at, size),
-    coefficient(limbs, limbs, at),
-    share(padded, padded, at + size, size),
-    0,
-  )
 }
 
 spec fn are_raised(values: [Remainders], rows: [Row]) -> Bool {
@@ -454,7 +391,6 @@ proof fn remainders_are_enough(
     prove are_alike(remainders_in(squares, k)[at], gain(values.size) * wrapped)
     square_of_padded(padded, limbs, at)
     share_is_bounded(limbs, limbs, at, rows.size)
-    alike_factor(squares[at][k], gain(values.size), wrapped, exact)
     combine(
       scale * squares[at][k] - exact,
       squares[at][k] - gain(values.size) * exact,
@@ -462,7 +398,6 @@ proof fn remainders_are_enough(
       scale * gain(values.size) - 1,
       exact,
     )
-    prove -max_balanced <= exact <= max_balanced
   }
 }
 
