@@ -43,17 +43,24 @@ test "nor does a long one with its 100th and 161st digits swapped" {
 
 test "nor with any two unequal digits swapped" (sample: Sample, place: u16, distance: u8) {
   true_draft = Draft.of(sample.long_triangle())
-  var draft = copy true_draft
-  draft.swap_digits(each(0..6), place, Int(place) + Int(distance) * each(1, 61))
-  expect (draft.is_legible() and draft.written().is_true_for(34)) == (draft == true_draft)
+  for number in 0..6 {
+    for step in [1, 61] {
+      var draft = copy true_draft
+      draft.swap_digits(number, place, Int(place) + Int(distance) * step)
+      expect (draft.is_legible() and draft.written().is_true_for(34)) == (draft == true_draft)
+    }
+  }
 }
 
 // No set of remainders would show all of these.
 test "nor with a multiple of any modulus added" (sample: Sample, modulus: u32, zeros: u8) {
   amount = Integer.from_int(10).pow(zeros).mul_int(check_prime).mul_int(Int(modulus) + 1)
-  var draft = Draft.of(sample.long_triangle())
-  draft.increase(each(0..6), amount)
-  expect not draft.written().is_true_for(34)
+  true_draft = Draft.of(sample.long_triangle())
+  for number in 0..6 {
+    var draft = copy true_draft
+    draft.increase(number, amount)
+    expect not draft.written().is_true_for(34)
+  }
 }
 
 test "one wrong triangle spoils a batch, in any lane" (samples: [Sample; lanes], place: u16) {
