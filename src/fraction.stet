@@ -21,6 +21,13 @@ pub spec fn Fraction.has_value(self, top: Int, bottom: Int) -> Bool {
   @numerator.value() * bottom == top * @denominator.value()
 }
 
+// This is Euclid's algorithm, as a check on the library's gcd, which isn't proved.
+pub fn Fraction.is_in_lowest_terms(self) -> Bool {
+  var a = copy @numerator, b = copy @denominator
+  while a.div_rem_floor(b) is some(division) { (a, b) = (b, division.remainder) }
+  a.to_int() == 1
+}
+
 pub Fraction is Shown {
   fn text(self) -> Text {
     if @denominator.to_int() == 1 { "{@numerator}" } else { "{@numerator}/{@denominator}" }

@@ -21,3 +21,9 @@ test "a common factor of any length is taken out" (
   expect reduced.numerator.to_int() == top / top.gcd(bottom)
   expect reduced.denominator.to_int() == bottom / top.gcd(bottom)
 }
+
+test "the check for lowest terms notices any factor that's left in" (top: u16, bottom: u16) {
+  (a, b) = (Int(top) + 1, Int(bottom) + 1)
+  unreduced = Fraction { numerator: Integer.from_int(a), denominator: Integer.from_int(b) }
+  expect unreduced.is_in_lowest_terms() == (a.gcd(b) == 1)
+}

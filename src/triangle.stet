@@ -86,6 +86,12 @@ fn scaled_down(area: Area, a: Integer, b: Integer, c: Integer, scale: Integer) -
   Triangle { area, short_leg, long_leg, hypotenuse }
 }
 
+pub fn Triangle.is_in_lowest_terms(self) -> Bool {
+  @short_leg.is_in_lowest_terms()
+    and @long_leg.is_in_lowest_terms()
+    and @hypotenuse.is_in_lowest_terms()
+}
+
 // The hypotenuse's numerator is the largest number that a triangle is written with. The area and
 // the hypotenuse decide the legs, so two different triangles of one area never tie.
 pub fn Triangle.is_simpler_than(self, other: Triangle) -> Bool {
