@@ -1,4 +1,4 @@
-// triangles AREA LIMIT [--more N]
+// triangles AREA LIMIT [--more N | --to LAST]
 import cli
 import io
 import ./curve { Area }
@@ -7,6 +7,7 @@ import ./primes { are_prime, factor }
 import ./report
 import ./rules { Printed, are_true_and_in_order, has_true_source, shows }
 import ./search { Hit, Limit }
+import ./survey { Last }
 
 // The whole list is put in order before any of it is printed, so its length needs a ceiling.
 type More = Int where 0 <= it <= 100_000
@@ -16,9 +17,14 @@ data Options {
   area: Area,      // the area that the triangles have
   limit: Limit,    // the largest numerator and denominator to try for x on the curve
   more: More = 5,  // how many more triangles to make from those that are found
-}
+  // survey the areas from AREA to LAST, without --more: give each one's simplest triangle, or say
+  // that it's impossible or open
+  to: Last?,
+} where area <= (to else area), "--to can't be less than AREA"
 
-Options is cli.Cli { area as "AREA", limit as "LIMIT", more as "-m --more N" }
+Options is cli.Cli {
+  area as "AREA", limit as "LIMIT", more as "-m --more N", to as "--to LAST"
+}
 
 fn main() -> u8 {
   // If it exits with 0, other than after --help, all that it printed is a list that keeps the
@@ -35,12 +41,38 @@ fn main() -> u8 {
   // No search or list is begun for more than 100,000 extra triangles.
   claim before answer(asked) { asked.more <= 100_000 }
 
-  options = cli.read<Options>("triangles") catch e { return cli.report(e) }
-  _ = answer(options) catch e {
+  options = cli.read<Options>("triangles") catch e { return cli.report(clash() else e) }
+  if clash() is some(e) { return cli.report(e) }
+
+  {
+    if options.to is some(last) {
+      survey.print(options.area, last, options.limit)
+    } else {
+      _ = answer(options)
+    }
+  } catch e {
     return io.report(3, "triangles: the output is incomplete: {e}")
   }
 
   0
+}
+
+// This reads the words themselves, since Options can't show a --more that has its default value or
+// a wrong one.
+fn clash() -> cli.Error? {
+  var has_to = false, has_more = false
+  for word in Env.args() {
+    if word == "--" { break }
+    name = word.cut('=').0
+    if name == "--to" { has_to = true }
+    if name == "--more" or name.starts_with("-m") { has_more = true }
+  }
+
+  if has_to and has_more {
+    cli.invalid("triangles", "--to can't be used with --more")
+  } else {
+    none
+  }
 }
 
 spec fn keeps_the_rules(list: [Printed], options: Options) -> Bool {
