@@ -1,5 +1,7 @@
 // Positive fractions of any length, in lowest terms, and exact quotients and square roots.
 import big { Integer }
+import ./divisors { are_coprime, coprime_by_remainder }
+import ./rules { Ratio }
 
 part proofs/fraction
 
@@ -17,14 +19,29 @@ pub fn Fraction.new(top: Integer, bottom: Integer) -> Fraction {
   Fraction { numerator: divide_exactly(top, common), denominator: divide_exactly(bottom, common) }
 }
 
+pub spec fn Fraction.value(self) -> Ratio {
+  Ratio { top: @numerator.value(), bottom: @denominator.value() }
+}
+
 pub spec fn Fraction.has_value(self, top: Int, bottom: Int) -> Bool {
   @numerator.value() * bottom == top * @denominator.value()
 }
 
 // This is Euclid's algorithm, as a check on the library's gcd, which isn't proved.
 pub fn Fraction.is_in_lowest_terms(self) -> Bool {
+  claim if result { @value().is_reduced() }
+
   var a = copy @numerator, b = copy @denominator
-  while a.div_rem_floor(b) is some(division) { (a, b) = (b, division.remainder) }
+  while a.div_rem_floor(b) is some(division) {
+    invariant a.value() >= 0, b.value() >= 0
+    invariant if are_coprime(a.value(), b.value()) { @value().is_reduced() }
+
+    proof coprime_by_remainder(a.value(), b.value())
+    prove division.remainder.value() == a.value() % b.value()
+    (a, b) = (b, division.remainder)
+  }
+
+  proof divisors.coprime_by_sum(1, 0, 1, 0)
   a.to_int() == 1
 }
 

@@ -1,6 +1,6 @@
 // The right triangle that a point on the curve stands for.
 import big { Integer }
-import ./curve { Area, Point, cubic, square }
+import ./curve { Area, Point, Triple, cubic, square }
 import ./fraction { Fraction }
 
 part proofs/triangle
@@ -37,10 +37,16 @@ pub spec fn has_area(a: Fraction, b: Fraction, area: Int) -> Bool {
     == 2 * area * a.denominator.value() * b.denominator.value()
 }
 
+// c = (x² + area²) / |y|, where x and y are the point's coordinates over its z.
+pub spec fn is_hypotenuse_of(c: Fraction, at: Triple, area: Int) -> Bool {
+  c.has_value(at.x * at.x + (at.z * area) * (at.z * area), absolute(at.y * at.z))
+}
+
 // Euclid's formula turns two numbers into the right triangle u² − v², 2uv, u² + v². With u = x and
 // v = area·z, the curve's equation says that dividing its sides by y·z leaves the area we want.
 pub fn Triangle.new(point: Point) -> Triangle {
   claim result.area == point.area
+  claim is_hypotenuse_of(result.hypotenuse, point.at.value(), point.area)
 
   u = point.at.x
   v = point.at.z.mul_int(point.area)
@@ -69,7 +75,7 @@ fn scaled_down(area: Area, a: Integer, b: Integer, c: Integer, scale: Integer) -
   proved require a.value() > 0, b.value() > 0, c.value() > 0, scale.value() > 0
   proved require is_pythagorean(a.value(), b.value(), c.value())
   proved require has_scaled_area(a.value(), b.value(), scale.value(), area)
-  claim result.area == area
+  claim result.area == area, result.hypotenuse.has_value(c.value(), scale.value())
 
   short_leg = Fraction(a, scale)
   long_leg = Fraction(b, scale)
@@ -86,7 +92,15 @@ fn scaled_down(area: Area, a: Integer, b: Integer, c: Integer, scale: Integer) -
   Triangle { area, short_leg, long_leg, hypotenuse }
 }
 
+pub spec fn Triangle.is_reduced(self) -> Bool {
+  @short_leg.value().is_reduced()
+    and @long_leg.value().is_reduced()
+    and @hypotenuse.value().is_reduced()
+}
+
 pub fn Triangle.is_in_lowest_terms(self) -> Bool {
+  claim if result { @is_reduced() }
+
   @short_leg.is_in_lowest_terms()
     and @long_leg.is_in_lowest_terms()
     and @hypotenuse.is_in_lowest_terms()
