@@ -28,12 +28,18 @@ Options is cli.Cli {
 
 fn main() -> u8 {
   // If it exits with 0, other than after --help, all that it printed is a list that keeps the
-  // rules.
+  // rules, or a survey whose verdicts are right.
   claim if result == 0 {
     cli.read<Options> failed _ or any cli.read<Options> returned options {
-      any answer returned list {
-        report.is_report(io.printed(), options.area, options.limit, list)
-          and keeps_the_rules(list, options)
+      if options.to is some(last) {
+        any survey.print returned verdicts {
+          survey.is_survey(io.printed(), options.area, last, options.limit, verdicts)
+        }
+      } else {
+        any answer returned list {
+          report.is_report(io.printed(), options.area, options.limit, list)
+            and keeps_the_rules(list, options)
+        }
       }
     }
   }
@@ -46,7 +52,7 @@ fn main() -> u8 {
 
   {
     if options.to is some(last) {
-      survey.print(options.area, last, options.limit)
+      _ = survey.print(options.area, last, options.limit)
     } else {
       _ = answer(options)
     }

@@ -160,7 +160,7 @@ fn print_triangles(
   audit.list
 }
 
-fn send(text: [u8]) {
+pub fn send(text: [u8]) {
   claim if succeeds { sent() == text }
 
   io.with_stdout(add => add(text))
