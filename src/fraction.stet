@@ -37,11 +37,9 @@ pub fn Fraction.is_in_lowest_terms(self) -> Bool {
     invariant if are_coprime(a.value(), b.value()) { @value().is_reduced() }
 
     proof coprime_by_remainder(a.value(), b.value())
-    prove division.remainder.value() == a.value() % b.value()
     (a, b) = (b, division.remainder)
   }
 
-  proof divisors.coprime_by_sum(1, 0, 1, 0)
   a.to_int() == 1
 }
 

@@ -44,11 +44,7 @@ pub fn core_and_scale(area: Area) -> (Positive, Positive) {
   claim is_core(area, result.0, result.1)
 
   var scale = area.isqrt()
-  while area % (scale * scale) != 0 {
-    invariant scale >= 1, every k in scale + 1..=area { area % (k * k) != 0 }
-
-    scale -= 1
-  }
+  while area % (scale * scale) != 0 { scale -= 1 }
 
   (area / (scale * scale), scale)
 }
@@ -65,7 +61,6 @@ pub fn Counter.new(last: Positive) -> Counter {
   var by_total = List.filled(last + 1, Counts {})
   reach = last.isqrt()
   for z in -reach..reach + 1 {
-    invariant by_total.size == last + 1
     invariant every n, counts in by_total {
       counts.even == pairs(n, 0, reach, z) and counts.odd == pairs(n, 1, reach, z)
     }

@@ -35,17 +35,9 @@ proof fn far_terms_add_nothing(near: Int, far: Int, term: fn(Int) -> Int) {
   range_list_join(-near, near + 1, far + 1)
 }
 
-proof fn far_square_is_large(reach: Int, i: Int) {
-  claim if reach >= 0 and not (-reach <= i <= reach) { i * i >= (reach + 1) * (reach + 1) }
-}
-
 proof fn row_widens(n: Int, parity: Int, z: Int, reach: Int) {
   require reach > 0, n < reach * reach
   claim row(n, parity, z, -reach, reach + 1) == row(n, parity, z, 1 - reach, reach)
-
-  range_list_join(-reach, 1 - reach, reach)
-  prove row(n, parity, z, -reach, 1 - reach) == 0
-  prove row(n, parity, z, -reach, reach) == row(n, parity, z, 1 - reach, reach)
 }
 
 proof fn row_is_near(n: Int, parity: Int, z: Int, near: Int, far: Int) {
@@ -54,9 +46,7 @@ proof fn row_is_near(n: Int, parity: Int, z: Int, near: Int, far: Int) {
   claim row(n, parity, z, -far, far + 1) == row(n, parity, z, -near, near + 1)
   claim -near <= z <= near or row(n, parity, z, -near, near + 1) == 0
 
-  far_square_is_large(near, z)
   if far > near {
-    far_square_is_large(near, far)
     row_widens(n, parity, z, far)
     row_is_near(n, parity, z, near, far - 1)
   }
@@ -73,11 +63,6 @@ proof fn pairs_are_near(n: Int, parity: Int, near: Int, far: Int) {
     row_is_near(n, parity, z, near, far)
   }
 
-  sum_same(
-    range_list(-far, far + 1),
-    z => row(n, parity, z, -far, far + 1),
-    z => row(n, parity, z, -near, near + 1),
-  )
   far_terms_add_nothing(near, far, z => row(n, parity, z, -near, near + 1))
 }
 
@@ -97,10 +82,7 @@ proof fn planes_are_all(core: Int, parity: Int, reach: Int) {
   require 0 <= reach <= core, core >= 1, rest_for(core, reach + 1) < 0
   claim solutions(core, parity) == planes(core, parity, -reach, reach + 1)
 
-  prove every x in -core..core + 1 { -reach <= x <= reach or plane(core, parity, x) == 0 } by {
-    far_square_is_large(reach, x)
-    if rest_for(core, x) < 0 { plane_is_in_table(core, parity, x, rest_for(core, x), 0) }
-  }
+  prove every x in -core..core + 1 { -reach <= x <= reach or plane(core, parity, x) == 0 }
 
   far_terms_add_nothing(reach, core, x => plane(core, parity, x))
 }

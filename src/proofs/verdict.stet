@@ -30,8 +30,6 @@ proof fn hypotenuse_loses_bottom(c: Fraction, at: Triple, top: Int, bottom: Int,
   claim c.value().top * y == cleared_sum(top, bottom, area) * c.value().bottom
   claim y * y == cleared_cubic(top, bottom, area)
 
-  unfold has_x(at, top, bottom, area)
-  unfold cleared_sum(top, bottom, area)
   prove max(at.y * at.z, -(at.y * at.z)) == y * at.z
   divisors.cancel(at.z, c.value().top * y, cleared_sum(top, bottom, area) * c.value().bottom)
 }
@@ -45,8 +43,6 @@ proof fn terms_scale(u: Int, v: Int, base: Int, scale: Int) {
 proof fn squares_lose_scale(top: Int, y: Int, cubic: Int, rest: Int, cube: Int) {
   require cube > 0, top * y == cube * rest, y * y == cube * cube * cubic
   claim top * top * cubic == rest * rest
-
-  prove (top * y) * (top * y) == (cube * rest) * (cube * rest)
 
   divisors.cancel(cube * cube, top * top * cubic, rest * rest)
 }
