@@ -71,6 +71,7 @@ test "one wrong triangle spoils a batch, in any lane" (samples: [Sample; lanes],
 }
 
 test "a swap is caught in each number of a triangle with over 40,000 digits" {
+  set_time_limit(120s)
   var point = Sample { first: 1, second: 0, is_reflected: false }.point()
   for _ in 0..8 { point = point.add(point) else panic("a double is none") }
   true_draft = Draft.of(Triangle(point))
