@@ -1,13 +1,19 @@
 # Notes
 
+## Open questions
+- Should `--digits N` also leave out a triangle that the search found? Its ticket leaves out those that are longer than N, but doesn't name rule 3, which says that each one that's found is shown. So rule 3 stands, and only triangles that were made are left out. `101 4000000000 --digits 10` shows #1, which has 22 digits, and leaves out the other five. To hide #1 too, rule 3 would need an exception.
+
 ## Rules that must always hold
 1. Every triangle that I'm shown has exactly a right angle and exactly my area, however long its sides are. In a survey, that's its line's area.
 2. Every side is a positive fraction in lowest terms.
-3. If a point within my limit gives a triangle, I'm shown that triangle. A survey shows one that's at least as simple.
+3. If a point within my limit gives a triangle, I'm shown that triangle, even if it's longer than `--digits`. A survey shows one that's at least as simple.
 4. An area's triangles come simplest first, and none comes twice.
 5. A search that finds nothing never tells me that no triangle exists. Only Tunnell's test does, in a survey.
 6. If I ask for more than 100,000 extra triangles, I'm refused at once.
 7. A survey calls an area impossible exactly when Tunnell's two counts differ, whatever my limit, and the counts that I'm shown are right.
+8. With `--digits N`, each triangle that I'm shown is just as it is in the same run without it, under the same number.
+9. No triangle of N digits or fewer is left out.
+10. The triangles that I'm shown and the number left out add up to the whole list.
 
 ## Other rules
 - The area and the limit are whole numbers from 1 to 2⁶³ − 1, written with no commas or exponent.
@@ -20,6 +26,8 @@
 - Each triangle that's made is the simplest that the chords and tangents tried so far have led to. Not every chord needs to be tried, so a simpler triangle may be put off, as one is by `66942299725290 17757046099350 --more 4`.
 - Past 38 digits, lowest terms may rest on the check by size and the tests. The rest of what README.md lists as only tested may stay so.
 - A chord "through #1 and #2" may go through either point's mirror image in the x axis, which has the same triangle.
+- `--digits` runs from 1 to 1,000,000, and can't be given with `--to`. That's refused by a line that names both, even if either has a wrong value or none, and names `--more` too if it's there.
+- The last line of a list with `--digits` counts just the triangles that are left out, so not a long one that's shown because it was found. An empty search gets no such line.
 - `--to` runs from the area to 1,000,000, and can't be given with `--more` or `-m`. That's refused by a line that names `--to`, even if `--more` has its default value, a wrong one or none. `--help` still prints the help.
 - A survey takes Tunnell's theorem as given, so it doesn't search an area whose counts differ.
 - A survey compares triangles after the core's have been scaled and put in lowest terms. So the core's simplest triangle isn't always the one that's scaled.
