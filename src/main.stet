@@ -1,10 +1,10 @@
-// triangles AREA LIMIT [--more N | --to LAST]
+// triangles AREA LIMIT [[--more N] [--digits N] | --to LAST]
 import cli
 import io
 import ./curve { Area }
 import ./listing
 import ./primes { are_prime, factor }
-import ./report
+import ./report { MaxDigits }
 import ./rules { Printed, are_true_and_in_order, has_true_source, shows }
 import ./search { Hit, Limit }
 import ./survey { Last }
@@ -17,13 +17,16 @@ data Options {
   area: Area,      // the area that the triangles have
   limit: Limit,    // the largest numerator and denominator to try for x on the curve
   more: More = 5,  // how many more triangles to make from those that are found
-  // survey the areas from AREA to LAST, without --more: give each one's simplest triangle, or say
-  // that it's impossible or open
+  // leave out the triangles that have more than N digits in the hypotenuse's numerator, apart from
+  // those that the search found
+  digits: MaxDigits?,
+  // survey the areas from AREA to LAST, without --more or --digits: give each one's simplest
+  // triangle, or say that it's impossible or open
   to: Last?,
 } where area <= (to else area), "--to can't be less than AREA"
 
 Options is cli.Cli {
-  area as "AREA", limit as "LIMIT", more as "-m --more N", to as "--to LAST"
+  area as "AREA", limit as "LIMIT", more as "-m --more N", digits as "--digits N", to as "--to LAST"
 }
 
 fn main() -> u8 {
@@ -37,7 +40,7 @@ fn main() -> u8 {
         }
       } else {
         any answer returned list {
-          report.is_report(io.printed(), options.area, options.limit, list)
+          report.is_report(io.printed(), options.area, options.limit, options.digits, list)
             and keeps_the_rules(list, options)
         }
       }
@@ -66,18 +69,20 @@ fn main() -> u8 {
 // This reads the words themselves, since Options can't show a --more that has its default value or
 // a wrong one.
 fn clash() -> cli.Error? {
-  var has_to = false, has_more = false
+  var has_to = false, has_more = false, has_digits = false
   for word in Env.args() {
     if word == "--" { break }
     name = word.cut('=').0
     if name == "--to" { has_to = true }
     if name == "--more" or name.starts_with("-m") { has_more = true }
+    if name == "--digits" { has_digits = true }
   }
 
-  if has_to and has_more {
-    cli.invalid("triangles", "--to can't be used with --more")
-  } else {
-    none
+  match (has_to, has_more, has_digits) {
+    (true, true, true) => cli.invalid("triangles", "--to can't be used with --more or --digits")
+    (true, true, false) => cli.invalid("triangles", "--to can't be used with --more")
+    (true, false, true) => cli.invalid("triangles", "--to can't be used with --digits")
+    else => none
   }
 }
 
@@ -90,15 +95,15 @@ spec fn keeps_the_rules(list: [Printed], options: Options) -> Bool {
     })
 }
 
-// Returns the triangles that it printed, for claims.
+// Returns the triangles that it checked, for claims.
 fn answer(options: Options) -> ProofOnly<List<Printed>> {
   claim if succeeds {
-    report.is_report(io.printed(), options.area, options.limit, result)
+    report.is_report(io.printed(), options.area, options.limit, options.digits, result)
   }
 
   claim if succeeds { keeps_the_rules(result, options) }
 
   hits = search.find_points(options.area, options.limit)
   listed = listing.list_triangles(options.area, hits, options.more)
-  report.print(options.area, options.limit, hits, listed)
+  report.print(options.area, options.limit, options.digits, hits, listed)
 }

@@ -222,3 +222,165 @@ test "the help describes the survey, even beside options that clash" with scenar
     expect run_command("5 100 --to 7 --more 5 --help") == help
   })
 }
+
+test "--digits leaves out the longer triangles, and counts them" with scenarios {
+  expected = """
+    Right triangles of area 5 come from points on y^2 = x^3 - 25x.
+    Searched every x whose numerator and denominator are within 1,000.
+    Found 1 triangle, and made 5 more by chords and tangents.
+
+    #1, found at x = -4
+      leg         3/2
+      leg         20/3
+      hypotenuse  41/6
+
+    #2, from the tangent at #1
+      leg         1519/492
+      leg         4920/1519
+      hypotenuse  3344161/747348
+
+    Left out 4 triangles with more than 10 digits.
+    """
+  with_tool(() => {
+    expect run_command("5 1000 --digits 10") == CommandResult { stdout: "{expected}\n" }
+  })
+}
+
+// The third triangle has 15 digits.
+test "a triangle of exactly that many digits stays, and one of a digit more doesn't"
+    with scenarios {
+  with_tool(() => {
+    whole = run_command("5 1000 --more 2")
+    expect run_command("5 1000 --more 2 --digits 15") == whole
+    stdout = whole.stdout.cut_text("\n#3").0 + "\nLeft out 1 triangle with more than 14 digits.\n"
+    expect run_command("5 1000 --more 2 --digits 14") == CommandResult { stdout }
+  })
+}
+
+test "one digit is in the singular" with scenarios {
+  expected = """
+    Right triangles of area 6 come from points on y^2 = x^3 - 36x.
+    Searched every x whose numerator and denominator are within 10.
+    Found 1 triangle, and made 5 more by chords and tangents.
+
+    #1, found at x = -2
+      leg         3
+      leg         4
+      hypotenuse  5
+
+    Left out 5 triangles with more than 1 digit.
+    """
+  with_tool(() => {
+    expect run_command("6 10 --digits 1") == CommandResult { stdout: "{expected}\n" }
+  })
+}
+
+test "the opening lines count the triangles that are left out too" with scenarios {
+  expected = """
+    Right triangles of area 34 come from points on y^2 = x^3 - 1156x.
+    Searched every x whose numerator and denominator are within 100.
+    Found 2 triangles, and made 12 more by chords and tangents.
+
+    #1, found at x = -2
+      leg         17/6
+      leg         24
+      hypotenuse  145/6
+
+    #2, found at x = -16
+      leg         15/2
+      leg         136/15
+      hypotenuse  353/30
+
+    #3, from a chord through #1 and #2
+      leg         153/28
+      leg         112/9
+      hypotenuse  3425/252
+
+    #4, from a chord through #1 and #2
+      leg         992/231
+      leg         3927/248
+      hypotenuse  939905/57288
+
+    #5, from the tangent at #1
+      leg         118320/20447
+      leg         20447/1740
+      hypotenuse  466021441/35577780
+
+    #6, from a chord through #1 and #3
+      leg         72488/28545
+      leg         28545/1066
+      hypotenuse  818472833/30428970
+
+    Left out 8 triangles with more than 9 digits.
+    """
+  with_tool(() => {
+    expect run_command("34 100 --more 12 --digits 9") == CommandResult { stdout: "{expected}\n" }
+  })
+}
+
+test "a triangle that the search found is shown however long it is" with scenarios {
+  with_tool(() => {
+    whole = run_command("101 4000000000").stdout
+    stdout = whole.cut_text("\n#2").0 + "\nLeft out 5 triangles with more than 10 digits.\n"
+    expect run_command("101 4000000000 --digits 10") == CommandResult { stdout }
+    expect run_command("101 4000000000 -m 0 --digits 10") == run_command("101 4000000000 -m 0")
+  })
+}
+
+test "one that's found after some that are left out keeps its number" with scenarios {
+  with_tool(() => {
+    output = run_command("41 100 --digits 5").stdout
+    expect output.contains("\n#3, found at x = -64/25\n") and not output.contains("#2")
+    expect output.ends_with("\n\nLeft out 5 triangles with more than 5 digits.\n")
+  })
+}
+
+test "a line can name a triangle that's left out" with scenarios {
+  with_tool(() => {
+    output = run_command("66942299725290 17757046099350 --more 12 --digits 16").stdout
+    expect output.contains("\n#10, from a chord through #3 and #12\n")
+    expect not output.contains("\n#12")
+  })
+}
+
+test "--digits changes nothing in an empty search" with scenarios {
+  with_tool(() => {
+    expect run_command("157 100 --digits 1") == run_command("157 100")
+  })
+}
+
+test "--digits goes up to 1,000,000, and the help says so" with scenarios {
+  with_tool(() => {
+    expect run_command("5 1000 --digits 1000000") == run_command("5 1000")
+    help = run_command("--help")
+    about_digits = (help.stdout.cut_text("--digits N").1 else "").cut_text("--to").0
+    expect about_digits.contains("(1 to 1000000)")
+    expect run_command("5 100 --to 7 --digits 5 --help") == help
+  })
+}
+
+test "any other number of digits is refused by name" with scenarios {
+  option = each("--digits ", "--digits=")
+  value = each("0", "-1", "1000001", "1,000", "2.5", "1e3", "ten", "", "9223372036854775808")
+  with_tool(() => {
+    outcome = run_command("5 1000 {option}{value}")
+    expect outcome.exit_code == 2 and outcome.stdout == "" and outcome.stderr.contains("--digits")
+  })
+}
+
+test "--digits is refused with --to, whatever their values" with scenarios {
+  to = each("--to 7", "--to=7", "--to 4", "--to ten", "--to")
+  digits = each("--digits 10", "--digits=10", "--digits 0", "--digits")
+  arguments = each("5 1000 {to} {digits}", "{digits} {to} 5 1000")
+  stderr = "triangles: --to can't be used with --digits (see --help)\n"
+  with_tool(() => {
+    expect run_command(arguments) == CommandResult { exit_code: 2, stderr }
+  })
+}
+
+test "with --more as well, the refusal names all three" with scenarios {
+  stderr = "triangles: --to can't be used with --more or --digits (see --help)\n"
+  with_tool(() => {
+    expect run_command("5 1000 --to 7 -m 5 --digits 10") == CommandResult { exit_code: 2, stderr }
+  })
+}

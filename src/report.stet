@@ -12,6 +12,9 @@ import ./written { WrittenSide, WrittenTriangle }
 
 part proofs/report
 
+// The most digits that a made triangle can have in its hypotenuse's numerator, and still be shown.
+pub type MaxDigits = Int where 1 <= it <= 1_000_000
+
 // Text is passed on once there's this much of it. Small writes are slow, and large ones take
 // memory.
 const piece_size = 1 << 16
@@ -24,23 +27,40 @@ const nothing_found = "Found no triangle within this limit.\n"
   + "That doesn't prove that there is none: this search can't see beyond its limit.\n"
 
 // The text is the whole report of this list. An empty one says that it proves nothing.
-pub spec fn is_report(text: [u8]?, area: Area, limit: Limit, list: [Printed]) -> Bool {
+pub spec fn is_report(
+  text: [u8]?,
+  area: Area,
+  limit: Limit,
+  digits: MaxDigits?,
+  list: [Printed],
+) -> Bool {
   opaque
   found = list.count(printed => printed.source is :found(_))
+  left_out = list.count(printed => not printed.is_shown(digits))
   if list.size == 0 {
     return text == heading(area, limit).bytes + nothing_found.bytes
   }
 
   0 <= found <= list.size <= Int.max_value()
+    and 0 <= left_out <= list.size
     and text
-      == heading(area, limit).bytes + summary(found, list.size - found).bytes + text_of_all(list)
+      == heading(area, limit).bytes
+        + summary(found, list.size - found).bytes
+        + text_of_all(list, digits)
+        + ending(left_out, digits).bytes
 }
 
-// Returns the triangles that it printed, for claims. It stops the program if one fails its check.
-pub fn print(area: Area, limit: Limit, hits: [Hit], listing: Listing?) -> ProofOnly<List<Printed>> {
+// Returns the triangles that it checked, for claims. It stops the program if one fails its check.
+pub fn print(
+  area: Area,
+  limit: Limit,
+  digits: MaxDigits?,
+  hits: [Hit],
+  listing: Listing?,
+) -> ProofOnly<List<Printed>> {
   proved require if listing is some(listed) { listed.has_all(hits, area) }
   proved require (listing is none) == hits.is_empty()
-  claim if succeeds { is_report(io.printed(), area, limit, result) }
+  claim if succeeds { is_report(io.printed(), area, limit, digits, result) }
   claim if succeeds { are_true_and_in_order(result, area) }
   claim if succeeds {
     every at in 0..result.size { has_true_source(result, at, area) }
@@ -60,7 +80,7 @@ pub fn print(area: Area, limit: Limit, hits: [Hit], listing: Listing?) -> ProofO
   found = sources.count(source => source is :found(_))
   text.extend(summary(found, sources.size - found))
 
-  list = print_triangles(text, area, sources, listed)
+  list = print_triangles(text, area, digits, sources, listed)
   list
 }
 
@@ -73,6 +93,17 @@ fn heading(area: Area, limit: Limit) -> Text {
 fn summary(found: Int, made: Int) -> Text {
   rest = if made == 0 { "" } else { ", and made {made} more by chords and tangents" }
   "Found {found.with_noun("triangle", "triangles")}{rest}.\n"
+}
+
+fn ending(left_out: Int, digits: MaxDigits?) -> Text {
+  most = digits else return ""
+  if left_out == 0 { return "" }
+  "\nLeft out {counted(left_out, "triangle")} with more than {counted(most, "digit")}.\n"
+}
+
+// Unlike with_noun, this puts no commas in the number.
+fn counted(count: Int, noun: Str) -> Text {
+  if count == 1 { "1 {noun}" } else { "{count} {noun}s" }
 }
 
 fn sources_of(listing: Listing, hits: [Hit], area: Area) -> List<Source> {
@@ -99,11 +130,16 @@ fn source_of(origin: Origin, hits: [Hit], places: [Id]) -> Source {
 fn print_triangles(
   take text: List<u8>,
   area: Area,
+  digits: MaxDigits?,
   sources: [Source],
   listing: Listing,
 ) -> ProofOnly<List<Printed>> {
   require sources.size == listing.order.size
-  claim if succeeds { io.printed() == old text + text_of_all(result) }
+  claim if succeeds {
+    left_out = result.count(printed => not printed.is_shown(digits))
+    io.printed() == old text + text_of_all(result, digits) + ending(left_out, digits).bytes
+  }
+
   claim if succeeds {
     have_sources(result, sources) and are_true_and_in_order(result, area)
   }
@@ -114,10 +150,10 @@ fn print_triangles(
 
   vectors = listing.order.map(id => listing.entries[id].vector)
   var workshop = Workshop(listing.lattice), recipes = List<Recipe>()
-  var audit = Audit(area), first = 0
+  var audit = Audit(area), first = 0, shown = 0
   while first < vectors.size {
     invariant audit.area == area, have_sources(audit.list, sources[..first])
-    invariant sent() + text == old text + text_of_all(audit.list)
+    invariant sent() + text == old text + text_of_all(audit.list, digits)
 
     if first % group_size == 0 {
       recipes = workshop.recipes(vectors[first..].first_items(group_size))
@@ -134,7 +170,7 @@ fn print_triangles(
     }
 
     for at in first..first + batch.size {
-      invariant sent() + text == old text + text_of_all(audit.list[..at])
+      invariant sent() + text == old text + text_of_all(audit.list[..at], digits)
 
       triangle = triangles[at - first]
 
@@ -145,6 +181,10 @@ fn print_triangles(
         panic("a hypotenuse has the wrong size")
       }
 
+      // Each point that's found has to be shown, which outranks the limit on digits.
+      if is_too_long(triangle, digits) and sources[at] is not :found(_) { continue }
+
+      shown += 1
       push_triangle(edit text, at, sources[at], triangle)
       if text.size >= piece_size {
         send(text)
@@ -156,8 +196,13 @@ fn print_triangles(
   }
 
   audit.finish() catch fault { panic("a triangle failed its check: {fault}") }
+  text.extend(ending(sources.size - shown, digits))
   send(text)
   audit.list
+}
+
+fn is_too_long(triangle: WrittenTriangle, digits: MaxDigits?) -> Bool {
+  digits is some(most) and triangle.hypotenuse.top.digits.size > most
 }
 
 pub fn send(text: [u8]) {

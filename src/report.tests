@@ -12,19 +12,20 @@ import ./search { find_points }
 type Small = Int where 1 <= it <= 60
 type Moderate = Int where 1 <= it <= 300_000
 type More = Int where 0 <= it <= 16
+type Short = Int where 1 <= it <= 40
 
 with Stdout, Console = FakeStdout()
 
-fn printed(area: Area, limit: Limit, more: Size) -> Text {
+fn printed(area: Area, limit: Limit, more: Size, digits: MaxDigits? = none) -> Text {
   hits = find_points(area, limit)
-  _ = print(area, limit, hits, list_triangles(area, hits, more))
+  _ = print(area, limit, digits, hits, list_triangles(area, hits, more))
   Stdout.out.utf8_lossy()
 }
 
-fn plainly_printed(area: Area, limit: Limit, more: Size) -> Text {
+fn plainly_printed(area: Area, limit: Limit, more: Size, digits: MaxDigits? = none) -> Text {
   var output = List<u8>()
   entries = plain_listing.list_triangles(area, plain_search.find_points(area, limit), more)
-  plain_report.write(area, limit, entries, piece => output.extend(piece))
+  plain_report.write(area, limit, digits, entries, piece => output.extend(piece))
   output.into_text_lossy()
 }
 
@@ -46,14 +47,38 @@ test "so is the list for each small area" {
 }
 
 // Any two numbers give an area that has a triangle. A square factor changes which points are found.
-test "so is any other" (small: Small, gap: Small, scale: Small, limit: Moderate, more: More) {
+fn area_from(small: Small, gap: Small, scale: Small) -> Area {
   large = small + gap
   var area = scale * scale
   for found in factor(small * large * gap * (large + small)) {
     area *= found.prime.pow(found.exponent % 2)
   }
 
+  area
+}
+
+test "so is any other" (small: Small, gap: Small, scale: Small, limit: Moderate, more: More) {
+  area = area_from(small, gap, scale)
   expect printed(area, limit, more) == plainly_printed(area, limit, more)
+}
+
+test "so is any list that's cut to a length" (
+  small: Small,
+  gap: Small,
+  scale: Small,
+  limit: Moderate,
+  more: More,
+  digits: Short,
+) {
+  area = area_from(small, gap, scale)
+  expect printed(area, limit, more, digits) == plainly_printed(area, limit, more, digits)
+}
+
+// In each of these lists, a line names a longer triangle.
+test "so is each cut of a list that isn't made in order" {
+  (area, limit) = each((41, 100), (154, 100), (616, 1000), (890, 10_000))
+  digits = each(1..=12)
+  expect printed(area, limit, 12, digits) == plainly_printed(area, limit, 12, digits)
 }
 
 type Slip = nothing | swapped | repeated | other_source | other_size | other_area
@@ -72,7 +97,7 @@ fn stops_at(slip: Slip) -> Bool {
   }
 
   area = if slip is :other_area { 35 } else { 34 }
-  tasks.isolated(() => { _ = print(area, 100, hits, listed) }) catch tasks.StopReport(_) {
+  tasks.isolated(() => { _ = print(area, 100, none, hits, listed) }) catch tasks.StopReport(_) {
     return true
   }
 

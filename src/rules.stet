@@ -58,6 +58,16 @@ pub spec fn Ratio.is_simpler_than(self, other: Ratio) -> Bool {
   @top < other.top or (@top == other.top and @bottom < other.bottom)
 }
 
+// A triangle's length is the number of digits in its hypotenuse's numerator.
+pub spec fn Printed.is_longer_than(self, digits: Int?) -> Bool {
+  digits is some(most) and signed_decimal(@sides.hypotenuse.top).size > most
+}
+
+// One that the search found is shown however long it is.
+pub spec fn Printed.is_shown(self, digits: Int?) -> Bool {
+  @source is :found(_) or not @is_longer_than(digits)
+}
+
 // Some triangle's line names this point, or another that has the same triangle.
 pub spec fn shows(list: [Printed], hit: Hit, area: Int) -> Bool {
   opaque

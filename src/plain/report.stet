@@ -7,18 +7,36 @@ import ./listing { Entry, Origin }
 import ./search { Limit }
 
 // Passes the report to `add` a triangle at a time, since the whole of it can be very long.
-pub fn write(area: Area, limit: Limit, entries: [Entry], add: fn([u8]) fails io.Error) {
+pub fn write(
+  area: Area,
+  limit: Limit,
+  digits: Int?,
+  entries: [Entry],
+  add: fn([u8]) fails io.Error,
+) {
   add("Right triangles of area {area} come from points on {equation(area)}.\n")
   add("Searched every x whose numerator and denominator are within {limit.with_commas()}.\n")
   add(summary(entries))
 
-  var numbers = Map<Size, Int>()
+  var numbers = Map<Size, Int>(), left_out = 0
   for index, entry in entries { numbers[entry.id] = index + 1 }
   for index, entry in entries {
+    length = "{entry.triangle.hypotenuse.numerator}".size
+    if length > (digits else length) and entry.origin is not :found(_, _) {
+      left_out += 1
+      continue
+    }
+
     add("\n#{index + 1}, {describe(entry.origin, numbers)}\n")
     add("  leg         {entry.triangle.short_leg}\n")
     add("  leg         {entry.triangle.long_leg}\n")
     add("  hypotenuse  {entry.triangle.hypotenuse}\n")
+  }
+
+  if left_out > 0 and digits is some(most) {
+    triangles = if left_out == 1 { "triangle" } else { "triangles" }
+    unit = if most == 1 { "digit" } else { "digits" }
+    add("\nLeft out {left_out} {triangles} with more than {most} {unit}.\n")
   }
 }
 

@@ -1,10 +1,11 @@
 // The text of a list of triangles, in terms of their exact numbers.
 part of report
 
-spec fn text_of_all(list: [Printed]) -> [u8] {
+spec fn text_of_all(list: [Printed], digits: Int?) -> [u8] {
   opaque
   last = list.last() else return []
-  text_of_all(list[..list.size - 1]) + text_of_one(list.size - 1, last)
+  text_of_all(list[..list.size - 1], digits)
+    + if last.is_shown(digits) { text_of_one(list.size - 1, last) } else { [] }
 }
 
 spec fn text_of_one(at: Int, printed: Printed) -> [u8] {
