@@ -4,8 +4,8 @@ import io
 import ./curve { Area }
 import ./listing
 import ./primes { are_prime, factor }
-import ./report { MaxDigits }
-import ./rules { Printed, are_true_and_in_order, has_true_source, shows }
+import ./report { Checked, MaxDigits }
+import ./rules { are_true_and_in_order, has_true_source, shows }
 import ./search { Hit, Limit }
 import ./survey { Last }
 
@@ -86,9 +86,11 @@ fn clash() -> cli.Error? {
   }
 }
 
-spec fn keeps_the_rules(list: [Printed], options: Options) -> Bool {
-  Options { area, limit, .. } = options
-  are_true_and_in_order(list, area)
+spec fn keeps_the_rules(checked: Checked, options: Options) -> Bool {
+  Options { area, limit, digits, .. } = options
+  list = checked.start
+  checked.is_far_enough(digits)
+    and are_true_and_in_order(list, area)
     and (every at in 0..list.size { has_true_source(list, at, area) })
     and (every hit: Hit {
       if are_prime(factor(area)) and hit.is_within(area, limit) { shows(list, hit, area) }
@@ -96,7 +98,7 @@ spec fn keeps_the_rules(list: [Printed], options: Options) -> Bool {
 }
 
 // Returns the triangles that it checked, for claims.
-fn answer(options: Options) -> ProofOnly<List<Printed>> {
+fn answer(options: Options) -> ProofOnly<Checked> {
   claim if succeeds {
     report.is_report(io.printed(), options.area, options.limit, options.digits, result)
   }

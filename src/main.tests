@@ -318,6 +318,49 @@ test "the opening lines count the triangles that are left out too" with scenario
   })
 }
 
+test "the sides of those that are left out aren't waited for" with scenarios {
+  expected = """
+    Right triangles of area 6 come from points on y^2 = x^3 - 36x.
+    Searched every x whose numerator and denominator are within 10.
+    Found 1 triangle, and made 100000 more by chords and tangents.
+
+    #1, found at x = -2
+      leg         3
+      leg         4
+      hypotenuse  5
+
+    #2, from the tangent at #1
+      leg         7/10
+      leg         120/7
+      hypotenuse  1201/70
+
+    #3, from a chord through #1 and #2
+      leg         3404/1551
+      leg         4653/851
+      hypotenuse  7776485/1319901
+
+    #4, from a chord through #1 and #3
+      leg         2017680/1437599
+      leg         1437599/168140
+      hypotenuse  2094350404801/241717895860
+
+    #5, from a chord through #1 and #4
+      leg         3122541453/2129555051
+      leg         8518220204/1040847151
+      hypotenuse  18428872963986767525/2216541307731009701
+
+    #6, from a chord through #1 and #5
+      leg         43690772126393/20528380655970
+      leg         246340567871640/43690772126393
+      hypotenuse  5405257799550679424342410801/896900801363839325090016210
+
+    Left out 99995 triangles with more than 30 digits.
+    """
+  with_tool(() => {
+    expect run_command("6 10 --more 100000 --digits 30") == CommandResult { stdout: "{expected}\n" }
+  })
+}
+
 test "a triangle that the search found is shown however long it is" with scenarios {
   with_tool(() => {
     whole = run_command("101 4000000000").stdout

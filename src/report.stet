@@ -26,28 +26,37 @@ const group_size = 32 * lanes
 const nothing_found = "Found no triangle within this limit.\n"
   + "That doesn't prove that there is none: this search can't see beyond its limit.\n"
 
+// The start of a list, as far as its sides were worked out and checked, and the whole list's size.
+pub spec data Checked { start: List<Printed>, size: Int }
+
+// The list is checked to its end, or else to a triangle that's too long.
+pub spec fn Checked.is_far_enough(self, digits: Int?) -> Bool {
+  @start.size == @size
+    or (0 < @start.size < @size and @start[@start.size - 1].is_longer_than(digits))
+}
+
 // The text is the whole report of this list. An empty one says that it proves nothing.
 pub spec fn is_report(
   text: [u8]?,
   area: Area,
   limit: Limit,
   digits: MaxDigits?,
-  list: [Printed],
+  list: Checked,
 ) -> Bool {
   opaque
-  found = list.count(printed => printed.source is :found(_))
-  left_out = list.count(printed => not printed.is_shown(digits))
+  found = list.start.count(printed => printed.source is :found(_))
+  shown = list.start.count(printed => printed.is_shown(digits))
   if list.size == 0 {
     return text == heading(area, limit).bytes + nothing_found.bytes
   }
 
   0 <= found <= list.size <= Int.max_value()
-    and 0 <= left_out <= list.size
+    and 0 <= shown <= list.size
     and text
       == heading(area, limit).bytes
         + summary(found, list.size - found).bytes
-        + text_of_all(list, digits)
-        + ending(left_out, digits).bytes
+        + text_of_all(list.start, digits)
+        + ending(list.size - shown, digits).bytes
 }
 
 // Returns the triangles that it checked, for claims. It stops the program if one fails its check.
@@ -57,31 +66,36 @@ pub fn print(
   digits: MaxDigits?,
   hits: [Hit],
   listing: Listing?,
-) -> ProofOnly<List<Printed>> {
+) -> ProofOnly<Checked> {
   proved require if listing is some(listed) { listed.has_all(hits, area) }
   proved require (listing is none) == hits.is_empty()
   claim if succeeds { is_report(io.printed(), area, limit, digits, result) }
-  claim if succeeds { are_true_and_in_order(result, area) }
+  claim if succeeds and listing is some(listed) { result.size == listed.order.size }
   claim if succeeds {
-    every at in 0..result.size { has_true_source(result, at, area) }
+    result.is_far_enough(digits) and are_true_and_in_order(result.start, area)
   }
 
   claim if succeeds {
-    every hit in hits { shows(result, hit, area) }
+    every at in 0..result.start.size { has_true_source(result.start, at, area) }
+  }
+
+  claim if succeeds {
+    every hit in hits { shows(result.start, hit, area) }
   }
 
   var text = heading(area, limit).into_bytes()
   listed = listing else {
     send(text + nothing_found.bytes)
-    return proof_only([])
+    return proof_only(Checked { start: [], size: 0 })
   }
 
   sources = sources_of(listed, hits, area)
   found = sources.count(source => source is :found(_))
   text.extend(summary(found, sources.size - found))
 
-  list = print_triangles(text, area, digits, sources, listed)
-  list
+  needed = count_needed(sources, listed, digits)
+  start = print_triangles(text, area, digits, sources[..needed], listed)
+  proof_only(Checked { start, size: sources.size })
 }
 
 fn heading(area: Area, limit: Limit) -> Text {
@@ -126,7 +140,31 @@ fn source_of(origin: Origin, hits: [Hit], places: [Id]) -> Source {
   }
 }
 
-// Prints the text and then the triangles, a piece at a time, since the whole can be very long.
+// Returns how many triangles need their sides worked out, from the start of the list. That's up to
+// the first that's surely too long, since the list is in order, and the last that was found. It
+// also takes in any that their lines name, since a line is checked against those.
+fn count_needed(sources: [Source], listing: Listing, digits: MaxDigits?) -> Size {
+  require sources.size == listing.order.size
+  claim result <= sources.size
+  claim every source in sources[result..] { source is not :found(_) }
+
+  most = digits else return sources.size
+
+  // A size is only an estimate, so this has a digit to spare.
+  too_large = F64(most + 1) * F64(10.0).ln()
+  too_long =
+    listing.order.find_where(id => listing.entries[id].size > too_large) else return sources.size
+  last_found = sources.find_last_where(source => source is :found(_)) else 0
+  var last = max(too_long, last_found)
+  for at, source in sources {
+    if at <= last and source is :tangent(named) | :chord(_, named) { last = max(last, named) }
+  }
+
+  sources[..=last].size
+}
+
+// Prints the text and then the triangles, a piece at a time, since the whole can be very long. The
+// sources are for the start of the list, and the rest of it is counted as left out.
 fn print_triangles(
   take text: List<u8>,
   area: Area,
@@ -134,10 +172,14 @@ fn print_triangles(
   sources: [Source],
   listing: Listing,
 ) -> ProofOnly<List<Printed>> {
-  require sources.size == listing.order.size
+  require sources.size <= listing.order.size
   claim if succeeds {
-    left_out = result.count(printed => not printed.is_shown(digits))
+    left_out = listing.order.size - result.count(printed => printed.is_shown(digits))
     io.printed() == old text + text_of_all(result, digits) + ending(left_out, digits).bytes
+  }
+
+  claim if succeeds {
+    Checked { start: result, size: listing.order.size }.is_far_enough(digits)
   }
 
   claim if succeeds {
@@ -148,9 +190,9 @@ fn print_triangles(
     every at in 0..result.size { has_true_source(result, at, area) }
   }
 
-  vectors = listing.order.map(id => listing.entries[id].vector)
+  vectors = listing.order[..sources.size].map(id => listing.entries[id].vector)
   var workshop = Workshop(listing.lattice), recipes = List<Recipe>()
-  var audit = Audit(area), first = 0, shown = 0
+  var audit = Audit(area), first = 0, shown = 0, is_past_limit = false
   while first < vectors.size {
     invariant audit.area == area, have_sources(audit.list, sources[..first])
     invariant sent() + text == old text + text_of_all(audit.list, digits)
@@ -182,7 +224,8 @@ fn print_triangles(
       }
 
       // Each point that's found has to be shown, which outranks the limit on digits.
-      if is_too_long(triangle, digits) and sources[at] is not :found(_) { continue }
+      is_past_limit = is_too_long(triangle, digits)
+      if is_past_limit and sources[at] is not :found(_) { continue }
 
       shown += 1
       push_triangle(edit text, at, sources[at], triangle)
@@ -196,7 +239,9 @@ fn print_triangles(
   }
 
   audit.finish() catch fault { panic("a triangle failed its check: {fault}") }
-  text.extend(ending(sources.size - shown, digits))
+  if sources.size < listing.order.size and not is_past_limit { panic("a list was cut too soon") }
+
+  text.extend(ending(listing.order.size - shown, digits))
   send(text)
   audit.list
 }
