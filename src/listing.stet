@@ -10,7 +10,7 @@ import ./lattice { Lattice, Vector, span }
 import ./rules { has_shape, have_one_triangle }
 import ./scaling { Scaling }
 import ./search { Hit }
-import ./triangle { Triangle }
+import ./sides { Workshop }
 import ./vector_set { VectorSet }
 
 // Sizes that differ by less than this share are compared exactly. It's a hundred times their error.
@@ -146,12 +146,13 @@ spec fn has_origin(entries: [Entry], origin: Origin) -> Bool {
 
 inline fn comes_before(lattice: Lattice, a: Entry, b: Entry) -> Bool {
   if (a.size - b.size).abs() > doubt * a.size { return a.size < b.size }
-  a.vector != b.vector
-    and triangle_at(lattice, a.vector).is_simpler_than(triangle_at(lattice, b.vector))
+  a.vector != b.vector and is_exactly_simpler(lattice, a.vector, b.vector)
 }
 
-fn triangle_at(lattice: Lattice, vector: Vector) -> Triangle {
-  Triangle(lattice.point_at(vector) else panic("a triangle's vector is 0"))
+// Far down a list these have millions of digits, which the slow arithmetic would take minutes over.
+fn is_exactly_simpler(lattice: Lattice, a: Vector, b: Vector) -> Bool {
+  var workshop = Workshop(lattice)
+  workshop.is_simpler(a, b)
 }
 
 // An entry becomes a generator if the others haven't led to it. It also does if it's simpler than

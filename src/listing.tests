@@ -1,10 +1,15 @@
 import ./search { find_points }
+import ./triangle { Triangle }
 
 // Their curves have from one to four independent points, and the last has a square factor.
 const areas: List<Area> = [5, 6, 7, 34, 41, 210, 1254, 29_274, 600]
 
 fn listing_for(area: Area, limit: Int, more: Size) -> Listing {
   list_triangles(area, find_points(area, limit), more) else panic("nothing was found")
+}
+
+fn triangle_at(lattice: Lattice, vector: Vector) -> Triangle {
+  Triangle(lattice.point_at(vector) else panic("a triangle's vector is 0"))
 }
 
 test "with no points there are no triangles" { expect list_triangles(6, [], 5) is none }
@@ -26,6 +31,14 @@ test "sizes that are too close to call are settled exactly" {
       b = Entry { ..listing.entries[second], size: 9.0 - 1e-12 }
       expect comes_before(listing.lattice, a, b) == (i < j)
     }
+  }
+}
+
+test "so are any two, whatever their lengths and the area's square factor" {
+  listing = listing_for(each(areas), 20_000, 6)
+  vectors = listing.order.map(id => listing.entries[id].vector).first_items(8)
+  for i, a in vectors {
+    for j, b in vectors { expect is_exactly_simpler(listing.lattice, a, b) == (i < j) }
   }
 }
 

@@ -242,6 +242,19 @@ pub fn Workshop.sides(edit self, batch: [Recipe]) -> Sides {
   Sides { legs, hypotenuse, is_second_shorter }
 }
 
+// Says whether the first vector's triangle is simpler than the second's, by their exact digits.
+pub fn Workshop.is_simpler(edit self, first: Vector, second: Vector) -> Bool {
+  batch = @recipes([first, second])
+  roots = @roots(batch)
+  Side { numerators, denominators } = @hypotenuse(batch, roots)
+  for numbers in [numerators, denominators] {
+    (a, b) = (numbers.of_lane(0), numbers.of_lane(1))
+    if a != b { return (a.size, a) < (b.size, b) }
+  }
+
+  false
+}
+
 // With u = ad and v = bc, p² + q² is αδ·u² − βγ·v², or (αδ·u + βγ·v)(u − v) + (αδ − βγ)·uv.
 fn Workshop.hypotenuse(edit self, batch: [Recipe], roots: Roots) -> Side {
   alpha_delta = @gather(batch, recipe => @differences[recipe.difference].alpha_delta)
