@@ -105,6 +105,14 @@ fn answer(options: Options) -> ProofOnly<Checked> {
 
   claim if succeeds { keeps_the_rules(result, options) }
 
+  // Nothing goes missing without --digits, and with it, nothing that was found.
+  claim if succeeds and options.digits is none { result.start.size == result.size }
+  claim if succeeds {
+    every printed in result.start {
+      if options.digits is none or printed.source is :found(_) { printed.is_shown(options.digits) }
+    }
+  }
+
   hits = search.find_points(options.area, options.limit)
   listed = listing.list_triangles(options.area, hits, options.more)
   report.print(options.area, options.limit, options.digits, hits, listed)

@@ -45,7 +45,7 @@ pub spec fn is_report(
 ) -> Bool {
   opaque
   found = list.start.count(printed => printed.source is :found(_))
-  shown = list.start.count(printed => printed.is_shown(digits))
+  shown = count_shown(list.start, digits)
   if list.size == 0 {
     return text == heading(area, limit).bytes + nothing_found.bytes
   }
@@ -95,6 +95,10 @@ pub fn print(
 
   needed = count_needed(sources, listed, digits)
   start = print_triangles(text, area, digits, sources[..needed], listed)
+  prove start.count(printed => printed.source is :found(_)) == found by {
+    same_found(start, sources)
+  }
+
   proof_only(Checked { start, size: sources.size })
 }
 
@@ -174,7 +178,7 @@ fn print_triangles(
 ) -> ProofOnly<List<Printed>> {
   require sources.size <= listing.order.size
   claim if succeeds {
-    left_out = listing.order.size - result.count(printed => printed.is_shown(digits))
+    left_out = listing.order.size - count_shown(result, digits)
     io.printed() == old text + text_of_all(result, digits) + ending(left_out, digits).bytes
   }
 
@@ -196,6 +200,8 @@ fn print_triangles(
   while first < vectors.size {
     invariant audit.area == area, have_sources(audit.list, sources[..first])
     invariant sent() + text == old text + text_of_all(audit.list, digits)
+    invariant shown == count_shown(audit.list, digits)
+    invariant if is_past_limit { first > 0 and audit.list[first - 1].is_longer_than(digits) }
 
     if first % group_size == 0 {
       recipes = workshop.recipes(vectors[first..].first_items(group_size))
@@ -213,8 +219,12 @@ fn print_triangles(
 
     for at in first..first + batch.size {
       invariant sent() + text == old text + text_of_all(audit.list[..at], digits)
+      invariant shown == count_shown(audit.list[..at], digits)
+      invariant if is_past_limit { at > 0 and audit.list[at - 1].is_longer_than(digits) }
 
       triangle = triangles[at - first]
+      prove audit.list[at] == Printed { source: sources[at], sides: triangle.value() }
+      proof one_more(audit.list, at, digits)
 
       // A gcd would take too long, but a factor that was left in makes the number at least twice
       // the size that its point's height gives.
@@ -247,6 +257,11 @@ fn print_triangles(
 }
 
 fn is_too_long(triangle: WrittenTriangle, digits: MaxDigits?) -> Bool {
+  claim every source: Source {
+    result == Printed { source, sides: triangle.value() }.is_longer_than(digits)
+  }
+
+  proof spells_its_value(triangle.hypotenuse.top.digits)
   digits is some(most) and triangle.hypotenuse.top.digits.size > most
 }
 

@@ -8,6 +8,20 @@ spec fn text_of_all(list: [Printed], digits: Int?) -> [u8] {
     + if last.is_shown(digits) { text_of_one(list.size - 1, last) } else { [] }
 }
 
+spec fn count_shown(list: [Printed], digits: Int?) -> Int {
+  list.count(printed => printed.is_shown(digits))
+}
+
+proof fn one_more(list: [Printed], at: Int, digits: Int?) {
+  spec is_shown = list[at].is_shown(digits)
+
+  require 0 <= at < list.size
+
+  claim count_shown(list[..at + 1], digits) == count_shown(list[..at], digits) + Int(is_shown)
+  claim text_of_all(list[..at + 1], digits)
+    == text_of_all(list[..at], digits) + if is_shown { text_of_one(at, list[at]) } else { [] }
+}
+
 spec fn text_of_one(at: Int, printed: Printed) -> [u8] {
   opaque
   "\n#".bytes
@@ -49,4 +63,11 @@ spec fn stands_for(source: Source, hit: Hit, area: Int) -> Bool {
 
 spec fn have_sources(list: [Printed], sources: [Source]) -> Bool {
   list.size == sources.size and every at, source in sources { list[at].source == source }
+}
+
+proof fn same_found(start: [Printed], sources: [Source]) {
+  require start.size <= sources.size, have_sources(start, sources[..start.size])
+  require every source in sources[start.size..] { source is not :found(_) }
+  claim start.count(printed => printed.source is :found(_))
+    == sources.count(source => source is :found(_))
 }
