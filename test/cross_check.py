@@ -80,6 +80,21 @@ for arguments, digest in [
     ("101 4000000000 --more 1", "861516affc190408dae7c5a857eea4fe"),
     # This one reaches 70,000 digits. Its triangles were checked once with Python's integers.
     ("6 10 --more 300", "34a82c93c929c705043d886e8647df76"),
+    # These are the owner's short lists for areas with nearly equal legs, and for found triangles
+    # that are longer than --digits.
+    ("122261486084598 1000000000000000 --more 4", "5936022873d0759f8e73207d78b4d490"),
+    ("43869141307765893 9223372036854775807 --more 4", "775594b2d476d9cc6464647e03d6885d"),
+    (
+        "122261486084598 1000000000000000 --more 100000 --digits 100",
+        "20a6527d2e149345404f25ddfa023252",
+    ),
+    ("7586567040 1000000000000 --more 623 --digits 60", "000dd03473f3f97d7ecc9b98b08fdeed"),
+    (
+        "24854966590566 100000000000000000 --more 300 --digits 70",
+        "edd7c98c6eb4aab46482b0239d3de4d5",
+    ),
+    ("5 10000000000 --digits 10", "d52df59fb582c0a2f462b9c945623f79"),
+    ("101 4000000000 --digits 10", "4af11ef1a4e6bdf739a10afcb5193ae7"),
 ]:
     command = [os.environ["PROGRAM"], *arguments.split()]
     output = subprocess.run(command, check=True, capture_output=True).stdout
