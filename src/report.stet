@@ -1,4 +1,5 @@
 // The words that the command prints.
+import big { Nat }
 import io
 import ./audit { Audit }
 import ./curve { Area }
@@ -193,6 +194,9 @@ fn print_triangles(
   claim if succeeds {
     every at in 0..result.size { has_true_source(result, at, area) }
   }
+
+  // The library's arithmetic takes minutes over long sides, so it's kept for short numbers.
+  claim never uses Nat.gcd except [Workshop.add_difference]
 
   vectors = listing.order[..sources.size].map(id => listing.entries[id].vector)
   var workshop = Workshop(listing.lattice), recipes = List<Recipe>()
