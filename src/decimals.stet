@@ -298,9 +298,8 @@ inline fn leading_value(rows: [Row]) -> Row {
   value
 }
 
-pub simd fn Decimals.digits(self) -> Digits {
-  simd512.enable()
-
+// Returns −1 for each negative number, and 1 for the others.
+pub inline fn Decimals.signs(self) -> Row {
   var signs = zeros
   for row in reverse @rows {
     for k in 0..lanes {
@@ -313,6 +312,14 @@ pub simd fn Decimals.digits(self) -> Digits {
   for k in 0..lanes {
     signs[k] = if signs[k] < 0.0 { -1.0 } else { 1.0 }
   }
+
+  signs
+}
+
+pub simd fn Decimals.digits(self) -> Digits {
+  simd512.enable()
+
+  signs = @signs()
 
   // Each store has two zeros before its six digits, which the next store overwrites.
   width = limb_digits * max(@rows.size, 1) + 2

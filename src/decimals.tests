@@ -84,6 +84,15 @@ test "a division that isn't exact has a remainder" {
   expect values(remainders) == List.filled_by(lanes, k => Integer.from_int(k))
 }
 
+test "the signs are those of the library" (seed: u64, length: Length) {
+  var rng = random.new(seed)
+  numbers = any_numbers(edit rng, length)
+  signs = decimals_of(numbers).signs()
+  for lane, n in numbers {
+    expect signs[lane] == if n.sign() < 0 { -1.0 } else { 1.0 }
+  }
+}
+
 test "the digits are those of the library" (seed: u64, length: Length) {
   var rng = random.new(seed)
   numbers = any_numbers(edit rng, length)

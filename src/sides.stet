@@ -9,6 +9,7 @@
 //
 // So each vector is split into two halves whose difference is short. The halves' numbers have a
 // quarter as many digits, and no long gcd is ever needed.
+import arrays
 import big { Integer }
 import ./decimals { Decimals, Digits, Limbs, Row, lanes, limbs_of, sum_and_difference }
 import ./element { Element }
@@ -234,9 +235,11 @@ pub fn Workshop.sides(edit self, batch: [Recipe]) -> Sides {
   twice_alpha_beta = @gather(batch, recipe => @differences[recipe.difference].twice_alpha_beta)
   legs = [@scaled(cd.times(gamma_delta), ab), @scaled(ab.times(twice_alpha_beta), cd)]
 
-  var is_second_shorter = [false; lanes]
-  for lane, recipe in batch {
-    is_second_shorter[lane] = @is_second_leg_shorter(recipe.vector)
+  is_second_shorter = @is_second_leg_shorter(batch) else {
+    // These are p² − q² and 2pq.
+    first = cd.times(gamma_delta).times_long(cd, edit @transformer)
+    second = ab.times(twice_alpha_beta).times_long(ab, edit @transformer)
+    arrays.map(sum_and_difference(first, second).1.signs(), sign => sign > 0.0)
   }
 
   Sides { legs, hypotenuse, is_second_shorter }
@@ -293,12 +296,16 @@ fn Workshop.shared_with_scale(self, numbers: Decimals) -> Row {
   shared
 }
 
-// The legs are equal at a quarter of a turn, and 2pq is the shorter on the side toward 0.
-fn Workshop.is_second_leg_shorter(self, vector: Vector) -> Bool {
-  angle = @lattice.angle(vector)
-  from_zero = (angle - angle.round()).abs()
-  if (from_zero - 0.25).abs() > angle_tolerance { return from_zero < 0.25 }
+// The legs are equal at a quarter of a turn, and 2pq is the shorter on the side toward 0. Returns
+// none if any of the angles is too close to call.
+fn Workshop.is_second_leg_shorter(self, batch: [Recipe]) -> [Bool; lanes]? {
+  var is_shorter = [false; lanes]
+  for lane, recipe in batch {
+    angle = @lattice.angle(recipe.vector)
+    from_zero = (angle - angle.round()).abs()
+    if (from_zero - 0.25).abs() <= angle_tolerance { return none }
+    is_shorter[lane] = from_zero < 0.25
+  }
 
-  Element { p, q, .. } = @lattice.element_at(vector) else panic("a triangle's vector is 0")
-  p.mul(q).mul_int(2).compare(p.add(q).mul(p.sub(q))) < 0
+  is_shorter
 }

@@ -65,3 +65,12 @@ test "the shorter leg is known when the two are almost equal" {
   var (workshop, vectors) = workshop_for(p * q * (p - q) * (p + q), [(p, q)])
   check_sides(edit workshop, [vectors[0], 3 * vectors[0]])
 }
+
+// One such triangle has all of its batch compared exactly, so the others' shapes are tried too.
+test "it's known for the rest of their batch as well" (others: [Times; 7]) {
+  (area, p, q) =
+    each((122_261_486_084_598, 195_025, 80_782), (43_869_141_307_765_893, 470_832, 195_025))
+  var (workshop, vectors) = workshop_for(area, [(p, q)])
+  expect workshop.is_second_leg_shorter(workshop.recipes(vectors)) is none
+  check_sides(edit workshop, others.map(times => times * vectors[0]) + vectors)
+}
