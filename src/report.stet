@@ -1,5 +1,5 @@
 // The words that the command prints.
-import big { Nat }
+import big { Integer, Nat }
 import io
 import ./audit { Audit }
 import ./curve { Area }
@@ -195,8 +195,9 @@ fn print_triangles(
     every at in 0..result.size { has_true_source(result, at, area) }
   }
 
-  // The library's arithmetic takes minutes over long sides, so it's kept for short numbers.
+  // The library's arithmetic is slow on long sides, so only a few short points may use it.
   claim never uses Nat.gcd except [Workshop.add_difference]
+  claim never uses Integer.mul except [Workshop.add_difference]
 
   vectors = listing.order[..sources.size].map(id => listing.entries[id].vector)
   var workshop = Workshop(listing.lattice), recipes = List<Recipe>()
