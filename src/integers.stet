@@ -5,8 +5,8 @@ import cpu/simd512
 import ./decimals { lanes }
 import ./numeral { Numeral, are_digits, is_numeral, value_of }
 import ./polynomial {
-  coefficient, low_value, place, same_low_value, same_share, share, share_is_bounded,
-  value_of_parts, value_of_product, value_of_sum, whole_value, zeros_add_nothing,
+  coefficient, low_value, low_value_is_bounded, place, same_low_value, same_share, share,
+  share_is_bounded, value_of_parts, value_of_product, value_of_sum, whole_value, zeros_add_nothing,
 }
 import ./squarer { Squarer, max_rows }
 
@@ -451,4 +451,39 @@ pub fn Integers.equals(take self, other: Integers) -> Bool {
   }
 
   @minus(other).carried().rows.is_empty()
+}
+
+// Compares the numbers in one lane. Both have to be carried first.
+pub fn Integers.is_less_than(self, other: Integers, lane: Size) -> Bool {
+  require @largest <= base, other.largest <= base, lane < lanes
+  claim result == (@value(lane) < other.value(lane))
+
+  spec (own, others) = (lane_of(@rows, lane), lane_of(other.rows, lane))
+  size = max(@rows.size, other.rows.size)
+  proof zeros_add_nothing(own, own.size, size)
+  proof zeros_add_nothing(others, others.size, size)
+
+  var gap = 0
+  for at in reverse 0..size {
+    invariant -2 <= gap <= 2
+    invariant other.value(lane) - @value(lane)
+      == gap * place(at) + low_value(others, at) - low_value(own, at)
+
+    gap = gap * base + other.limb(at, lane) - @limb(at, lane)
+
+    // Limbs may be negative, so the lower ones can make up for a gap of 2, but for no more.
+    if gap.abs() > 2 {
+      proof low_value_is_bounded(own, at)
+      proof low_value_is_bounded(others, at)
+      return gap > 0
+    }
+  }
+
+  gap > 0
+}
+
+inline fn Integers.limb(self, at: Size, lane: Size) -> Int {
+  require lane < lanes
+
+  if at < @rows.size { @rows[at][lane] } else { 0 }
 }

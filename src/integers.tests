@@ -49,6 +49,29 @@ test "equal numbers are seen to be, however they were reached" (seed: u64, lengt
   expect not product.plus(Integers.of(ones)).equals(product)
 }
 
+test "numbers are compared exactly, however close they are" (
+  seed: u64,
+  first: Length,
+  second: Length,
+) {
+  var rng = random.new(seed)
+  (x, y) = (any_numbers(edit rng, first).0, any_numbers(edit rng, second).0)
+  near = each(x, y, x.plus(y), x.minus(y))
+  step = Integers.of([u64(each(0, 1, 2, 3)); lanes])
+  (a, b) = (x.plus(step).carried(), near.carried())
+  for lane, value in values(a) {
+    order = value.compare(values(b)[lane])
+    expect a.is_less_than(b, lane) == (order < 0) and b.is_less_than(a, lane) == (order > 0)
+  }
+}
+
+// The first has the higher limb in its last row, by 2, and yet it's less.
+test "lower limbs can outweigh a higher one" {
+  a = Integers { rows: [[-base; lanes], [-base; lanes], [2; lanes]], largest: base }
+  b = Integers { rows: [[base; lanes], [base; lanes]], largest: base }
+  expect a.is_less_than(b, 0) and not b.is_less_than(a, 0)
+}
+
 test "any 64 bits can be a number" (numbers: [u64; lanes]) {
   expect values(Integers.of(numbers)) == numbers.map(n => Integer.from_i128(n))
 }

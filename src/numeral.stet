@@ -17,7 +17,7 @@ pub const margin = 64
 // A column's sum has to fit 26 bits. A list would print terabytes before a side got this long.
 const max_digits = 400_000_000
 
-// Two products are first compared by this many digits of each factor.
+// A logarithm is estimated from this many digits.
 const leading_digits = 4
 
 // A float holds this many digits exactly.
@@ -89,21 +89,6 @@ pub fn compare(a: [u8], b: [u8]) -> Int {
   0
 }
 
-// Says whether a·b < c·d. The leading digits nearly always settle that.
-pub fn is_product_less(a: Numeral, b: Numeral, c: Numeral, d: Numeral) -> Bool {
-  claim result == (a.value() * b.value() < c.value() * d.value())
-
-  gap = c.digits.size + d.digits.size - a.digits.size - b.digits.size
-  above = (leading(a.digits) + 1) * (leading(b.digits) + 1)
-  below = leading(c.digits) * leading(d.digits)
-  if gap >= -1 and 10 * above <= below * [1, 10, 100, 1000][min(gap + 1, 3)] {
-    proof leading_digits_decide(a.digits, b.digits, c.digits, d.digits, min(gap + 1, 3))
-    return true
-  }
-
-  a.exact().mul(b.exact()).compare(c.exact().mul(d.exact())) < 0
-}
-
 // Says whether the number's natural logarithm is within a few hundredths of this.
 pub fn Numeral.has_logarithm(self, estimate: F64) -> Bool {
   rest = F64(@digits.size - leading_digits) * ln_10
@@ -123,9 +108,6 @@ fn float_of(digits: [u8]) -> F64 {
 
 // A short number is filled out with zeros.
 inline fn leading(digits: [u8]) -> Int {
-  proved require is_numeral(digits)
-  claim result == first_digits(digits, leading_digits)
-
   var value = 0
   for i in 0..leading_digits {
     value = 10 * value + if i < digits.size { Int(digits[i]) - '0' } else { 0 }

@@ -32,23 +32,7 @@ test "anything but a positive number's plain digits is refused" {
   expect Numeral.checked(bytes, margin) is none
 }
 
-fn is_less(a: Int, b: Int, c: Int, d: Int) -> Bool {
-  texts = [a, b, c, d].map(n => padded("{n}"))
-  is_product_less(
-    read_back(texts[0]),
-    read_back(texts[1]),
-    read_back(texts[2]),
-    read_back(texts[3]),
-  )
-}
-
 fn read_back(bytes: [u8]) -> Numeral { Numeral.checked(bytes, margin) else panic("it was refused") }
-
-test "products are compared exactly, however close they are" (a: u32, b: u32, c: u32) {
-  (x, y, z) = (Int(a) / 2 + 1, Int(b) / 2 + 1, Int(c) / 2 + 1)
-  w = max(each(x * y / z + each(-1, 0, 1), y, 1), 1)
-  expect is_less(x, y, z, w) == (x * y < i128(z) * w)
-}
 
 test "a number's size shows a factor that was left in" (n: u32, zeros: u16) {
   estimate = F64(Int(n) + 1).ln() + F64(zeros) * ln_10

@@ -53,6 +53,13 @@ pub proof fn same_low_value(a: [Int], b: [Int], count: Int) {
   if count > 0 { same_low_value(a, b, count - 1) }
 }
 
+pub proof fn low_value_is_bounded(limbs: [Int], count: Int) {
+  require are_carried(limbs)
+  claim -3 * place(count) < 2 * low_value(limbs, count) < 3 * place(count)
+
+  if count > 0 { low_value_is_bounded(limbs, count - 1) }
+}
+
 pub proof fn value_of_sum(sum: [Int], a: [Int], b: [Int], factor: Int, count: Int) {
   require every i in 0..count { term(sum, i) == term(a, i) + factor * term(b, i) }
   claim low_value(sum, count) == low_value(a, count) + factor * low_value(b, count)

@@ -5,7 +5,7 @@ import ./curve { Area }
 import ./decimals { lanes }
 import ./divisors { are_coprime, bezout, coprime_by_remainder, coprime_by_sum, coprime_sum }
 import ./integers { Integers }
-import ./numeral { Numeral, is_product_less, spells_its_value }
+import ./numeral { Numeral, spells_its_value }
 import ./rules { Lengths, Ratio, short_digits }
 import ./squarer { Squarer }
 
@@ -37,11 +37,11 @@ pub fn are_true(triangles: [WrittenTriangle], area: Area, edit squarer: Squarer)
 
 // In lowest terms, legs that multiply to twice the area are s·y/x and t·x/y, where s·t is twice the
 // area. Over the denominator x·y, they're s·y² and t·x². So the only long products that this needs
-// are squares, which are quicker than others.
+// are squares, which are quicker than others. They also show whether the shorter leg is first.
 fn are_exact(triangles: [WrittenTriangle], area: Area, edit squarer: Squarer) -> Bool {
   require triangles.size <= lanes
   claim if result {
-    every triangle in triangles { triangle.value().are_exact_for(area) }
+    every triangle in triangles { is_exact_and_in_order(triangle.value(), area) }
   }
 
   var short_factors = [u64(0); lanes], long_factors = [u64(0); lanes]
@@ -55,40 +55,48 @@ fn are_exact(triangles: [WrittenTriangle], area: Area, edit squarer: Squarer) ->
   (sy, x) = tops_and_bottoms(triangles.map(triangle => triangle.short_leg))
   (tx, y) = tops_and_bottoms(triangles.map(triangle => triangle.long_leg))
   (c, xy) = tops_and_bottoms(triangles.map(triangle => triangle.hypotenuse))
-  is_exact = s.times(y).equals(sy)
-    and t.times(x).equals(tx)
-    and are_hypotenuses(c, xy, s, t, x, y, edit squarer)
+  if not s.times(y).equals(sy) or not t.times(x).equals(tx) { return false }
+
+  (a, b) = legs_over(xy, s, t, x, y, edit squarer) else return false
+  for lane in 0..triangles.size {
+    invariant every k in 0..lane { a.value(k) < b.value(k) }
+
+    if not a.is_less_than(b, lane) { return false }
+  }
+
+  is_exact = a.squared(edit squarer).plus(b.squared(edit squarer)).equals(c.squared(edit squarer))
   prove every k, triangle in triangles {
-    if is_exact { triangle.value().are_exact_for(area) }
+    if is_exact { is_exact_and_in_order(triangle.value(), area) }
   } by {
-    factors_are_enough(triangle.value(), area, s.value(k), t.value(k))
+    factors_are_enough(triangle.value(), area, s.value(k), t.value(k), a.value(k), b.value(k))
   }
 
   is_exact
 }
 
-// Says whether each top/bottom is the hypotenuse for the legs s·y/x and t·x/y.
-fn are_hypotenuses(
-  top: Integers,
+// Returns the numerators of the legs s·y/x and t·x/y over this denominator, or none if it isn't
+// x·y.
+fn legs_over(
   bottom: Integers,
   s: Integers,
   t: Integers,
   x: Integers,
   y: Integers,
   edit squarer: Squarer,
-) -> Bool {
-  claim every k in 0..lanes {
-    if result {
-      is_hypotenuse(top.value(k), bottom.value(k), s.value(k), t.value(k), x.value(k), y.value(k))
+) -> (Integers, Integers)? {
+  claim if result is some((a, b)) {
+    every k in 0..lanes {
+      bottom.value(k) == x.value(k) * y.value(k)
+        and a.value(k) == s.value(k) * (y.value(k) * y.value(k))
+        and b.value(k) == t.value(k) * (x.value(k) * x.value(k))
     }
   }
 
   (xx, yy) = (x.squared(edit squarer).carried(), y.squared(edit squarer).carried())
   twice_xy = x.plus(y).carried().squared(edit squarer).minus(xx).minus(yy)
-  if not twice_xy.minus(bottom).equals(bottom) { return false }
+  if not twice_xy.minus(bottom).equals(bottom) { return none }
 
-  (a, b) = (s.times(yy).carried(), t.times(xx).carried())
-  a.squared(edit squarer).plus(b.squared(edit squarer)).equals(top.squared(edit squarer))
+  (s.times(yy).carried(), t.times(xx).carried())
 }
 
 fn tops_and_bottoms(sides: [WrittenSide]) -> (Integers, Integers) {
@@ -113,10 +121,10 @@ fn WrittenTriangle.leg_factors(self, area: Area) -> (u64, u64)? {
   if s < t { (smaller, twice_area / smaller) } else { (twice_area / smaller, smaller) }
 }
 
-// Checks that the shorter leg is first, and that short sides are in lowest terms.
+// Checks that short sides are in lowest terms.
 fn WrittenTriangle.is_tidy(self) -> Bool {
   claim every area: Area {
-    if result and @value().are_exact_for(area) { @value().are_true_for(area) }
+    if result and is_exact_and_in_order(@value(), area) { @value().are_true_for(area) }
   }
 
   WrittenTriangle { short_leg: a, long_leg: b, hypotenuse: c } = self
@@ -130,8 +138,7 @@ fn WrittenTriangle.is_tidy(self) -> Bool {
 
   proof leg_is_reduced(a.value(), b.value(), c.value())
   proof leg_is_reduced(b.value(), a.value(), c.value())
-  is_product_less(a.top, b.bottom, b.top, a.bottom)
-    and (c.top.digits.size > short_digits or share_no_factor(c.top.exact(), c.bottom.exact()))
+  c.top.digits.size > short_digits or share_no_factor(c.top.exact(), c.bottom.exact())
 }
 
 fn share_no_factor(top: Integer, bottom: Integer) -> Bool {
@@ -149,19 +156,21 @@ fn share_no_factor(top: Integer, bottom: Integer) -> Bool {
   a == 1 and b == 0
 }
 
-spec fn is_hypotenuse(top: Int, bottom: Int, s: Int, t: Int, x: Int, y: Int) -> Bool {
+spec fn is_exact_and_in_order(sides: Lengths, area: Int) -> Bool {
   opaque
-  (a, b) = (s * (y * y), t * (x * x))
-  bottom == x * y and a * a + b * b == top * top
+  (a, b) = (sides.short_leg, sides.long_leg)
+  sides.are_exact_for(area) and a.top * b.bottom < b.top * a.bottom
 }
 
-proof fn factors_are_enough(sides: Lengths, area: Int, s: Int, t: Int) {
+proof fn factors_are_enough(sides: Lengths, area: Int, s: Int, t: Int, short: Int, long: Int) {
   spec (a, b, c) = (sides.short_leg, sides.long_leg, sides.hypotenuse)
+  spec (x, y) = (a.bottom, b.bottom)
 
-  require s * t == 2 * area, a.top == s * b.bottom, b.top == t * a.bottom
-  require is_hypotenuse(c.top, c.bottom, s, t, a.bottom, b.bottom)
+  require s * t == 2 * area, a.top == s * y, b.top == t * x, c.bottom == x * y
+  require short == s * (y * y), long == t * (x * x)
+  require short < long, short * short + long * long == c.top * c.top
 
-  claim sides.are_exact_for(area)
+  claim is_exact_and_in_order(sides, area)
 }
 
 // A factor that a leg could lose would be in both parts of the hypotenuse.

@@ -1,4 +1,5 @@
 import big { Integer }
+import ./curve { Coordinates, Point }
 import ./residue { check_prime }
 import ./samples { Draft, Sample }
 import ./triangle { Triangle }
@@ -33,6 +34,31 @@ test "nor with its legs swapped" (sample: Sample) {
   sides = draft.written()
   swapped = WrittenTriangle { ..sides, short_leg: sides.long_leg, long_leg: sides.short_leg }
   expect not swapped.is_true_for(34)
+}
+
+// The legs of the first differ by 1, and the others are its odd multiples.
+test "nor with legs swapped that are almost equal, in any lane" {
+  (p, q) = (33_461, 13_860)
+  area = p * q * (p * p - q * q)
+  at = Coordinates {
+    x: Integer.from_int(p * p).mul_int(p * p - q * q),
+    y: Integer.from_int(p * p).mul_int(p * p - q * q).mul_int(p * p - q * q),
+    z: Integer.from_int(1),
+  }
+
+  var point = Point.checked(area, at) else panic("the point isn't on the curve")
+  double = point.add(point) else panic("a double is none")
+  var drafts = List<Draft>(), squarer = Squarer()
+  for _ in 0..lanes {
+    drafts.push(Draft.of(Triangle(point)))
+    point = point.add(double) else panic("a sum is none")
+  }
+
+  var triangles = drafts.map(draft => draft.written())
+  expect are_true(triangles, area, edit squarer)
+  edit sides = triangles[each(0..lanes)]
+  swap(edit sides.short_leg, edit sides.long_leg)
+  expect not are_true(triangles, area, edit squarer)
 }
 
 test "nor does a long one with its 100th and 161st digits swapped" {

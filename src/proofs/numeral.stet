@@ -79,79 +79,11 @@ proof fn weights_stand_for_powers(sums: [u32; 64], count: Int) {
   }
 }
 
-spec fn first_digits(digits: [u8], count: Int) -> Int {
-  claim result >= 0
-
-  if count <= 0 { return 0 }
-  10 * first_digits(digits, count - 1)
-    + if count <= digits.size { digit_of(digits[count - 1]) } else { 0 }
-}
-
 proof fn value_is_below_power(digits: [u8]) {
   require are_digits(digits)
   claim value_of(digits) < Int(10).power(digits.size)
 
   if digits.size > 0 { value_is_below_power(digits[..digits.size - 1]) }
-}
-
-proof fn first_digits_are_a_prefix(digits: [u8], count: Int) {
-  require count >= 0
-  claim first_digits(digits, count)
-    == value_of(digits[0..min(count, digits.size)]) * Int(10).power(count - digits.size)
-
-  if count > 0 { first_digits_are_a_prefix(digits, count - 1) }
-}
-
-proof fn leading_digits_bound(digits: [u8]) {
-  require is_numeral(digits)
-  claim first_digits(digits, leading_digits) * Int(10).power(digits.size)
-    <= 10_000 * value_of(digits)
-  claim 10_000 * value_of(digits)
-    < (first_digits(digits, leading_digits) + 1) * Int(10).power(digits.size)
-
-  first_digits_are_a_prefix(digits, leading_digits)
-  if digits.size >= leading_digits {
-    value_of_parts(digits, 0, leading_digits, digits.size)
-    value_is_below_power(digits[leading_digits..digits.size])
-  }
-}
-
-proof fn leading_digits_decide(a: [u8], b: [u8], c: [u8], d: [u8], shift: Int) {
-  spec above = (first_digits(a, leading_digits) + 1) * (first_digits(b, leading_digits) + 1)
-  spec below = first_digits(c, leading_digits) * first_digits(d, leading_digits)
-
-  require is_numeral(a), is_numeral(b), is_numeral(c), is_numeral(d)
-  require 0 <= shift <= c.size + d.size - a.size - b.size + 1,
-    10 * above <= below * Int(10).power(shift)
-
-  claim value_of(a) * value_of(b) < value_of(c) * value_of(d)
-
-  (left, right) = (Int(10).power(a.size + b.size), Int(10).power(c.size + d.size))
-  product_bounds(a, b)
-  product_bounds(c, d)
-  power_of_sum(10, a.size + b.size, shift)
-  power_grows_with_exponent(10, a.size + b.size + shift, c.size + d.size + 1)
-  product_grows(10 * above, left, below * Int(10).power(shift), left)
-}
-
-proof fn product_bounds(a: [u8], b: [u8]) {
-  spec unit = Int(10).power(a.size + b.size)
-  spec scaled = 100_000_000 * (value_of(a) * value_of(b))
-
-  require is_numeral(a), is_numeral(b)
-
-  claim first_digits(a, leading_digits) * first_digits(b, leading_digits) * unit <= scaled
-  claim scaled
-    < (first_digits(a, leading_digits) + 1) * (first_digits(b, leading_digits) + 1) * unit
-
-  leading_digits_bound(a)
-  leading_digits_bound(b)
-  power_of_sum(10, a.size, b.size)
-}
-
-proof fn product_grows(a: Int, b: Int, c: Int, d: Int) {
-  require 0 <= a <= c, 0 <= b <= d
-  claim a * b <= c * d, if a < c and b < d { a * b < c * d }
 }
 
 proof fn prefix_bounds(digits: [u8], at: Int) {
