@@ -427,3 +427,22 @@ test "with --more as well, the refusal names all three" with scenarios {
     expect run_command("5 1000 --to 7 -m 5 --digits 10") == CommandResult { exit_code: 2, stderr }
   })
 }
+
+test "the help has all of its text, and exits with 0" with scenarios {
+  expected = """
+    usage: triangles [options] AREA LIMIT
+    Searches for right triangles whose sides are fractions and whose area is a given whole number.
+      AREA          the area that the triangles have
+      LIMIT         the largest numerator and denominator to try for x on the curve
+      -m, --more N  how many more triangles to make from those that are found (0 to 100000) (5 by default)
+      --digits N    leave out the triangles that have more than N digits in the hypotenuse's numerator, apart from
+                    those that the search found (1 to 1000000)
+      --to LAST     survey the areas from AREA to LAST, without --more or --digits: give each one's simplest
+                    triangle, or say that it's impossible or open (1 to 1000000)
+      -h, --help
+    """
+  arguments = each("--help", "-h", "5 100 --help")
+  with_tool(() => {
+    expect run_command(arguments) == CommandResult { stdout: "{expected}\n" }
+  })
+}
