@@ -47,6 +47,11 @@ fn main() -> u8 {
     }
   }
 
+  // All that it prints goes through `send`, and if that can't write it, the exit code is 3.
+  claim never uses Stdout except [report.send, Console]
+  claim Console.print never called, Console.line never called
+  claim (result == 3) == (report.send failed _)
+
   // No search or list is begun for more than 100,000 extra triangles.
   claim before answer(asked) { asked.more <= 100_000 }
 
