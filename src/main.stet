@@ -55,10 +55,14 @@ fn main() -> u8 {
   // No search or list is begun for more than 100,000 extra triangles.
   claim before answer(asked) { asked.more <= 100_000 }
 
-  options = cli.read<Options>("triangles") catch e { return cli.report(clash() else e) }
-  if clash() is some(e) { return cli.report(e) }
-
   {
+    options = cli.read<Options>("triangles", prints_help: false) catch e {
+      if e.reason is not :help { return cli.report(clash() else e) }
+      report.send(e.help.map(line => "{line.unquoted()}\n").join(""))
+      return 0
+    }
+
+    if clash() is some(e) { return cli.report(e) }
     if options.to is some(last) {
       _ = survey.print(options.area, last, options.limit)
     } else {
