@@ -1,8 +1,5 @@
 # Notes
 
-## Open questions
-- Should `--digits N` also leave out a triangle that the search found? Its ticket leaves out those that are longer than N, but doesn't name rule 3, which says that each one that's found is shown. So rule 3 stands, and only triangles that were made are left out. `101 4000000000 --digits 10` shows #1, which has 22 digits, and leaves out the other five. To hide #1 too, rule 3 would need an exception.
-
 ## Rules that must always hold
 1. Every triangle that I'm shown has exactly a right angle and exactly my area, however long its sides are. In a survey, that's its line's area.
 2. Every side is a positive fraction in lowest terms.
@@ -14,6 +11,9 @@
 8. With `--digits N`, each triangle that I'm shown is just as it is in the same run without it, under the same number.
 9. No triangle of N digits or fewer is left out.
 10. The triangles that I'm shown and the number left out add up to the whole list.
+11. The shorter leg is always first, however close the two are.
+12. A triangle in a list keeps me waiting about as long as any other of its length, whatever its shape. That means twice as long at most.
+13. If the output can't be written, the exit code is 3, whatever I asked for. A closed pipe, as with `| head`, ends the program quietly with 141.
 
 ## Other rules
 - The area and the limit are whole numbers from 1 to 2⁶³ − 1, written with no commas or exponent.
@@ -32,7 +32,7 @@
 - A survey takes Tunnell's theorem as given, so it doesn't search an area whose counts differ.
 - A survey compares triangles after the core's have been scaled and put in lowest terms. So the core's simplest triangle isn't always the one that's scaled.
 - A survey writes each line as soon as it has that area's verdict. Only the limit has commas in its digits.
-- The shorter leg comes first, and a whole side has no denominator.
-- The exit code is 0 whether or not anything was found, so that a script can't take it as a "no". A finished survey exits with 0 too, whatever its verdicts. It's 2 for a wrong command line, 3 if the output couldn't be written, and 101 if the program finds a slip in its own arithmetic. A triangle whose sides fail a check isn't printed, though part of the list before it may have been. A closed pipe, as with `| head`, ends the program quietly with 141, and running out of memory ends it with 102, unless the system kills it first.
+- A whole side has no denominator.
+- The exit code is 0 whether or not anything was found, so that a script can't take it as a "no". A finished survey exits with 0 too, whatever its verdicts. It's 2 for a wrong command line, and 101 if the program finds a slip in its own arithmetic. A triangle whose sides fail a check isn't printed, though part of the list before it may have been. Output that can't be written gets one line on standard error. Running out of memory ends the program with 102, unless the system kills it first.
 - A list is printed as its sides are worked out, so the start of a very long one can be read with `| less`.
 - A side may have up to 400 million digits in its numerator or its denominator. A list would print terabytes before it got there.
