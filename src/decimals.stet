@@ -298,8 +298,15 @@ inline fn leading_value(rows: [Row]) -> Row {
   value
 }
 
+// Says in each lane whether a < b.
+pub fn are_less(take a: Decimals, take b: Decimals) -> [Bool; lanes] {
+  var is_less = [false; lanes]
+  for k, sign in sum_and_difference(a, b).1.signs() { is_less[k] = sign < 0.0 }
+  is_less
+}
+
 // Returns −1 for each negative number, and 1 for the others.
-pub inline fn Decimals.signs(self) -> Row {
+inline fn Decimals.signs(self) -> Row {
   var signs = zeros
   for row in reverse @rows {
     for k in 0..lanes {

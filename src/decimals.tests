@@ -93,6 +93,15 @@ test "the signs are those of the library" (seed: u64, length: Length) {
   }
 }
 
+test "numbers are compared exactly, however close they are" (seed: u64, length: Length) {
+  var rng = random.new(seed)
+  a = any_numbers(edit rng, length)
+  b = each(any_numbers(edit rng, length), a.map(n => n.add_int(rng.below(3) - 1)))
+  for lane, is_less in are_less(decimals_of(a), decimals_of(b)) {
+    expect is_less == (a[lane].compare(b[lane]) < 0)
+  }
+}
+
 test "the digits are those of the library" (seed: u64, length: Length) {
   var rng = random.new(seed)
   numbers = any_numbers(edit rng, length)

@@ -9,9 +9,8 @@
 //
 // So each vector is split into two halves whose difference is short. The halves' numbers have a
 // quarter as many digits, and no long gcd is ever needed.
-import arrays
 import big { Integer }
-import ./decimals { Decimals, Digits, Limbs, Row, lanes, limbs_of, sum_and_difference }
+import ./decimals { Decimals, Digits, Limbs, Row, are_less, lanes, limbs_of, sum_and_difference }
 import ./element { Element }
 import ./fourier { Transformer }
 import ./fraction { exact_square_root, gcd }
@@ -239,7 +238,7 @@ pub fn Workshop.sides(edit self, batch: [Recipe]) -> Sides {
     // These are p² − q² and 2pq.
     first = cd.times(gamma_delta).times_long(cd, edit @transformer)
     second = ab.times(twice_alpha_beta).times_long(ab, edit @transformer)
-    arrays.map(sum_and_difference(first, second).1.signs(), sign => sign > 0.0)
+    are_less(second, first)
   }
 
   Sides { legs, hypotenuse, is_second_shorter }
