@@ -30,10 +30,23 @@ test "it prints each triangle, and where it came from" with scenarios {
 }
 
 test "it can print just what it found" with scenarios {
+  expected = """
+    Right triangles of area 5 come from points on y^2 = x^3 - 25x.
+    Searched every x whose numerator and denominator are within 1,681.
+    Found 2 triangles.
+
+    #1, found at x = -4
+      leg         3/2
+      leg         20/3
+      hypotenuse  41/6
+
+    #2, found at x = 1681/144
+      leg         1519/492
+      leg         4920/1519
+      hypotenuse  3344161/747348
+    """
   with_tool(() => {
-    output = run_command("5 1681 -m 0").stdout
-    expect output.contains("\nFound 2 triangles.\n")
-    expect output.contains("\n#2, found at x = 1681/144\n") and not output.contains("#3")
+    expect run_command("5 1681 -m 0") == CommandResult { stdout: "{expected}\n" }
   })
 }
 
@@ -51,12 +64,49 @@ test "an empty search isn't presented as a proof" with scenarios {
   })
 }
 
+test "the largest area's square is written in full" with scenarios {
+  expected = """
+    Right triangles of area 9223372036854775807 come from points on y^2 = x^3 - 85070591730234615847396907784232501249x.
+    Searched every x whose numerator and denominator are within 1,000.
+    Found no triangle within this limit.
+    That doesn't prove that there is none: this search can't see beyond its limit.
+    """
+  with_tool(() => {
+    expect run_command("9223372036854775807 1000") == CommandResult { stdout: "{expected}\n" }
+  })
+}
+
 test "a number that's missing or out of range is refused" with scenarios {
   arguments =
     each("", "5", "0 10", "-5 10", "5 0", "2.5 10", "5 ten", "9223372036854775808 10", "5 10 -m -1")
   with_tool(() => {
     outcome = run_command(arguments)
     expect outcome.exit_code == 2 and outcome.stdout == "" and outcome.stderr != ""
+  })
+}
+
+test "a limit with an exponent is refused by name" with scenarios {
+  with_tool(() => {
+    outcome = run_command("5 1e6")
+    expect outcome.exit_code == 2 and outcome.stdout == "" and outcome.stderr.contains("LIMIT")
+  })
+}
+
+test "options can come first, with their values attached" with scenarios {
+  expected = """
+    Right triangles of area 5 come from points on y^2 = x^3 - 25x.
+    Searched every x whose numerator and denominator are within 100.
+    Found 1 triangle, and made 1 more by chords and tangents.
+
+    #1, found at x = -4
+      leg         3/2
+      leg         20/3
+      hypotenuse  41/6
+
+    Left out 1 triangle with more than 3 digits.
+    """
+  with_tool(() => {
+    expect run_command("--digits=3 -m1 -- 5 100") == CommandResult { stdout: "{expected}\n" }
   })
 }
 
@@ -371,18 +421,95 @@ test "a triangle that the search found is shown however long it is" with scenari
 }
 
 test "one that's found after some that are left out keeps its number" with scenarios {
+  expected = """
+    Right triangles of area 41 come from points on y^2 = x^3 - 1681x.
+    Searched every x whose numerator and denominator are within 100.
+    Found 2 triangles, and made 5 more by chords and tangents.
+
+    #1, found at x = -9
+      leg         123/20
+      leg         40/3
+      hypotenuse  881/60
+
+    #3, found at x = -64/25
+      leg         3280/1023
+      leg         1023/40
+      hypotenuse  1054721/40920
+
+    Left out 5 triangles with more than 5 digits.
+    """
   with_tool(() => {
-    output = run_command("41 100 --digits 5").stdout
-    expect output.contains("\n#3, found at x = -64/25\n") and not output.contains("#2")
-    expect output.ends_with("\n\nLeft out 5 triangles with more than 5 digits.\n")
+    expect run_command("41 100 --digits 5") == CommandResult { stdout: "{expected}\n" }
   })
 }
 
+// #10 names #12.
 test "a line can name a triangle that's left out" with scenarios {
+  expected = """
+    Right triangles of area 66942299725290 come from points on y^2 = x^3 - 4481271492510561609465584100x.
+    Searched every x whose numerator and denominator are within 17,757,046,099,350.
+    Found 6 triangles, and made 12 more by chords and tangents.
+
+    #1, found at x = -11515106756340
+      leg         6889476
+      leg         19433205
+      hypotenuse  20618301
+
+    #2, found at x = -17757046099350
+      leg         6328445805/724
+      leg         15316944
+      hypotenuse  12768144531/724
+
+    #3, found at x = -16510396986875
+      leg         1920312900/229
+      leg         79829629/5
+      hypotenuse  20649078791/1145
+
+    #4, found at x = -273346524990
+      leg         30324133/29
+      leg         896268780/7
+      hypotenuse  25992661381/203
+
+    #5, found at x = -8273162784150
+      leg         12220208055/2108
+      leg         23095248
+      hypotenuse  50195035209/2108
+
+    #6, from a chord through #1 and #2
+      leg         1259994780/203
+      leg         366696561/17
+      hypotenuse  77459906733/3451
+
+    #7, found at x = -4149785217600
+      leg         33476934480/8201
+      leg         2230286553/68
+      hypotenuse  18431697102753/557668
+
+    #8, from a chord through #1 and #3
+      leg         22665142104/16541
+      leg         45532327995/466
+      hypotenuse  753224292599889/7708106
+
+    #9, from a chord through #3 and #7
+      leg         84449012340/20557
+      leg         39467528199/1211
+      hypotenuse  817753945899693/24894527
+
+    #10, from a chord through #3 and #12
+      leg         3198775305/1927
+      leg         1228287381948/15229
+      hypotenuse  2367411032904621/29346283
+
+    #11, from a chord through #2 and #5
+      leg         86402738301/11816
+      leg         327609707040/17893
+      hypotenuse  4168339117533393/211423688
+
+    Left out 7 triangles with more than 16 digits.
+    """
   with_tool(() => {
-    output = run_command("66942299725290 17757046099350 --more 12 --digits 16").stdout
-    expect output.contains("\n#10, from a chord through #3 and #12\n")
-    expect not output.contains("\n#12")
+    expect run_command("66942299725290 17757046099350 --more 12 --digits 16")
+      == CommandResult { stdout: "{expected}\n" }
   })
 }
 
@@ -422,9 +549,10 @@ test "--digits is refused with --to, whatever their values" with scenarios {
 }
 
 test "with --more as well, the refusal names all three" with scenarios {
+  arguments = each("5 1000 --to 7 -m 5 --digits 10", "5 100 --to 7 -mten --digits=0")
   stderr = "triangles: --to can't be used with --more or --digits (see --help)\n"
   with_tool(() => {
-    expect run_command("5 1000 --to 7 -m 5 --digits 10") == CommandResult { exit_code: 2, stderr }
+    expect run_command(arguments) == CommandResult { exit_code: 2, stderr }
   })
 }
 
@@ -441,7 +569,7 @@ test "the help has all of its text, and exits with 0" with scenarios {
                     triangle, or say that it's impossible or open (1 to 1000000)
       -h, --help
     """
-  arguments = each("--help", "-h", "5 100 --help")
+  arguments = each("--help", "-h", "5 100 --help", "5 100 --to 7 --more 5 --help")
   with_tool(() => {
     expect run_command(arguments) == CommandResult { stdout: "{expected}\n" }
   })
