@@ -3,6 +3,7 @@ import cli
 import io
 import ./curve { Area }
 import ./listing
+import ./output
 import ./primes { are_prime, factor }
 import ./report { Checked, MaxDigits }
 import ./rules { are_true_and_in_order, has_true_source, shows }
@@ -48,9 +49,9 @@ fn main() -> u8 {
   }
 
   // All that it prints goes through `send`, and if that can't write it, the exit code is 3.
-  claim never uses Stdout except [report.send, Console]
+  claim never uses Stdout except [output.send, Console]
   claim Console.print never called, Console.line never called
-  claim (result == 3) == (report.send failed _)
+  claim (result == 3) == (output.send failed _)
 
   // No search or list is begun for more than 100,000 extra triangles.
   claim before answer(asked) { asked.more <= 100_000 }
@@ -58,7 +59,7 @@ fn main() -> u8 {
   {
     options = cli.read<Options>("triangles", prints_help: false) catch e {
       if e.reason is not :help { return cli.report(clash() else e) }
-      report.send(e.help.map(line => "{line.unquoted()}\n").join(""))
+      output.send(e.help.map(line => "{line.unquoted()}\n").join(""))
       return 0
     }
 

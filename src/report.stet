@@ -6,6 +6,7 @@ import ./curve { Area }
 import ./decimals { lanes }
 import ./listing { Id, Listing, Origin }
 import ./numeral { spells_its_value }
+import ./output { send, send_if_full, sent, text_of_ratio }
 import ./rules { Printed, Ratio, Source, are_true_and_in_order, has_true_source, shows }
 import ./search { Hit, Limit }
 import ./sides { Recipe, Workshop }
@@ -15,10 +16,6 @@ part proofs/report
 
 // The most digits that a made triangle can have in its hypotenuse's numerator, and still be shown.
 pub type MaxDigits = Int where 1 <= it <= 1_000_000
-
-// Text is passed on once there's this much of it. Small writes are slow, and large ones take
-// memory.
-const piece_size = 1 << 16
 
 // Recipes are made for this many triangles at a time. That's quicker than a batch at a time, and
 // doesn't make the start of a long list wait for its end.
@@ -244,10 +241,7 @@ fn print_triangles(
 
       shown += 1
       push_triangle(edit text, at, sources[at], triangle)
-      if text.size >= piece_size {
-        send(text)
-        text.clear()
-      }
+      send_if_full(edit text)
     }
 
     first += batch.size
@@ -268,12 +262,6 @@ fn is_too_long(triangle: WrittenTriangle, digits: MaxDigits?) -> Bool {
 
   proof spells_its_value(triangle.hypotenuse.top.digits)
   digits is some(most) and triangle.hypotenuse.top.digits.size > most
-}
-
-pub fn send(text: [u8]) {
-  claim if succeeds { sent() == text }
-
-  io.with_stdout(add => add(text))
 }
 
 fn push_triangle(edit text: List<u8>, at: Size, source: Source, triangle: WrittenTriangle) {

@@ -1,7 +1,7 @@
 // Prints a verdict for each area in a range.
 import io
 import ./curve { Area }
-import ./report { send, sent, text_of_ratio }
+import ./output { send, sent, text_of_ratio }
 import ./search { Limit }
 import ./triangle { Triangle }
 import ./tunnell { Counter }

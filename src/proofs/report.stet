@@ -49,14 +49,6 @@ spec fn text_of_source(source: Source) -> [u8] {
   }
 }
 
-pub spec fn text_of_ratio(ratio: Ratio) -> [u8] {
-  opaque
-  if ratio.bottom == 1 { return signed_decimal(ratio.top) }
-  signed_decimal(ratio.top) + ['/'] + signed_decimal(ratio.bottom)
-}
-
-pub spec fn sent() -> [u8] { Stdout.write.calls.flat_map(call => call.args.data) }
-
 spec fn stands_for(source: Source, hit: Hit, area: Int) -> Bool {
   source is :found(named) and rules.have_one_triangle(hit, named, area)
 }
