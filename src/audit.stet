@@ -1,4 +1,4 @@
-// Checks the list of triangles as it's printed, by their digits alone.
+// Checks the list of triangles as it's printed, by reading back their digits.
 import ./curve { Area }
 import ./decimals { lanes }
 import ./numeral { compare, is_numeral, value_of }
@@ -7,7 +7,7 @@ import ./rules { Printed, Ratio, Source, are_in_line, are_true_and_in_order, has
 import ./squarer { Squarer }
 import ./written { WrittenSide, WrittenTriangle, are_true }
 
-pub type Fault = wrong_sides | out_of_order | wrong_source
+pub type Fault = wrong_sides | out_of_order | wrong_source | wrong_size
 
 // A point's x, over the area.
 data Position { top: Residue, bottom: Residue }
@@ -47,14 +47,26 @@ pub fn Audit.new(area: Area) -> Audit {
   Audit { area }
 }
 
-// Checks the next few triangles. If a line names a later triangle, that's left for `finish`.
-pub fn Audit.admit(edit self, sources: [Source], triangles: [WrittenTriangle]) {
-  require sources.size == triangles.size, triangles.size <= lanes
+// Checks the next few triangles. Each size is the logarithm that's expected of a hypotenuse's
+// numerator. If a line names a later triangle, that's left for `finish`.
+pub fn Audit.admit(edit self, sources: [Source], sizes: [F64], triangles: [WrittenTriangle]) {
+  require sources.size == triangles.size, sizes.size == triangles.size, triangles.size <= lanes
   claim @area == old @area
   claim if succeeds { is_extended(@list, old @list, sources, triangles) }
 
   if not are_true(triangles, @area, edit @squarer) { fail Fault.wrong_sides }
   for at, triangle in triangles { @admit_true(sources[at], triangle) }
+  if not have_sizes(triangles, sizes) { fail Fault.wrong_size }
+}
+
+// This stands in for checking that long sides are in lowest terms. A gcd would take too long, but a
+// factor that was left in makes the number at least twice the size that its point's height gives.
+fn have_sizes(triangles: [WrittenTriangle], sizes: [F64]) -> Bool {
+  for at, triangle in triangles {
+    if not triangle.hypotenuse.top.has_logarithm(sizes[at]) { return false }
+  }
+
+  true
 }
 
 pub spec fn is_extended(

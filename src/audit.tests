@@ -1,4 +1,5 @@
 import ./curve { Point }
+import ./element { logarithm }
 import ./samples { Draft, point_at }
 import ./search { Hit }
 import ./triangle { Triangle }
@@ -17,11 +18,14 @@ fn true_list() -> List<(Source, Triangle)> {
   ]
 }
 
+fn size_of(triangle: Triangle) -> F64 { logarithm(triangle.hypotenuse.numerator) }
+
 fn audit_all(list: [(Source, Triangle)], area: Area = 34) {
   var audit = Audit(area)
   for batch in list.chunks(3) {
     drafts = batch.map(entry => Draft.of(entry.1))
-    audit.admit(batch.map(entry => entry.0), drafts.map(draft => draft.written()))
+    sizes = batch.map(entry => size_of(entry.1))
+    audit.admit(batch.map(entry => entry.0), sizes, drafts.map(draft => draft.written()))
   }
 
   audit.finish()
@@ -54,4 +58,16 @@ test "so is one that names another triangle's x" {
   var list = true_list()
   list[each(0, 2, 3, 4)].0 = list[1].0
   expect audit_all(list) fails :wrong_source
+}
+
+test "a hypotenuse that's twice its expected size is caught, anywhere in a batch" {
+  list = true_list()
+  drafts = list.map(entry => Draft.of(entry.1))
+  var audit = Audit(34), sizes = list.map(entry => size_of(entry.1))
+  sizes[each(0..5)] -= F64(2.0).ln()
+  expect audit.admit(
+    list.map(entry => entry.0),
+    sizes,
+    drafts.map(draft => draft.written()),
+  ) fails :wrong_size
 }

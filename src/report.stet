@@ -215,7 +215,8 @@ fn print_triangles(
       batch.size,
       lane => sides.written(lane) else panic("a side isn't a positive fraction"),
     )
-    audit.admit(sources[first..first + batch.size], triangles) catch fault {
+    sizes = listing.order[first..first + batch.size].map(id => listing.entries[id].size)
+    audit.admit(sources[first..first + batch.size], sizes, triangles) catch fault {
       panic("a triangle failed its check: {fault}")
     }
 
@@ -227,13 +228,6 @@ fn print_triangles(
       triangle = triangles[at - first]
       prove audit.list[at] == Printed { source: sources[at], sides: triangle.value() }
       proof one_more(audit.list, at, digits)
-
-      // A gcd would take too long, but a factor that was left in makes the number at least twice
-      // the size that its point's height gives.
-      size = listing.entries[listing.order[at]].size
-      if not triangle.hypotenuse.top.has_logarithm(size) {
-        panic("a hypotenuse has the wrong size")
-      }
 
       // Each point that's found has to be shown, which outranks the limit on digits.
       is_past_limit = is_too_long(triangle, digits)
