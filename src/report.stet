@@ -2,24 +2,20 @@
 import big { Integer, Nat }
 import io
 import ./audit { Audit }
+import ./batches { Batches }
 import ./curve { Area }
-import ./decimals { lanes }
 import ./listing { Id, Listing, Origin }
 import ./numeral { spells_its_value }
 import ./output { send, send_if_full, sent, text_of_ratio }
 import ./rules { Printed, Ratio, Source, are_true_and_in_order, has_true_source, shows }
 import ./search { Hit, Limit }
-import ./sides { Recipe, Workshop }
+import ./sides { Workshop }
 import ./written { WrittenSide, WrittenTriangle }
 
 part proofs/report
 
 // The most digits that a made triangle can have in its hypotenuse's numerator, and still be shown.
 pub type MaxDigits = Int where 1 <= it <= 1_000_000
-
-// Recipes are made for this many triangles at a time. That's quicker than a batch at a time, and
-// doesn't make the start of a long list wait for its end.
-const group_size = 32 * lanes
 
 const nothing_found = "Found no triangle within this limit.\n"
   + "That doesn't prove that there is none: this search can't see beyond its limit.\n"
@@ -196,31 +192,21 @@ fn print_triangles(
   claim never uses Nat.gcd except [Workshop.add_difference]
   claim never uses Integer.mul except [Workshop.add_difference]
 
-  vectors = listing.order[..sources.size].map(id => listing.entries[id].vector)
-  var workshop = Workshop(listing.lattice), recipes = List<Recipe>()
-  var audit = Audit(area), first = 0, shown = 0, is_past_limit = false
-  while first < vectors.size {
+  var batches = Batches(listing, sources.size), audit = Audit(area)
+  var first = 0, shown = 0, is_past_limit = false
+  while first < sources.size {
     invariant audit.area == area, have_sources(audit.list, sources[..first])
     invariant sent() + text == old text + text_of_all(audit.list, digits)
     invariant shown == count_shown(audit.list, digits)
     invariant if is_past_limit { first > 0 and audit.list[first - 1].is_longer_than(digits) }
 
-    if first % group_size == 0 {
-      recipes = workshop.recipes(vectors[first..].first_items(group_size))
-    }
-
-    batch = recipes[first % group_size..].first_items(lanes)
-    sides = workshop.sides(batch)
-    triangles = List.filled_by(
-      batch.size,
-      lane => sides.written(lane) else panic("a side isn't a positive fraction"),
-    )
-    sizes = listing.order[first..first + batch.size].map(id => listing.entries[id].size)
-    audit.admit(sources[first..first + batch.size], sizes, triangles) catch fault {
+    batch = batches.next()
+    triangles = batch.triangles()
+    audit.admit(sources[first..first + triangles.size], batch.sizes, triangles) catch fault {
       panic("a triangle failed its check: {fault}")
     }
 
-    for at in first..first + batch.size {
+    for at in first..first + triangles.size {
       invariant sent() + text == old text + text_of_all(audit.list[..at], digits)
       invariant shown == count_shown(audit.list[..at], digits)
       invariant if is_past_limit { at > 0 and audit.list[at - 1].is_longer_than(digits) }
@@ -238,7 +224,7 @@ fn print_triangles(
       send_if_full(edit text)
     }
 
-    first += batch.size
+    first += triangles.size
   }
 
   audit.finish() catch fault { panic("a triangle failed its check: {fault}") }
