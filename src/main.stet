@@ -2,10 +2,11 @@
 import cli
 import io
 import ./curve { Area }
+import ./cut { MaxDigits }
 import ./listing
 import ./output
 import ./primes { are_prime, factor }
-import ./report { Checked, MaxDigits }
+import ./report { Checked }
 import ./rules { are_true_and_in_order, has_true_source, shows }
 import ./search { Hit, Limit }
 import ./survey { Last }

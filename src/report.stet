@@ -1,21 +1,21 @@
 // The words that the command prints.
 import big { Integer, Nat }
 import io
-import ./audit { Audit }
+import ./audit { Audit, Fault, is_extended }
 import ./batches { Batches }
 import ./curve { Area }
+import ./cut { Cut, MaxDigits, count_needed }
 import ./listing { Id, Listing, Origin }
 import ./numeral { spells_its_value }
 import ./output { send, send_if_full, sent, text_of_ratio }
-import ./rules { Printed, Ratio, Source, are_true_and_in_order, has_true_source, shows }
+import ./rules {
+  Printed, Ratio, Source, are_true_and_in_order, count_shown, has_true_source, shows,
+}
 import ./search { Hit, Limit }
 import ./sides { Workshop }
 import ./written { WrittenSide, WrittenTriangle }
 
 part proofs/report
-
-// The most digits that a made triangle can have in its hypotenuse's numerator, and still be shown.
-pub type MaxDigits = Int where 1 <= it <= 1_000_000
 
 const nothing_found = "Found no triangle within this limit.\n"
   + "That doesn't prove that there is none: this search can't see beyond its limit.\n"
@@ -138,29 +138,6 @@ fn source_of(origin: Origin, hits: [Hit], places: [Id]) -> Source {
   }
 }
 
-// Returns how many triangles need their sides worked out, from the start of the list. That's up to
-// the first that's surely too long, since the list is in order, and the last that was found. It
-// also takes in any that their lines name, since a line is checked against those.
-fn count_needed(sources: [Source], listing: Listing, digits: MaxDigits?) -> Size {
-  require sources.size == listing.order.size
-  claim result <= sources.size
-  claim every source in sources[result..] { source is not :found(_) }
-
-  most = digits else return sources.size
-
-  // A size is only an estimate, so this has a digit to spare.
-  too_large = F64(most + 1) * F64(10.0).ln()
-  too_long =
-    listing.order.find_where(id => listing.entries[id].size > too_large) else return sources.size
-  last_found = sources.find_last_where(source => source is :found(_)) else 0
-  var last = max(too_long, last_found)
-  for at, source in sources {
-    if at <= last and source is :tangent(named) | :chord(_, named) { last = max(last, named) }
-  }
-
-  sources[..=last].size
-}
-
 // Prints the text and then the triangles, a piece at a time, since the whole can be very long. The
 // sources are for the start of the list, and the rest of it is counted as left out.
 fn print_triangles(
@@ -192,56 +169,55 @@ fn print_triangles(
   claim never uses Nat.gcd except [Workshop.add_difference]
   claim never uses Integer.mul except [Workshop.add_difference]
 
-  var batches = Batches(listing, sources.size), audit = Audit(area)
-  var first = 0, shown = 0, is_past_limit = false
+  var batches = Batches(listing, sources.size), audit = Audit(area), cut = Cut(digits), first = 0
   while first < sources.size {
     invariant audit.area == area, have_sources(audit.list, sources[..first])
+    invariant cut.digits == digits, cut.list == audit.list
     invariant sent() + text == old text + text_of_all(audit.list, digits)
-    invariant shown == count_shown(audit.list, digits)
-    invariant if is_past_limit { first > 0 and audit.list[first - 1].is_longer_than(digits) }
 
     batch = batches.next()
     triangles = batch.triangles()
-    audit.admit(sources[first..first + triangles.size], batch.sizes, triangles) catch fault {
-      panic("a triangle failed its check: {fault}")
-    }
-
-    for at in first..first + triangles.size {
-      invariant sent() + text == old text + text_of_all(audit.list[..at], digits)
-      invariant shown == count_shown(audit.list[..at], digits)
-      invariant if is_past_limit { at > 0 and audit.list[at - 1].is_longer_than(digits) }
-
-      triangle = triangles[at - first]
-      prove audit.list[at] == Printed { source: sources[at], sides: triangle.value() }
-      proof one_more(audit.list, at, digits)
-
-      // Each point that's found has to be shown, which outranks the limit on digits.
-      is_past_limit = is_too_long(triangle, digits)
-      if is_past_limit and sources[at] is not :found(_) { continue }
-
-      shown += 1
-      push_triangle(edit text, at, sources[at], triangle)
-      send_if_full(edit text)
-    }
-
+    their_sources = sources[first..first + triangles.size]
+    audit.admit(their_sources, batch.sizes, triangles) catch fault { stop_at(fault) }
+    print_batch(edit text, edit cut, first, their_sources, triangles)
+    proof text_splits(cut.list, first, digits)
     first += triangles.size
   }
 
-  audit.finish() catch fault { panic("a triangle failed its check: {fault}") }
-  if sources.size < listing.order.size and not is_past_limit { panic("a list was cut too soon") }
-
-  text.extend(ending(listing.order.size - shown, digits))
+  audit.finish() catch fault { stop_at(fault) }
+  text.extend(ending(cut.count_left_out(listing.order.size), digits))
   send(text)
   audit.list
 }
 
-fn is_too_long(triangle: WrittenTriangle, digits: MaxDigits?) -> Bool {
-  claim every source: Source {
-    result == Printed { source, sides: triangle.value() }.is_longer_than(digits)
+fn stop_at(fault: Fault) { panic("a triangle failed its check: {fault}") }
+
+// Prints those that the cut lets through. `first` is the batch's place in the list.
+fn print_batch(
+  edit text: List<u8>,
+  edit cut: Cut,
+  first: Size,
+  sources: [Source],
+  triangles: [WrittenTriangle],
+) {
+  require sources.size == triangles.size
+  proved require first == cut.list.size
+  claim cut.digits == old cut.digits
+  claim if succeeds { is_extended(cut.list, old cut.list, sources, triangles) }
+  claim if succeeds {
+    sent() + text == old text + text_from(cut.list, first, cut.digits)
   }
 
-  proof spells_its_value(triangle.hypotenuse.top.digits)
-  digits is some(most) and triangle.hypotenuse.top.digits.size > most
+  for lane, triangle in triangles {
+    invariant cut.digits == old cut.digits
+    invariant is_extended(cut.list, old cut.list, sources[..lane], triangles[..lane])
+    invariant sent() + text == old text + text_from(cut.list, first, cut.digits)
+
+    if cut.admit(sources[lane], triangle) {
+      push_triangle(edit text, first + lane, sources[lane], triangle)
+      send_if_full(edit text)
+    }
+  }
 }
 
 fn push_triangle(edit text: List<u8>, at: Size, source: Source, triangle: WrittenTriangle) {

@@ -68,6 +68,10 @@ pub spec fn Printed.is_shown(self, digits: Int?) -> Bool {
   @source is :found(_) or not @is_longer_than(digits)
 }
 
+pub spec fn count_shown(list: [Printed], digits: Int?) -> Int {
+  list.count(printed => printed.is_shown(digits))
+}
+
 // Some triangle's line names this point, or another that has the same triangle.
 pub spec fn shows(list: [Printed], hit: Hit, area: Int) -> Bool {
   opaque

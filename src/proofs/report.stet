@@ -8,18 +8,21 @@ spec fn text_of_all(list: [Printed], digits: Int?) -> [u8] {
     + if last.is_shown(digits) { text_of_one(list.size - 1, last) } else { [] }
 }
 
-spec fn count_shown(list: [Printed], digits: Int?) -> Int {
-  list.count(printed => printed.is_shown(digits))
+// The part of that text that's for the triangles from place `first` on.
+spec fn text_from(list: [Printed], first: Int, digits: Int?) -> [u8] {
+  opaque
+  last = list.last() else return []
+  if list.size <= first { return [] }
+  text_from(list[..list.size - 1], first, digits)
+    + if last.is_shown(digits) { text_of_one(list.size - 1, last) } else { [] }
 }
 
-proof fn one_more(list: [Printed], at: Int, digits: Int?) {
-  spec is_shown = list[at].is_shown(digits)
+proof fn text_splits(list: [Printed], first: Int, digits: Int?) {
+  require 0 <= first <= list.size
+  claim text_of_all(list, digits)
+    == text_of_all(list[..first], digits) + text_from(list, first, digits)
 
-  require 0 <= at < list.size
-
-  claim count_shown(list[..at + 1], digits) == count_shown(list[..at], digits) + Int(is_shown)
-  claim text_of_all(list[..at + 1], digits)
-    == text_of_all(list[..at], digits) + if is_shown { text_of_one(at, list[at]) } else { [] }
+  if first < list.size { text_splits(list[..list.size - 1], first, digits) }
 }
 
 spec fn text_of_one(at: Int, printed: Printed) -> [u8] {
