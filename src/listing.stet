@@ -2,12 +2,12 @@
 //
 // Adding every point to every other would take time that grows with the square of their number. So
 // each is only added to a few generators, from which all the others can be reached. It's all done
-// with vectors and estimated sizes, and the sides are left for the report to ask for.
+// with vectors and estimated sizes, and the sides are left until they're printed.
 import big { Integer }
 import ./curve { Area }
 import ./element { Curve }
 import ./lattice { Lattice, Vector, span }
-import ./rules { has_shape, have_one_triangle }
+import ./rules { Source, has_shape, have_one_triangle }
 import ./scaling { Scaling }
 import ./search { Hit }
 import ./sides { Workshop }
@@ -63,6 +63,27 @@ pub fn list_triangles(area: Area, hits: [Hit], more: Size) -> Listing? {
   order.sort_with((a, b) => comes_before(lattice, listed[a], listed[b]))
 
   Listing { entries: listed, order, lattice }
+}
+
+// Returns what each triangle's first line says of it, in the list's order.
+pub fn Listing.sources(self, hits: [Hit], area: Area) -> List<Source> {
+  proved require @has_all(hits, area)
+  claim every hit in hits {
+    any source in result { source.stands_for(hit, area) }
+  }
+
+  var places = List<Id>.filled(@order.size, 0)
+  for index, id in @order { places[id] = Id(index) }
+  @order.map(id => source_of(@entries[id].origin, hits, places))
+}
+
+// `places` has each entry's place in the printed list, by its id.
+fn source_of(origin: Origin, hits: [Hit], places: [Id]) -> Source {
+  match origin {
+    :found(at) => :found(hits[at])
+    :tangent(id) => :tangent(places[id])
+    :chord(a, b) => :chord(min(places[a], places[b]), max(places[a], places[b]))
+  }
 }
 
 // Each hit's triangle has an entry, and that has a place in the order.

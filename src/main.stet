@@ -6,6 +6,7 @@ import ./cut { MaxDigits }
 import ./listing
 import ./output
 import ./primes { are_prime, factor }
+import ./printing
 import ./report { Checked }
 import ./rules { are_true_and_in_order, has_true_source, shows }
 import ./search { Hit, Limit }
@@ -126,5 +127,5 @@ fn answer(options: Options) -> ProofOnly<Checked> {
 
   hits = search.find_points(options.area, options.limit)
   listed = listing.list_triangles(options.area, hits, options.more)
-  report.print(options.area, options.limit, options.digits, hits, listed)
+  printing.print(options.area, options.limit, options.digits, hits, listed)
 }

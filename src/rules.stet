@@ -75,9 +75,11 @@ pub spec fn count_shown(list: [Printed], digits: Int?) -> Int {
 // Some triangle's line names this point, or another that has the same triangle.
 pub spec fn shows(list: [Printed], hit: Hit, area: Int) -> Bool {
   opaque
-  any printed in list {
-    printed.source is :found(named) and have_one_triangle(hit, named, area)
-  }
+  any printed in list { printed.source.stands_for(hit, area) }
+}
+
+pub spec fn Source.stands_for(self, hit: Hit, area: Int) -> Bool {
+  self is :found(named) and have_one_triangle(hit, named, area)
 }
 
 pub spec fn have_one_triangle(a: Hit, b: Hit, area: Int) -> Bool {

@@ -1,6 +1,4 @@
-// The plain version of ../report.stet, which the tests compare that with.
-//
-// The words that the command prints.
+// The plain version of ../report.stet and ../cut.stet, which the tests compare a printed list with.
 import io
 import ../curve { Area }
 import ./listing { Entry, Origin }

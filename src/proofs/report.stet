@@ -1,7 +1,7 @@
 // The text of a list of triangles, in terms of their exact numbers.
 part of report
 
-spec fn text_of_all(list: [Printed], digits: Int?) -> [u8] {
+pub spec fn text_of_all(list: [Printed], digits: Int?) -> [u8] {
   opaque
   last = list.last() else return []
   text_of_all(list[..list.size - 1], digits)
@@ -9,7 +9,7 @@ spec fn text_of_all(list: [Printed], digits: Int?) -> [u8] {
 }
 
 // The part of that text that's for the triangles from place `first` on.
-spec fn text_from(list: [Printed], first: Int, digits: Int?) -> [u8] {
+pub spec fn text_from(list: [Printed], first: Int, digits: Int?) -> [u8] {
   opaque
   last = list.last() else return []
   if list.size <= first { return [] }
@@ -17,7 +17,7 @@ spec fn text_from(list: [Printed], first: Int, digits: Int?) -> [u8] {
     + if last.is_shown(digits) { text_of_one(list.size - 1, last) } else { [] }
 }
 
-proof fn text_splits(list: [Printed], first: Int, digits: Int?) {
+pub proof fn text_splits(list: [Printed], first: Int, digits: Int?) {
   require 0 <= first <= list.size
   claim text_of_all(list, digits)
     == text_of_all(list[..first], digits) + text_from(list, first, digits)
@@ -50,19 +50,4 @@ spec fn text_of_source(source: Source) -> [u8] {
       + " and #".bytes
       + signed_decimal(b + 1)
   }
-}
-
-spec fn stands_for(source: Source, hit: Hit, area: Int) -> Bool {
-  source is :found(named) and rules.have_one_triangle(hit, named, area)
-}
-
-spec fn have_sources(list: [Printed], sources: [Source]) -> Bool {
-  list.size == sources.size and every at, source in sources { list[at].source == source }
-}
-
-proof fn same_found(start: [Printed], sources: [Source]) {
-  require start.size <= sources.size, have_sources(start, sources[..start.size])
-  require every source in sources[start.size..] { source is not :found(_) }
-  claim start.count(printed => printed.source is :found(_))
-    == sources.count(source => source is :found(_))
 }

@@ -111,22 +111,10 @@ test "a short list with a slip in it stops the program before anything is printe
   expect Stdout.out.is_empty() == (slip is not :nothing)
 }
 
-// #10 is a chord through #12. Here their sizes say that #10 is the first that's too long.
-test "sides are worked out for each triangle that a checked line names" {
-  area = 66_942_299_725_290
-  hits = find_points(area, 17_757_046_099_350)
-  var listed = list_triangles(area, hits, 12) else panic("nothing was found")
-  for at, id in copy listed.order {
-    listed.entries[id].size = if at < 9 { 1.0 } else { 99.0 }
-  }
-
-  expect count_needed(sources_of(listed, hits, area), listed, 16) == 12
-}
-
 test "a list that's cut before a triangle that's too long stops the program" {
   hits = find_points(5, 1000)
   listed = list_triangles(5, hits, 5) else panic("nothing was found")
-  sources = sources_of(listed, hits, 5)
+  sources = listed.sources(hits, 5)
   sim.allow_panics(1)
   expect tasks.isolated(() => {
     _ = print_triangles([], 5, 10, sources[..2], listed)
