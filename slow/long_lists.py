@@ -7,7 +7,8 @@ import sys
 from pathlib import Path
 
 sys.path.insert(0, str(Path(__file__).resolve().parent.parent / "test"))
-from exact import LARGEST, check_hard_areas, run
+from exact import check_hard_areas, run
+from program import LARGEST
 
 check_hard_areas(limit=LARGEST, more=2000)
 assert run(6, 10, 200)[0][-1][2].numerator > 10**30000

@@ -1,13 +1,11 @@
 #!/usr/bin/env python3
 """Checks what the built program, $PROGRAM, prints against Python's own exact arithmetic."""
-import hashlib
-import os
 import random
-import subprocess
 from fractions import Fraction
 from math import isqrt
 
-from exact import LARGEST, check_hard_areas, least_height, run, simplicity, sums, triangle_at
+from exact import least_height, run, simplicity, sums, triangle_at
+from program import LARGEST, time_and_digest
 
 
 def plain_search(area, limit):
@@ -96,6 +94,4 @@ for arguments, digest in [
     ("5 10000000000 --digits 10", "d52df59fb582c0a2f462b9c945623f79"),
     ("101 4000000000 --digits 10", "4af11ef1a4e6bdf739a10afcb5193ae7"),
 ]:
-    command = [os.environ["PROGRAM"], *arguments.split()]
-    output = subprocess.run(command, check=True, capture_output=True).stdout
-    assert hashlib.sha256(output).hexdigest().startswith(digest), arguments
+    assert time_and_digest(arguments)[1].startswith(digest), arguments

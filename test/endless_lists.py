@@ -1,9 +1,8 @@
 #!/usr/bin/env python3
 """Checks that a list that's too long ever to finish still starts, as it has to for `| less`."""
-import os
 import random
-import subprocess
-import threading
+
+from program import started
 
 # It takes a small fraction of a second.
 PATIENCE = 30
@@ -12,15 +11,10 @@ START_SIZE = 20_000
 
 def start_of_list(area, limit, more):
     """Returns the first bytes after the opening lines, and ends the program there."""
-    command = [os.environ["PROGRAM"], str(area), str(limit), "--more", str(more)]
-    with subprocess.Popen(command, stdout=subprocess.PIPE) as program:
-        timer = threading.Timer(PATIENCE, program.kill)
-        timer.start()
+    with started(area, limit, "--more", more, patience=PATIENCE) as program:
         output = program.stdout.read(2 * START_SIZE)
-        timer.cancel()
-        program.kill()
-    assert len(output) == 2 * START_SIZE, (command, f"printed only {len(output)} bytes")
-    return output.partition(b"\n\n")[2][:START_SIZE]
+    assert len(output) == 2 * START_SIZE, (program.args, f"printed only {len(output)} bytes")
+    return output.partition("\n\n")[2][:START_SIZE]
 
 
 for area in [6, 24]:

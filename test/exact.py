@@ -1,37 +1,35 @@
 """Runs the built program, $PROGRAM, and checks what it prints with exact fractions."""
-import os
 import re
-import subprocess
 import sys
 from fractions import Fraction
+
+from program import LARGEST, output_of
 
 if hasattr(sys, "set_int_max_str_digits"):
     sys.set_int_max_str_digits(0)
 
-LARGEST = 2**63 - 1
 ENTRY = re.compile(r"#\d+, (.*)\n  leg +(\S+)\n  leg +(\S+)\n  hypotenuse +(\S+)\n")
 
 
 def run(area, limit, more):
     """Checks each triangle, and returns them all, and then those that the search found."""
-    command = [os.environ["PROGRAM"], str(area), str(limit), "--more", str(more)]
-    output = subprocess.run(command, check=True, capture_output=True, text=True).stdout
+    arguments = f"{area} {limit} --more {more}"
     triangles, found = [], set()
-    entries = ENTRY.findall(output)
+    entries = ENTRY.findall(output_of(arguments))
     for origin, *sides in entries:
         a, b, c = triangle = tuple(map(Fraction, sides))
-        assert [str(side) for side in triangle] == sides, (command, "not in lowest terms")
-        assert 0 < a < b < c and a * a + b * b == c * c and a * b == 2 * area, (command, sides)
+        assert [str(side) for side in triangle] == sides, (arguments, "not in lowest terms")
+        assert 0 < a < b < c and a * a + b * b == c * c and a * b == 2 * area, (arguments, sides)
         triangles.append(triangle)
         if origin.startswith("found"):
             found.add(triangle)
 
         # If a triangle that had to be made has a point within the limit, the search missed it.
-        assert (triangle in found) == (least_height(area, triangle) <= limit), (command, sides)
-    assert triangles == sorted(set(triangles), key=simplicity), (command, "out of order")
-    assert len(triangles) == (len(found) + more if found else 0), command
+        assert (triangle in found) == (least_height(area, triangle) <= limit), (arguments, sides)
+    assert triangles == sorted(set(triangles), key=simplicity), (arguments, "out of order")
+    assert len(triangles) == (len(found) + more if found else 0), arguments
     for (origin, *_), triangle in zip(entries, triangles):
-        assert comes_from(area, origin, triangle, triangles), (command, origin)
+        assert comes_from(area, origin, triangle, triangles), (arguments, origin)
     return triangles, found
 
 

@@ -2,20 +2,23 @@
 """Checks the exit code of the built program, $PROGRAM, when its output can't be written."""
 import os
 import random
+import shlex
 import signal
 import subprocess
 
+from program import command
 
-def run(line, stdout=subprocess.PIPE):
-    command = f'exec "$PROGRAM" {line}'
-    return subprocess.run(command, shell=True, stdout=stdout, stderr=subprocess.PIPE, text=True)
+
+def run(arguments, redirection="", stdout=subprocess.PIPE):
+    line = f"exec {shlex.join(command(arguments))} {redirection}"
+    return subprocess.run(line, shell=True, stdout=stdout, stderr=subprocess.PIPE, text=True)
 
 
 def check(arguments):
     """Returns whether the command prints anything. If it does, it has to notice losing that."""
     usual = run(arguments)
     for redirection in ["> /dev/full", ">&-", "1< /dev/null"]:
-        done = run(f"{arguments} {redirection}")
+        done = run(arguments, redirection)
         if usual.stdout:
             assert done.returncode == 3, (done.args, done.returncode)
             assert done.stderr.startswith("triangles: the output is incomplete: "), done

@@ -1,14 +1,13 @@
 #!/usr/bin/env python3
 """Checks that a list takes about as long as another of its size, whatever its triangles' shapes."""
-import os
 import random
 import re
-import subprocess
 from decimal import Decimal
 from fractions import Fraction
 from math import atan, atan2, cos, gcd, pi, sin, sqrt
 
 from pace import check_pace
+from program import output_of
 
 # The last triangle then has about 200,000 digits.
 COUNT = 150
@@ -46,11 +45,6 @@ def search_for(p, q):
         return None
     search = f"{p * q * (p * p - q * q)} {min(q * q * (p * p - q * q), p * q * (p - q) ** 2)}"
     return search if "Found 1 triangle." in output_of(f"{search} --more 0") else None
-
-
-def output_of(arguments):
-    command = [os.environ["PROGRAM"], *arguments.split()]
-    return subprocess.run(command, check=True, capture_output=True, text=True).stdout
 
 
 def draw(rng, places, shape, gap):

@@ -1,20 +1,12 @@
 #!/usr/bin/env python3
 """Checks lists with --digits against the same runs without it, and that they come quickly."""
-import os
 import random
 import re
-import subprocess
 
-from exact import LARGEST
+from program import LARGEST, output_of
 
 # These runs take under a second. Some took 20 s or more while the slow arithmetic settled ties.
 PATIENCE = 10
-
-
-def output_of(*arguments):
-    command = [os.environ["PROGRAM"], *map(str, arguments)]
-    done = subprocess.run(command, check=True, capture_output=True, text=True, timeout=PATIENCE)
-    return done.stdout
 
 
 def parts_of(output):
@@ -38,14 +30,14 @@ def ending(count, digits):
 
 def check_cuts(area, limit, more, rng):
     """Cuts the list at some of its triangles' lengths, and just below them."""
-    opening, *triangles = parts_of(output_of(area, limit, "--more", more))
+    opening, *triangles = parts_of(output_of(area, limit, "--more", more, patience=PATIENCE))
     lengths = sorted({length(triangle) for triangle in triangles})
     chosen = lengths[:3] + rng.sample(lengths, min(len(lengths), 3)) + lengths[-1:]
     for digits in {1, 1_000_000, *chosen, *(each - 1 for each in chosen)} - {0}:
         shown = kept(triangles, digits)
         expected = opening + "".join(shown) + ending(len(triangles) - len(shown), digits)
         arguments = [area, limit, "--more", more, "--digits", digits]
-        assert output_of(*arguments) == expected, arguments
+        assert output_of(*arguments, patience=PATIENCE) == expected, arguments
 
 
 rng = random.Random(1)
@@ -68,9 +60,10 @@ for area, limit, more in [
 # These are far too long to print whole, but they start as a shorter list does. From 41 on, each has
 # two very long triangles whose estimated sizes are too close to put in order.
 for area in [6, 24, 34, 41, 219, 609, 1393]:
-    opening, *triangles = parts_of(output_of(area, 10**9, "--more", 100))
+    opening, *triangles = parts_of(output_of(area, 10**9, "--more", 100, patience=PATIENCE))
     shown = kept(triangles, 30)
     assert length(triangles[-1]) > 30, area
     left_out = len(triangles) - 100 + 100_000 - len(shown)
     expected = opening.replace("100 more", "100000 more") + "".join(shown) + ending(left_out, 30)
-    assert output_of(area, 10**9, "--more", 100_000, "--digits", 30) == expected, area
+    output = output_of(area, 10**9, "--more", 100_000, "--digits", 30, patience=PATIENCE)
+    assert output == expected, area

@@ -1,14 +1,12 @@
 #!/usr/bin/env python3
 """Checks surveys by the built program, $PROGRAM, against its ordinary searches and plain counts."""
-import os
 import random
 import signal
-import subprocess
-import threading
 from fractions import Fraction
 from math import isqrt
 
-from exact import LARGEST, run, simplicity
+from exact import run, simplicity
+from program import LARGEST, output_of, started
 
 CEILING = 1_000_000
 
@@ -16,14 +14,9 @@ CEILING = 1_000_000
 PATIENCE = 20
 
 
-def command(first, limit, last):
-    return [os.environ["PROGRAM"], str(first), str(limit), "--to", str(last)]
-
-
 def survey(first, limit, last):
     """Checks the lines around the verdicts, and returns each area's."""
-    output = subprocess.run(command(first, limit, last), check=True, capture_output=True, text=True)
-    heading, *lines = output.stdout.splitlines()
+    heading, *lines = output_of(first, limit, "--to", last).splitlines()
     assert heading == f"Areas {first} to {last}, searched within {limit:,}."
     verdicts = {}
     for area, line in zip(range(first, last + 1), lines):
@@ -92,15 +85,9 @@ for area in rng.sample(range(1, 10_001), 100):
 
 # Whatever the limit, the first lines don't wait for the searches after them.
 for limit in [10**6, LARGEST]:
-    with subprocess.Popen(command(1, limit, CEILING), stdout=subprocess.PIPE, text=True) as program:
-        timer = threading.Timer(PATIENCE, program.kill)
-        timer.start()
+    with started(1, limit, "--to", CEILING, patience=PATIENCE) as program:
         lines = [program.stdout.readline() for _ in range(6)]
         program.stdout.close()
         code = program.wait()
-        timer.cancel()
     assert lines[5] == "5: 3/2, 20/3, 41/6\n", (limit, lines)
     assert code == -signal.SIGPIPE, code  # A shell shows this as 141.
-
-with open("/dev/full", "w") as full:
-    assert subprocess.run(command(5, 10, 6), stdout=full, stderr=subprocess.DEVNULL).returncode == 3
