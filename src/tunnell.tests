@@ -3,7 +3,7 @@ import ./primes { factor }
 type Small = Int where 1 <= it <= 1500
 type Surveyed = Int where 1 <= it <= 1_000_000
 
-// Tries every x, y and z, in the ticket's words.
+// Tries every x, y and z in the equations as Tunnell's theorem states them.
 fn plain_counts(core: Int) -> Counts {
   var counts = Counts {}
   reach = core.isqrt()
@@ -35,7 +35,7 @@ expect core_and_scale(1) == (1, 1)
 expect core_and_scale(600) == (6, 10)
 expect core_and_scale(1_000_000) == (1, 1000)
 
-test "the counts are the ticket's" {
+test "some small and large cores have their known counts" {
   counter = Counter(1_000_000)
   expect counter.counts(1) == Counts { even: 2, odd: 0 }
   expect counter.counts(2) == Counts { even: 2, odd: 0 }

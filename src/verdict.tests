@@ -27,7 +27,7 @@ fn simplicity(hypotenuse: Fraction) -> List<i128> {
   [hypotenuse.numerator, hypotenuse.denominator].map(n => n.to_i128() else panic("too long"))
 }
 
-// Follows the ticket's words, with the plain search. It searches the impossible areas too.
+// Gives the verdict as README.md defines it, by the plain search. It searches impossible areas too.
 fn plainly_described(area: Area, limit: Limit) -> Text {
   (core, scale) = core_and_scale(area)
   counts = Counter(core).counts(core)

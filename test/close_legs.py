@@ -1,8 +1,9 @@
 #!/usr/bin/env python3
-"""Checks the owner's lists that have nearly equal legs. slow/ has two more."""
+"""Checks that nearly equal legs don't slow a list or change its digits. slow/ has two more."""
 from pace import check_pace
 
-# In the first two, one late triangle has such legs. In the others, every second triangle does.
+# Each list is timed against a neighbor of about its size. In the first two, one late triangle has
+# such legs. In the others, every second triangle does.
 for arguments, neighbor, digest in [
     (
         "24854966590566 100000000000000000 --more 259",

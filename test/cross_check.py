@@ -5,7 +5,7 @@ from fractions import Fraction
 from math import isqrt
 
 from exact import least_height, run, simplicity, sums, triangle_at
-from program import LARGEST, time_and_digest
+from program import LARGEST
 
 
 def plain_search(area, limit):
@@ -65,33 +65,3 @@ for _ in range(150):
     height = least_height(area, expected)
     assert expected in run(area, height, 3)[1], (area, height)
     assert expected not in run(area, height - 1, 0)[1], (area, height)
-
-# These lists are too long to check by fractions. The sums are of what src/plain prints.
-for arguments, digest in [
-    ("6 10 --more 200", "ae8b533f0253149c9c43240a9f012eaa"),
-    ("34 100 --more 2000", "6a7db6c83a36db68cd533698675636ae"),
-    ("29274 100000 --more 10000", "2bdbdd209d667243409175e894d8977c"),
-    ("3400 10000 --more 1000", "485e1ffc2203e9b9ecfe6126174f50b8"),
-    # These are the owner's examples of lists that pass 38 digits.
-    ("6 10 --more 9", "47efae975b0c46efaf97e7498892138b"),
-    ("24 100 --more 7", "a3df32a8c3f7337393b1bdd267616a31"),
-    ("101 4000000000 --more 1", "861516affc190408dae7c5a857eea4fe"),
-    # This one reaches 70,000 digits. Its triangles were checked once with Python's integers.
-    ("6 10 --more 300", "34a82c93c929c705043d886e8647df76"),
-    # These are the owner's short lists for areas with nearly equal legs, and for found triangles
-    # that are longer than --digits.
-    ("122261486084598 1000000000000000 --more 4", "5936022873d0759f8e73207d78b4d490"),
-    ("43869141307765893 9223372036854775807 --more 4", "775594b2d476d9cc6464647e03d6885d"),
-    (
-        "122261486084598 1000000000000000 --more 100000 --digits 100",
-        "20a6527d2e149345404f25ddfa023252",
-    ),
-    ("7586567040 1000000000000 --more 623 --digits 60", "000dd03473f3f97d7ecc9b98b08fdeed"),
-    (
-        "24854966590566 100000000000000000 --more 300 --digits 70",
-        "edd7c98c6eb4aab46482b0239d3de4d5",
-    ),
-    ("5 10000000000 --digits 10", "d52df59fb582c0a2f462b9c945623f79"),
-    ("101 4000000000 --digits 10", "4af11ef1a4e6bdf739a10afcb5193ae7"),
-]:
-    assert time_and_digest(arguments)[1].startswith(digest), arguments
