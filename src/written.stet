@@ -32,16 +32,21 @@ pub fn are_true(triangles: [WrittenTriangle], area: Area, edit squarer: Squarer)
     every triangle in triangles { triangle.value().are_true_for(area) }
   }
 
-  are_exact(triangles, area, edit squarer) and triangles.all(triangle => triangle.is_tidy())
+  are_exact_with_shorter_leg_first(triangles, area, edit squarer)
+    and triangles.all(triangle => triangle.is_reduced_if_short())
 }
 
 // In lowest terms, legs that multiply to twice the area are s·y/x and t·x/y, where s·t is twice the
 // area. Over the denominator x·y, they're s·y² and t·x². So the only long products that this needs
 // are squares, which are quicker than others. They also show whether the shorter leg is first.
-fn are_exact(triangles: [WrittenTriangle], area: Area, edit squarer: Squarer) -> Bool {
+fn are_exact_with_shorter_leg_first(
+  triangles: [WrittenTriangle],
+  area: Area,
+  edit squarer: Squarer,
+) -> Bool {
   require triangles.size <= lanes
   claim if result {
-    every triangle in triangles { is_exact_and_in_order(triangle.value(), area) }
+    every triangle in triangles { is_exact_with_shorter_leg_first(triangle.value(), area) }
   }
 
   var short_factors = [u64(0); lanes], long_factors = [u64(0); lanes]
@@ -66,7 +71,7 @@ fn are_exact(triangles: [WrittenTriangle], area: Area, edit squarer: Squarer) ->
 
   is_exact = a.squared(edit squarer).plus(b.squared(edit squarer)).equals(c.squared(edit squarer))
   prove every k, triangle in triangles {
-    if is_exact { is_exact_and_in_order(triangle.value(), area) }
+    if is_exact { is_exact_with_shorter_leg_first(triangle.value(), area) }
   } by {
     factors_are_enough(triangle.value(), area, s.value(k), t.value(k), a.value(k), b.value(k))
   }
@@ -121,10 +126,10 @@ fn WrittenTriangle.leg_factors(self, area: Area) -> (u64, u64)? {
   if s < t { (smaller, twice_area / smaller) } else { (twice_area / smaller, smaller) }
 }
 
-// Checks that short sides are in lowest terms.
-fn WrittenTriangle.is_tidy(self) -> Bool {
+// Checks for lowest terms, unless the hypotenuse's numerator has more than `short_digits` digits.
+fn WrittenTriangle.is_reduced_if_short(self) -> Bool {
   claim every area: Area {
-    if result and is_exact_and_in_order(@value(), area) { @value().are_true_for(area) }
+    if result and is_exact_with_shorter_leg_first(@value(), area) { @value().are_true_for(area) }
   }
 
   WrittenTriangle { short_leg: a, long_leg: b, hypotenuse: c } = self
@@ -156,7 +161,7 @@ fn share_no_factor(top: Integer, bottom: Integer) -> Bool {
   a == 1 and b == 0
 }
 
-spec fn is_exact_and_in_order(sides: Lengths, area: Int) -> Bool {
+spec fn is_exact_with_shorter_leg_first(sides: Lengths, area: Int) -> Bool {
   opaque
   (a, b) = (sides.short_leg, sides.long_leg)
   sides.are_exact_for(area) and a.top * b.bottom < b.top * a.bottom
@@ -170,7 +175,7 @@ proof fn factors_are_enough(sides: Lengths, area: Int, s: Int, t: Int, short: In
   require short == s * (y * y), long == t * (x * x)
   require short < long, short * short + long * long == c.top * c.top
 
-  claim is_exact_and_in_order(sides, area)
+  claim is_exact_with_shorter_leg_first(sides, area)
 }
 
 // A factor that a leg could lose would be in both parts of the hypotenuse.
