@@ -1,6 +1,7 @@
 import big { Integer }
 import random
 import ./numeral { margin }
+import ./samples { integer_from }
 
 type Length = Int where 1 <= it <= 150
 
@@ -19,7 +20,7 @@ fn any_numbers(edit rng: random.Rng, max_digits: Size) -> (Integers, List<Intege
   })
 
   numerals = texts.map(text => Numeral.checked(text, margin) else panic("that isn't a number"))
-  (Integers.from_numerals(numerals), numerals.map(numeral => numeral.exact()))
+  (Integers.from_numerals(numerals), numerals.map(numeral => integer_from(numeral.digits)))
 }
 
 fn values(numbers: Integers) -> List<Integer> {

@@ -1,5 +1,4 @@
 // Reads back the digits that are about to be printed, in much less time than it took to make them.
-import big { Integer, Nat }
 import masks
 import cpu/simd512
 import ./fraction { Whole }
@@ -22,6 +21,9 @@ const leading_digits = 4
 
 // A float holds this many digits exactly.
 const float_digits = 15
+
+// An i128 holds any number of this many digits.
+const i128_digits = 38
 
 const ln_10 = F64(10.0).ln()
 
@@ -62,11 +64,18 @@ pub fn Numeral.checked(bytes: [u8], start: Size) -> Numeral? {
   Numeral { digits, residue: Residue(remainder, proof_only(Whole { value: value_of(digits) })) }
 }
 
-// This is slow for a long number.
-pub fn Numeral.exact(self) -> Integer {
-  claim result.value() == @value()
+pub fn Numeral.to_i128(self) -> i128 {
+  require @digits.size <= i128_digits
+  claim result == @value()
 
-  (Nat.parse_decimal(@digits.utf8() else never, @digits.size) else never).to_integer()
+  var value: i128 = 0
+  for at, digit in @digits {
+    invariant value == value_of(@digits[..at])
+
+    value = 10 * value + (digit - '0')
+  }
+
+  value
 }
 
 // Returns −1, 0 or 1 as the first number is less than, equal to or greater than the second.

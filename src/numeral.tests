@@ -40,3 +40,10 @@ test "a number's size shows a factor that was left in" (n: u32, zeros: u16) {
   bytes = padded("{(Int(n) + 1) * factor}{"0".repeat(zeros)}")
   expect read_back(bytes).has_logarithm(estimate) == (factor == 1)
 }
+
+test "any number of up to 38 digits becomes an i128" (seed: u64) {
+  var rng = random.new(seed)
+  text = each("1", "9".repeat(38), any_digits(edit rng, 1 + rng.below(38)))
+  bytes = padded(text)
+  expect "{read_back(bytes).to_i128()}" == text
+}

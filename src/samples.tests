@@ -1,5 +1,5 @@
 // Points and triangles for the other tests to use.
-import big { Integer }
+import big { Integer, Nat }
 import ./curve { Area, Coordinates, Point }
 import ./numeral { Numeral, margin }
 import ./triangle { Triangle }
@@ -33,6 +33,11 @@ pub fn Sample.long_triangle(self) -> Triangle {
   Triangle(point)
 }
 
+pub fn integer_from(digits: [u8]) -> Integer {
+  (Nat.parse_decimal(digits.utf8_lossy(), digits.size)
+    else panic("those aren't digits")).to_integer()
+}
+
 // A triangle's six numbers, each after the margin that a Numeral needs.
 pub type Draft { numbers: List<List<u8>> }
 
@@ -61,8 +66,7 @@ pub fn Draft.swap_digits(edit self, number: Size, first: Size, second: Size) {
 }
 
 pub fn Draft.increase(edit self, number: Size, amount: Integer) {
-  numeral = Numeral.checked(@numbers[number], margin) else panic("that isn't a number")
-  digits = numeral.exact().add(amount).decimal()
+  digits = integer_from(@numbers[number][margin..]).add(amount).decimal()
   @numbers[number].truncate(margin)
   @numbers[number].extend(digits)
 }

@@ -1,6 +1,5 @@
 // Checks a triangle by the digits that are about to be printed. The arithmetic that made them uses
 // floats and isn't proved, so none of it is used here.
-import big { Integer }
 import ./curve { Area }
 import ./decimals { lanes }
 import ./divisors { are_coprime, bezout, coprime_by_remainder, coprime_by_sum, coprime_sum }
@@ -143,16 +142,15 @@ fn WrittenTriangle.is_reduced_if_short(self) -> Bool {
 
   proof leg_is_reduced(a.value(), b.value(), c.value())
   proof leg_is_reduced(b.value(), a.value(), c.value())
-  c.top.digits.size > short_digits or share_no_factor(c.top.exact(), c.bottom.exact())
+  c.top.digits.size > short_digits or share_no_factor(c.top.to_i128(), c.bottom.to_i128())
 }
 
-fn share_no_factor(top: Integer, bottom: Integer) -> Bool {
-  claim if result { are_coprime(top.value(), bottom.value()) }
+fn share_no_factor(top: i128, bottom: i128) -> Bool {
+  claim if result { are_coprime(top, bottom) }
 
-  var a = top.to_i128() else panic("a short side is too long")
-  var b = bottom.to_i128() else panic("a short side is too long")
+  var a = top, b = bottom
   while b > 0 {
-    invariant if are_coprime(a, b) { are_coprime(top.value(), bottom.value()) }
+    invariant if are_coprime(a, b) { are_coprime(top, bottom) }
 
     proof coprime_by_remainder(a, b)
     (a, b) = (b, a % b)
