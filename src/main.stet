@@ -32,6 +32,8 @@ Options is cli.Cli {
   area as "AREA", limit as "LIMIT", more as "-m --more N", digits as "--digits N", to as "--to LAST"
 }
 
+type Job = help(Text) | refusal(cli.Error) | survey(Area, Last, Limit) | list(Options)
+
 fn main() -> u8 {
   // If it exits with 0, other than after --help, all that it printed is a list that keeps the
   // rules, or a survey whose verdicts are right.
@@ -42,7 +44,7 @@ fn main() -> u8 {
           survey.is_survey(io.printed(), options.area, last, options.limit, verdicts)
         }
       } else {
-        any answer returned list {
+        any print_list returned list {
           report.is_report(io.printed(), options.area, options.limit, options.digits, list)
             and keeps_the_rules(list, options)
         }
@@ -56,26 +58,26 @@ fn main() -> u8 {
   claim (result == 3) == (output.send failed _)
 
   // No search or list is begun for more than 100,000 extra triangles.
-  claim before answer(asked) { asked.more <= 100_000 }
+  claim before print_list(asked) { asked.more <= 100_000 }
 
-  {
-    options = cli.read<Options>("triangles", prints_help: false) catch e {
-      if e.reason is not :help { return cli.report(clash() else e) }
-      output.send(e.help.map(line => "{line.unquoted()}\n").join(""))
-      return 0
-    }
+  run(choose_job()) catch e { io.report(3, "triangles: the output is incomplete: {e}") }
+}
 
-    if clash() is some(e) { return cli.report(e) }
-    if options.to is some(last) {
-      _ = survey.print(options.area, last, options.limit)
-    } else {
-      _ = answer(options)
-    }
-  } catch e {
-    return io.report(3, "triangles: the output is incomplete: {e}")
+// Help comes before a clash of options, and a clash comes before a wrong value.
+fn choose_job() -> Job {
+  asked = read_options()
+  if asked is :help(_) { return asked }
+  if clash() is some(error) { return :refusal(error) }
+  asked
+}
+
+fn read_options() -> Job {
+  options = cli.read<Options>("triangles", prints_help: false) catch e {
+    if e.reason is not :help { return :refusal(e) }
+    return :help(e.help.map(line => "{line.unquoted()}\n").join(""))
   }
 
-  0
+  if options.to is some(last) { :survey(options.area, last, options.limit) } else { :list(options) }
 }
 
 // This reads the words themselves, since Options can't show a --more that has its default value or
@@ -90,12 +92,26 @@ fn clash() -> cli.Error? {
     if name == "--digits" { has_digits = true }
   }
 
-  match (has_to, has_more, has_digits) {
-    (true, true, true) => cli.invalid("triangles", "--to can't be used with --more or --digits")
-    (true, true, false) => cli.invalid("triangles", "--to can't be used with --more")
-    (true, false, true) => cli.invalid("triangles", "--to can't be used with --digits")
-    else => none
+  others: LogLine = match (has_to, has_more, has_digits) {
+    (true, true, true) => "--more or --digits"
+    (true, true, false) => "--more"
+    (true, false, true) => "--digits"
+    else => return none
   }
+
+  cli.invalid("triangles", "--to can't be used with {others}")
+}
+
+// Returns the exit code, or fails if the output can't be written.
+fn run(job: Job) -> u8 {
+  match job {
+    :help(text) => output.send(text)
+    :refusal(error) => return cli.report(error)
+    :survey(first, last, limit) => _ = survey.print(first, last, limit)
+    :list(options) => _ = print_list(options)
+  }
+
+  0
 }
 
 spec fn keeps_the_rules(checked: Checked, options: Options) -> Bool {
@@ -110,7 +126,7 @@ spec fn keeps_the_rules(checked: Checked, options: Options) -> Bool {
 }
 
 // Returns the triangles that it checked, for claims.
-fn answer(options: Options) -> ProofOnly<Checked> {
+fn print_list(options: Options) -> ProofOnly<Checked> {
   claim if succeeds {
     report.is_report(io.printed(), options.area, options.limit, options.digits, result)
   }
