@@ -3,6 +3,36 @@ import server/scenarios { CommandResult, run_command }
 
 fn with_tool(scene: fn()) { scenarios.run(main, autostart: false, scene) }
 
+// The run succeeds, and prints just these lines.
+fn expect_lines(arguments: Str, lines: Str) {
+  with_tool(() => {
+    expect run_command(arguments) == CommandResult { stdout: "{lines}\n" }
+  })
+}
+
+// Both runs succeed, and they print the same.
+fn expect_same(arguments: Str, other: Str) {
+  with_tool(() => {
+    outcome = run_command(arguments)
+    expect outcome.exit_code == 0 and outcome == run_command(other)
+  })
+}
+
+// The run is refused, by a message that has these words in it.
+fn expect_refusal(arguments: Str, words: Str) {
+  with_tool(() => {
+    outcome = run_command(arguments)
+    expect outcome.exit_code == 2 and outcome.stdout == "" and outcome.stderr.contains(words)
+  })
+}
+
+fn expect_refusal_saying(arguments: Str, message: Str) {
+  stderr = "triangles: {message} (see --help)\n"
+  with_tool(() => {
+    expect run_command(arguments) == CommandResult { exit_code: 2, stderr }
+  })
+}
+
 test "it prints each triangle, and where it came from" with scenarios {
   expected = """
     Right triangles of area 5 come from points on y^2 = x^3 - 25x.
@@ -24,9 +54,7 @@ test "it prints each triangle, and where it came from" with scenarios {
       leg         25353117/3525434
       hypotenuse  654686219104361/89380740677778
     """
-  with_tool(() => {
-    expect run_command("5 1000 --more 2") == CommandResult { stdout: "{expected}\n" }
-  })
+  expect_lines("5 1000 --more 2", expected)
 }
 
 test "it can print just what it found" with scenarios {
@@ -45,9 +73,7 @@ test "it can print just what it found" with scenarios {
       leg         4920/1519
       hypotenuse  3344161/747348
     """
-  with_tool(() => {
-    expect run_command("5 1681 -m 0") == CommandResult { stdout: "{expected}\n" }
-  })
+  expect_lines("5 1681 -m 0", expected)
 }
 
 // No triangle has the area 1, but one far beyond this limit has the area 157.
@@ -59,9 +85,7 @@ test "an empty search isn't presented as a proof" with scenarios {
     Found no triangle within this limit.
     That doesn't prove that there is none: this search can't see beyond its limit.
     """
-  with_tool(() => {
-    expect run_command("{area} 100") == CommandResult { stdout: "{expected}\n" }
-  })
+  expect_lines("{area} 100", expected)
 }
 
 test "the largest area's square is written in full" with scenarios {
@@ -71,25 +95,17 @@ test "the largest area's square is written in full" with scenarios {
     Found no triangle within this limit.
     That doesn't prove that there is none: this search can't see beyond its limit.
     """
-  with_tool(() => {
-    expect run_command("9223372036854775807 1000") == CommandResult { stdout: "{expected}\n" }
-  })
+  expect_lines("9223372036854775807 1000", expected)
 }
 
 test "a number that's missing or out of range is refused" with scenarios {
   arguments =
     each("", "5", "0 10", "-5 10", "5 0", "2.5 10", "5 ten", "9223372036854775808 10", "5 10 -m -1")
-  with_tool(() => {
-    outcome = run_command(arguments)
-    expect outcome.exit_code == 2 and outcome.stdout == "" and outcome.stderr != ""
-  })
+  expect_refusal(arguments, "triangles: ")
 }
 
 test "a limit with an exponent is refused by name" with scenarios {
-  with_tool(() => {
-    outcome = run_command("5 1e6")
-    expect outcome.exit_code == 2 and outcome.stdout == "" and outcome.stderr.contains("LIMIT")
-  })
+  expect_refusal("5 1e6", "LIMIT")
 }
 
 test "options can come first, with their values attached" with scenarios {
@@ -105,16 +121,11 @@ test "options can come first, with their values attached" with scenarios {
 
     Left out 1 triangle with more than 3 digits.
     """
-  with_tool(() => {
-    expect run_command("--digits=3 -m1 -- 5 100") == CommandResult { stdout: "{expected}\n" }
-  })
+  expect_lines("--digits=3 -m1 -- 5 100", expected)
 }
 
 test "one more than 100,000 extra triangles is refused" with scenarios {
-  with_tool(() => {
-    outcome = run_command("1 100 -m 100001")
-    expect outcome.exit_code == 2 and outcome.stdout == "" and outcome.stderr.contains("--more")
-  })
+  expect_refusal("1 100 -m 100001", "--more")
 }
 
 // The area 1 has no triangle, so a run that isn't refused still ends at once.
@@ -122,33 +133,23 @@ test "any count is taken up to 100,000, and refused above it" (drawn: u64, shift
     with scenarios {
   count = drawn >> (shift % 64)
   option = each("--more ", "--more=", "-m ")
+  arguments = "1 100 {option}{count}"
+  if count > 100_000 { return expect_refusal(arguments, "--more") }
   with_tool(() => {
-    outcome = run_command("1 100 {option}{count}")
-    if count <= 100_000 {
-      expect outcome.exit_code == 0 and outcome.stderr == ""
-    } else {
-      expect outcome.exit_code == 2 and outcome.stdout == "" and outcome.stderr.contains("--more")
-    }
+    outcome = run_command(arguments)
+    expect outcome.exit_code == 0 and outcome.stderr == ""
   })
 }
 
 test "the refusal gives the ceiling, even where there are triangles to find" with scenarios {
   arguments = each("6 10 --more 1000000000", "34 100 --more 1000000", "6 10 -m 9223372036854775807")
-  stderr = "triangles: --more must be 0 to 100000 (see --help)\n"
-  with_tool(() => {
-    expect run_command(arguments) == CommandResult { exit_code: 2, stderr }
-  })
+  expect_refusal_saying(arguments, "--more must be 0 to 100000")
 }
 
-test "the ceiling itself is allowed, and the help gives it" with scenarios {
-  with_tool(() => {
-    expect run_command("1 100 --more 100000") == run_command("1 100")
-    expect run_command("--help").stdout.contains("0 to 100000")
-  })
-}
+test "the ceiling itself is allowed" with scenarios { expect_same("1 100 --more 100000", "1 100") }
 
 const about_open = "An open area passes Tunnell's test, so a triangle is expected but not proved. "
-  + "A larger limit may find one.\n"
+  + "A larger limit may find one."
 
 test "a survey gives each area a line, and adds up the verdicts" with scenarios {
   expected = """
@@ -163,9 +164,7 @@ test "a survey gives each area a line, and adds up the verdicts" with scenarios 
     8: impossible by Tunnell's theorem (core 2: 2 even, 0 odd)
     3 with a triangle, 5 impossible, 0 open.
     """
-  with_tool(() => {
-    expect run_command("1 100 --to 8") == CommandResult { stdout: "{expected}\n" }
-  })
+  expect_lines("1 100 --to 8", expected)
 }
 
 test "a survey shows scaled triangles, and explains its open areas" with scenarios {
@@ -177,10 +176,9 @@ test "a survey shows scaled triangles, and explains its open areas" with scenari
     21: 7/2, 12, 25/2
     22: open
     2 with a triangle, 2 impossible, 1 open.
+    {about_open}
     """
-  with_tool(() => {
-    expect run_command("18 5 --to 22") == CommandResult { stdout: "{expected}\n{about_open}" }
-  })
+  expect_lines("18 5 --to 22", expected)
 }
 
 test "a single area is worded like a range" with scenarios {
@@ -189,9 +187,7 @@ test "a single area is worded like a range" with scenarios {
     198: 99/35, 140, 4901/35
     1 with a triangle, 0 impossible, 0 open.
     """
-  with_tool(() => {
-    expect run_command("198 2 --to 198") == CommandResult { stdout: "{expected}\n" }
-  })
+  expect_lines("198 2 --to 198", expected)
 }
 
 test "a scaled triangle is the simplest as it's printed" with scenarios {
@@ -200,9 +196,7 @@ test "a scaled triangle is the simplest as it's printed" with scenarios {
     850: 75/2, 136/3, 353/6 (area 34 scaled by 5)
     1 with a triangle, 0 impossible, 0 open.
     """
-  with_tool(() => {
-    expect run_command("850 16 --to 850") == CommandResult { stdout: "{expected}\n" }
-  })
+  expect_lines("850 16 --to 850", expected)
 }
 
 test "only a survey's limit has commas" with scenarios {
@@ -212,11 +206,9 @@ test "only a survey's limit has commas" with scenarios {
     157: open
     158: 4494231/471820, 1887280/56889, 926434572641/26841367980
     2 with a triangle, 0 impossible, 1 open.
+    {about_open}
     """
-  with_tool(() => {
-    expect run_command("156 10000000000 --to 158")
-      == CommandResult { stdout: "{expected}\n{about_open}" }
-  })
+  expect_lines("156 10000000000 --to 158", expected)
 }
 
 test "a survey can end at the ceiling" with scenarios {
@@ -230,11 +222,9 @@ test "a survey can end at the ceiling" with scenarios {
     999999: open
     1000000: impossible by Tunnell's theorem (core 1: 2 even, 0 odd)
     0 with a triangle, 3 impossible, 4 open.
+    {about_open}
     """
-  with_tool(() => {
-    expect run_command("999994 2000 --to 1000000")
-      == CommandResult { stdout: "{expected}\n{about_open}" }
-  })
+  expect_lines("999994 2000 --to 1000000", expected)
 }
 
 test "a last area that's out of range is refused by name" with scenarios {
@@ -249,28 +239,14 @@ test "a last area that's out of range is refused by name" with scenarios {
     "1000001 100 --to 1000000",
     "1000001 100 --to 1000001",
   )
-  with_tool(() => {
-    outcome = run_command(arguments)
-    expect outcome.exit_code == 2 and outcome.stdout == "" and outcome.stderr.contains("--to")
-  })
+  expect_refusal(arguments, "--to")
 }
 
 test "--to is refused with --more, whatever its value" with scenarios {
   to = each("--to 7", "--to=7")
   more = each("--more ", "--more=", "-m ", "-m") + each("5", "0", "100001", "-1", "ten", "")
   arguments = each("5 100 {to} {more}", "{more} {to} 5 100")
-  stderr = "triangles: --to can't be used with --more (see --help)\n"
-  with_tool(() => {
-    expect run_command(arguments) == CommandResult { exit_code: 2, stderr }
-  })
-}
-
-test "the help describes the survey, even beside options that clash" with scenarios {
-  with_tool(() => {
-    help = run_command("--help")
-    expect help.stdout.contains("--to LAST") and help.stdout.contains("1 to 1000000")
-    expect run_command("5 100 --to 7 --more 5 --help") == help
-  })
+  expect_refusal_saying(arguments, "--to can't be used with --more")
 }
 
 test "--digits leaves out the longer triangles, and counts them" with scenarios {
@@ -291,9 +267,7 @@ test "--digits leaves out the longer triangles, and counts them" with scenarios 
 
     Left out 4 triangles with more than 10 digits.
     """
-  with_tool(() => {
-    expect run_command("5 1000 --digits 10") == CommandResult { stdout: "{expected}\n" }
-  })
+  expect_lines("5 1000 --digits 10", expected)
 }
 
 // The third triangle has 15 digits.
@@ -320,9 +294,7 @@ test "one digit is in the singular" with scenarios {
 
     Left out 5 triangles with more than 1 digit.
     """
-  with_tool(() => {
-    expect run_command("6 10 --digits 1") == CommandResult { stdout: "{expected}\n" }
-  })
+  expect_lines("6 10 --digits 1", expected)
 }
 
 test "the opening lines count the triangles that are left out too" with scenarios {
@@ -363,9 +335,7 @@ test "the opening lines count the triangles that are left out too" with scenario
 
     Left out 8 triangles with more than 9 digits.
     """
-  with_tool(() => {
-    expect run_command("34 100 --more 12 --digits 9") == CommandResult { stdout: "{expected}\n" }
-  })
+  expect_lines("34 100 --more 12 --digits 9", expected)
 }
 
 test "the sides of those that are left out aren't waited for" with scenarios {
@@ -406,9 +376,7 @@ test "the sides of those that are left out aren't waited for" with scenarios {
 
     Left out 99995 triangles with more than 30 digits.
     """
-  with_tool(() => {
-    expect run_command("6 10 --more 100000 --digits 30") == CommandResult { stdout: "{expected}\n" }
-  })
+  expect_lines("6 10 --more 100000 --digits 30", expected)
 }
 
 test "a triangle that the search found is shown however long it is" with scenarios {
@@ -438,9 +406,7 @@ test "one that's found after some that are left out keeps its number" with scena
 
     Left out 5 triangles with more than 5 digits.
     """
-  with_tool(() => {
-    expect run_command("41 100 --digits 5") == CommandResult { stdout: "{expected}\n" }
-  })
+  expect_lines("41 100 --digits 5", expected)
 }
 
 // #10 names #12.
@@ -507,56 +473,36 @@ test "a line can name a triangle that's left out" with scenarios {
 
     Left out 7 triangles with more than 16 digits.
     """
-  with_tool(() => {
-    expect run_command("66942299725290 17757046099350 --more 12 --digits 16")
-      == CommandResult { stdout: "{expected}\n" }
-  })
+  expect_lines("66942299725290 17757046099350 --more 12 --digits 16", expected)
 }
 
 test "--digits changes nothing in an empty search" with scenarios {
-  with_tool(() => {
-    expect run_command("157 100 --digits 1") == run_command("157 100")
-  })
+  expect_same("157 100 --digits 1", "157 100")
 }
 
-test "--digits goes up to 1,000,000, and the help says so" with scenarios {
-  with_tool(() => {
-    expect run_command("5 1000 --digits 1000000") == run_command("5 1000")
-    help = run_command("--help")
-    about_digits = (help.stdout.cut_text("--digits N").1 else "").cut_text("--to").0
-    expect about_digits.contains("(1 to 1000000)")
-    expect run_command("5 100 --to 7 --digits 5 --help") == help
-  })
+test "--digits goes up to 1,000,000" with scenarios {
+  expect_same("5 1000 --digits 1000000", "5 1000")
 }
 
 test "any other number of digits is refused by name" with scenarios {
   option = each("--digits ", "--digits=")
   value = each("0", "-1", "1000001", "1,000", "2.5", "1e3", "ten", "", "9223372036854775808")
-  with_tool(() => {
-    outcome = run_command("5 1000 {option}{value}")
-    expect outcome.exit_code == 2 and outcome.stdout == "" and outcome.stderr.contains("--digits")
-  })
+  expect_refusal("5 1000 {option}{value}", "--digits")
 }
 
 test "--digits is refused with --to, whatever their values" with scenarios {
   to = each("--to 7", "--to=7", "--to 4", "--to ten", "--to")
   digits = each("--digits 10", "--digits=10", "--digits 0", "--digits")
   arguments = each("5 1000 {to} {digits}", "{digits} {to} 5 1000")
-  stderr = "triangles: --to can't be used with --digits (see --help)\n"
-  with_tool(() => {
-    expect run_command(arguments) == CommandResult { exit_code: 2, stderr }
-  })
+  expect_refusal_saying(arguments, "--to can't be used with --digits")
 }
 
 test "with --more as well, the refusal names all three" with scenarios {
   arguments = each("5 1000 --to 7 -m 5 --digits 10", "5 100 --to 7 -mten --digits=0")
-  stderr = "triangles: --to can't be used with --more or --digits (see --help)\n"
-  with_tool(() => {
-    expect run_command(arguments) == CommandResult { exit_code: 2, stderr }
-  })
+  expect_refusal_saying(arguments, "--to can't be used with --more or --digits")
 }
 
-test "the help has all of its text, and exits with 0" with scenarios {
+test "the help has all of its text, even beside a clash or a wrong value" with scenarios {
   expected = """
     usage: triangles [options] AREA LIMIT
     Searches for right triangles whose sides are fractions and whose area is a given whole number.
@@ -569,8 +515,13 @@ test "the help has all of its text, and exits with 0" with scenarios {
                     triangle, or say that it's impossible or open (1 to 1000000)
       -h, --help
     """
-  arguments = each("--help", "-h", "5 100 --help", "5 100 --to 7 --more 5 --help")
-  with_tool(() => {
-    expect run_command(arguments) == CommandResult { stdout: "{expected}\n" }
-  })
+  arguments = each(
+    "--help",
+    "-h",
+    "5 100 --help",
+    "5 100 --to 7 --more 5 --help",
+    "5 100 --to 7 --digits 5 --help",
+    "5 ten --help",
+  )
+  expect_lines(arguments, expected)
 }
