@@ -1,21 +1,14 @@
 import big { Integer }
 import random
+import ./samples { awkward_digits, integer_from }
 
 type Length = Int where 0 <= it <= 150
 
-// Returns numbers of up to this many digits, with runs of the digits that make carries go far.
+// Returns a number for each lane, of either sign.
 fn any_numbers(edit rng: random.Rng, max_digits: Size) -> List<Integer> {
   List.filled_by(lanes, _ => {
-    var text = "0"
-    size = if rng.below(2) == 0 { max_digits } else { rng.below(max_digits + 1) }
-    while text.size <= size {
-      piece =
-        ["000000", "999999", "500000", "499999", "{rng.below(1_000_000)}"][min(rng.below(8), 4)]
-      text.add(piece.repeat(1 + rng.below(3)))
-    }
-
-    magnitude = Nat.parse_decimal(text[..size + 1], size + 1) else panic("those aren't digits")
-    Integer.from_sign_and_magnitude(rng.below(2) == 0, magnitude)
+    number = integer_from("0{awkward_digits(edit rng, max_digits)}")
+    if rng.below(2) == 0 { number.neg() } else { number }
   })
 }
 

@@ -1,22 +1,15 @@
 import big { Integer }
 import random
 import ./numeral { margin }
-import ./samples { integer_from }
+import ./samples { awkward_digits, integer_from }
 
 type Length = Int where 1 <= it <= 150
 
-// Returns numbers of up to this many digits, with runs of the digits that make carries go far.
+// Returns a positive number for each lane, both as it's read and as the library has it.
 fn any_numbers(edit rng: random.Rng, max_digits: Size) -> (Integers, List<Integer>) {
   texts = List.filled_by(lanes, _ => {
-    var text = "{1 + rng.below(9)}"
-    size = if rng.below(2) == 0 { max_digits } else { 1 + rng.below(max_digits) }
-    while text.size < size {
-      piece =
-        ["000000", "999999", "500000", "499999", "{rng.below(1_000_000)}"][min(rng.below(8), 4)]
-      text.add(piece.repeat(1 + rng.below(3)))
-    }
-
-    List.filled(margin, u8('7')) + text.bytes[..size]
+    digits = "{1 + rng.below(9)}{awkward_digits(edit rng, max_digits - 1)}"
+    List.filled(margin, u8('7')) + digits.bytes
   })
 
   numerals = texts.map(text => Numeral.checked(text, margin) else panic("that isn't a number"))

@@ -6,7 +6,7 @@ import ./listing { list_triangles }
 import ./plain/listing as plain_listing
 import ./plain/report as plain_report
 import ./plain/search as plain_search
-import ./primes { factor }
+import ./samples { area_from }
 import ./search { find_points }
 
 type Small = Int where 1 <= it <= 60
@@ -46,19 +46,9 @@ test "so is the list for each small area" {
   expect printed(area, 20_000, 4) == plainly_printed(area, 20_000, 4)
 }
 
-// Any two numbers give an area that has a triangle. A square factor changes which points are found.
-fn area_from(small: Small, gap: Small, scale: Small) -> Area {
-  large = small + gap
-  var area = scale * scale
-  for found in factor(small * large * gap * (large + small)) {
-    area *= found.prime.pow(found.exponent % 2)
-  }
-
-  area
-}
-
+// A square factor changes which points are found.
 test "so is any other" (small: Small, gap: Small, scale: Small, limit: Moderate, more: More) {
-  area = area_from(small, gap, scale)
+  area = area_from(small, gap) * scale * scale
   expect printed(area, limit, more) == plainly_printed(area, limit, more)
 }
 
@@ -70,7 +60,7 @@ test "so is any list that's cut to a length" (
   more: More,
   digits: Short,
 ) {
-  area = area_from(small, gap, scale)
+  area = area_from(small, gap) * scale * scale
   expect printed(area, limit, more, digits) == plainly_printed(area, limit, more, digits)
 }
 

@@ -1,9 +1,47 @@
-// Points and triangles for the other tests to use.
+// Numbers, points, lattices and triangles for the other tests to use.
 import big { Integer, Nat }
+import random
 import ./curve { Area, Coordinates, Point }
+import ./element { Curve }
+import ./lattice { Lattice, Vector, span }
 import ./numeral { Numeral, margin }
+import ./primes { factor }
 import ./triangle { Triangle }
 import ./written { WrittenSide, WrittenTriangle }
+
+// Returns up to this many digits, with runs of those that make carries go far.
+pub fn awkward_digits(edit rng: random.Rng, max_digits: Size) -> Text {
+  var text = ""
+  size = if rng.below(2) == 0 { max_digits } else { rng.below(max_digits + 1) }
+  while text.size < size {
+    piece = ["000000", "999999", "500000", "499999", "{rng.below(1_000_000)}"][min(rng.below(8), 4)]
+    text.add(piece.repeat(1 + rng.below(3)))
+  }
+
+  text[..size]
+}
+
+pub fn integer_from(digits: [u8]) -> Integer {
+  (Nat.parse_decimal(digits.utf8_lossy(), digits.size)
+    else panic("those aren't digits")).to_integer()
+}
+
+// Any two numbers give an area that has a triangle. This one has no square factor.
+pub fn area_from(small: Int, gap: Int) -> Area {
+  large = small + gap
+  var area = 1
+  for found in factor(small * large * gap * (large + small)) {
+    area *= found.prime.pow(found.exponent % 2)
+  }
+
+  area
+}
+
+// Returns the lattice of these pairs of p and q, and their vectors.
+pub fn lattice_of(area: Area, pairs: [(Int, Int)]) -> (Lattice, List<Vector>) {
+  curve = Curve(area)
+  span(curve, pairs.map(((p, q)) => curve.element(Integer.from_int(p), Integer.from_int(q))))
+}
 
 pub fn point_at(area: Area, x: Int, y: Int, z: Int = 1) -> Point {
   at = Coordinates { x: Integer.from_int(x), y: Integer.from_int(y), z: Integer.from_int(z) }
@@ -31,11 +69,6 @@ pub fn Sample.long_triangle(self) -> Triangle {
   var point = @point()
   for _ in 0..4 { point = point.add(point) else panic("a double is none") }
   Triangle(point)
-}
-
-pub fn integer_from(digits: [u8]) -> Integer {
-  (Nat.parse_decimal(digits.utf8_lossy(), digits.size)
-    else panic("those aren't digits")).to_integer()
 }
 
 // A triangle's six numbers, each after the margin that a Numeral needs.

@@ -1,4 +1,4 @@
-import ./lattice { span }
+import ./samples { lattice_of }
 import ./triangle { Triangle }
 
 type Times = Int where -6 <= it <= 6
@@ -6,14 +6,12 @@ type Scale = Int where 1 <= it <= 85_000_000
 
 // Compares the sum of these multiples of pairs p and q with the triangle that reducing it gives.
 fn check_sum(area: Int, pairs: [(Int, Int)], multiples: [Int]) {
-  curve = Curve(area)
-  elements = pairs.map(((p, q)) => curve.element(Integer.from_int(p), Integer.from_int(q)))
-  (spanned, vectors) = span(curve, elements)
+  (spanned, vectors) = lattice_of(area, pairs)
   var vector = 0, scaling = Scaling(spanned)
   for i, times in multiples { vector += times * vectors[i] }
 
   point = spanned.point_at(vector) else return
-  Element { p, q, .. } = curve.element_of(point)
+  Element { p, q, .. } = spanned.curve.element_of(point)
   expect p.mul(p).add(q.mul(q)).mul_int(scaling.enlargement(spanned, vector))
     == Triangle(point).hypotenuse.numerator
 }

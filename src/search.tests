@@ -1,4 +1,5 @@
 import ./plain/search as plain
+import ./samples { area_from }
 
 type Small = Int where 1 <= it <= 250
 type Tiny = Int where 1 <= it <= 16
@@ -67,14 +68,10 @@ test "it does so for any area" (area: Area, limit: Moderate) {
   expect agrees_with_plain(area, limit)
 }
 
-// Any two numbers give a triangle. Its area here has few square factors, or else any that fit.
+// The area has no square factor, or else any that fits.
 test "a point is found whatever its area" (small: Leg, gap: Leg, scale: Leg, is_scaled: Bool) {
   large = small + gap
-  var area = 1
-  for found in factor(small * large * gap * (large + small)) {
-    area *= found.prime.pow(found.exponent % 2)
-  }
-
+  var area = area_from(small, gap)
   if is_scaled { area = area.checked_mul(scale * scale) else return }
 
   top = area.checked_mul(small) else return

@@ -1,17 +1,13 @@
 import ./curve { Area }
-import ./element { Curve }
-import ./lattice { span }
+import ./samples { lattice_of }
 import ./scaling { Scaling }
 import ./triangle { Triangle }
 
 type Times = Int where -5 <= it <= 5
-type Whole = Int where 1 <= it <= 20_000
+type Moderate = Int where 1 <= it <= 20_000
 
-// Returns the lattice of these pairs of p and q, and their vectors.
 fn workshop_for(area: Area, pairs: [(Int, Int)]) -> (Workshop, List<Vector>) {
-  curve = Curve(area)
-  elements = pairs.map(((p, q)) => curve.element(Integer.from_int(p), Integer.from_int(q)))
-  (spanned, vectors) = span(curve, elements)
+  (spanned, vectors) = lattice_of(area, pairs)
   (Workshop(spanned), vectors)
 }
 
@@ -47,7 +43,7 @@ test "sums of two points have the plain version's sides" (sums: [(Times, Times);
   check_sides(edit workshop, sums.map(((m, n)) => m * vectors[0] + n * vectors[1]))
 }
 
-test "so do the multiples of a point of any area" (q: Whole, gap: Whole) {
+test "so do the multiples of a point of any area" (q: Moderate, gap: Moderate) {
   p = q + 2 * gap - 1
   if p.gcd(q) > 1 { return }
   var (workshop, vectors) = workshop_for(p * q * (p - q) * (p + q), [(p, q)])
