@@ -1,7 +1,7 @@
 // Positive fractions of any length, in lowest terms, and exact quotients and square roots.
 import big { Integer }
-import ./divisors { are_coprime, coprime_by_remainder }
 import ./rules { Ratio }
+import ./theory/divisors { are_coprime, coprime_by_remainder }
 
 part proofs/fraction
 

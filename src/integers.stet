@@ -4,11 +4,11 @@
 import cpu/simd512
 import ./decimals { lanes }
 import ./numeral { Numeral, are_digits, is_numeral, value_of }
-import ./polynomial {
+import ./squarer { Squarer, max_rows }
+import ./theory/polynomial {
   coefficient, low_value, low_value_is_bounded, place, same_low_value, same_share, share,
   share_is_bounded, value_of_parts, value_of_product, value_of_sum, whole_value, zeros_add_nothing,
 }
-import ./squarer { Squarer, max_rows }
 
 part proofs/integers
 

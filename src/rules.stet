@@ -1,7 +1,7 @@
 // What has to be true of the triangles that are printed, in terms of exact numbers.
-import ./divisors { are_coprime }
 import ./residue { agree }
 import ./search { Hit }
+import ./theory/divisors { are_coprime }
 
 // A triangle is checked for lowest terms if its hypotenuse's numerator has at most this many
 // digits. A gcd of longer ones would take many times as long as making them does.

@@ -7,8 +7,8 @@ import masks
 import cpu/simd512
 import ./conic { Family, Form, Pair, size }
 import ./descent { Class, Reach }
-import ./divisors { are_congruent, are_coprime, is_square }
 import ./primes { inverse_mod }
+import ./theory/divisors { are_congruent, are_coprime, is_square }
 
 part proofs/sieve, proofs/tables
 

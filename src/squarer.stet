@@ -10,8 +10,8 @@ import ./modular {
   Factor, Loose, Reduced, add, alike_factor, alike_sums, are_alike, balanced, combine, lost_scale,
   max_balanced, modulus, shrinkage, stands_for, subtract,
 }
-import ./polynomial { coefficient, same_share, share, share_is_bounded, term }
 import ./primes { mul_mod, pow_mod }
+import ./theory/polynomial { coefficient, same_share, share, share_is_bounded, term }
 
 part proofs/squarer
 

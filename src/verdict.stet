@@ -1,11 +1,11 @@
 // Decides what a survey says of one area.
 import big { Integer }
 import ./curve { Area, Coordinates, Point, Triple, square }
-import ./divisors
 import ./fraction { Fraction, exact_square_root }
 import ./primes { Positive, are_prime, factor }
 import ./rules { Ratio }
 import ./search { Hit, Limit, find_points }
+import ./theory/divisors
 import ./triangle { Triangle, is_hypotenuse_of }
 import ./tunnell { Counter, Counts, core_and_scale, is_core, solutions }
 

@@ -2,11 +2,11 @@
 // floats and isn't proved, so none of it is used here.
 import ./curve { Area }
 import ./decimals { lanes }
-import ./divisors { are_coprime, bezout, coprime_by_remainder, coprime_by_sum, coprime_sum }
 import ./integers { Integers }
 import ./numeral { Numeral, spells_its_value }
 import ./rules { Lengths, Ratio, short_digits }
 import ./squarer { Squarer }
+import ./theory/divisors { are_coprime, bezout, coprime_by_remainder, coprime_by_sum, coprime_sum }
 
 pub data WrittenSide { top: Numeral, bottom: Numeral }
 

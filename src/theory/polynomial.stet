@@ -1,5 +1,5 @@
 // Limbs as the coefficients of a polynomial, lowest first, for proofs. None of this runs.
-import ./integers { base }
+import ../integers { base }
 
 pub spec fn term(limbs: [Int], at: Int) -> Int {
   if 0 <= at < limbs.size { limbs[at] } else { 0 }
