@@ -4,10 +4,10 @@
 // of them for every prime leaves a lattice of vectors (x, y, z), and each solution with no common
 // factor is in one of those lattices. On a lattice, b·y² + c·z² − a·x² is a·b·c times a form whose
 // determinant is −1, so a short basis leads to one solution, and that leads to all the others.
-import ./fraction { Whole }
 import ./primes { Positive, inverse_mod, is_root_mod, mul_mod, square_roots_mod }
 import ./theory/divisors { are_coprime, divides, quotient }
 import ./theory/exponents { exponent, is_power_of }
+import ./theory/whole { Whole }
 
 part proofs/congruences, proofs/families
 

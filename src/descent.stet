@@ -10,7 +10,6 @@
 // class is one choice of a, b, c and d. Most choices have no points, as their remainders show.
 import ./conic { Conic, PrimePower }
 import ./curve { Area }
-import ./fraction { Whole }
 import ./parity { Equation, Solutions, flipped, overlap }
 import ./primes {
   Factor, Positive, are_distinct, are_factors_of, are_prime, factor, is_square_mod, lists,
@@ -18,6 +17,7 @@ import ./primes {
 import ./theory/divisors { are_coprime, divides, square_root }
 import ./theory/euler { not_square }
 import ./theory/exponents { exponent, is_power_of, is_prime }
+import ./theory/whole { Whole }
 
 part proofs/classes, proofs/placements, proofs/reach
 

@@ -2,6 +2,7 @@
 import big { Integer }
 import ./rules { Ratio }
 import ./theory/divisors { are_coprime, coprime_by_remainder }
+import ./theory/whole { Whole }
 
 part proofs/fraction
 
@@ -63,9 +64,6 @@ pub fn divide_exactly(multiple: Integer, factor: Integer) -> Integer {
   if not division.remainder.is_zero() { panic("a common factor left a remainder") }
   division.quotient
 }
-
-// A whole number of any size, for claims.
-pub spec data Whole { value: Int }
 
 // Returns none if n isn't a square. The library's square root isn't proved, so this checks it.
 pub fn exact_square_root(n: Integer) -> Integer? {

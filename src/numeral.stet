@@ -1,9 +1,9 @@
 // Reads back the digits that are about to be printed, in much less time than it took to make them.
 import masks
 import cpu/simd512
-import ./fraction { Whole }
 import ./primes { pow_mod }
 import ./residue { Remainder, Residue, agree, check_prime }
+import ./theory/whole { Whole }
 
 part proofs/numeral
 

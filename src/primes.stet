@@ -1,8 +1,8 @@
 // Prime factors, and arithmetic on remainders.
-import ./fraction { Whole }
 import ./theory/divisors { are_congruent, divides }
 import ./theory/euler { half_power, not_square }
 import ./theory/exponents { exponent, is_power_of, is_prime }
+import ./theory/whole { Whole }
 
 part proofs/primes
 

@@ -1,7 +1,7 @@
 // Long whole numbers of which only the remainder by one large prime is kept. That's enough to check
 // an equation between them, as casting out nines does, and takes the same time at any length.
-import ./fraction { Whole }
 import ./primes { mul_mod }
+import ./theory/whole { Whole }
 
 // This divides 10⁶¹ − 1, which makes it quick to take the remainder of a number's digits.
 pub const check_prime = 7_061_709_990_156_159_479

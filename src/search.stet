@@ -7,11 +7,12 @@ import big { Integer }
 import ./conic { Family, Pair, Solution }
 import ./curve { Area }
 import ./descent { Class, Target, Wanted }
-import ./fraction { Whole, exact_square_root }
+import ./fraction { exact_square_root }
 import ./primes { Positive, are_prime, factor }
 import ./sieve { Sieve, has_pair, is_solution, is_wanted }
 import ./theory/divisors { are_coprime, gcd_leaves_coprime, is_square }
 import ./theory/exponents
+import ./theory/whole { Whole }
 
 part proofs/search
 

@@ -1,5 +1,5 @@
 // Facts about divisors and squares, for proofs. None of this runs.
-import ../fraction { Whole }
+import ./whole { Whole }
 
 pub spec fn divides(d: Int, n: Int) -> Bool {
   opaque

@@ -4,7 +4,7 @@ import ./divisors {
   divides_product, divisor_is_smaller, has_common_factor, has_square_root, is_multiple, is_square,
   is_square_of, quotient, shares_only_one, square_root,
 }
-import ../fraction { Whole }
+import ./whole { Whole }
 
 pub spec fn is_prime(p: Int) -> Bool {
   opaque
