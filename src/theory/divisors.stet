@@ -184,8 +184,6 @@ pub proof fn divisor_is_smaller(d: Int, n: Int) {
   claim 0 < d <= n, 0 < quotient(n, d) <= n, n == d * quotient(n, d), quotient(n, d) == n / d
 }
 
-pub proof fn coprime_both_ways(a: Int, b: Int) { claim are_coprime(a, b) == are_coprime(b, a) }
-
 pub proof fn coprime_to_product(a: Int, b: Int, c: Int) {
   require are_coprime(a, b), are_coprime(a, c)
   claim are_coprime(a, b * c), are_coprime(b * c, a)

@@ -28,11 +28,6 @@ pub proof fn has_exponent(p: Int, n: Int) {
   claim (exponent(p, n) > 0) == (n > 0 and is_prime(p) and divides(p, n))
 }
 
-pub proof fn prime_divisors(p: Int, d: Int) {
-  require is_prime(p), d >= 0, divides(d, p)
-  claim d == 1 or d == p
-}
-
 pub proof fn coprime_to_prime(p: Int, n: Int) {
   require is_prime(p), not divides(p, n)
   claim are_coprime(p, n), are_coprime(n, p)
