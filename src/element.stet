@@ -24,6 +24,8 @@ pub data Curve { area: Area, core: Positive, scale: Positive }
 // Here core·w² = p·q·(p² − q²), and w has the sign of y. The angle is in turns.
 pub data Element { p: Integer, q: Integer, w: Integer, angle: F64, height: F64 }
 
+// This finds the scale by factoring, which is quick for any area. `tunnell.core_and_scale` is
+// proved right, but would take billions of divisions for the largest.
 pub fn Curve.new(area: Area) -> Curve {
   claim result.area == area
 

@@ -40,6 +40,9 @@ pub proof fn no_solution_is_further_out(core: Int, x: Int, y: Int, z: Int) {
 }
 
 // Returns the core and the largest scale for which the area is core·scale².
+//
+// `Curve.new` does this by factoring, but the factors aren't proved to be primes, and a verdict of
+// "impossible" mustn't rest on that. A survey's areas are small enough to try every scale.
 pub fn core_and_scale(area: Area) -> (Positive, Positive) {
   claim is_core(area, result.0, result.1)
 

@@ -1,3 +1,4 @@
+import ./element { Curve }
 import ./primes { factor }
 
 type Small = Int where 1 <= it <= 1500
@@ -29,6 +30,11 @@ test "a core has no square factor, and makes the area with its scale" (area: Sur
   (core, scale) = core_and_scale(area)
   expect core * scale * scale == area
   expect factor(core).all(found => found.exponent == 1)
+}
+
+test "a list's curve has the same core and scale" (area: Surveyed) {
+  (core, scale) = core_and_scale(area)
+  expect Curve(area) == Curve { area, core, scale }
 }
 
 expect core_and_scale(1) == (1, 1)
