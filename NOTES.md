@@ -18,11 +18,10 @@
 - Four values of x give the same triangle. The one that's shown is the one that the smallest limit would find.
 - Each triangle that's made is the simplest that the chords and tangents tried so far have led to. `66942299725290 17757046099350 --more 4` is a list that puts off a simpler one.
 - A chord "through #1 and #2" may go through either point's mirror image in the x axis, which has the same triangle.
-- The last line of a list with `--digits` doesn't count a long triangle that's shown because it was found. An empty search gets no such line.
 - `--help` comes before a clash of options, and a clash before a wrong value. So `--to` with `--more`, `-m` or `--digits` is refused by a line that names each option in the clash, even if one has its default value, a wrong one or none.
 - A survey's last area can't be less than its first.
 - A survey compares triangles after the core's have been scaled and put in lowest terms. So the core's simplest triangle isn't always the one that's scaled.
-- A survey writes each line as soon as it has that area's verdict. Only the limit has commas in its digits.
+- In a survey, only the limit has commas in its digits.
 - A whole side has no denominator.
 - The exit code is 0 whatever a search finds or a survey decides, so that a script can't take it as a "no". It's 2 for a wrong command line. Running out of memory ends the program with 102, unless the system kills it first.
 - A triangle whose sides fail a check isn't printed, though part of the list before it may have been.
