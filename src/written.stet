@@ -150,6 +150,7 @@ fn share_no_factor(top: i128, bottom: i128) -> Bool {
 
   var a = top, b = bottom
   while b > 0 {
+    // Each step keeps any factor that the two numbers share.
     invariant if are_coprime(a, b) { are_coprime(top, bottom) }
 
     proof coprime_by_remainder(a, b)
